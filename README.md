@@ -1,0 +1,3 @@
+# Fihris
+
+Builds a scholarly book's Arabic and English indexes, for a typesetting program in Rust.
