@@ -1,0 +1,22 @@
+fn runs(numbers: [u32]) -> List<(u32, u32)> {
+  join_runs(numbers.map(number => Page { section: 1, number })).map(run => (run.first, run.last))
+}
+
+test "consecutive pages are joined, and a gap of one page is kept" {
+  expect runs([3, 4, 5, 7, 9, 10]) == [(3, 5), (7, 7), (9, 10)]
+}
+
+test "pages may be unsorted, repeated or absent" {
+  expect runs([5, 3, 4, 4, 3]) == [(3, 5)]
+  expect runs([]).is_empty()
+}
+
+test "the highest page number doesn't run on to the lowest" {
+  top = u32.max_value()
+  expect runs([top, 0, top - 1, top]) == [(0, 0), (top - 1, top)]
+}
+
+test "a range doesn't run from the front matter into the text" {
+  expect join_runs([Page { section: 1, number: 5 }, Page { section: 0, number: 4 }])
+    == [PageRange { section: 0, first: 4, last: 4 }, PageRange { section: 1, first: 5, last: 5 }]
+}
