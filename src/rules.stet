@@ -1,0 +1,67 @@
+// The choices that a press makes about its indexes.
+
+// A press's rules. One set serves both indexes, since either may hold words of the other script.
+// Case never matters in them, and none of them changes how a heading is spelled.
+pub data HouseRules {
+  // Prefixes that sorting ignores on any word, such as "al-" and "ال".
+  articles: List<Text> = [],
+  // Words that only seem to begin with an article, such as "الله".
+  article_exceptions: List<Text> = [],
+  // Whole words that sorting ignores at the start of a heading, such as "the" or "ابن".
+  leading_words: List<Text> = [],
+  // Each character here is ignored in sorting. Give an accent as a combining mark: U+0304 makes
+  // "ā" sort as "a", however it was typed.
+  ignored_marks: Text = "",
+  // Letters that sort as others do, such as 'أ' as "ا".
+  sorts_as: Map<Char, Text> = Map(),
+  order: Order = :word_by_word,
+}
+
+pub type Order =
+  // "Abu Zayd" comes before "Abulafia".
+  | word_by_word
+  // Spaces and hyphens are ignored, so "Abulafia" comes before "Abu Zayd".
+  | letter_by_letter
+
+// Returns common rules for Arabic and English, for a press to start from.
+export fn HouseRules.standard() -> HouseRules {
+  latin_accents = characters(0x300, 0x36f)
+  arabic_vowels = characters(0x64b, 0x65f) + "\u{670}"
+  transliterated_ayn_and_hamza = "ʿʾʻʼ"
+  tatweel = "\u{640}"
+
+  HouseRules {
+    articles: ["al-", "el-", "ال", "ٱل"],
+    article_exceptions: ["الله", "ٱلله"],
+    leading_words: ["the", "a", "an"],
+    ignored_marks: latin_accents + arabic_vowels + transliterated_ayn_and_hamza + tatweel,
+    sorts_as: Map.of_pairs([
+      ('آ', "ا"),
+      ('أ', "ا"),
+      ('إ', "ا"),
+      ('ٱ', "ا"),
+      ('ؤ', "و"),
+      ('ئ', "ي"),
+      ('ى', "ي"),
+      ('ة', "ه"),
+      ('پ', "ب"),
+      ('چ', "ج"),
+      ('ژ', "ز"),
+      ('ڤ', "ف"),
+      ('ک', "ك"),
+      ('گ', "ك"),
+      ('ی', "ي"),
+      ('æ', "ae"),
+      ('œ', "oe"),
+      ('ø', "o"),
+      ('ł', "l"),
+      ('ı', "i"),
+    ]),
+  }
+}
+
+fn characters(first: u32, last: u32) -> Text {
+  var text = ""
+  for code in first..=last { text.push_char(Char.of(code) else panic("not a character")) }
+  text
+}

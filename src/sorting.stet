@@ -1,0 +1,156 @@
+// Works out where a heading sorts. A key is a list of numbers, so it can't be printed by mistake.
+
+import unicode
+import ./rules { HouseRules, Order }
+
+pub type SortKey = List<Int>
+
+// A letter's weight is its code point, which gives both alphabets their usual order. These weigh
+// less, so that "Hasan, Zaki" comes before "Hasan Fathy", and numbers come before letters.
+const comma_weight = -3
+const space_weight = -2
+const number_weight = -1
+
+// House rules, in the simplified form that headings are matched in.
+pub type Collator {
+  articles: List<Text>,
+  article_exceptions: List<Text>,
+  // Each ends with a space.
+  leading_words: List<Text>,
+  ignored_marks: Set<Char>,
+  sorts_as: Map<Char, Text>,
+  order: Order,
+}
+
+pub fn Collator.new(rules: HouseRules) -> Collator {
+  ignored_marks = Set.of(rules.ignored_marks.char_list().map(c => unicode.fold_char(c)))
+  Collator {
+    articles: rules.articles.map(article => simplify(article, ignored_marks)),
+    article_exceptions: rules.article_exceptions.map(word => simplify(word, ignored_marks)),
+    leading_words: rules.leading_words.map(word => simplify("{word} ", ignored_marks)),
+    ignored_marks,
+    sorts_as: Map.of_pairs(
+      rules.sorts_as.map((letter, others) => (unicode.fold_char(letter), unicode.fold_full(others)))
+    ),
+    order: rules.order,
+  }
+}
+
+pub fn Collator.key(self, heading: Str) -> SortKey {
+  simple = simplify(heading, @ignored_marks)
+
+  // Articles go first, or the "أل" of "ألف ليلة" would turn into one.
+  @weigh(@replace_letters(@drop_articles(@drop_leading_words(simple))))
+}
+
+// Removes the differences of case, ligatures, spacing, dashes and vowels that would hide an
+// article.
+fn simplify(text: Str, ignored_marks: Set<Char>) -> Text {
+  var simple = ""
+  for c in unicode.fold_full(unicode.nfkd(text)).chars {
+    if unicode.is_default_ignorable(c) or (ignored_marks.has(c) and not is_hamza_mark(c)) {
+      continue
+    }
+
+    if c.is_space() {
+      if not simple.is_empty() and not simple.ends_with(" ") { simple.push(' ') }
+    } else if unicode.category(c) is :dash_punctuation {
+      simple.push('-')
+    } else {
+      simple.push_char(c)
+    }
+  }
+
+  unicode.nfc(simple)
+}
+
+// A madda or a hamza shows that an alif isn't the article's, so even a house that ignores them has
+// them kept until the articles have been found.
+fn is_hamza_mark(c: Char) -> Bool { c is '\u{653}'..='\u{655}' }
+
+fn is_separator(c: Char) -> Bool { c == ' ' or unicode.is_punctuation_or_symbol(c) }
+
+// Drops opening punctuation too. A heading's last word always stays.
+fn Collator.drop_leading_words(self, heading: Str) -> Str {
+  var rest = unicode.trim_where(heading, is_separator)
+  while longest_prefix(rest, @leading_words) is some(size) {
+    rest = unicode.trim_where(rest[size..], is_separator)
+  }
+
+  rest
+}
+
+// Drops at most one article from each word, and none that stands alone.
+fn Collator.drop_articles(self, heading: Str) -> Text {
+  var kept = "", rest = heading
+  while not rest.is_empty() {
+    if longest_prefix(rest, @articles) is some(size)
+        and not first_word(rest[size..]).is_empty()
+        and not @article_exceptions.any(word => starts_with_word(rest, word)) {
+      rest = rest[size..]
+    }
+
+    word = first_word(rest)
+    (gap, after) = unicode.split_prefix_where(rest[word.size..], is_separator)
+    kept.add("{word}{gap}")
+    rest = after
+  }
+
+  kept
+}
+
+fn first_word(text: Str) -> Str { unicode.split_prefix_where(text, c => not is_separator(c)).0 }
+
+fn starts_with_word(text: Str, word: Str) -> Bool {
+  text.strip_prefix(word) is some(rest) and first_word(rest).is_empty()
+}
+
+// Returns the size of the longest of `prefixes` that `text` starts with, leaving out empty ones.
+fn longest_prefix(text: Str, prefixes: [Text]) -> Int? {
+  prefixes
+    .filter(prefix => not prefix.is_empty() and text.starts_with(prefix))
+    .map(prefix => prefix.size)
+    .max()
+}
+
+// The result is decomposed, so that a letter whose accent isn't ignored stays near the plain one.
+fn Collator.replace_letters(self, heading: Str) -> Text {
+  var replaced = ""
+  for c in heading.chars {
+    if @sorts_as.get(c) is some(others) { replaced.add(others) } else { replaced.push_char(c) }
+  }
+
+  unicode.nfd(replaced)
+}
+
+fn Collator.weigh(self, heading: Str) -> SortKey {
+  var key = List<Int>()
+  for run in heading.char_list().filter(c => not @ignored_marks.has(c)).chunks_by(kind_of) {
+    match kind_of(run[0]) {
+      :letter => key.append(run.map(c => Int(c)))
+      :digit => key.append(weigh_number(run))
+      :separator => if @weigh_gap(run) is some(weight) { key.push(weight) }
+    }
+  }
+
+  key
+}
+
+type CharKind = letter | digit | separator
+
+fn kind_of(c: Char) -> CharKind {
+  if is_separator(c) { :separator } else if unicode.is_digit(c) { :digit } else { :letter }
+}
+
+// The count of digits comes first, which puts 9 before 10 for numbers of any length.
+fn weigh_number(digits: [Char]) -> SortKey {
+  values = digits.filter_map(c => unicode.digit_value(c))
+  start = values.find_where(value => value != 0) else values.size
+  [number_weight, values.size - start] + values[start..]
+}
+
+// Other punctuation, such as the apostrophe in "Qur'an", has no weight.
+fn Collator.weigh_gap(self, gap: [Char]) -> Int? {
+  if gap.any(c => c is ',' | '،') { return comma_weight }
+  if @order is :word_by_word and gap.any(c => c is ' ' | '-' | '/') { space_weight } else { none }
+}

@@ -1,0 +1,89 @@
+fn ties(a: Str, b: Str, rules: HouseRules = HouseRules.standard()) -> Bool {
+  collator = Collator(rules)
+  collator.key(a) == collator.key(b)
+}
+
+fn ascends(headings: [Str], rules: HouseRules = HouseRules.standard()) -> Bool {
+  collator = Collator(rules)
+  every at in 1..headings.size { collator.key(headings[at - 1]) < collator.key(headings[at]) }
+}
+
+test "an article is ignored on any word" {
+  expect ascends(["Egypt", "al-Farabi", "Galen", "Ibn Battuta", "Ibn al-Haytham", "Ibn Rushd"])
+  expect ascends(["ابن بطوطة", "ابن الجوزي", "ابن رشد", "بغداد", "الجاحظ", "دمشق"])
+  expect ties("Abd-El‑Rahman", "Abd Rahman")
+  expect ties("«الأيام»", "أيام")
+}
+
+test "what only looks like an article is kept" {
+  expect ascends(["Aleppo", "Basra", "Elephantine", "Fayyum"])
+  expect ascends(["ألف ليلة", "الله", "إلياس", "بغداد"])
+  expect ties("الالتزام", "إلتزام")
+  expect not ties("ال", "")
+}
+
+test "an exception is a whole word, which may have a hyphen" {
+  rules = HouseRules { ..HouseRules.standard(), article_exceptions: ["الله", "El-Alamein"] }
+  expect ties("اللهجات", "لهجات", rules)
+  expect ascends(["Cairo", "El-Alamein, battle of"], rules)
+}
+
+test "vowel marks are ignored, even inside an article" {
+  expect ties("اَلْغَزَالِيّ", "غزالي")
+  expect ties("ٱلرَّحْمٰن", "رحمن")
+  expect ties("عبد اللّٰه", "عبد الله")
+  expect ties("مـــصر", "مصر")
+  expect ties("al-ʿAṭṭār", "Attar")
+}
+
+test "ligatures, direction marks and extra spaces are ignored" {
+  expect ties("\u{200f}ﺍﻟﻘﺎﻫﺮﺓ", "قاهرة")
+  expect ties(" The\u{a0} Days ", "days")
+}
+
+test "leading words are ignored only as whole words at the start" {
+  expect ties("“The Days”", "Days")
+  expect ascends(["A. J. Arberry", "Cairo", "The", "Thebes"])
+  expect not ties("Alexander the Great", "Alexander Great")
+
+  rules = HouseRules { ..HouseRules.standard(), leading_words: ["ابن", "أبي"] }
+  expect ties("اِبْن أَبِي الدنيا", "دنيا", rules)
+}
+
+test "only what the house specifies is ignored" {
+  rules = HouseRules {}
+  expect ascends(["al-Farabi", "Egypt", "Taha", "The Days", "Ṭaha", "Umar"], rules)
+  expect ascends(["الجاحظ", "بغداد", "عمر", "عُمر"], rules)
+}
+
+test "a house's rules match in any case, and its longest article wins" {
+  rules = HouseRules { articles: ["", "DE ", "de la "], sorts_as: Map.of_pairs([('Ö', "OE")]) }
+  expect ties("De la Croix", "Croix", rules)
+  expect ties("No\u{308}ldeke", "Noeldeke", rules)
+}
+
+test "a house sorts word by word or letter by letter" {
+  expect ascends(["Abu Zayd", "Abulafia", "Hasan", "Hasan, Zaki", "Hasan Fathy"])
+  expect ties("Qur'an", "Quran")
+
+  rules = HouseRules { order: :letter_by_letter }
+  expect ascends(["Abulafia", "Abu Zayd", "Hasan, Zaki", "Hasan Fathy"], rules)
+}
+
+test "numbers sort by value, in either script's digits" {
+  expect ascends(["0", "9", "010", "1919", "99999999999999999999999", "Aswan"])
+  expect ties("ثورة ١٩١٩", "ثورة 1919")
+}
+
+test "the Arabic alphabet is in its usual order" {
+  expect ascends("ا ب ت ث ج ح خ د ذ ر ز س ش ص ض ط ظ ع غ ف ق ك ل م ن ه و ي".words().list())
+  expect ascends(["إبراهيم", "أحمد", "آدم", "فاس", "ڤيينا", "قنا"])
+}
+
+test "any heading has a key under any rules" (heading: Text, rules: HouseRules) {
+  _ = Collator(rules).key(heading)
+}
+
+test "a vowel mark never moves a heading" (before: Text, after: Text) {
+  expect ties("{before}\u{64e}{after}", before + after)
+}
