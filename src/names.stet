@@ -1,0 +1,65 @@
+// Finds the heading that a spelling is indexed under.
+
+import ./script { Script, script_of }
+
+// The spellings of one name. The first in Arabic is its heading in the Arabic index, and the first
+// of the others is its heading in the English one. A marked term has to match one exactly.
+pub data Variants { spellings: List<Text> }
+
+// Whether one declaration lists both spellings.
+pub spec fn are_variants(declared: [Variants], a: Text, b: Text) -> Bool {
+  any name in declared { name.spellings.has(a) and name.spellings.has(b) }
+}
+
+// The declared variants, arranged for looking a spelling up.
+pub type Names {
+  pub readonly declared: List<Variants>,
+  // For each spelling, the position of the first declaration that lists it.
+  owners: Map<Text, Size>,
+  // The spellings that two different declarations list. These merge with nothing.
+  pub readonly ambiguous: Set<Text>,
+}
+  claim every spelling, owner in @owners {
+    owner < @declared.size and @declared[owner].spellings.has(spelling)
+  }
+
+pub fn Names.new(declared: [Variants]) -> Names {
+  claim result.declared == declared
+
+  var owners = Map<Text, Size>(), ambiguous = Set<Text>()
+  for at, name in declared {
+    for spelling in name.spellings {
+      owner = owners.get_or_insert(spelling, at)
+      if declared[owner] != name { ambiguous.add(spelling) }
+    }
+  }
+
+  Names { declared, owners, ambiguous }
+}
+
+fn Names.owner(self, spelling: Text) -> Size? {
+  if @ambiguous.has(spelling) { none } else { @owners.get(spelling) }
+}
+
+// Returns none if the name has no spelling in that script.
+pub fn Names.heading(self, spelling: Text, script: Script) -> Text? {
+  // **Spellings are kept.**
+  claim if result is some(heading) {
+    heading == spelling or are_variants(@declared, spelling, heading)
+  }
+
+  claim if result is some(heading) { script_of(heading) == script }
+  claim if script_of(spelling) == script { result is not none }
+
+  owner = @owner(spelling) else return if script_of(spelling) == script { spelling } else { none }
+  @declared[owner].spellings.first_where(
+    variant => @owner(variant) == owner and script_of(variant) == script
+  )
+}
+
+// **Only declared variants merge.**
+pub proof fn only_variants_share_a_heading(names: Names, a: Text, b: Text, script: Script) {
+  claim if names.heading(a, script) is some(heading) and names.heading(b, script) == heading {
+    a == b or are_variants(names.declared, a, b)
+  }
+}
