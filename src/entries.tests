@@ -1,0 +1,29 @@
+import ./rules { HouseRules }
+
+fn nested(paths: [List<Text>]) -> List<Entry> {
+  postings = paths.map(path => Posting { path, page: Page { section: 1, number: 7 } })
+  nest(postings, Collator(HouseRules.standard()))
+}
+
+// A star stands for each range of pages.
+fn outline(entries: [Entry]) -> Text {
+  entries
+    .map(entry => "{entry.heading}{"*".repeat(entry.pages.size)}({outline(entry.subentries)})")
+    .join(" ")
+}
+
+test "every level is sorted, and a parent is made for a subheading that has none" {
+  entries = nested([
+    ["Giza"],
+    ["Cairo", "mosques", "al-Hakim"],
+    ["Cairo", "mosques", "Baybars"],
+    ["Cairo", "gates"],
+    ["Cairo", "mosques"],
+  ])
+  expect outline(entries) == "Cairo(gates*() mosques*(Baybars*() al-Hakim*())) Giza*()"
+}
+
+test "headings that sort alike stay apart, in a fixed order" {
+  expect outline(nested([["عُمَر"], ["عمر"], ["عُمَر"]])) == "عمر*() عُمَر*()"
+  expect outline(nested([["عمر"], ["عُمَر"]])) == "عمر*() عُمَر*()"
+}
