@@ -57,6 +57,11 @@ pub fn Names.heading(self, spelling: Text, script: Script) -> Text? {
   )
 }
 
+// Returns the name's heading in the script that `spelling` is in.
+pub fn Names.own_heading(self, spelling: Text) -> Text {
+  @heading(spelling, script_of(spelling)) else panic("a spelling has no heading in its own script")
+}
+
 // **Only declared variants merge.**
 pub proof fn only_variants_share_a_heading(names: Names, a: Text, b: Text, script: Script) {
   claim if names.heading(a, script) is some(heading) and names.heading(b, script) == heading {

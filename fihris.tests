@@ -1,0 +1,86 @@
+fn mark(term: [Text], number: u32) -> Mark { Mark { term, page: Page { section: 1, number } } }
+
+fn build(book: Book) -> Indexes { build_indexes(book, HouseRules.standard()) }
+
+// One line for each entry, with a dash for each level of nesting.
+fn lines(entries: [Entry]) -> List<Text> {
+  entries.flat_map(entry => [line(entry)] + lines(entry.subentries).map(below => "- {below}"))
+}
+
+fn line(entry: Entry) -> Text {
+  var text = entry.heading
+  for run in entry.pages {
+    text.add(if run.first == run.last { " {run.first}" } else { " {run.first}-{run.last}" })
+  }
+
+  text
+}
+
+const ibn_sina = Variants { spellings: ["Ibn Sina", "Avicenna", "ابن سينا"] }
+const medicine = Variants { spellings: ["medicine", "الطب"] }
+
+test "an empty book has empty indexes, whatever names are declared" {
+  expect build(Book { marks: [], variants: [ibn_sina] })
+    == Indexes { arabic: [], english: [], problems: [] }
+}
+
+test "each index has its own script's terms, spelled as they were marked" {
+  indexes = build(Book {
+    marks: [mark(["al-Fārābī"], 1), mark(["الجَاحِظ"], 2), mark(["Egypt"], 3), mark(["بغداد"], 4)],
+  })
+
+  expect lines(indexes.english) == ["Egypt 3", "al-Fārābī 1"]
+  expect lines(indexes.arabic) == ["بغداد 4", "الجَاحِظ 2"]
+  expect indexes.problems.is_empty()
+}
+
+test "the pages of all a name's spellings are joined, in both indexes" {
+  marks: List<Mark> = [
+    mark(["Avicenna"], 11),
+    mark(["ابن سينا"], 12),
+    mark(["Ibn Sina"], 10),
+    mark(["Avicenna"], 14),
+  ]
+  indexes = build(Book { marks, variants: [ibn_sina] })
+  expect lines(indexes.english) == ["Ibn Sina 10-12 14"]
+  expect lines(indexes.arabic) == ["ابن سينا 10-12 14"]
+}
+
+test "a subheading with no spelling in the other script leaves its page to its parent there" {
+  marks: List<Mark> = [
+    mark(["Ibn Sina", "medicine"], 1),
+    mark(["Ibn Sina", "logic", "medicine"], 5),
+  ]
+  indexes = build(Book { marks, variants: [ibn_sina, medicine] })
+  expect lines(indexes.arabic) == ["ابن سينا 5", "- الطب 1"]
+}
+
+test "a subheading in the other script is translated if it can be, and otherwise kept" {
+  marks: List<Mark> = [mark(["Galen", "الطب"], 1), mark(["Galen", "التشريح"], 2)]
+  indexes = build(Book { marks, variants: [medicine] })
+  expect lines(indexes.english) == ["Galen", "- medicine 1", "- التشريح 2"]
+  expect indexes.arabic.is_empty()
+}
+
+test "a blank heading is reported, and the rest of its term keeps the page" {
+  indexes = build(Book {
+    marks: [mark([], 1), mark(["Cairo"], 2), mark(["Cairo", " \u{200f}"], 3), mark([""], 4)],
+  })
+
+  expect lines(indexes.english) == ["Cairo 2-3"]
+  expect indexes.problems == [:blank_mark(0), :blank_mark(2), :blank_mark(3)]
+}
+
+test "a spelling that two people share is reported, and its pages go to neither" {
+  indexes = build(Book {
+    marks: [mark(["Averroes"], 1), mark(["ابن رشد"], 2), mark(["Ibn Rushd al-Jadd"], 3)],
+    variants: [
+      Variants { spellings: ["Averroes", "ابن رشد"] },
+      Variants { spellings: ["Ibn Rushd al-Jadd", "ابن رشد"] },
+    ],
+  })
+
+  expect lines(indexes.english) == ["Averroes 1", "Ibn Rushd al-Jadd 3"]
+  expect lines(indexes.arabic) == ["ابن رشد 2"]
+  expect indexes.problems == [:ambiguous_spelling("ابن رشد")]
+}

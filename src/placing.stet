@@ -1,0 +1,50 @@
+// Decides where a marked term goes in each index.
+
+import unicode
+import ./names { Names, Variants, are_variants }
+import ./script { Script, script_of }
+
+// Whether a heading would print as nothing.
+pub fn is_blank(heading: Str) -> Bool {
+  heading.chars.all(c => c.is_space() or unicode.is_default_ignorable(c))
+}
+
+// A blank level is left out, so that the rest of its term still gets the page.
+pub fn levels_of(term: [Text]) -> List<Text> { term.filter(level => not is_blank(level)) }
+
+// Whether each heading of `path` is the same level of `levels`, or a declared variant of it.
+pub spec fn spells(declared: [Variants], levels: [Text], path: [Text]) -> Bool {
+  path.size <= levels.size and every at in 0..path.size {
+    path[at] == levels[at] or are_variants(declared, levels[at], path[at])
+  }
+}
+
+// Returns the headings that a term goes under in one index. In the index of its main heading, it
+// keeps all its levels. In the other, it goes only as deep as it's spelled in that script, which
+// may be no way at all.
+pub fn path_of(term: [Text], script: Script, names: Names) -> List<Text> {
+  // **Spellings are kept.**
+  claim spells(names.declared, levels_of(term), result)
+
+  // **No page is lost.**
+  claim if levels_of(term).first() is some(main) and script_of(main) == script {
+    result.size == levels_of(term).size
+  }
+
+  levels = levels_of(term)
+  is_home = levels.first() is some(main) and script_of(main) == script
+  var path = List<Text>()
+  for at, level in levels {
+    invariant path.size == at and spells(names.declared, levels, path)
+
+    if names.heading(level, script) is some(heading) {
+      path.push(heading)
+    } else if is_home {
+      path.push(names.own_heading(level))
+    } else {
+      break
+    }
+  }
+
+  path
+}
