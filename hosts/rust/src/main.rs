@@ -1,0 +1,38 @@
+//! Prints the two indexes of a small book in two volumes.
+
+use stet_fihris::{build_indexes, stet, Book, HouseRules, Variants};
+use typesetter::{mark, strings, ARABIC, ENGLISH};
+
+fn sample_book() -> Book {
+    let name = |spellings: &[&str]| Variants { spellings: strings(spellings) };
+    Book {
+        marks: vec![
+            mark(&["Avicenna"], 1, 12),
+            mark(&["ابن سينا"], 1, 13),
+            mark(&["Ibn Sina"], 1, 14),
+            mark(&["Avicenna", "medicine"], 2, 40),
+            mark(&["الغَزَالي"], 1, 30),
+            mark(&["Algazel"], 2, 31),
+            mark(&["Galen"], 2, 41),
+            mark(&["Hunayn ibn Ishaq"], 2, 42),
+            mark(&["Ḥunayn ibn Isḥāq"], 2, 44),
+            mark(&["الجاحظ"], 1, 7),
+            mark(&["بغداد"], 1, 8),
+        ],
+        variants: vec![
+            name(&["Ibn Sīnā", "Ibn Sina", "Avicenna", "ابن سينا"]),
+            name(&["al-Ghazālī", "Algazel", "الغَزَالي"]),
+            name(&["medicine", "الطب"]),
+        ],
+    }
+}
+
+fn main() -> Result<(), stet::CallError> {
+    let indexes = build_indexes(&sample_book(), &HouseRules::standard()?)?;
+    println!("Index\n{}\n", ENGLISH.lines(&indexes.english).join("\n"));
+    println!("الفهرس\n{}\n", ARABIC.lines(&indexes.arabic).join("\n"));
+    for problem in &indexes.problems {
+        println!("Problem: {problem}");
+    }
+    Ok(())
+}

@@ -1,0 +1,38 @@
+use stet_fihris::{build_indexes, Book, HouseRules, Indexes, Problem, Variants};
+use typesetter::{mark, strings, ARABIC, ENGLISH};
+
+fn build(book: &Book) -> Indexes {
+    build_indexes(book, &HouseRules::standard().unwrap()).unwrap()
+}
+
+#[test]
+fn a_name_has_all_its_pages_in_both_indexes() {
+    let mut book = Book::with_defaults(vec![
+        mark(&["al-Jāḥiẓ"], 1, 9),
+        mark(&["الجَاحِظ"], 1, 10),
+        mark(&["al-Jāḥiẓ", "on misers"], 2, 11),
+    ]);
+    book.variants.push(Variants { spellings: strings(&["al-Jāḥiẓ", "الجَاحِظ"]) });
+
+    let indexes = build(&book);
+    assert_eq!(ENGLISH.lines(&indexes.english), ["al-Jāḥiẓ, 1:9–10", "  on misers, 2:11"]);
+    assert_eq!(ARABIC.lines(&indexes.arabic), ["الجَاحِظ، ١:٩–١٠، ٢:١١"]);
+}
+
+#[test]
+fn a_house_can_change_the_standard_rules() {
+    let book = Book::with_defaults(vec![mark(&["ابن خلدون"], 1, 1), mark(&["البيروني"], 1, 2)]);
+    assert_eq!(build(&book).arabic[0].heading, "ابن خلدون");
+
+    let mut rules = HouseRules::standard().unwrap();
+    rules.leading_words.push("ابن".into());
+    let indexes = build_indexes(&book, &rules).unwrap();
+    assert_eq!(ARABIC.lines(&indexes.arabic), ["البيروني، ١:٢", "ابن خلدون، ١:١"]);
+}
+
+#[test]
+fn a_problem_can_be_matched_or_printed() {
+    let indexes = build(&Book::with_defaults(vec![mark(&["Cairo"], 1, 1), mark(&[" "], 1, 2)]));
+    assert_eq!(indexes.problems, [Problem::BlankMark(1)]);
+    assert_eq!(indexes.problems[0].to_string(), "mark 1 has a blank heading");
+}
