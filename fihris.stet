@@ -1,23 +1,15 @@
 // Builds a book's Arabic and English indexes from its marked terms.
 
-import ./src/entries { Entry, Posting, is_posted, nest, shows }
+import ./src/book { Book, Mark }
+import ./src/entries { Entry, Location, Posting, Reference, is_posted, nest, shows }
 import ./src/names { Names, Variants }
 import ./src/pages { Page }
 import ./src/placing { is_blank, path_of }
 import ./src/problems { Problem }
+import ./src/references { Link, counterparts, is_within, real_entries }
 import ./src/rules { HouseRules }
 import ./src/script { Script }
 import ./src/sorting { Collator }
-
-// A term that's marked on one page. For a passage of several pages, mark each.
-pub data Mark {
-  // The main heading, followed by any subheadings.
-  term: List<Text>,
-  page: Page,
-}
-
-// All that the indexes are built from.
-pub data Book { marks: List<Mark>, variants: List<Variants> = [] }
 
 // The main entries of each index, in the house's order.
 pub data Indexes { arabic: List<Entry>, english: List<Entry>, problems: List<Problem> }
@@ -29,34 +21,82 @@ spec fn Indexes.entries(self, script: Script) -> [Entry] {
   }
 }
 
+// Whether there's an entry at `location`, with a page of its own or below it.
+spec fn Indexes.has_pages_at(self, location: Location) -> Bool {
+  any path: List<Text>, page: Page {
+    is_within(path, location.path) and shows(@entries(location.script), path, :page(page))
+  }
+}
+
 // Builds both indexes. Whatever is wrong with the book is listed in the result's `problems`.
 export fn build_indexes(book: Book, rules: HouseRules) -> Indexes {
   // **No page is lost. No page is invented.** The rules have no say in either.
   claim every script: Script, path: List<Text>, page: Page {
-    shows(result.entries(script), path, page)
+    shows(result.entries(script), path, :page(page))
       == (path.size > 0 and any mark in book.marks {
         mark.page == page and path_of(mark.term, script, Names(book.variants)) == path
       })
   }
 
-  names = Names(book.variants)
-  collator = Collator(rules)
-  Indexes {
-    arabic: nest(post_marks(book.marks, :arabic, names), collator),
-    english: nest(post_marks(book.marks, :english, names), collator),
-    problems: blank_marks(book.marks)
-      + names.ambiguous.map(spelling => Problem.ambiguous_spelling(spelling)),
-  }
-}
-
-fn post_marks(marks: [Mark], script: Script, names: Names) -> List<Posting> {
-  claim every path: List<Text>, page: Page {
-    is_posted(result, path, page) == any mark in marks {
-      mark.page == page and path_of(mark.term, script, names) == path
+  // **No reference dangles.**
+  claim every script: Script, path: List<Text>, reference: Reference {
+    if shows(result.entries(script), path, :reference(reference)) {
+      result.has_pages_at(reference.target)
     }
   }
 
-  marks.map(mark => Posting { path: path_of(mark.term, script, names), page: mark.page })
+  names = Names(book.variants)
+  real = real_entries(book.marks, names)
+  links = counterparts(real, names)
+  collator = Collator(rules)
+  indexes = Indexes {
+    arabic: build_index(:arabic, book.marks, links, names, collator),
+    english: build_index(:english, book.marks, links, names, collator),
+    problems: blank_marks(book.marks)
+      + names.ambiguous.map(spelling => Problem.ambiguous_spelling(spelling)),
+  }
+
+  prove every location in real { indexes.has_pages_at(location) } by {
+    if book.marks.first_where(
+      mark => is_within(path_of(mark.term, location.script, names), location.path)
+    ) is some(mark) {
+      prove shows(
+        indexes.entries(location.script),
+        path_of(mark.term, location.script, names),
+        :page(mark.page),
+      )
+    }
+  }
+
+  indexes
+}
+
+fn build_index(
+  script: Script,
+  marks: [Mark],
+  links: [Link],
+  names: Names,
+  collator: Collator,
+) -> List<Entry> {
+  claim every path: List<Text>, page: Page {
+    shows(result, path, :page(page))
+      == (path.size > 0 and any mark in marks {
+        mark.page == page and path_of(mark.term, script, names) == path
+      })
+  }
+
+  claim every path: List<Text>, reference: Reference {
+    if shows(result, path, :reference(reference)) {
+      any link in links { link.reference == reference }
+    }
+  }
+
+  pages =
+    marks.map(mark => Posting { path: path_of(mark.term, script, names), item: :page(mark.page) })
+  references = links
+    .filter(link => link.source.script == script)
+    .map(link => Posting { path: link.source.path, item: :reference(link.reference) })
+  nest(pages + references, collator)
 }
 
 fn blank_marks(marks: [Mark]) -> List<Problem> {

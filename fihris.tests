@@ -16,6 +16,16 @@ fn line(entry: Entry) -> Text {
   text
 }
 
+// One line for each reference, with the whole path of both its ends.
+fn links(entries: [Entry]) -> List<Text> {
+  entries.flat_map(entry => {
+    own = entry.references.map(
+      to => "{entry.heading} {to.kind} {to.target.script}:{to.target.path.join("/")}"
+    )
+    own + links(entry.subentries).map(below => "{entry.heading}/{below}")
+  })
+}
+
 const ibn_sina = Variants { spellings: ["Ibn Sina", "Avicenna", "ابن سينا"] }
 const medicine = Variants { spellings: ["medicine", "الطب"] }
 
@@ -83,4 +93,14 @@ test "a spelling that two people share is reported, and its pages go to neither"
   expect lines(indexes.english) == ["Averroes 1", "Ibn Rushd al-Jadd 3"]
   expect lines(indexes.arabic) == ["ابن رشد 2"]
   expect indexes.problems == [:ambiguous_spelling("ابن رشد")]
+}
+
+test "a name's two main entries point to each other, even if only a subentry has pages" {
+  indexes = build(Book {
+    marks: [mark(["Avicenna", "medicine"], 1), mark(["Galen"], 2)],
+    variants: [ibn_sina, medicine],
+  })
+
+  expect links(indexes.english) == ["Ibn Sina counterpart arabic:ابن سينا"]
+  expect links(indexes.arabic) == ["ابن سينا counterpart english:Ibn Sina"]
 }

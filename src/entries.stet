@@ -1,6 +1,7 @@
 // Nests the contents of one index under its headings.
 
 import ./pages { Page, PageRange, covers, join_runs }
+import ./script { Script }
 import ./sorting { Collator }
 
 // A heading, with all that's printed under it.
@@ -9,36 +10,59 @@ pub data Entry {
   heading: Text,
   // In order. These don't include the pages of its subentries.
   pages: List<PageRange>,
+  // By kind, and then in the house's order.
+  references: List<Reference>,
   // In the house's order.
   subentries: List<Entry>,
 }
 
-// A page to print under the entry at `path`, which is a main heading followed by any subheadings.
-pub data Posting { path: List<Text>, page: Page }
+// Where an entry is: its index, and its main heading followed by any subheadings, as they're
+// printed.
+pub data Location { script: Script, path: List<Text> }
 
-// Whether a reader who follows `path` down from `entries` finds `page`.
-pub spec fn shows(entries: [Entry], path: [Text], page: Page) -> Bool {
+// A cross-reference to print. Its target has pages, of its own or in its subentries.
+pub data Reference { kind: ReferenceKind, target: Location }
+
+pub type ReferenceKind =
+  // From an entry that has no pages, even in its subentries.
+  | see
+  // From an entry that has some.
+  | see_also
+  // From a main entry to the same name in the other index.
+  | counterpart
+
+pub type Item = page(Page) | reference(Reference)
+
+// An item to print under the entry at `path`, which is a main heading followed by any subheadings.
+pub data Posting { path: List<Text>, item: Item }
+
+// Whether a reader who follows `path` down from `entries` finds `item`.
+pub spec fn shows(entries: [Entry], path: [Text], item: Item) -> Bool {
   decreases 2 * path.size
 
   path.size > 0 and any entry in entries {
-    entry.heading == path[0] and shows_below(entry, path[1..], page)
+    entry.heading == path[0] and shows_below(entry, path[1..], item)
   }
 }
 
-spec fn shows_below(entry: Entry, path: [Text], page: Page) -> Bool {
+spec fn shows_below(entry: Entry, path: [Text], item: Item) -> Bool {
   decreases 2 * path.size + 1
 
-  if path.size == 0 { covers(entry.pages, page) } else { shows(entry.subentries, path, page) }
+  if path.size > 0 { return shows(entry.subentries, path, item) }
+  match item {
+    :page(page) => covers(entry.pages, page)
+    :reference(reference) => entry.references.has(reference)
+  }
 }
 
-pub spec fn is_posted(postings: [Posting], path: [Text], page: Page) -> Bool {
-  any posting in postings { posting.path == path and posting.page == page }
+pub spec fn is_posted(postings: [Posting], path: [Text], item: Item) -> Bool {
+  any posting in postings { posting.path == path and posting.item == item }
 }
 
 // Returns an entry for each heading that begins a path.
 pub fn nest(postings: [Posting], collator: Collator) -> List<Entry> {
-  claim every path: List<Text>, page: Page {
-    shows(result, path, page) == (path.size > 0 and is_posted(postings, path, page))
+  claim every path: List<Text>, item: Item {
+    shows(result, path, item) == (path.size > 0 and is_posted(postings, path, item))
   }
 
   groups = split_by_heading(postings)
@@ -53,18 +77,19 @@ pub fn nest(postings: [Posting], collator: Collator) -> List<Entry> {
     }
 
     pages = own_pages(below)
+    references = own_references(below, collator)
 
     // allow(may-not-terminate): Each level takes a heading off every path.
     subentries = nest(below, collator)
-    entry = Entry { heading, pages, subentries }
+    entry = Entry { heading, pages, references, subentries }
     prove holds_exactly(entry, below)
     entries.push(entry)
   }
 
-  prove every path: List<Text>, page: Page {
+  prove every path: List<Text>, item: Item {
     if path.size > 0 {
-      shows(entries, path, page)
-        == (groups.get(path[0]) is some(below) and is_posted(below, path[1..], page))
+      shows(entries, path, item)
+        == (groups.get(path[0]) is some(below) and is_posted(below, path[1..], item))
     }
   }
 
@@ -72,36 +97,47 @@ pub fn nest(postings: [Posting], collator: Collator) -> List<Entry> {
 }
 
 spec fn holds_exactly(entry: Entry, postings: [Posting]) -> Bool {
-  every path: List<Text>, page: Page {
-    shows_below(entry, path, page) == is_posted(postings, path, page)
+  every path: List<Text>, item: Item {
+    shows_below(entry, path, item) == is_posted(postings, path, item)
   }
 }
 
 fn own_pages(postings: [Posting]) -> List<PageRange> {
-  claim every page: Page { covers(result, page) == is_posted(postings, [], page) }
+  claim every page: Page { covers(result, page) == is_posted(postings, [], :page(page)) }
 
-  join_runs(postings.filter_map(posting => if posting.path.is_empty() {
-    posting.page
-  } else {
-    none
+  join_runs(postings.filter_map(posting => {
+    if posting.path.is_empty() and posting.item is :page(page) { page } else { none }
   }))
 }
 
-// Ties go by spelling, so that the order of the input makes no difference.
-fn in_house_order(take entries: List<Entry>, collator: Collator) -> List<Entry> {
-  claim every path: List<Text>, page: Page {
-    shows(result, path, page) == shows(old entries, path, page)
+fn own_references(postings: [Posting], collator: Collator) -> List<Reference> {
+  claim every reference: Reference {
+    result.has(reference) == is_posted(postings, [], :reference(reference))
   }
 
-  entries.sorted_by(entry => (collator.key(entry.heading), entry.heading))
+  references = postings.filter_map(posting => {
+    if posting.path.is_empty() and posting.item is :reference(reference) { reference } else { none }
+  })
+
+  Set.of(references).keys().sorted_by(reference => {
+    (Int(reference.kind), reference.target.path.map(heading => collator.rank(heading)))
+  })
+}
+
+fn in_house_order(take entries: List<Entry>, collator: Collator) -> List<Entry> {
+  claim every path: List<Text>, item: Item {
+    shows(result, path, item) == shows(old entries, path, item)
+  }
+
+  entries.sorted_by(entry => collator.rank(entry.heading))
 }
 
 // Groups postings by their first heading, which it takes off their paths.
 fn split_by_heading(postings: [Posting]) -> Map<Text, List<Posting>> {
-  claim every path: List<Text>, page: Page {
+  claim every path: List<Text>, item: Item {
     if path.size > 0 {
-      is_posted(postings, path, page)
-        == (result.get(path[0]) is some(below) and is_posted(below, path[1..], page))
+      is_posted(postings, path, item)
+        == (result.get(path[0]) is some(below) and is_posted(below, path[1..], item))
     }
   }
 

@@ -1,7 +1,7 @@
 import ./rules { HouseRules }
 
 fn nested(paths: [List<Text>]) -> List<Entry> {
-  postings = paths.map(path => Posting { path, page: Page { section: 1, number: 7 } })
+  postings = paths.map(path => Posting { path, item: :page(Page { section: 1, number: 7 }) })
   nest(postings, Collator(HouseRules.standard()))
 }
 

@@ -36,6 +36,9 @@ pub fn Collator.new(rules: HouseRules) -> Collator {
   }
 }
 
+// Ties go by spelling, so that the order of the input makes no difference.
+pub fn Collator.rank(self, heading: Str) -> (SortKey, Text) { (@key(heading), heading) }
+
 pub fn Collator.key(self, heading: Str) -> SortKey {
   simple = simplify(heading, @ignored_marks)
 

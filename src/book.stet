@@ -1,0 +1,14 @@
+// What the caller says about a book.
+
+import ./names { Variants }
+import ./pages { Page }
+
+// All that the indexes are built from.
+pub data Book { marks: List<Mark>, variants: List<Variants> = [] }
+
+// A term that's marked on one page. For a passage of several pages, mark each.
+pub data Mark {
+  // The main heading, followed by any subheadings.
+  term: List<Text>,
+  page: Page,
+}

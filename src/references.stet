@@ -1,0 +1,56 @@
+// Works out which cross-references to print.
+
+import ./book { Mark }
+import ./entries { Location, Reference }
+import ./names { Names }
+import ./placing { path_of }
+import ./script { Script }
+
+// A reference, and the entry that it's printed under.
+pub data Link { source: Location, reference: Reference }
+
+// Whether `path` is the entry at `parent`, or a subentry of it at any depth.
+pub spec fn is_within(path: [Text], parent: [Text]) -> Bool {
+  0 < parent.size <= path.size and path[..parent.size] == parent
+}
+
+pub spec fn all_lead_into(links: [Link], real: Set<Location>) -> Bool {
+  every link in links { real.has(link.reference.target) }
+}
+
+// Returns the entries that a reference may lead to, which have pages of their own or below them.
+pub fn real_entries(marks: [Mark], names: Names) -> Set<Location> {
+  claim every location in result {
+    any mark in marks {
+      is_within(path_of(mark.term, location.script, names), location.path)
+    }
+  }
+
+  var real = Set<Location>()
+  for mark in marks {
+    for script in Script.all {
+      path = path_of(mark.term, script, names)
+      for depth in 1..=path.size { real.add(Location { script, path: copy path[..depth] }) }
+    }
+  }
+
+  real
+}
+
+// Links each main entry to the same name in the other index.
+pub fn counterparts(real: Set<Location>, names: Names) -> List<Link> {
+  claim all_lead_into(result, real)
+
+  real.keys().filter_map(source => counterpart(source, real, names))
+}
+
+fn counterpart(source: Location, real: Set<Location>, names: Names) -> Link? {
+  [heading] = source.path else return none
+  script = source.script.other()
+  target = Location { script, path: [try names.heading(heading, script)] }
+  if real.has(target) {
+    Link { source, reference: Reference { kind: :counterpart, target } }
+  } else {
+    none
+  }
+}
