@@ -4,9 +4,10 @@ import ./src/book { Book, Mark }
 import ./src/entries { Entry, Location, Posting, Reference, is_posted, nest, shows }
 import ./src/names { Names, Variants }
 import ./src/pages { Page }
-import ./src/placing { is_blank, path_of }
+import ./src/placing { has_blank, path_of }
 import ./src/problems { Problem }
 import ./src/references { Link, counterparts, is_within, real_entries }
+import ./src/resolver { Resolver }
 import ./src/rules { HouseRules }
 import ./src/script { Script }
 import ./src/sorting { Collator }
@@ -47,13 +48,16 @@ export fn build_indexes(book: Book, rules: HouseRules) -> Indexes {
 
   names = Names(book.variants)
   real = real_entries(book.marks, names)
-  links = counterparts(real, names)
+  resolver = Resolver(book.cross_references, real, names)
+  (requested, broken) = resolver.resolve_all(book.cross_references)
+  links = requested + counterparts(real, names)
   collator = Collator(rules)
   indexes = Indexes {
     arabic: build_index(:arabic, book.marks, links, names, collator),
     english: build_index(:english, book.marks, links, names, collator),
     problems: blank_marks(book.marks)
-      + names.ambiguous.map(spelling => Problem.ambiguous_spelling(spelling)),
+      + names.ambiguous.map(spelling => Problem.ambiguous_spelling(spelling))
+      + broken,
   }
 
   prove every location in real { indexes.has_pages_at(location) } by {
@@ -102,7 +106,7 @@ fn build_index(
 fn blank_marks(marks: [Mark]) -> List<Problem> {
   var problems = List<Problem>()
   for at, mark in marks {
-    if mark.term.is_empty() or mark.term.any(is_blank) { problems.push(:blank_mark(at)) }
+    if has_blank(mark.term) { problems.push(:blank_mark(at)) }
   }
 
   problems

@@ -1,4 +1,9 @@
+import ./src/book { CrossReference }
+import ./src/problems { Fault }
+
 fn mark(term: [Text], number: u32) -> Mark { Mark { term, page: Page { section: 1, number } } }
+
+fn refer(source: [Text], target: [Text]) -> CrossReference { CrossReference { source, target } }
 
 fn build(book: Book) -> Indexes { build_indexes(book, HouseRules.standard()) }
 
@@ -23,6 +28,14 @@ fn links(entries: [Entry]) -> List<Text> {
       to => "{entry.heading} {to.kind} {to.target.script}:{to.target.path.join("/")}"
     )
     own + links(entry.subentries).map(below => "{entry.heading}/{below}")
+  })
+}
+
+fn faults(indexes: Indexes) -> List<(Size, Fault)> {
+  indexes.problems.filter_map(problem => if problem is :broken_reference(position, _, fault) {
+    (position, fault)
+  } else {
+    none
   })
 }
 
@@ -103,4 +116,102 @@ test "a name's two main entries point to each other, even if only a subentry has
 
   expect links(indexes.english) == ["Ibn Sina counterpart arabic:ابن سينا"]
   expect links(indexes.arabic) == ["ابن سينا counterpart english:Ibn Sina"]
+}
+
+test "an entry with pages says see also, one without says see, and neither repeats itself" {
+  indexes = build(Book {
+    marks: [mark(["Cairo", "gates"], 1), mark(["al-Fustat"], 2), mark(["Giza"], 3)],
+    cross_references: [
+      refer(["Cairo"], ["Giza"]),
+      refer(["Cairo"], ["al-Fustat"]),
+      refer(["Cairo"], ["Giza"]),
+      refer(["walls", "Fatimid"], ["Cairo", "gates"]),
+    ],
+  })
+
+  expect links(indexes.english) == [
+    "Cairo see_also english:al-Fustat",
+    "Cairo see_also english:Giza",
+    "walls/Fatimid see english:Cairo/gates",
+  ]
+  expect indexes.problems.is_empty()
+}
+
+test "a reference stays in its own index if it can, and otherwise crosses to the other" {
+  indexes = build(Book {
+    marks: [mark(["الطب"], 1), mark(["التشريح"], 2)],
+    variants: [medicine, Variants { spellings: ["healing", "العلاج"] }],
+    cross_references: [refer(["healing"], ["الطب"]), refer(["healing"], ["التشريح"])],
+  })
+
+  expect links(indexes.english) == [
+    "healing see english:medicine",
+    "healing see arabic:التشريح",
+    "medicine counterpart arabic:الطب",
+  ]
+  expect links(indexes.arabic)
+    == ["الطب counterpart english:medicine", "العلاج see arabic:التشريح", "العلاج see arabic:الطب"]
+}
+
+test "a subentry that's only in the other index is found there" {
+  indexes = build(Book {
+    marks: [mark(["medicine", "Greek"], 1)],
+    variants: [medicine],
+    cross_references: [refer(["جالينوس"], ["الطب", "Greek"])],
+  })
+
+  expect links(indexes.arabic)[0] == "جالينوس see english:medicine/Greek"
+}
+
+test "a chain of references is followed to the first entry that has pages, even past a circle" {
+  indexes = build(Book {
+    marks: [mark(["c"], 1), mark(["d"], 2)],
+    cross_references: [
+      refer(["a"], ["b"]),
+      refer(["b"], ["a"]),
+      refer(["b"], ["c"]),
+      refer(["c"], ["d"]),
+    ],
+  })
+
+  expect links(indexes.english) == ["a see english:c", "b see english:c", "c see_also english:d"]
+}
+
+test "a reference that leads nowhere is reported, and leaves nothing in the index" {
+  indexes = build(Book {
+    marks: [mark(["Cairo"], 1)],
+    cross_references: [
+      refer(["Misr"], ["cairo"]),
+      refer(["Misr"], ["Cairo", "gates"]),
+      refer(["a"], ["ب"]),
+      refer(["ب"], ["a"]),
+      refer(["Cairo"], ["Cairo"]),
+      refer([], ["Cairo"]),
+      refer(["Misr"], ["Cairo", ""]),
+    ],
+  })
+
+  expect lines(indexes.english) == ["Cairo 1"]
+  expect links(indexes.english).is_empty() and indexes.arabic.is_empty()
+  expect faults(indexes) == [
+    (0, :missing_target),
+    (1, :missing_target),
+    (2, :circular),
+    (3, :circular),
+    (4, :circular),
+    (5, :blank),
+    (6, :blank),
+  ]
+  expect indexes.problems[1].text()
+    == `the reference from "Misr" to "Cairo: gates" leads to no entry that has pages`
+}
+
+test "an entry isn't sent back to itself by way of another" {
+  indexes = build(Book {
+    marks: [mark(["Cairo"], 1)],
+    cross_references: [refer(["Cairo"], ["Misr"]), refer(["Misr"], ["Cairo"])],
+  })
+
+  expect links(indexes.english) == ["Misr see english:Cairo"]
+  expect faults(indexes) == [(0, :circular)]
 }

@@ -4,7 +4,11 @@ import ./names { Variants }
 import ./pages { Page }
 
 // All that the indexes are built from.
-pub data Book { marks: List<Mark>, variants: List<Variants> = [] }
+pub data Book {
+  marks: List<Mark>,
+  variants: List<Variants> = [],
+  cross_references: List<CrossReference> = [],
+}
 
 // A term that's marked on one page. For a passage of several pages, mark each.
 pub data Mark {
@@ -12,3 +16,7 @@ pub data Mark {
   term: List<Text>,
   page: Page,
 }
+
+// A request to send the reader from one term to another. Each is a main heading followed by any
+// subheadings, in either script and in any declared spelling.
+pub data CrossReference { source: List<Text>, target: List<Text> }

@@ -5,9 +5,11 @@ import ./names { Names, Variants, are_variants }
 import ./script { Script, script_of }
 
 // Whether a heading would print as nothing.
-pub fn is_blank(heading: Str) -> Bool {
+fn is_blank(heading: Str) -> Bool {
   heading.chars.all(c => c.is_space() or unicode.is_default_ignorable(c))
 }
+
+pub fn has_blank(term: [Text]) -> Bool { term.is_empty() or term.any(is_blank) }
 
 // A blank level is left out, so that the rest of its term still gets the page.
 pub fn levels_of(term: [Text]) -> List<Text> { term.filter(level => not is_blank(level)) }

@@ -1,0 +1,108 @@
+// Follows the author's cross-references to the entries that have the pages.
+
+import graph
+import ./book { CrossReference }
+import ./entries { Location, Reference, ReferenceKind }
+import ./names { Names }
+import ./placing { has_blank, path_of }
+import ./problems { Fault, Problem }
+import ./references { Link, all_lead_into }
+import ./script { Script }
+
+// What a term means, however it's spelled: the place that it would have in each index where its
+// main heading has a spelling.
+type Topic = List<Location>
+
+fn topic_of(term: [Text], names: Names) -> Topic {
+  require not term.is_empty()
+
+  Script.all.filter(script => names.heading(term[0], script) is not none).map(script => {
+    Location {
+      script,
+      path: term.map(level => names.heading(level, script) else names.own_heading(level)),
+    }
+  })
+}
+
+pub type Resolver {
+  names: read Names,
+  pub readonly real: read Set<Location>,
+  // The other topics that each one refers to.
+  targets: Map<Topic, List<Topic>>,
+}
+
+pub fn Resolver.new(references: [CrossReference], real: Set<Location>, names: Names) -> Resolver {
+  claim identical(result.real, real)
+
+  var targets = Map<Topic, List<Topic>>()
+  for reference in references {
+    if has_blank(reference.source) or has_blank(reference.target) { continue }
+    (source, target) = (topic_of(reference.source, names), topic_of(reference.target, names))
+    if source != target { targets.get_or_insert(source, []).push(target) }
+  }
+
+  Resolver { names, real, targets }
+}
+
+// Returns what to print, and a problem for each reference that can't be printed.
+pub fn Resolver.resolve_all(self, references: [CrossReference]) -> (List<Link>, List<Problem>) {
+  claim all_lead_into(result.0, @real)
+
+  var links = List<Link>(), problems = List<Problem>()
+  for position, reference in references {
+    links.append(@resolve(reference)) catch fault {
+      problems.push(:broken_reference(position, reference, fault))
+    }
+  }
+
+  (links, problems)
+}
+
+fn Resolver.resolve(self, reference: CrossReference) -> List<Link> {
+  claim if succeeds { all_lead_into(result, @real) }
+
+  if has_blank(reference.source) or has_blank(reference.target) { fail Fault.blank }
+
+  (source, target) = (topic_of(reference.source, @names), topic_of(reference.target, @names))
+  visited = @follow(target)
+  if not visited.any(topic => @has_pages(topic)) {
+    fail if visited.all(topic => @targets.has(topic)) {
+      Fault.circular
+    } else {
+      Fault.missing_target
+    }
+  }
+
+  // A reference between two spellings of one name only repeats their declaration.
+  if source == target and reference.source != reference.target { return [] }
+
+  ends = visited.filter(topic => topic != source and @has_pages(topic))
+  if ends.is_empty() { fail Fault.circular }
+
+  // It's printed wherever a mark of the same term would keep all its levels.
+  source
+    .filter(place => path_of(reference.source, place.script, @names) == place.path)
+    .flat_map(place => @links(place, ends))
+}
+
+// Returns every topic that a reader sent to `start` would visit, stopping at those that have pages.
+fn Resolver.follow(self, start: Topic) -> List<Topic> {
+  graph
+    .reachable([start], topic => if @has_pages(topic) { [] } else { @targets.get(topic) else [] })
+    .keys()
+}
+
+fn Resolver.has_pages(self, topic: Topic) -> Bool { topic.any(place => @real.has(place)) }
+
+// Links `source` to each of `topics` that has pages. A link goes to the other index only if there's
+// no such entry in its own.
+fn Resolver.links(self, source: Location, topics: [Topic]) -> List<Link> {
+  claim all_lead_into(result, @real)
+
+  kind: ReferenceKind = if @real.has(source) { :see_also } else { :see }
+  topics.filter_map(topic => {
+    places = topic.filter(place => @real.has(place))
+    target = try (places.first_where(place => place.script == source.script) else places.first())
+    some(Link { source, reference: Reference { kind, target } })
+  })
+}
