@@ -47,11 +47,17 @@ export fn build_indexes(book: Book, rules: HouseRules) -> Indexes {
   }
 
   names = Names(book.variants)
+  collator = Collator(rules)
   real = real_entries(book.marks, names)
   resolver = Resolver(book.cross_references, real, names)
   (requested, broken) = resolver.resolve_all(book.cross_references)
-  links = requested + counterparts(real, names)
-  collator = Collator(rules)
+  from_variants: List<Link> = if rules.lists_variants {
+    resolver.variant_links(collator)
+  } else {
+    []
+  }
+
+  links = requested + from_variants + counterparts(real, names)
   indexes = Indexes {
     arabic: build_index(:arabic, book.marks, links, names, collator),
     english: build_index(:english, book.marks, links, names, collator),

@@ -5,7 +5,9 @@ fn mark(term: [Text], number: u32) -> Mark { Mark { term, page: Page { section: 
 
 fn refer(source: [Text], target: [Text]) -> CrossReference { CrossReference { source, target } }
 
-fn build(book: Book) -> Indexes { build_indexes(book, HouseRules.standard()) }
+fn build(book: Book, lists_variants: Bool = false) -> Indexes {
+  build_indexes(book, HouseRules { ..HouseRules.standard(), lists_variants })
+}
 
 // One line for each entry, with a dash for each level of nesting.
 fn lines(entries: [Entry]) -> List<Text> {
@@ -214,4 +216,31 @@ test "an entry isn't sent back to itself by way of another" {
 
   expect links(indexes.english) == ["Misr see english:Cairo"]
   expect faults(indexes) == [(0, :circular)]
+}
+
+test "a variant points to its heading, unless it sorts the same or the name isn't in the book" {
+  spellings: List<Text> = ["Ibn Sīnā", "Ibn Sina", "Avicenna", "ابن سينا", "الشيخ الرئيس"]
+  book = Book {
+    marks: [mark(["Ibn Sina"], 1)],
+    variants: [Variants { spellings }, Variants { spellings: ["Ibn Rushd", "Averroes"] }],
+  }
+
+  indexes = build(book, lists_variants: true)
+  expect lines(indexes.english) == ["Avicenna", "Ibn Sīnā 1"]
+  expect links(indexes.english)[0] == "Avicenna see english:Ibn Sīnā"
+  expect links(indexes.arabic)[1] == "الشيخ الرئيس see arabic:ابن سينا"
+  expect indexes.problems.is_empty()
+}
+
+test "an author's own reference from a variant is printed once, whatever the house lists" {
+  book = Book {
+    marks: [mark(["Ibn Sina"], 1)],
+    variants: [ibn_sina],
+    cross_references: [refer(["Avicenna"], ["Ibn Sina"]), refer(["Ibn Sina"], ["ابن سينا"])],
+  }
+
+  indexes = build(book, lists_variants: each(true, false))
+  expect links(indexes.english)
+    == ["Avicenna see english:Ibn Sina", "Ibn Sina counterpart arabic:ابن سينا"]
+  expect indexes.problems.is_empty()
 }

@@ -7,7 +7,8 @@ import ./names { Names }
 import ./placing { has_blank, path_of }
 import ./problems { Fault, Problem }
 import ./references { Link, all_lead_into }
-import ./script { Script }
+import ./script { Script, script_of }
+import ./sorting { Collator }
 
 // What a term means, however it's spelled: the place that it would have in each index where its
 // main heading has a spelling.
@@ -73,8 +74,11 @@ fn Resolver.resolve(self, reference: CrossReference) -> List<Link> {
     }
   }
 
-  // A reference between two spellings of one name only repeats their declaration.
-  if source == target and reference.source != reference.target { return [] }
+  // Between two spellings of one name, all there is to print is the variant's own entry.
+  if source == target and reference.source != reference.target {
+    spelling = reference.source[0]
+    return if spelling == @names.own_heading(spelling) { [] } else { @links_from_variant(spelling) }
+  }
 
   ends = visited.filter(topic => topic != source and @has_pages(topic))
   if ends.is_empty() { fail Fault.circular }
@@ -83,6 +87,29 @@ fn Resolver.resolve(self, reference: CrossReference) -> List<Link> {
   source
     .filter(place => path_of(reference.source, place.script, @names) == place.path)
     .flat_map(place => @links(place, ends))
+}
+
+// Sends the reader from each declared variant to its name's entry. A name that isn't in the book
+// gets nothing, so a press can pass one list of names for all its books.
+pub fn Resolver.variant_links(self, collator: Collator) -> List<Link> {
+  claim all_lead_into(result, @real)
+
+  var links = List<Link>()
+  for spelling in @names.declared.flat_map(name => name.spellings) {
+    // A reader who looks for this spelling is at its heading already.
+    if collator.key(spelling) == collator.key(@names.own_heading(spelling)) { continue }
+
+    links.append(@links_from_variant(spelling))
+  }
+
+  links
+}
+
+fn Resolver.links_from_variant(self, spelling: Text) -> List<Link> {
+  claim all_lead_into(result, @real)
+
+  source = Location { script: script_of(spelling), path: [spelling] }
+  @links(source, @follow(topic_of(source.path, @names)))
 }
 
 // Returns every topic that a reader sent to `start` would visit, stopping at those that have pages.

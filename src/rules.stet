@@ -15,6 +15,8 @@ pub data HouseRules {
   // Letters that sort as others do, such as 'أ' as "ا".
   sorts_as: Map<Char, Text> = Map(),
   order: Order = :word_by_word,
+  // Whether each variant gets an entry that points to its heading, as in "Avicenna, see Ibn Sina".
+  lists_variants: Bool = true,
 }
 
 pub type Order =
