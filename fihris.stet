@@ -1,11 +1,11 @@
 // Builds a book's Arabic and English indexes from its marked terms.
 
 import ./src/book { Book, Mark }
-import ./src/entries { Entry, Location, Posting, Reference, is_posted, nest, shows }
-import ./src/names { Names, Variants }
+import ./src/entries { Entry, Location, Posting, Reference, nest, shows }
+import ./src/names { Names }
 import ./src/pages { Page }
-import ./src/placing { has_blank, path_of }
-import ./src/problems { Problem }
+import ./src/placing { path_of }
+import ./src/problems { Problem, ambiguous_spellings, blank_marks, look_alikes }
 import ./src/references { Link, counterparts, is_within, real_entries }
 import ./src/resolver { Resolver }
 import ./src/rules { HouseRules }
@@ -49,32 +49,27 @@ export fn build_indexes(book: Book, rules: HouseRules) -> Indexes {
   names = Names(book.variants)
   collator = Collator(rules)
   real = real_entries(book.marks, names)
+
   resolver = Resolver(book.cross_references, real, names)
-  (requested, broken) = resolver.resolve_all(book.cross_references)
-  from_variants: List<Link> = if rules.lists_variants {
-    resolver.variant_links(collator)
-  } else {
-    []
-  }
+  (requested, broken_references) = resolver.resolve_all(book.cross_references)
+  var links = requested + counterparts(real, names)
+  if rules.lists_variants { links += resolver.variant_links(collator) }
 
-  links = requested + from_variants + counterparts(real, names)
-  indexes = Indexes {
-    arabic: build_index(:arabic, book.marks, links, names, collator),
-    english: build_index(:english, book.marks, links, names, collator),
-    problems: blank_marks(book.marks)
-      + names.ambiguous.map(spelling => Problem.ambiguous_spelling(spelling))
-      + broken,
-  }
+  arabic = build_index(:arabic, book.marks, links, names, collator)
+  english = build_index(:english, book.marks, links, names, collator)
+  problems = blank_marks(book.marks)
+    + ambiguous_spellings(names)
+    + broken_references
+    + look_alikes(arabic, :arabic, names, collator)
+    + look_alikes(english, :english, names, collator)
+  indexes = Indexes { arabic, english, problems }
 
+  // The mark that made an entry real has its page printed there.
   prove every location in real { indexes.has_pages_at(location) } by {
-    if book.marks.first_where(
-      mark => is_within(path_of(mark.term, location.script, names), location.path)
-    ) is some(mark) {
-      prove shows(
-        indexes.entries(location.script),
-        path_of(mark.term, location.script, names),
-        :page(mark.page),
-      )
+    Location { script, path } = location
+    found = book.marks.first_where(mark => is_within(path_of(mark.term, script, names), path))
+    if found is some(mark) {
+      prove shows(indexes.entries(script), path_of(mark.term, script, names), :page(mark.page))
     }
   }
 
@@ -107,13 +102,4 @@ fn build_index(
     .filter(link => link.source.script == script)
     .map(link => Posting { path: link.source.path, item: :reference(link.reference) })
   nest(pages + references, collator)
-}
-
-fn blank_marks(marks: [Mark]) -> List<Problem> {
-  var problems = List<Problem>()
-  for at, mark in marks {
-    if has_blank(mark.term) { problems.push(:blank_mark(at)) }
-  }
-
-  problems
 }

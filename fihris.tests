@@ -41,8 +41,8 @@ fn faults(indexes: Indexes) -> List<(Size, Fault)> {
   })
 }
 
-const ibn_sina = Variants { spellings: ["Ibn Sina", "Avicenna", "ابن سينا"] }
-const medicine = Variants { spellings: ["medicine", "الطب"] }
+const ibn_sina = names.Variants { spellings: ["Ibn Sina", "Avicenna", "ابن سينا"] }
+const medicine = names.Variants { spellings: ["medicine", "الطب"] }
 
 test "an empty book has empty indexes, whatever names are declared" {
   expect build(Book { marks: [], variants: [ibn_sina] })
@@ -100,8 +100,8 @@ test "a spelling that two people share is reported, and its pages go to neither"
   indexes = build(Book {
     marks: [mark(["Averroes"], 1), mark(["ابن رشد"], 2), mark(["Ibn Rushd al-Jadd"], 3)],
     variants: [
-      Variants { spellings: ["Averroes", "ابن رشد"] },
-      Variants { spellings: ["Ibn Rushd al-Jadd", "ابن رشد"] },
+      names.Variants { spellings: ["Averroes", "ابن رشد"] },
+      names.Variants { spellings: ["Ibn Rushd al-Jadd", "ابن رشد"] },
     ],
   })
 
@@ -142,7 +142,7 @@ test "an entry with pages says see also, one without says see, and neither repea
 test "a reference stays in its own index if it can, and otherwise crosses to the other" {
   indexes = build(Book {
     marks: [mark(["الطب"], 1), mark(["التشريح"], 2)],
-    variants: [medicine, Variants { spellings: ["healing", "العلاج"] }],
+    variants: [medicine, names.Variants { spellings: ["healing", "العلاج"] }],
     cross_references: [refer(["healing"], ["الطب"]), refer(["healing"], ["التشريح"])],
   })
 
@@ -222,7 +222,10 @@ test "a variant points to its heading, unless it sorts the same or the name isn'
   spellings: List<Text> = ["Ibn Sīnā", "Ibn Sina", "Avicenna", "ابن سينا", "الشيخ الرئيس"]
   book = Book {
     marks: [mark(["Ibn Sina"], 1)],
-    variants: [Variants { spellings }, Variants { spellings: ["Ibn Rushd", "Averroes"] }],
+    variants: [
+      names.Variants { spellings },
+      names.Variants { spellings: ["Ibn Rushd", "Averroes"] },
+    ],
   }
 
   indexes = build(book, lists_variants: true)
@@ -242,5 +245,30 @@ test "an author's own reference from a variant is printed once, whatever the hou
   indexes = build(book, lists_variants: each(true, false))
   expect links(indexes.english)
     == ["Avicenna see english:Ibn Sina", "Ibn Sina counterpart arabic:ابن سينا"]
+  expect indexes.problems.is_empty()
+}
+
+test "undeclared spellings that sort the same are reported, and not merged" {
+  indexes = build(Book {
+    marks: [
+      mark(["عمر"], 1),
+      mark(["عُمَر"], 2),
+      mark(["Cairo", "al-Azhar"], 3),
+      mark(["Cairo", "Azhar"], 4),
+      mark(["Azhar"], 5),
+    ],
+  })
+
+  expect lines(indexes.arabic) == ["عمر 1", "عُمَر 2"]
+  expect indexes.problems.map(problem => problem.text()) == [
+    `"عمر" and "عُمَر" sort the same, but aren't declared as variants`,
+    `"Cairo: Azhar" and "Cairo: al-Azhar" sort the same, but aren't declared as variants`,
+  ]
+}
+
+test "declared variants that sort the same aren't reported" {
+  variants: List<names.Variants> = [names.Variants { spellings: ["al-Razi", "Rhazes", "Rhazès"] }]
+  indexes = build(Book { marks: [mark(["Rhazes"], 1)], variants }, lists_variants: true)
+  expect lines(indexes.english) == ["al-Razi 1", "Rhazes", "Rhazès"]
   expect indexes.problems.is_empty()
 }

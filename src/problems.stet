@@ -1,6 +1,11 @@
 // What an editor should look at before the indexes are printed.
 
-import ./book { CrossReference }
+import ./book { CrossReference, Mark }
+import ./entries { Entry, Location }
+import ./names { Names }
+import ./placing { has_blank }
+import ./script { Script }
+import ./sorting { Collator }
 
 // None of these stops the indexes from being built. A number is a position in one of the book's
 // lists, counting from 0.
@@ -11,6 +16,8 @@ pub type Problem =
   | ambiguous_spelling(Text)
   // This cross-reference isn't printed.
   | broken_reference(position: Size, reference: CrossReference, fault: Fault)
+  // These entries sort the same, but weren't declared to be variants, so they're printed apart.
+  | look_alikes(List<Location>)
 
 // What's wrong with a cross-reference.
 pub type Fault =
@@ -36,6 +43,50 @@ pub Problem is Shown {
         (source, target) = (reference.source.join(": "), reference.target.join(": "))
         "the reference from \"{source}\" to \"{target}\" {describe(fault)}"
       }
+      :look_alikes(locations) => {
+        terms = locations.map(location => "\"{location.path.join(": ")}\"")
+        "{terms.join(" and ")} sort the same, but aren't declared as variants"
+      }
     }
   }
+}
+
+pub fn blank_marks(marks: [Mark]) -> List<Problem> {
+  var problems = List<Problem>()
+  for at, mark in marks {
+    if has_blank(mark.term) { problems.push(:blank_mark(at)) }
+  }
+
+  problems
+}
+
+pub fn ambiguous_spellings(names: Names) -> List<Problem> {
+  names.ambiguous.map(spelling => Problem.ambiguous_spelling(spelling))
+}
+
+// `entries` are the sorted subentries of `parent`, or an index's main entries.
+pub fn look_alikes(
+  entries: [Entry],
+  script: Script,
+  names: Names,
+  collator: Collator,
+  parent: [Text] = [],
+) -> List<Problem> {
+  var problems = List<Problem>()
+  for run in entries.chunks_by(entry => collator.key(entry.heading)) {
+    if run.any(entry => names.own_heading(entry.heading) != names.own_heading(run[0].heading)) {
+      problems.push(:look_alikes(run.map(entry => Location {
+        script,
+        path: parent + [entry.heading],
+      })))
+    }
+  }
+
+  for entry in entries {
+    problems.append(
+      look_alikes(entry.subentries, script, names, collator, parent + [entry.heading])
+    )
+  }
+
+  problems
 }
