@@ -1,4 +1,5 @@
 import ./src/book { CrossReference }
+import ./src/names { Variants }
 import ./src/problems { Fault }
 
 fn mark(term: [Text], number: u32) -> Mark { Mark { term, page: Page { section: 1, number } } }
@@ -41,8 +42,8 @@ fn faults(indexes: Indexes) -> List<(Size, Fault)> {
   })
 }
 
-const ibn_sina = names.Variants { spellings: ["Ibn Sina", "Avicenna", "ابن سينا"] }
-const medicine = names.Variants { spellings: ["medicine", "الطب"] }
+const ibn_sina = Variants { spellings: ["Ibn Sina", "Avicenna", "ابن سينا"] }
+const medicine = Variants { spellings: ["medicine", "الطب"] }
 
 test "an empty book has empty indexes, whatever names are declared" {
   expect build(Book { marks: [], variants: [ibn_sina] })
@@ -100,8 +101,8 @@ test "a spelling that two people share is reported, and its pages go to neither"
   indexes = build(Book {
     marks: [mark(["Averroes"], 1), mark(["ابن رشد"], 2), mark(["Ibn Rushd al-Jadd"], 3)],
     variants: [
-      names.Variants { spellings: ["Averroes", "ابن رشد"] },
-      names.Variants { spellings: ["Ibn Rushd al-Jadd", "ابن رشد"] },
+      Variants { spellings: ["Averroes", "ابن رشد"] },
+      Variants { spellings: ["Ibn Rushd al-Jadd", "ابن رشد"] },
     ],
   })
 
@@ -142,7 +143,7 @@ test "an entry with pages says see also, one without says see, and neither repea
 test "a reference stays in its own index if it can, and otherwise crosses to the other" {
   indexes = build(Book {
     marks: [mark(["الطب"], 1), mark(["التشريح"], 2)],
-    variants: [medicine, names.Variants { spellings: ["healing", "العلاج"] }],
+    variants: [medicine, Variants { spellings: ["healing", "العلاج"] }],
     cross_references: [refer(["healing"], ["الطب"]), refer(["healing"], ["التشريح"])],
   })
 
@@ -222,10 +223,7 @@ test "a variant points to its heading, unless it sorts the same or the name isn'
   spellings: List<Text> = ["Ibn Sīnā", "Ibn Sina", "Avicenna", "ابن سينا", "الشيخ الرئيس"]
   book = Book {
     marks: [mark(["Ibn Sina"], 1)],
-    variants: [
-      names.Variants { spellings },
-      names.Variants { spellings: ["Ibn Rushd", "Averroes"] },
-    ],
+    variants: [Variants { spellings }, Variants { spellings: ["Ibn Rushd", "Averroes"] }],
   }
 
   indexes = build(book, lists_variants: true)
@@ -267,7 +265,7 @@ test "undeclared spellings that sort the same are reported, and not merged" {
 }
 
 test "declared variants that sort the same aren't reported" {
-  variants: List<names.Variants> = [names.Variants { spellings: ["al-Razi", "Rhazes", "Rhazès"] }]
+  variants: List<Variants> = [Variants { spellings: ["al-Razi", "Rhazes", "Rhazès"] }]
   indexes = build(Book { marks: [mark(["Rhazes"], 1)], variants }, lists_variants: true)
   expect lines(indexes.english) == ["al-Razi 1", "Rhazes", "Rhazès"]
   expect indexes.problems.is_empty()
