@@ -1,19 +1,45 @@
 //! The caller's half of the job: it numbers the pages, and lays an index out as plain text.
 
-use stet_fihris::{Entry, Mark, Page, PageRange};
+use stet_fihris::{CrossReference, Entry, Mark, Page, PageRange, Reference, ReferenceKind, Script};
 
-/// The digits and punctuation of one index.
+/// The digits, punctuation and words of one index.
 pub struct Style {
+    script: Script,
     zero: char,
     comma: &'static str,
+    semicolon: &'static str,
+    see: &'static str,
+    see_also: &'static str,
+    in_other_index: &'static str,
 }
 
-pub const ARABIC: Style = Style { zero: '٠', comma: "، " };
-pub const ENGLISH: Style = Style { zero: '0', comma: ", " };
+pub const ARABIC: Style = Style {
+    script: Script::Arabic,
+    zero: '٠',
+    comma: "، ",
+    semicolon: "؛ ",
+    see: "انظر",
+    see_also: "انظر أيضًا",
+    in_other_index: "في الفهرس الإنجليزي",
+};
+
+pub const ENGLISH: Style = Style {
+    script: Script::English,
+    zero: '0',
+    comma: ", ",
+    semicolon: "; ",
+    see: "See",
+    see_also: "See also",
+    in_other_index: "in the Arabic index",
+};
 
 /// This caller uses a section for each volume.
 pub fn mark(term: &[&str], volume: u32, number: u32) -> Mark {
     Mark { term: strings(term), page: Page { section: volume, number } }
+}
+
+pub fn refer(source: &[&str], target: &[&str]) -> CrossReference {
+    CrossReference { source: strings(source), target: strings(target) }
 }
 
 pub fn strings(texts: &[&str]) -> Vec<String> {
@@ -32,9 +58,32 @@ impl Style {
     }
 
     fn line(&self, entry: &Entry) -> String {
-        let mut parts = vec![entry.heading.clone()];
-        parts.extend(entry.pages.iter().map(|range| self.range(range)));
-        parts.join(self.comma)
+        let mut line = entry.heading.clone();
+        let of_kind = |kind| entry.references.iter().filter(move |to| to.kind == kind);
+        for counterpart in of_kind(ReferenceKind::Counterpart) {
+            line += &format!(" ({})", counterpart.target.path[0]);
+        }
+        for range in &entry.pages {
+            line += &format!("{}{}", self.comma, self.range(range));
+        }
+        for (kind, words) in
+            [(ReferenceKind::See, self.see), (ReferenceKind::SeeAlso, self.see_also)]
+        {
+            let targets: Vec<_> = of_kind(kind).map(|to| self.target(to)).collect();
+            if !targets.is_empty() {
+                line += &format!(". {words} {}", targets.join(self.semicolon));
+            }
+        }
+        line
+    }
+
+    fn target(&self, reference: &Reference) -> String {
+        let path = reference.target.path.join(": ");
+        if reference.target.script == self.script {
+            path
+        } else {
+            format!("{path} {}", self.in_other_index)
+        }
     }
 
     fn range(&self, range: &PageRange) -> String {

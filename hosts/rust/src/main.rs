@@ -1,7 +1,7 @@
 //! Prints the two indexes of a small book in two volumes.
 
 use stet_fihris::{build_indexes, stet, Book, HouseRules, Variants};
-use typesetter::{mark, strings, ARABIC, ENGLISH};
+use typesetter::{mark, refer, strings, ARABIC, ENGLISH};
 
 fn sample_book() -> Book {
     let name = |spellings: &[&str]| Variants { spellings: strings(spellings) };
@@ -23,6 +23,12 @@ fn sample_book() -> Book {
             name(&["Ibn Sīnā", "Ibn Sina", "Avicenna", "ابن سينا"]),
             name(&["al-Ghazālī", "Algazel", "الغَزَالي"]),
             name(&["medicine", "الطب"]),
+        ],
+        cross_references: vec![
+            refer(&["Galen"], &["Avicenna", "medicine"]),
+            refer(&["الغَزَالي"], &["Avicenna"]),
+            refer(&["Baghdad"], &["بغداد"]),
+            refer(&["Averroes"], &["Ibn Rushd"]),
         ],
     }
 }

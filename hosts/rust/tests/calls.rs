@@ -1,5 +1,5 @@
-use stet_fihris::{build_indexes, Book, HouseRules, Indexes, Problem, Variants};
-use typesetter::{mark, strings, ARABIC, ENGLISH};
+use stet_fihris::{build_indexes, Book, Fault, HouseRules, Indexes, Problem, Variants};
+use typesetter::{mark, refer, strings, ARABIC, ENGLISH};
 
 fn build(book: &Book) -> Indexes {
     build_indexes(book, &HouseRules::standard().unwrap()).unwrap()
@@ -15,8 +15,8 @@ fn a_name_has_all_its_pages_in_both_indexes() {
     book.variants.push(Variants { spellings: strings(&["al-Jāḥiẓ", "الجَاحِظ"]) });
 
     let indexes = build(&book);
-    assert_eq!(ENGLISH.lines(&indexes.english), ["al-Jāḥiẓ, 1:9–10", "  on misers, 2:11"]);
-    assert_eq!(ARABIC.lines(&indexes.arabic), ["الجَاحِظ، ١:٩–١٠، ٢:١١"]);
+    assert_eq!(ENGLISH.lines(&indexes.english), ["al-Jāḥiẓ (الجَاحِظ), 1:9–10", "  on misers, 2:11"]);
+    assert_eq!(ARABIC.lines(&indexes.arabic), ["الجَاحِظ (al-Jāḥiẓ)، ١:٩–١٠، ٢:١١"]);
 }
 
 #[test]
@@ -35,4 +35,26 @@ fn a_problem_can_be_matched_or_printed() {
     let indexes = build(&Book::with_defaults(vec![mark(&["Cairo"], 1, 1), mark(&[" "], 1, 2)]));
     assert_eq!(indexes.problems, [Problem::BlankMark(1)]);
     assert_eq!(indexes.problems[0].to_string(), "mark 1 has a blank heading");
+}
+
+#[test]
+fn a_reference_crosses_scripts_or_is_reported() {
+    let mut book = Book::with_defaults(vec![mark(&["بغداد"], 1, 8), mark(&["Basra"], 1, 9)]);
+    book.cross_references = vec![
+        refer(&["Iraq"], &["بغداد"]),
+        refer(&["Iraq"], &["Basra"]),
+        refer(&["Iraq"], &["Kufa"]),
+        refer(&["بغداد"], &["Basra"]),
+    ];
+
+    let indexes = build(&book);
+    assert_eq!(
+        ENGLISH.lines(&indexes.english),
+        ["Basra, 1:9", "Iraq. See Basra; بغداد in the Arabic index"]
+    );
+    assert_eq!(ARABIC.lines(&indexes.arabic), ["بغداد، ١:٨. انظر أيضًا Basra في الفهرس الإنجليزي"]);
+    assert!(matches!(
+        indexes.problems[..],
+        [Problem::BrokenReference { position: 2, fault: Fault::MissingTarget, .. }]
+    ));
 }
