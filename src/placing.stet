@@ -1,7 +1,7 @@
 // Decides where a marked term goes in each index.
 
 import unicode
-import ./names { Names, Variants, are_variants }
+import ./names { Names, Variants, are_variants, only_variants_share_a_heading }
 import ./script { Script, script_of }
 
 // Whether a heading would print as nothing.
@@ -21,12 +21,18 @@ pub spec fn spells(declared: [Variants], levels: [Text], path: [Text]) -> Bool {
   }
 }
 
+spec fn are_headings_of(names: Names, levels: [Text], path: [Text]) -> Bool {
+  path.size <= levels.size
+    and every at in 0..path.size { names.heading(levels[at], script_of(path[at])) == path[at] }
+}
+
 // Returns the headings that a term goes under in one index. In the index of its main heading, it
 // keeps all its levels. In the other, it goes only as deep as it's spelled in that script, which
 // may be no way at all.
 pub fn path_of(term: [Text], script: Script, names: Names) -> List<Text> {
   // **Spellings are kept.**
   claim spells(names.declared, levels_of(term), result)
+  claim are_headings_of(names, levels_of(term), result)
 
   // **No page is lost.**
   claim if levels_of(term).first() is some(main) and script_of(main) == script {
@@ -38,6 +44,7 @@ pub fn path_of(term: [Text], script: Script, names: Names) -> List<Text> {
   var path = List<Text>()
   for at, level in levels {
     invariant path.size == at and spells(names.declared, levels, path)
+    invariant are_headings_of(names, levels, path)
 
     if names.heading(level, script) is some(heading) {
       path.push(heading)
@@ -49,4 +56,23 @@ pub fn path_of(term: [Text], script: Script, names: Names) -> List<Text> {
   }
 
   path
+}
+
+// **Only declared variants merge.** That holds at every level of two terms.
+pub proof fn only_variants_share_an_entry(
+  names: Names,
+  a: [Text],
+  b: [Text],
+  script: Script,
+  at: Size,
+) {
+  claim if path_of(a, script, names).get(at) is some(heading)
+      and path_of(b, script, names).get(at) == heading {
+    levels_of(a)[at] == levels_of(b)[at]
+      or are_variants(names.declared, levels_of(a)[at], levels_of(b)[at])
+  }
+
+  if path_of(a, script, names).get(at) is some(heading) and at < path_of(b, script, names).size {
+    only_variants_share_a_heading(names, levels_of(a)[at], levels_of(b)[at], script_of(heading))
+  }
 }
