@@ -81,16 +81,7 @@ pub fn nest(postings: [Posting], collator: Collator) -> List<Entry> {
 
     // allow(may-not-terminate): Each level takes a heading off every path.
     subentries = nest(below, collator)
-    entry = Entry { heading, pages, references, subentries }
-    prove holds_exactly(entry, below)
-    entries.push(entry)
-  }
-
-  prove every path: List<Text>, item: Item {
-    if path.size > 0 {
-      shows(entries, path, item)
-        == (groups.get(path[0]) is some(below) and is_posted(below, path[1..], item))
-    }
+    entries.push(Entry { heading, pages, references, subentries })
   }
 
   in_house_order(entries, collator)

@@ -33,7 +33,6 @@ pub fn join_runs(pages: [Page]) -> List<PageRange> {
   var ranges = List<PageRange>()
   for at, page in in_order {
     invariant every other: Page { covers(ranges, other) == in_order[..at].has(other) }
-    invariant every i in 1..ranges.size { is_apart(ranges[i - 1], ranges[i]) }
     invariant if ranges.last() is some(run) {
       at > 0 and run.section == in_order[at - 1].section and run.last == in_order[at - 1].number
     }

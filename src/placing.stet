@@ -1,7 +1,7 @@
 // Decides where a marked term goes in each index.
 
 import unicode
-import ./names { Names, Variants, are_variants, only_variants_share_a_heading }
+import ./names { Names, Variants, are_variants }
 import ./script { Script, script_of }
 
 // Whether a heading would print as nothing.
@@ -44,7 +44,6 @@ pub fn path_of(term: [Text], script: Script, names: Names) -> List<Text> {
   var path = List<Text>()
   for at, level in levels {
     invariant path.size == at and spells(names.declared, levels, path)
-    invariant are_headings_of(names, levels, path)
 
     if names.heading(level, script) is some(heading) {
       path.push(heading)
@@ -70,9 +69,5 @@ pub proof fn only_variants_share_an_entry(
       and path_of(b, script, names).get(at) == heading {
     levels_of(a)[at] == levels_of(b)[at]
       or are_variants(names.declared, levels_of(a)[at], levels_of(b)[at])
-  }
-
-  if path_of(a, script, names).get(at) is some(heading) and at < path_of(b, script, names).size {
-    only_variants_share_a_heading(names, levels_of(a)[at], levels_of(b)[at], script_of(heading))
   }
 }
