@@ -11,3 +11,26 @@
 3. **Spellings are kept.** Ignoring an article or a vowel mark for sorting never changes the printed spelling.
 4. **Only declared variants merge.** Two names share an entry only if one declaration lists them both.
 5. **No reference dangles.** Every printed cross-reference leads to a real entry.
+
+## Other rules
+Headings:
+- Spellings match byte for byte. A difference of case, spacing or Unicode form makes a separate entry, which is reported as a look-alike.
+- A term belongs in the index of its main heading's first letter, or of its first digit if it has no letters. Whatever isn't Arabic goes in the English index.
+- In that index, a subheading is printed in the index's script if it has a declared spelling there, and otherwise in its own.
+- In the other index, a term goes only as deep as it's spelled in that script, and its page is listed at that level.
+- A spelling that two declarations share can't be either name's heading, so the next in that script is. An exact repeat of a declaration is ignored.
+- A mark's blank levels are left out. A mark with nothing else has no heading, so its page isn't printed. Both are reported.
+- Two consecutive pages already make a range.
+
+Cross-references:
+- A reference to an entry that has no pages, and only refers on, is printed as a reference to where that leads.
+- A reference is printed in both indexes if all of its source is spelled in both. It points into the other index only if its own has no such entry.
+- A variant gets a "see" entry only if its name is a main entry in this book, and the two don't sort the same. `lists_variants` turns these off, apart from those that the author asks for.
+- A reference between two spellings of one name isn't reported as a circle.
+
+Sorting:
+- Case, invisible characters and most punctuation are ignored. A hyphen or a slash counts as a space, and a comma comes before a space.
+- Numbers come before letters and sort by value, in either script's digits. Latin letters come before Arabic ones, in both indexes.
+- An article is ignored on every word of a heading, so "Ibn al-Haytham" sorts as "Ibn Haytham". An alif with a hamza or a madda doesn't begin "ال".
+- The standard rules don't ignore "Ibn", "Abu" or their Arabic forms, or assimilated articles such as "ash-". A house can add them.
+- Headings that sort the same are ordered by their code points.

@@ -1,3 +1,78 @@
 # Fihris
 
-Builds a scholarly book's Arabic and English indexes, for a typesetting program in Rust.
+Builds a scholarly book's Arabic and English indexes, for a typesetting program in Rust. You pass
+in the marked terms with their pages, the declared variants of names, any cross-references and the
+house's sorting rules. You get back a nested index for each script and a list of problems, and you
+lay out the pages.
+
+## Using it
+
+Build the crate, and run the small caller, which prints a sample book's indexes:
+
+    stet build --lib rust fihris.stet -o dist/rust
+    cargo run --manifest-path hosts/rust/Cargo.toml
+
+In your own program, add `stet_fihris = { path = "dist/rust" }` to the dependencies.
+
+```rust
+use stet_fihris::{build_indexes, stet, Book, CrossReference, HouseRules, Mark, Page, Variants};
+
+fn main() -> Result<(), stet::CallError> {
+    let mark = |term: &str, number| Mark { term: vec![term.into()], page: Page { section: 1, number } };
+    let book = Book {
+        marks: vec![mark("Avicenna", 12), mark("ابن سينا", 13), mark("الفارابي", 40)],
+        // The first spelling in each script is the name's heading there.
+        variants: vec![Variants { spellings: vec!["Ibn Sīnā".into(), "Avicenna".into(), "ابن سينا".into()] }],
+        cross_references: vec![CrossReference { source: vec!["الفارابي".into()], target: vec!["Avicenna".into()] }],
+    };
+
+    let mut rules = HouseRules::standard()?;
+    rules.leading_words.push("ابن".into()); // This house files ابن سينا under س.
+
+    let indexes = build_indexes(&book, &rules)?;
+    for problem in &indexes.problems {
+        eprintln!("{problem}"); // An editor should see these before the book is printed.
+    }
+
+    let ibn_sina = &indexes.english[1]; // It follows "Avicenna, see Ibn Sīnā".
+    assert_eq!((ibn_sina.pages[0].first, ibn_sina.pages[0].last), (12, 13));
+    assert_eq!(indexes.arabic[1].references[0].target.path, ["ابن سينا"]);
+    Ok(())
+}
+```
+
+- A **term** is a main heading followed by any subheadings.
+- A **page** has a section, such as the front matter or a volume, and a number. No range crosses sections.
+- An **entry** has a heading, page ranges, references and subentries. A reference is a "see", a "see
+  also" or the same name's counterpart in the other index, and says which index its target is in.
+- The **house rules** give the articles, leading words and marks to ignore, the letters that sort
+  alike, and word-by-word or letter-by-letter order. See [src/rules.stet](src/rules.stet).
+- A **problem** is a blank heading, a spelling declared for two names, a cross-reference that leads
+  nowhere or in a circle, or headings that sort the same but weren't declared as variants.
+
+[NOTES.md](NOTES.md) has the finer rules. A book with 20,000 names and 300,000 marks takes under
+three seconds. A term with many hundreds of levels can exhaust the stack, and the call then returns an error.
+
+## What's proved
+
+For any book and any house rules, if the call returns its indexes:
+
+- Every marked page appears under its heading, and no range includes a page that wasn't marked for it.
+- Every heading above a page is spelled exactly as it was marked, or as a declared variant. The
+  sorting rules have no effect on that.
+- Two marked spellings share a heading only if one declaration lists both.
+- Every cross-reference leads to an entry in the index that it names, and that entry has pages of
+  its own or in its subentries.
+
+## What's only tested
+
+- Telling which script a spelling is in, and whether a heading is blank. The first three proofs rely on both.
+- That declared variants do merge, which of them is the heading, and how much of a term appears in
+  the other script's index.
+- That each cross-reference is either printed, under the right heading and with the right target, or reported.
+- The order of the entries, that each is printed once, that its ranges are as long as they can be,
+  and the list of problems.
+- That the call ends without a panic, and the Rust caller.
+
+[tests/rules.tests](tests/rules.tests) compares generated books with a plain model, and
+[test/hosts.sh](test/hosts.sh) runs the Rust tests.
