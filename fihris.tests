@@ -246,6 +246,17 @@ test "an author's own reference from a variant is printed once, whatever the hou
   expect indexes.problems.is_empty()
 }
 
+test "an author's reference from a variant of a subheading is printed beside it" {
+  indexes = build(Book {
+    marks: [mark(["logic", "Ibn Sina"], 1)],
+    variants: [ibn_sina],
+    cross_references: [refer(["logic", "Avicenna"], ["logic", "Ibn Sina"])],
+  })
+
+  expect links(indexes.english) == ["logic/Avicenna see english:logic/Ibn Sina"]
+  expect indexes.problems.is_empty()
+}
+
 test "undeclared spellings that sort the same are reported, and not merged" {
   indexes = build(Book {
     marks: [

@@ -74,10 +74,8 @@ fn Resolver.resolve(self, reference: CrossReference) -> List<Link> {
     }
   }
 
-  // Between two spellings of one name, all there is to print is the variant's own entry.
   if source == target and reference.source != reference.target {
-    spelling = reference.source[0]
-    return if spelling == @names.own_heading(spelling) { [] } else { @links_from_variant(spelling) }
+    return @between_spellings(reference)
   }
 
   ends = visited.filter(topic => topic != source and @has_pages(topic))
@@ -87,6 +85,23 @@ fn Resolver.resolve(self, reference: CrossReference) -> List<Link> {
   source
     .filter(place => path_of(reference.source, place.script, @names) == place.path)
     .flat_map(place => @links(place, ends))
+}
+
+// For a reference between two spellings of one term, gives the source's spelling an entry of its
+// own, at the first level where they differ. It needs none if it's the heading there.
+fn Resolver.between_spellings(self, reference: CrossReference) -> List<Link> {
+  claim all_lead_into(result, @real)
+
+  var level = 0
+  while reference.source[level] == reference.target[level] { level += 1 }
+
+  term = reference.source[..level + 1]
+  script = script_of(term[0])
+  var path = path_of(term, script, @names)
+  if path[level] == term[level] { return [] }
+
+  path[level] = term[level]
+  @links(Location { script, path }, @follow(topic_of(term, @names)))
 }
 
 // Sends the reader from each declared variant to its name's entry. A name that isn't in the book
@@ -99,17 +114,11 @@ pub fn Resolver.variant_links(self, collator: Collator) -> List<Link> {
     // A reader who looks for this spelling is at its heading already.
     if collator.key(spelling) == collator.key(@names.own_heading(spelling)) { continue }
 
-    links.append(@links_from_variant(spelling))
+    source = Location { script: script_of(spelling), path: [spelling] }
+    links.append(@links(source, @follow(topic_of(source.path, @names))))
   }
 
   links
-}
-
-fn Resolver.links_from_variant(self, spelling: Text) -> List<Link> {
-  claim all_lead_into(result, @real)
-
-  source = Location { script: script_of(spelling), path: [spelling] }
-  @links(source, @follow(topic_of(source.path, @names)))
 }
 
 // Returns every topic that a reader sent to `start` would visit, stopping at those that have pages.
