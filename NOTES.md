@@ -1,9 +1,7 @@
 # Notes
 
 ## Open questions
-- Should a page that's marked in one script be listed in the other script's index? It is, if the name is declared in both, so that a reader of either index finds every mention.
-- Do two declarations that share a spelling name one person? They're taken not to, since a grandfather and a grandson may both be "Ibn Rushd". The shared spelling merges with neither, and is reported.
-- Who chooses between "see" and "see also"? The library does: "see also" from an entry that has pages, and "see" from one that has none.
+None.
 
 ## Rules that always hold
 1. **No page is lost.** Every marked page appears under its heading.
@@ -16,13 +14,15 @@
 Headings:
 - Spellings match byte for byte. A difference of case, spacing or Unicode form makes a separate entry, which is reported as a look-alike.
 - A term belongs in the index of its main heading's first letter, or of its first digit if it has no letters. Whatever isn't Arabic goes in the English index.
-- In that index, a subheading is printed in the index's script if it has a declared spelling there, and otherwise in its own.
+- A name that's declared in both scripts lists all its pages in both indexes.
+- In a term's own index, a subheading is printed in the index's script if it has a declared spelling there, and otherwise in its own.
 - In the other index, a term goes only as deep as it's spelled in that script, and its page is listed at that level.
-- A spelling that two declarations share can't be either name's heading, so the next in that script is. An exact repeat of a declaration is ignored.
+- A spelling that two names share merges with neither, and is reported. It can't be either name's heading, so the next in that script is. An exact repeat of a declaration is ignored.
 - A mark's blank levels are left out. A mark with nothing else has no heading, so its page isn't printed. Both are reported.
 - Two consecutive pages already make a range.
 
 Cross-references:
+- An entry that has pages, of its own or in its subentries, says "see also". One that has none says "see".
 - A reference to an entry that has no pages, and only refers on, is printed as a reference to where that leads.
 - A reference is printed in both indexes if all of its source is spelled in both. It points into the other index only if its own has no such entry.
 - A variant gets a "see" entry only if its name is a main entry in this book, and the two don't sort the same. `lists_variants` turns these off, apart from those that the author asks for.
