@@ -281,3 +281,50 @@ test "declared variants that sort the same aren't reported" {
   expect lines(indexes.english) == ["al-Razi 1", "Rhazes", "Rhazès"]
   expect indexes.problems.is_empty()
 }
+
+// Marks each heading on a page of its own, and expects them in this order, as they were typed.
+fn expect_order(
+  headings: [Text],
+  problems: [Text] = [],
+  rules: HouseRules = HouseRules.standard(),
+) {
+  marks = List.filled_by(headings.size, at => mark([headings[at]], u32(at + 1)))
+  indexes = build_indexes(Book { marks: marks.reversed() }, rules)
+  expect lines(indexes.english) == marks.map(marked => "{marked.term[0]} {marked.page.number}")
+  expect indexes.problems.map(problem => problem.text()) == problems
+}
+
+test "an apostrophe for an ayn or a hamza doesn't hide the article before it" {
+  apostrophe = each("'", "‘", "’", "`")
+  expect_order(["Aleppo", "Tunis", "al-{apostrophe}Umari", "Zamalek"])
+
+  headings: List<Text> = [
+    "Amarna", "el-’Arish", "Aswan", "Ibn ‘Abbas", "Ibn Anas", "Ibn al-'Arabi", "Ibn Battuta",
+  ]
+  expect_order(headings)
+}
+
+test "what follows an apostrophe inside a word isn't an article" {
+  expect_order(["Ba‘al-Zephon", "Babylon", "Baghdad"])
+}
+
+test "an ayn and an apostrophe make look-alikes, unless they're declared as variants" {
+  expect_order(["Amin", "al-ʿAqqād", "al-‘Aqqad", "Aswan"], problems: [
+    `"al-ʿAqqād" and "al-‘Aqqad" sort the same, but aren't declared as variants`,
+  ])
+
+  book = Book {
+    marks: [mark(["al-ʿAqqād"], 1), mark(["al-‘Aqqad"], 2)],
+    variants: [Variants { spellings: ["al-‘Aqqad", "al-ʿAqqād"] }],
+  }
+
+  indexes = build(book, lists_variants: true)
+  expect lines(indexes.english) == ["al-‘Aqqad 1-2"]
+  expect indexes.problems.is_empty()
+}
+
+test "a house's own article may have an apostrophe" {
+  var rules = HouseRules.standard()
+  rules.articles.push("l'")
+  expect_order(["l'Égypte", "Fayyum", "Luxor", "Minya", "al-'Umari"], rules: rules)
+}
