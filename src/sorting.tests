@@ -87,3 +87,64 @@ test "any heading has a key under any rules" (heading: Text, rules: HouseRules) 
 test "a vowel mark never moves a heading" (before: Text, after: Text) {
   expect ties("{before}\u{64e}{after}", before + after)
 }
+
+// Whatever sorting treats specially, whole and in parts, so that a mark can land inside it.
+const fragments: List<Text> = [
+  "al-",
+  "El‑",
+  "the ",
+  "an ",
+  "a",
+  "l",
+  "Umar",
+  "ال",
+  "ا",
+  "ل",
+  "له",
+  "\u{654}",
+  "\u{304}",
+  "1",
+  " ",
+  "-",
+  ",",
+  "“",
+]
+
+type Fragment = Int where 0 <= it < fragments.size
+
+table Apostrophe | typed: Char {
+  straight       | '\u{27}'
+  opening        | '\u{2018}'
+  closing        | '\u{2019}'
+  backtick       | '\u{60}'
+}
+
+test "a heading sorts the same with apostrophes as with ayns or hamzas" (
+  parts: List<(Fragment?, Apostrophe?)>,
+) {
+  var typed = "", with_ayns = ""
+  for (fragment, apostrophe) in parts {
+    if fragment is some(at) {
+      typed.add(fragments[at])
+      with_ayns.add(fragments[at])
+    }
+
+    if apostrophe is some(kind) {
+      typed.push_char(kind.typed)
+      with_ayns.add("ʿ")
+    }
+  }
+
+  expect ties(typed, with_ayns)
+  expect ties(typed, with_ayns.replace("ʿ", "ʾ"))
+}
+
+test "one ayn or hamza never moves a heading, however it's typed" {
+  collator = Collator(HouseRules.standard())
+  for before in fragments {
+    for after in fragments {
+      expected = collator.key("{before}{after}x")
+      for mark in "ʿʾ'‘’`".chars { expect collator.key("{before}{mark}{after}x") == expected }
+    }
+  }
+}
