@@ -1,7 +1,7 @@
 # Notes
 
 ## Open questions
-None.
+- Should a house's article "l'" also match "l’Égypte", which has another apostrophe? It doesn't, so a house lists each form that its authors type.
 
 ## Rules that always hold
 1. **No page is lost.** Every marked page appears under its heading.
@@ -9,6 +9,7 @@ None.
 3. **Spellings are kept.** Ignoring an article or a vowel mark for sorting never changes the printed spelling.
 4. **Only declared variants merge.** Two names share an entry only if one declaration lists them both.
 5. **No reference dangles.** Every printed cross-reference leads to a real entry.
+6. **An apostrophe sorts as an ayn.** Under the standard rules, typing ʿ or ʾ as an apostrophe (U+0027, U+2018, U+2019 or U+0060) never changes what a heading sorts as, and it's still printed as it was typed.
 
 ## Other rules
 Headings:
@@ -32,5 +33,6 @@ Sorting:
 - Case, invisible characters and most punctuation are ignored. A hyphen or a slash counts as a space, and a comma comes before a space.
 - Numbers come before letters and sort by value, in either script's digits. Latin letters come before Arabic ones, in both indexes.
 - An article is ignored on every word of a heading, so "Ibn al-Haytham" sorts as "Ibn Haytham". An alif with a hamza or a madda doesn't begin "ال".
+- An apostrophe in a house's article or leading word has to be in the heading too, so "l'" leaves "Luxor" under L. One that begins with an apostrophe, such as "'l-", matches nothing, but "l-" does match in "Abu 'l-Fida".
 - The standard rules don't ignore "Ibn", "Abu" or their Arabic forms, or assimilated articles such as "ash-". A house can add them.
 - Headings that sort the same are ordered by their code points.

@@ -10,7 +10,8 @@ pub data HouseRules {
   // Whole words that sorting ignores at the start of a heading, such as "the" or "ابن".
   leading_words: List<Text> = [],
   // Each character here is ignored in sorting. Give an accent as a combining mark: U+0304 makes
-  // "ā" sort as "a", however it was typed.
+  // "ā" sort as "a", however it was typed. An apostrophe still counts in an article or a leading
+  // word, such as "l'".
   ignored_marks: Text = "",
   // Letters that sort as others do, such as 'أ' as "ا".
   sorts_as: Map<Char, Text> = Map(),
@@ -30,13 +31,18 @@ export fn HouseRules.standard() -> HouseRules {
   latin_accents = characters(0x300, 0x36f)
   arabic_vowels = characters(0x64b, 0x65f) + "\u{670}"
   transliterated_ayn_and_hamza = "ʿʾʻʼ"
+  apostrophes = "'‘’`"  // Authors often type these for an ayn or a hamza.
   tatweel = "\u{640}"
 
   HouseRules {
     articles: ["al-", "el-", "ال", "ٱل"],
     article_exceptions: ["الله", "ٱلله"],
     leading_words: ["the", "a", "an"],
-    ignored_marks: latin_accents + arabic_vowels + transliterated_ayn_and_hamza + tatweel,
+    ignored_marks: latin_accents
+      + arabic_vowels
+      + transliterated_ayn_and_hamza
+      + apostrophes
+      + tatweel,
     sorts_as: Map.of_pairs([
       ('آ', "ا"),
       ('أ', "ا"),

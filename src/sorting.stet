@@ -17,6 +17,8 @@ pub type Collator {
   article_exceptions: List<Text>,
   // Each ends with a space.
   leading_words: List<Text>,
+  // The articles and leading words that have an apostrophe, such as "l'".
+  elisions: List<Text>,
   ignored_marks: Set<Char>,
   sorts_as: Map<Char, Text>,
   order: Order,
@@ -24,10 +26,16 @@ pub type Collator {
 
 pub fn Collator.new(rules: HouseRules) -> Collator {
   ignored_marks = Set.of(rules.ignored_marks.char_list().map(c => unicode.fold_char(c)))
+  articles = rules.articles.map(article => simplify(article, ignored_marks))
+  leading_words = rules.leading_words.map(word => simplify("{word} ", ignored_marks))
+  elisions = (articles + leading_words).filter(prefix => prefix.chars.any(is_apostrophe))
   Collator {
-    articles: rules.articles.map(article => simplify(article, ignored_marks)),
-    article_exceptions: rules.article_exceptions.map(word => simplify(word, ignored_marks)),
-    leading_words: rules.leading_words.map(word => simplify("{word} ", ignored_marks)),
+    articles,
+    article_exceptions: rules.article_exceptions.map(
+      word => drop_apostrophes(simplify(word, ignored_marks), ignored_marks, elisions)
+    ),
+    leading_words,
+    elisions,
     ignored_marks,
     sorts_as: Map.of_pairs(
       rules.sorts_as.map((letter, others) => (unicode.fold_char(letter), unicode.fold_full(others)))
@@ -40,20 +48,19 @@ pub fn Collator.new(rules: HouseRules) -> Collator {
 pub fn Collator.rank(self, heading: Str) -> (SortKey, Text) { (@key(heading), heading) }
 
 pub fn Collator.key(self, heading: Str) -> SortKey {
-  simple = simplify(heading, @ignored_marks)
+  simple = drop_apostrophes(simplify(heading, @ignored_marks), @ignored_marks, @elisions)
 
   // Articles go first, or the "أل" of "ألف ليلة" would turn into one.
   @weigh(@replace_letters(@drop_articles(@drop_leading_words(simple))))
 }
 
 // Removes the differences of case, ligatures, spacing, dashes and vowels that would hide an
-// article.
+// article. Apostrophes stay, since one may be part of an article.
 fn simplify(text: Str, ignored_marks: Set<Char>) -> Text {
   var simple = ""
   for c in unicode.fold_full(unicode.nfkd(text)).chars {
-    if unicode.is_default_ignorable(c) or (ignored_marks.has(c) and not is_hamza_mark(c)) {
-      continue
-    }
+    if unicode.is_default_ignorable(c) { continue }
+    if ignored_marks.has(c) and not is_hamza_mark(c) and not is_apostrophe(c) { continue }
 
     if c.is_space() {
       if not simple.is_empty() and not simple.ends_with(" ") { simple.push(' ') }
@@ -72,6 +79,27 @@ fn simplify(text: Str, ignored_marks: Set<Char>) -> Text {
 fn is_hamza_mark(c: Char) -> Bool { c is '\u{653}'..='\u{655}' }
 
 fn is_separator(c: Char) -> Bool { c == ' ' or unicode.is_punctuation_or_symbol(c) }
+
+fn is_apostrophe(c: Char) -> Bool { c is '\'' | '‘' | '’' | '`' }
+
+// Takes out the apostrophes that the house ignores, so that they don't split words. Where a word
+// begins with one of `elisions`, that's kept whole, which tells "l'Égypte" from "Luxor".
+fn drop_apostrophes(text: Str, ignored_marks: Set<Char>, elisions: [Text]) -> Text {
+  if not text.chars.any(is_apostrophe) { return text }
+
+  var kept = "", starts_word = true, elision_end = 0
+  for (at, c) in unicode.char_indices(text) {
+    if starts_word and longest_prefix(text[at..], elisions) is some(size) {
+      elision_end = max(elision_end, at + size)
+    }
+
+    if at >= elision_end and is_apostrophe(c) and ignored_marks.has(c) { continue }
+    kept.push_char(c)
+    starts_word = is_separator(c)
+  }
+
+  kept
+}
 
 // Drops opening punctuation too. A heading's last word always stays.
 fn Collator.drop_leading_words(self, heading: Str) -> Str {

@@ -62,6 +62,33 @@ test "a house's rules match in any case, and its longest article wins" {
   expect ties("No\u{308}ldeke", "Noeldeke", rules)
 }
 
+test "an apostrophe in an article or a leading word has to be in the heading too" {
+  var rules = HouseRules.standard()
+  rules.articles += ["l'", "wa’l-"]
+  rules.leading_words.push("de'")
+
+  expect ties("Description de ‘L'Égypte’", "Description de Egypte", rules)
+  expect ties("l'‘Umari", "Umari", rules)
+  expect ties("al-Milal wa’l-Nihal", "Milal Nihal", rules)
+  expect ties("de' Medici", "Medici", rules)
+  expect ties("Mal'ab", "Malab", rules)
+  expect ascends(["de Gaulle", "Fayyum", "l’Égypte", "Luxor", "Tunis", "Wal-Mart"], rules)
+}
+
+test "an exception may have an apostrophe" {
+  var rules = HouseRules.standard()
+  rules.articles.push("l'")
+  rules.article_exceptions += ["L'Aquila", "El-'Alamein"]
+
+  expect ascends(["Cairo", "El-{each("'", "‘", "ʿ")}Alamein", "Fayyum", "L'Aquila"], rules)
+}
+
+test "an apostrophe that the house doesn't ignore is punctuation" {
+  rules = HouseRules { articles: ["al-", "l'"] }
+  expect ties("d'al-Andalus", "dAndalus", rules)
+  expect ties("l'Orient", "Orient", rules)
+}
+
 test "a house sorts word by word or letter by letter" {
   expect ascends(["Abu Zayd", "Abulafia", "Hasan", "Hasan, Zaki", "Hasan Fathy"])
   expect ties("Qur'an", "Quran")
