@@ -42,6 +42,8 @@ fn faults(indexes: Indexes) -> List<(Size, Fault)> {
   })
 }
 
+fn messages(indexes: Indexes) -> List<Text> { indexes.problems.map(problem => problem.text()) }
+
 const ibn_sina = Variants { spellings: ["Ibn Sina", "Avicenna", "ابن سينا"] }
 const medicine = Variants { spellings: ["medicine", "الطب"] }
 
@@ -291,7 +293,7 @@ fn expect_order(
   marks = List.filled_by(headings.size, at => mark([headings[at]], u32(at + 1)))
   indexes = build_indexes(Book { marks: marks.reversed() }, rules)
   expect lines(indexes.english) == marks.map(marked => "{marked.term[0]} {marked.page.number}")
-  expect indexes.problems.map(problem => problem.text()) == problems
+  expect messages(indexes) == problems
 }
 
 test "an apostrophe for an ayn or a hamza doesn't hide the article before it" {
@@ -327,4 +329,49 @@ test "a house's own article may have an apostrophe" {
   var rules = HouseRules.standard()
   rules.articles.push("l'")
   expect_order(["l'Égypte", "Fayyum", "Luxor", "Minya", "al-'Umari"], rules: rules)
+}
+
+test "a blank spelling is neither a heading nor a variant, and is reported" {
+  var spellings: List<Text> = ["Ibn Sina", "ابن سينا"]
+  spellings.insert(each(0..=2), each("", " ", "\u{a0}\u{200f}"))
+  book = Book {
+    marks: [mark(["Ibn Sina"], 1), mark(["ابن سينا"], 2)],
+    variants: [Variants { spellings }],
+  }
+
+  indexes = build(book, lists_variants: true)
+  expect lines(indexes.english) == ["Ibn Sina 1-2"]
+  expect lines(indexes.arabic) == ["ابن سينا 1-2"]
+  expect links(indexes.english) == ["Ibn Sina counterpart arabic:ابن سينا"]
+  expect links(indexes.arabic) == ["ابن سينا counterpart english:Ibn Sina"]
+  expect messages(indexes) == ["declaration 0 has a blank spelling"]
+}
+
+test "two names don't share a blank spelling, and each is reported once" {
+  book = Book {
+    marks: [mark(["الجاحظ"], 2), mark(["الطبري"], 3)],
+    variants: [Variants { spellings: ["الجاحظ", ""] }, Variants { spellings: ["الطبري", "", " "] }],
+  }
+
+  indexes = build(book, lists_variants: true)
+  expect indexes.english.is_empty()
+  expect lines(indexes.arabic) == ["الجاحظ 2", "الطبري 3"]
+  expect links(indexes.arabic).is_empty()
+  expect messages(indexes)
+    == ["declaration 0 has a blank spelling", "declaration 1 has a blank spelling"]
+}
+
+test "a declaration that differs from another only by a blank spelling is a repeat" {
+  spellings: List<Text> = ["Ibn Sina", "ابن سينا"]
+  book = Book {
+    marks: [mark(["Ibn Sina"], 1)],
+    variants: [Variants { spellings }, Variants { spellings: spellings + [""] }],
+  }
+
+  indexes = build(book, lists_variants: true)
+  expect lines(indexes.english) == ["Ibn Sina 1"]
+  expect lines(indexes.arabic) == ["ابن سينا 1"]
+  expect links(indexes.english) == ["Ibn Sina counterpart arabic:ابن سينا"]
+  expect links(indexes.arabic) == ["ابن سينا counterpart english:Ibn Sina"]
+  expect messages(indexes) == ["declaration 1 has a blank spelling"]
 }
