@@ -1,7 +1,8 @@
 // Builds a book's Arabic and English indexes from its marked terms.
 
+import ./src/blanks { none_blank }
 import ./src/book { Book, Mark }
-import ./src/entries { Entry, Location, Posting, Reference, nest, shows }
+import ./src/entries { Entry, Location, Posting, Reference, has_entry, nest, shows }
 import ./src/names { Names }
 import ./src/pages { Page }
 import ./src/placing { path_of }
@@ -43,6 +44,17 @@ export fn build_indexes(book: Book, rules: HouseRules) -> Indexes {
   claim every script: Script, path: List<Text>, reference: Reference {
     if shows(result.entries(script), path, :reference(reference)) {
       result.has_pages_at(reference.target)
+    }
+  }
+
+  // **No heading is blank,** in an entry or in a reference's target.
+  claim every script: Script, path: List<Text> {
+    if has_entry(result.entries(script), path) { none_blank(path) }
+  }
+
+  claim every script: Script, path: List<Text>, reference: Reference {
+    if shows(result.entries(script), path, :reference(reference)) {
+      none_blank(reference.target.path)
     }
   }
 

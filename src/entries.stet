@@ -55,6 +55,15 @@ spec fn shows_below(entry: Entry, path: [Text], item: Item) -> Bool {
   }
 }
 
+// Whether there's an entry at `path`, even one with nothing under it.
+pub spec fn has_entry(entries: [Entry], path: [Text]) -> Bool {
+  decreases path.size
+
+  path.size > 0 and any entry in entries {
+    entry.heading == path[0] and (path.size == 1 or has_entry(entry.subentries, path[1..]))
+  }
+}
+
 pub spec fn is_posted(postings: [Posting], path: [Text], item: Item) -> Bool {
   any posting in postings { posting.path == path and posting.item == item }
 }

@@ -1,13 +1,8 @@
 // Decides where a marked term goes in each index.
 
-import unicode
+import ./blanks { is_blank }
 import ./names { Names, Variants, are_variants }
 import ./script { Script, script_of }
-
-// Whether a heading would print as nothing.
-fn is_blank(heading: Str) -> Bool {
-  heading.chars.all(c => c.is_space() or unicode.is_default_ignorable(c))
-}
 
 pub fn has_blank(term: [Text]) -> Bool { term.is_empty() or term.any(is_blank) }
 

@@ -194,6 +194,35 @@ test "the order of the input makes no difference" (draft: Draft) {
   expect a.arabic == b.arabic and a.english == b.english
 }
 
+table Blank | typed: Str {
+  empty     | ""
+  spaces    | " \t\u{a0}"
+  invisible | "\u{200f}"
+}
+
+test "blank spellings change nothing, but each declaration that has any is reported" (
+  draft: Draft,
+  blanks: List<(Small, Small, Blank)>,
+) {
+  var book = draft.book(), positions = List<Int>()
+  book.variants.push(Variants { spellings: [] })
+  without = build_indexes(book, HouseRules.standard())
+
+  for (name, place, blank) in blanks {
+    at = Int(name) % book.variants.size
+    edit spellings = book.variants[at].spellings
+    spellings.insert(Int(place) % (spellings.size + 1), blank.typed)
+    positions.push_unique(at)
+  }
+
+  indexes = build_indexes(book, HouseRules.standard())
+  expect indexes.arabic == without.arabic and indexes.english == without.english
+
+  reports = positions.sorted().map(at => "declaration {at} has a blank spelling")
+  expect indexes.problems.map(problem => problem.text())
+    == reports + without.problems.map(problem => problem.text())
+}
+
 test "any book can be indexed under any rules" (book: Book, rules: HouseRules) {
   _ = build_indexes(book, rules)
 }
