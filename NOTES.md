@@ -10,6 +10,7 @@
 4. **Only declared variants merge.** Two names share an entry only if one declaration lists them both.
 5. **No reference dangles.** Every printed cross-reference leads to a real entry.
 6. **An apostrophe sorts as an ayn.** Under the standard rules, typing ʿ or ʾ as an apostrophe (U+0027, U+2018, U+2019 or U+0060) never changes what a heading sorts as, and it's still printed as it was typed.
+7. **No heading is blank.** No entry, and no target of a reference, ever has a blank heading.
 
 ## Other rules
 Headings:
@@ -19,6 +20,8 @@ Headings:
 - In a term's own index, a subheading is printed in the index's script if it has a declared spelling there, and otherwise in its own.
 - In the other index, a term goes only as deep as it's spelled in that script, and its page is listed at that level.
 - A spelling that two names share merges with neither, and is reported. It can't be either name's heading, so the next in that script is. An exact repeat of a declaration is ignored.
+- A spelling or a level is blank if it has only spaces and invisible characters, or nothing.
+- A blank spelling is left out of its declaration, so it's never shared, and doesn't stop a repeat from being exact. Each declaration that has any is reported once, by its position.
 - A mark's blank levels are left out. A mark with nothing else has no heading, so its page isn't printed. Both are reported.
 - Two consecutive pages already make a range.
 

@@ -47,8 +47,10 @@ fn main() -> Result<(), stet::CallError> {
   also" or the same name's counterpart in the other index, and says which index its target is in.
 - The **house rules** give the articles, leading words and marks to ignore, the letters that sort
   alike, and word-by-word or letter-by-letter order. See [src/rules.stet](src/rules.stet).
-- A **problem** is a blank heading, a spelling declared for two names, a cross-reference that leads
-  nowhere or in a circle, or headings that sort the same but weren't declared as variants.
+  The standard rules ignore ʿ and ʾ even when they're typed as apostrophes, so "al-‘Umari" is under U.
+- A **problem** is a blank heading in a mark, a blank spelling in a declaration, a spelling declared
+  for two names, a cross-reference that leads nowhere or in a circle, or headings that sort the same
+  but weren't declared as variants.
 
 [NOTES.md](NOTES.md) has the finer rules. A book with 20,000 names and 300,000 marks takes under
 three seconds. A term with many hundreds of levels can exhaust the stack, and the call then returns an error.
@@ -63,10 +65,13 @@ For any book and any house rules, if the call returns its indexes:
 - Two marked spellings share a heading only if one declaration lists both.
 - Every cross-reference leads to an entry in the index that it names, and that entry has pages of
   its own or in its subentries.
+- No entry, and no target of a reference, has a blank heading at any level.
 
 ## What's only tested
 
-- Telling which script a spelling is in, and whether a heading is blank. The first three proofs rely on both.
+- Telling which script a spelling is in, and whether a heading is blank. The first three proofs
+  rely on both, and the last relies on telling what's blank.
+- That an apostrophe sorts as ʿ does, and that a blank spelling leaves both indexes as they'd be without it.
 - That declared variants do merge, which of them is the heading, and how much of a term appears in
   the other script's index.
 - That each cross-reference is either printed, under the right heading and with the right target, or reported.

@@ -6,8 +6,8 @@ import ./src/entries { Entry, Location, Posting, Reference, has_entry, nest, sho
 import ./src/names { Names }
 import ./src/pages { Page }
 import ./src/placing { path_of }
-import ./src/problems { Problem, ambiguous_spellings, blank_marks, look_alikes }
-import ./src/references { Link, counterparts, is_within, real_entries }
+import ./src/problems { Problem, ambiguous_spellings, blank_marks, blank_spellings, look_alikes }
+import ./src/references { Link, counterparts, is_within, no_blank_source, real_entries }
 import ./src/resolver { Resolver }
 import ./src/rules { HouseRules }
 import ./src/script { Script }
@@ -70,6 +70,7 @@ export fn build_indexes(book: Book, rules: HouseRules) -> Indexes {
   arabic = build_index(:arabic, book.marks, links, names, collator)
   english = build_index(:english, book.marks, links, names, collator)
   problems = blank_marks(book.marks)
+    + blank_spellings(book.variants)
     + ambiguous_spellings(names)
     + broken_references
     + look_alikes(arabic, :arabic, names, collator)
@@ -106,6 +107,10 @@ fn build_index(
     if shows(result, path, :reference(reference)) {
       any link in links { link.reference == reference }
     }
+  }
+
+  claim every path: List<Text> {
+    if no_blank_source(links) and has_entry(result, path) { none_blank(path) }
   }
 
   pages =

@@ -1,5 +1,6 @@
 // Nests the contents of one index under its headings.
 
+import ./blanks { is_blank, none_blank }
 import ./pages { Page, PageRange, covers, join_runs }
 import ./script { Script }
 import ./sorting { Collator }
@@ -68,10 +69,18 @@ pub spec fn is_posted(postings: [Posting], path: [Text], item: Item) -> Bool {
   any posting in postings { posting.path == path and posting.item == item }
 }
 
+spec fn no_blank_path(postings: [Posting]) -> Bool {
+  every posting in postings { none_blank(posting.path) }
+}
+
 // Returns an entry for each heading that begins a path.
 pub fn nest(postings: [Posting], collator: Collator) -> List<Entry> {
   claim every path: List<Text>, item: Item {
     shows(result, path, item) == (path.size > 0 and is_posted(postings, path, item))
+  }
+
+  claim every path: List<Text> {
+    if no_blank_path(postings) and has_entry(result, path) { none_blank(path) }
   }
 
   groups = split_by_heading(postings)
@@ -129,6 +138,8 @@ fn in_house_order(take entries: List<Entry>, collator: Collator) -> List<Entry> 
     shows(result, path, item) == shows(old entries, path, item)
   }
 
+  claim every entry in result { (old entries).has(entry) }
+
   entries.sorted_by(entry => collator.rank(entry.heading))
 }
 
@@ -139,6 +150,10 @@ fn split_by_heading(postings: [Posting]) -> Map<Text, List<Posting>> {
       is_posted(postings, path, item)
         == (result.get(path[0]) is some(below) and is_posted(below, path[1..], item))
     }
+  }
+
+  claim if no_blank_path(postings) {
+    every heading, below in result { not is_blank(heading) and no_blank_path(below) }
   }
 
   var groups = Map<Text, List<Posting>>()

@@ -1,9 +1,11 @@
 // Finds the heading that a spelling is indexed under.
 
+import ./blanks { is_blank, none_blank }
 import ./script { Script, script_of }
 
 // The spellings of one name. The first in Arabic is its heading in the Arabic index, and the first
-// of the others is its heading in the English one. A marked term has to match one exactly.
+// of the others is its heading in the English one. A marked term has to match one exactly. A
+// blank one is left out.
 pub data Variants { spellings: List<Text> }
 
 // Whether one declaration lists both spellings.
@@ -13,18 +15,28 @@ pub spec fn are_variants(declared: [Variants], a: Text, b: Text) -> Bool {
 
 // The declared variants, arranged for looking a spelling up.
 pub type Names {
+  // Without their blank spellings.
   pub readonly declared: List<Variants>,
   // For each spelling, the position of the first declaration that lists it.
   owners: Map<Text, Size>,
   // The spellings that two different declarations list. These merge with nothing.
   pub readonly ambiguous: Set<Text>,
 }
+  claim every name in @declared { none_blank(name.spellings) }
   claim every spelling, owner in @owners {
     owner < @declared.size and @declared[owner].spellings.has(spelling)
   }
 
-pub fn Names.new(declared: [Variants]) -> Names {
-  claim result.declared == declared
+pub fn Names.new(variants: [Variants]) -> Names {
+  claim result.declared.size == variants.size
+  claim every at in 0..variants.size {
+    result.declared[at].spellings
+      == variants[at].spellings.filter(spelling => not is_blank(spelling))
+  }
+
+  declared = variants.map(name => Variants {
+    spellings: name.spellings.filter(spelling => not is_blank(spelling)),
+  })
 
   var owners = Map<Text, Size>(), ambiguous = Set<Text>()
   for at, name in declared {
@@ -50,6 +62,7 @@ pub fn Names.heading(self, spelling: Text, script: Script) -> Text? {
 
   claim if result is some(heading) { script_of(heading) == script }
   claim if script_of(spelling) == script { result is not none }
+  claim if result is some(heading) and not is_blank(spelling) { not is_blank(heading) }
 
   owner = @owner(spelling) else return if script_of(spelling) == script { spelling } else { none }
   @declared[owner].spellings.first_where(

@@ -1,6 +1,6 @@
 // Decides where a marked term goes in each index.
 
-import ./blanks { is_blank }
+import ./blanks { is_blank, none_blank }
 import ./names { Names, Variants, are_variants }
 import ./script { Script, script_of }
 
@@ -33,6 +33,9 @@ pub fn path_of(term: [Text], script: Script, names: Names) -> List<Text> {
   claim if levels_of(term).first() is some(main) and script_of(main) == script {
     result.size == levels_of(term).size
   }
+
+  // **No heading is blank.**
+  claim none_blank(result)
 
   levels = levels_of(term)
   is_home = levels.first() is some(main) and script_of(main) == script

@@ -1,8 +1,9 @@
 // What an editor should look at before the indexes are printed.
 
+import ./blanks { is_blank }
 import ./book { CrossReference, Mark }
 import ./entries { Entry, Location }
-import ./names { Names }
+import ./names { Names, Variants }
 import ./placing { has_blank }
 import ./script { Script }
 import ./sorting { Collator }
@@ -12,6 +13,8 @@ import ./sorting { Collator }
 pub type Problem =
   // This mark's term is empty or has a blank level. Its page is listed under any other levels.
   | blank_mark(Size)
+  // This declaration of variants has one or more blank spellings, which are left out.
+  | blank_spelling(Size)
   // Two different names were declared with this spelling, so it's merged with neither.
   | ambiguous_spelling(Text)
   // This cross-reference isn't printed.
@@ -38,6 +41,7 @@ pub Problem is Shown {
   fn text(self) -> Text {
     match self {
       :blank_mark(at) => "mark {at} has a blank heading"
+      :blank_spelling(at) => "declaration {at} has a blank spelling"
       :ambiguous_spelling(spelling) => "\"{spelling}\" is declared for more than one name"
       :broken_reference(_, reference, fault) => {
         (source, target) = (reference.source.join(": "), reference.target.join(": "))
@@ -55,6 +59,15 @@ pub fn blank_marks(marks: [Mark]) -> List<Problem> {
   var problems = List<Problem>()
   for at, mark in marks {
     if has_blank(mark.term) { problems.push(:blank_mark(at)) }
+  }
+
+  problems
+}
+
+pub fn blank_spellings(variants: [Variants]) -> List<Problem> {
+  var problems = List<Problem>()
+  for at, name in variants {
+    if name.spellings.any(is_blank) { problems.push(:blank_spelling(at)) }
   }
 
   problems

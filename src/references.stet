@@ -1,5 +1,6 @@
 // Works out which cross-references to print.
 
+import ./blanks { none_blank }
 import ./book { Mark }
 import ./entries { Location, Reference }
 import ./names { Names }
@@ -18,6 +19,10 @@ pub spec fn all_lead_into(links: [Link], real: Set<Location>) -> Bool {
   every link in links { real.has(link.reference.target) }
 }
 
+pub spec fn no_blank_source(links: [Link]) -> Bool {
+  every link in links { none_blank(link.source.path) }
+}
+
 // Returns the entries that a reference may lead to, which have pages of their own or below them.
 pub fn real_entries(marks: [Mark], names: Names) -> Set<Location> {
   claim every location in result {
@@ -25,6 +30,8 @@ pub fn real_entries(marks: [Mark], names: Names) -> Set<Location> {
       is_within(path_of(mark.term, location.script, names), location.path)
     }
   }
+
+  claim every location in result { none_blank(location.path) }
 
   var real = Set<Location>()
   for mark in marks {
@@ -40,6 +47,7 @@ pub fn real_entries(marks: [Mark], names: Names) -> Set<Location> {
 // Links each main entry to the same name in the other index.
 pub fn counterparts(real: Set<Location>, names: Names) -> List<Link> {
   claim all_lead_into(result, real)
+  claim every link in result { real.has(link.source) }
 
   real.keys().filter_map(source => counterpart(source, real, names))
 }

@@ -1,12 +1,13 @@
 // Follows the author's cross-references to the entries that have the pages.
 
 import graph
+import ./blanks { none_blank }
 import ./book { CrossReference }
 import ./entries { Location, Reference, ReferenceKind }
 import ./names { Names }
 import ./placing { has_blank, path_of }
 import ./problems { Fault, Problem }
-import ./references { Link, all_lead_into }
+import ./references { Link, all_lead_into, no_blank_source }
 import ./script { Script, script_of }
 import ./sorting { Collator }
 
@@ -48,6 +49,7 @@ pub fn Resolver.new(references: [CrossReference], real: Set<Location>, names: Na
 // Returns what to print, and a problem for each reference that can't be printed.
 pub fn Resolver.resolve_all(self, references: [CrossReference]) -> (List<Link>, List<Problem>) {
   claim all_lead_into(result.0, @real)
+  claim no_blank_source(result.0)
 
   var links = List<Link>(), problems = List<Problem>()
   for position, reference in references {
@@ -60,7 +62,7 @@ pub fn Resolver.resolve_all(self, references: [CrossReference]) -> (List<Link>, 
 }
 
 fn Resolver.resolve(self, reference: CrossReference) -> List<Link> {
-  claim if succeeds { all_lead_into(result, @real) }
+  claim if succeeds { all_lead_into(result, @real) and no_blank_source(result) }
 
   if has_blank(reference.source) or has_blank(reference.target) { fail Fault.blank }
 
@@ -91,6 +93,7 @@ fn Resolver.resolve(self, reference: CrossReference) -> List<Link> {
 // own, at the first level where they differ. It needs none if it's the heading there.
 fn Resolver.between_spellings(self, reference: CrossReference) -> List<Link> {
   claim all_lead_into(result, @real)
+  claim if none_blank(reference.source) { no_blank_source(result) }
 
   var level = 0
   while reference.source[level] == reference.target[level] { level += 1 }
@@ -108,6 +111,7 @@ fn Resolver.between_spellings(self, reference: CrossReference) -> List<Link> {
 // gets nothing, so a press can pass one list of names for all its books.
 pub fn Resolver.variant_links(self, collator: Collator) -> List<Link> {
   claim all_lead_into(result, @real)
+  claim no_blank_source(result)
 
   var links = List<Link>()
   for spelling in @names.declared.flat_map(name => name.spellings) {
@@ -134,6 +138,7 @@ fn Resolver.has_pages(self, topic: Topic) -> Bool { topic.any(place => @real.has
 // no such entry in its own.
 fn Resolver.links(self, source: Location, topics: [Topic]) -> List<Link> {
   claim all_lead_into(result, @real)
+  claim every link in result { link.source == source }
 
   kind: ReferenceKind = if @real.has(source) { :see_also } else { :see }
   topics.filter_map(topic => {

@@ -38,6 +38,16 @@ fn a_problem_can_be_matched_or_printed() {
 }
 
 #[test]
+fn a_blank_spelling_is_left_out_and_reported() {
+    let mut book = Book::with_defaults(vec![mark(&["Ibn Sina"], 1, 1), mark(&["ابن سينا"], 1, 2)]);
+    book.variants.push(Variants { spellings: strings(&["", "Ibn Sina", "ابن سينا"]) });
+
+    let indexes = build(&book);
+    assert_eq!(ENGLISH.lines(&indexes.english), ["Ibn Sina (ابن سينا), 1:1–2"]);
+    assert_eq!(indexes.problems, [Problem::BlankSpelling(0)]);
+}
+
+#[test]
 fn a_reference_crosses_scripts_or_is_reported() {
     let mut book = Book::with_defaults(vec![mark(&["بغداد"], 1, 8), mark(&["Basra"], 1, 9)]);
     book.cross_references = vec![
