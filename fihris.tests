@@ -271,7 +271,7 @@ test "undeclared spellings that sort the same are reported, and not merged" {
   })
 
   expect lines(indexes.arabic) == ["عمر 1", "عُمَر 2"]
-  expect indexes.problems.map(problem => problem.text()) == [
+  expect messages(indexes) == [
     `"عمر" and "عُمَر" sort the same, but aren't declared as variants`,
     `"Cairo: Azhar" and "Cairo: al-Azhar" sort the same, but aren't declared as variants`,
   ]

@@ -86,6 +86,7 @@ pub fn nest(postings: [Posting], collator: Collator) -> List<Entry> {
   groups = split_by_heading(postings)
   var entries = List<Entry>()
   for heading, below in groups {
+    // No heading is skipped, which is why no page is lost.
     invariant every done, _ in groups {
       _rest.has(done) or any entry in entries { entry.heading == done }
     }
