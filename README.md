@@ -53,7 +53,8 @@ fn main() -> Result<(), stet::CallError> {
   but weren't declared as variants.
 
 [NOTES.md](NOTES.md) has the finer rules. A book with 20,000 names and 300,000 marks takes under
-three seconds. A term with many hundreds of levels can exhaust the stack, and the call then returns an error.
+three seconds. An entry can be at most 128 levels deep. If a mark, or the source of a printed
+cross-reference, has more, the call returns an error (`AnswerLost`) and no indexes.
 
 ## What's proved
 

@@ -1,5 +1,5 @@
-use stet_fihris::{build_indexes, Book, HouseRules, Variants};
-use typesetter::{mark, refer, strings};
+use stet_fihris::{build_indexes, stet, Book, HouseRules, Variants};
+use typesetter::{mark, refer, strings, ENGLISH};
 
 /// About the size of a biographical dictionary in fifty volumes.
 #[test]
@@ -28,5 +28,33 @@ fn twenty_thousand_names_with_300_000_marks() {
         let runs: Vec<_> = entry.pages.iter().map(|run| (run.first, run.last)).collect();
         assert_eq!(runs, [(2, 16)]);
         assert_eq!(entry.references.len(), 2);
+    }
+}
+
+/// The crate's bindings set this limit, so a new version of Stet could move it. README.md gives it.
+const MAX_LEVELS: usize = 128;
+
+/// One book marks a term of that many levels, and the other refers on from it.
+fn deep_books(levels: usize) -> [Book; 2] {
+    let term = vec!["gates"; levels];
+    let mut referring = Book::with_defaults(vec![mark(&["Cairo"], 1, 1)]);
+    referring.cross_references.push(refer(&term, &["Cairo"]));
+    [Book::with_defaults(vec![mark(&term, 1, 1)]), referring]
+}
+
+#[test]
+fn a_term_may_have_128_levels() {
+    for (book, ending) in deep_books(MAX_LEVELS).iter().zip([", 1:1", ". See Cairo"]) {
+        let indexes = build_indexes(book, &HouseRules::standard().unwrap()).unwrap();
+        let deepest = format!("{}gates{ending}", "  ".repeat(MAX_LEVELS - 1));
+        assert_eq!(ENGLISH.lines(&indexes.english).last(), Some(&deepest));
+    }
+}
+
+#[test]
+fn one_more_level_is_an_error() {
+    for book in deep_books(MAX_LEVELS + 1) {
+        let error = build_indexes(&book, &HouseRules::standard().unwrap()).unwrap_err();
+        assert_eq!(error.kind, stet::ErrorKind::AnswerLost);
     }
 }
