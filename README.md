@@ -67,6 +67,8 @@ For any book and any house rules, if the call returns its indexes:
 - Every cross-reference leads to an entry in the index that it names, and that entry has pages of
   its own or in its subentries.
 - No entry, and no target of a reference, has a blank heading at any level.
+- At every level, no heading is printed twice, and the entries are in the order of what their headings
+  sort as. Those that sort the same are in the order of their code points.
 
 ## What's only tested
 
@@ -76,8 +78,8 @@ For any book and any house rules, if the call returns its indexes:
 - That declared variants do merge, which of them is the heading, and how much of a term appears in
   the other script's index.
 - That each cross-reference is either printed, under the right heading and with the right target, or reported.
-- The order of the entries, that each is printed once, that its ranges are as long as they can be,
-  and the list of problems.
+- Working out what a heading sorts as, which the proof of the order relies on.
+- That an entry's ranges are as long as they can be, and the list of problems.
 - That the call ends without a panic, and the Rust caller.
 
 [tests/rules.tests](tests/rules.tests) compares generated books with a plain model, and

@@ -2,7 +2,7 @@
 
 import ./src/blanks { none_blank }
 import ./src/book { Book, Mark }
-import ./src/entries { Entry, Location, Posting, Reference, has_entry, nest, shows }
+import ./src/entries { Entry, Location, Posting, Reference, has_entry, nest, precedes, shows }
 import ./src/names { Names }
 import ./src/pages { Page }
 import ./src/placing { path_of }
@@ -58,6 +58,11 @@ export fn build_indexes(book: Book, rules: HouseRules) -> Indexes {
     }
   }
 
+  // **Entries are in order,** at every level. It's strict, so no heading is printed twice.
+  claim every script: Script, parent: List<Text>, a: Text, b: Text {
+    if precedes(result.entries(script), parent, a, b) { Collator(rules).puts_before(a, b) }
+  }
+
   names = Names(book.variants)
   collator = Collator(rules)
   real = real_entries(book.marks, names)
@@ -111,6 +116,10 @@ fn build_index(
 
   claim every path: List<Text> {
     if no_blank_source(links) and has_entry(result, path) { none_blank(path) }
+  }
+
+  claim every parent: List<Text>, a: Text, b: Text {
+    if precedes(result, parent, a, b) { collator.puts_before(a, b) }
   }
 
   pages =

@@ -65,6 +65,22 @@ pub spec fn has_entry(entries: [Entry], path: [Text]) -> Bool {
   }
 }
 
+// Whether `a` is printed before `b`, among the subentries of `parent`. If that's empty, they're
+// main entries.
+pub spec fn precedes(entries: [Entry], parent: [Text], a: Text, b: Text) -> Bool {
+  decreases parent.size
+
+  if parent.size == 0 {
+    return any later in 0..entries.size {
+      entries[later].heading == b and any earlier in 0..later { entries[earlier].heading == a }
+    }
+  }
+
+  any entry in entries {
+    entry.heading == parent[0] and precedes(entry.subentries, parent[1..], a, b)
+  }
+}
+
 pub spec fn is_posted(postings: [Posting], path: [Text], item: Item) -> Bool {
   any posting in postings { posting.path == path and posting.item == item }
 }
@@ -83,6 +99,10 @@ pub fn nest(postings: [Posting], collator: Collator) -> List<Entry> {
     if no_blank_path(postings) and has_entry(result, path) { none_blank(path) }
   }
 
+  claim every parent: List<Text>, a: Text, b: Text {
+    if precedes(result, parent, a, b) { collator.puts_before(a, b) }
+  }
+
   groups = split_by_heading(postings)
   var entries = List<Entry>()
   for heading, below in groups {
@@ -93,6 +113,14 @@ pub fn nest(postings: [Posting], collator: Collator) -> List<Entry> {
 
     invariant every entry in entries {
       groups.has(entry.heading) and holds_exactly(entry, groups[entry.heading])
+    }
+
+    invariant every entry in entries { not _rest.has(entry.heading) }
+    invariant headings_differ(entries)
+    invariant every entry in entries {
+      every parent: List<Text>, a: Text, b: Text {
+        if precedes(entry.subentries, parent, a, b) { collator.puts_before(a, b) }
+      }
     }
 
     pages = own_pages(below)
@@ -109,6 +137,12 @@ pub fn nest(postings: [Posting], collator: Collator) -> List<Entry> {
 spec fn holds_exactly(entry: Entry, postings: [Posting]) -> Bool {
   every path: List<Text>, item: Item {
     shows_below(entry, path, item) == is_posted(postings, path, item)
+  }
+}
+
+spec fn headings_differ(entries: [Entry]) -> Bool {
+  every later in 0..entries.size {
+    every earlier in 0..later { entries[earlier].heading != entries[later].heading }
   }
 }
 
@@ -140,6 +174,9 @@ fn in_house_order(take entries: List<Entry>, collator: Collator) -> List<Entry> 
   }
 
   claim every entry in result { (old entries).has(entry) }
+  claim every a: Text, b: Text {
+    if headings_differ(old entries) and precedes(result, [], a, b) { collator.puts_before(a, b) }
+  }
 
   entries.sorted_by(entry => collator.rank(entry.heading))
 }

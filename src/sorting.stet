@@ -44,6 +44,11 @@ pub fn Collator.new(rules: HouseRules) -> Collator {
   }
 }
 
+// Whether `a` has the lower key, or the same key and the lower spelling.
+pub spec fn Collator.puts_before(self, a: Text, b: Text) -> Bool {
+  a != b and if @key(a) returns first and @key(b) returns second { (first, a) < (second, b) }
+}
+
 // Ties go by spelling, so that the order of the input makes no difference.
 pub fn Collator.rank(self, heading: Str) -> (SortKey, Text) { (@key(heading), heading) }
 
