@@ -61,6 +61,7 @@ cross-reference, has more, the call returns an error (`AnswerLost`) and no index
 For any book and any house rules, if the call returns its indexes:
 
 - Every marked page appears under its heading, and no range includes a page that wasn't marked for it.
+- An entry's ranges are in order, and no two of them overlap or could be printed as one.
 - Every heading above a page is spelled exactly as it was marked, or as a declared variant. The
   sorting rules have no effect on that.
 - Two marked spellings share a heading only if one declaration lists both.
@@ -79,7 +80,7 @@ For any book and any house rules, if the call returns its indexes:
   the other script's index.
 - That each cross-reference is either printed, under the right heading and with the right target, or reported.
 - Working out what a heading sorts as, which the proof of the order relies on.
-- That an entry's ranges are as long as they can be, and the list of problems.
+- The list of problems.
 - That the call ends without a panic, and the Rust caller.
 
 [tests/rules.tests](tests/rules.tests) compares generated books with a plain model, and

@@ -2,7 +2,9 @@
 
 import ./src/blanks { none_blank }
 import ./src/book { Book, Mark }
-import ./src/entries { Entry, Location, Posting, Reference, has_entry, nest, precedes, shows }
+import ./src/entries {
+  Entry, Location, Posting, Reference, has_entry, nest, precedes, runs_are_joined, shows,
+}
 import ./src/names { Names }
 import ./src/pages { Page }
 import ./src/placing { path_of }
@@ -63,6 +65,9 @@ export fn build_indexes(book: Book, rules: HouseRules) -> Indexes {
     if precedes(result.entries(script), parent, a, b) { Collator(rules).puts_before(a, b) }
   }
 
+  // **Runs are joined.**
+  claim runs_are_joined(result.arabic) and runs_are_joined(result.english)
+
   names = Names(book.variants)
   collator = Collator(rules)
   real = real_entries(book.marks, names)
@@ -121,6 +126,8 @@ fn build_index(
   claim every parent: List<Text>, a: Text, b: Text {
     if precedes(result, parent, a, b) { collator.puts_before(a, b) }
   }
+
+  claim runs_are_joined(result)
 
   pages =
     marks.map(mark => Posting { path: path_of(mark.term, script, names), item: :page(mark.page) })

@@ -1,7 +1,7 @@
 // Nests the contents of one index under its headings.
 
 import ./blanks { is_blank, none_blank }
-import ./pages { Page, PageRange, covers, join_runs }
+import ./pages { Page, PageRange, all_apart, covers, join_runs }
 import ./script { Script }
 import ./sorting { Collator }
 
@@ -81,6 +81,11 @@ pub spec fn precedes(entries: [Entry], parent: [Text], a: Text, b: Text) -> Bool
   }
 }
 
+// Whether the ranges of each entry and subentry are in order, and as long as they can be.
+pub spec fn runs_are_joined(entries: [Entry]) -> Bool {
+  every entry in entries { all_apart(entry.pages) and runs_are_joined(entry.subentries) }
+}
+
 pub spec fn is_posted(postings: [Posting], path: [Text], item: Item) -> Bool {
   any posting in postings { posting.path == path and posting.item == item }
 }
@@ -102,6 +107,8 @@ pub fn nest(postings: [Posting], collator: Collator) -> List<Entry> {
   claim every parent: List<Text>, a: Text, b: Text {
     if precedes(result, parent, a, b) { collator.puts_before(a, b) }
   }
+
+  claim runs_are_joined(result)
 
   groups = split_by_heading(postings)
   var entries = List<Entry>()

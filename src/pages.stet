@@ -24,10 +24,14 @@ spec fn is_apart(a: PageRange, b: PageRange) -> Bool {
   a.section < b.section or (a.section == b.section and a.last + 1 < b.first)
 }
 
+pub spec fn all_apart(ranges: [PageRange]) -> Bool {
+  every at in 1..ranges.size { is_apart(ranges[at - 1], ranges[at]) }
+}
+
 // Returns the longest runs in `pages`, which may be in any order and may repeat.
 pub fn join_runs(pages: [Page]) -> List<PageRange> {
   claim every page: Page { covers(result, page) == pages.has(page) }
-  claim every at in 1..result.size { is_apart(result[at - 1], result[at]) }
+  claim all_apart(result)
 
   in_order = pages.sorted_by(page => (page.section, page.number))
   var ranges = List<PageRange>()
