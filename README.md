@@ -62,8 +62,9 @@ For any book and any house rules, if the call returns its indexes:
 
 - Every marked page appears under its heading, and no range includes a page that wasn't marked for it.
 - An entry's ranges are in order, and no two of them overlap or could be printed as one.
-- Every heading above a page is spelled exactly as it was marked, or as a declared variant. The
-  sorting rules have no effect on that.
+- Every heading above a page is spelled exactly as it was marked, or as a declared variant. Any
+  other entry is spelled as in a cross-reference's source, or as in a declaration. The sorting rules
+  can't change a spelling.
 - Two marked spellings share a heading only if one declaration lists both.
 - Every cross-reference leads to an entry in the index that it names, and that entry has pages of
   its own or in its subentries.

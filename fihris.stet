@@ -3,13 +3,13 @@
 import ./src/blanks { none_blank }
 import ./src/book { Book, Mark }
 import ./src/entries {
-  Entry, Location, Posting, Reference, has_entry, nest, precedes, runs_are_joined, shows,
+  Entry, Location, Posting, Reference, has_entry, is_within, nest, precedes, runs_are_joined, shows,
 }
-import ./src/names { Names }
+import ./src/names { Names, are_variants, is_declared }
 import ./src/pages { Page }
-import ./src/placing { path_of }
+import ./src/placing { levels_of, path_of, spells }
 import ./src/problems { Problem, ambiguous_spellings, blank_marks, blank_spellings, look_alikes }
-import ./src/references { Link, counterparts, is_within, no_blank_source, real_entries }
+import ./src/references { Link, counterparts, no_blank_source, real_entries }
 import ./src/resolver { Resolver }
 import ./src/rules { HouseRules }
 import ./src/script { Script }
@@ -32,6 +32,20 @@ spec fn Indexes.has_pages_at(self, location: Location) -> Bool {
   }
 }
 
+// Whether `path` begins a marked term or a reference's source, as that was typed or in declared
+// variants, or else is a declared spelling.
+spec fn is_spelled_in(book: Book, path: [Text]) -> Bool {
+  book.marks.any(mark => spells(book.variants, levels_of(mark.term), path))
+    or book.cross_references.any(reference => spells(book.variants, reference.source, path))
+    or is_declared(book.variants, path)
+}
+
+proof fn parent_is_spelled_in(book: Book, path: [Text]) {
+  claim every parent: List<Text> {
+    if is_spelled_in(book, path) and is_within(path, parent) { is_spelled_in(book, parent) }
+  }
+}
+
 // Builds both indexes. Whatever is wrong with the book is listed in the result's `problems`.
 export fn build_indexes(book: Book, rules: HouseRules) -> Indexes {
   // **No page is lost. No page is invented.** The rules have no say in either.
@@ -47,6 +61,11 @@ export fn build_indexes(book: Book, rules: HouseRules) -> Indexes {
     if shows(result.entries(script), path, :reference(reference)) {
       result.has_pages_at(reference.target)
     }
+  }
+
+  // **Spellings are kept,** also in an entry that only refers on. The rules have no say in that.
+  claim every script: Script, path: List<Text> {
+    if has_entry(result.entries(script), path) { is_spelled_in(book, path) }
   }
 
   // **No heading is blank,** in an entry or in a reference's target.
@@ -76,6 +95,26 @@ export fn build_indexes(book: Book, rules: HouseRules) -> Indexes {
   (requested, broken_references) = resolver.resolve_all(book.cross_references)
   var links = requested + counterparts(real, names)
   if rules.lists_variants { links += resolver.variant_links(collator) }
+
+  // Leaving the blank spellings out makes no new variants.
+  prove every levels: List<Text>, path: List<Text> {
+    if spells(names.declared, levels, path) { spells(book.variants, levels, path) }
+  }
+
+  // Each entry is above a page or a link, and both are spelled as the book has them.
+  prove every script: Script, path: List<Text> {
+    if any mark in book.marks { is_within(path_of(mark.term, script, names), path) } {
+      is_spelled_in(book, path)
+    }
+  }
+
+  prove every link in links {
+    every path: List<Text> {
+      if is_within(link.source.path, path) { is_spelled_in(book, path) }
+    }
+  } by {
+    parent_is_spelled_in(book, link.source.path)
+  }
 
   arabic = build_index(:arabic, book.marks, links, names, collator)
   english = build_index(:english, book.marks, links, names, collator)
@@ -120,7 +159,10 @@ fn build_index(
   }
 
   claim every path: List<Text> {
-    if no_blank_source(links) and has_entry(result, path) { none_blank(path) }
+    if has_entry(result, path) {
+      (any mark in marks { is_within(path_of(mark.term, script, names), path) })
+        or any link in links { is_within(link.source.path, path) }
+    }
   }
 
   claim every parent: List<Text>, a: Text, b: Text {

@@ -1,6 +1,5 @@
 // Nests the contents of one index under its headings.
 
-import ./blanks { is_blank, none_blank }
 import ./pages { Page, PageRange, all_apart, covers, join_runs }
 import ./script { Script }
 import ./sorting { Collator }
@@ -90,8 +89,13 @@ pub spec fn is_posted(postings: [Posting], path: [Text], item: Item) -> Bool {
   any posting in postings { posting.path == path and posting.item == item }
 }
 
-spec fn no_blank_path(postings: [Posting]) -> Bool {
-  every posting in postings { none_blank(posting.path) }
+// Whether `path` is the entry at `parent`, or a subentry of it at any depth.
+pub spec fn is_within(path: [Text], parent: [Text]) -> Bool {
+  0 < parent.size <= path.size and path[..parent.size] == parent
+}
+
+pub spec fn is_posted_within(postings: [Posting], parent: [Text]) -> Bool {
+  any posting in postings { is_within(posting.path, parent) }
 }
 
 // Returns an entry for each heading that begins a path.
@@ -101,7 +105,7 @@ pub fn nest(postings: [Posting], collator: Collator) -> List<Entry> {
   }
 
   claim every path: List<Text> {
-    if no_blank_path(postings) and has_entry(result, path) { none_blank(path) }
+    if has_entry(result, path) { is_posted_within(postings, path) }
   }
 
   claim every parent: List<Text>, a: Text, b: Text {
@@ -197,8 +201,12 @@ fn split_by_heading(postings: [Posting]) -> Map<Text, List<Posting>> {
     }
   }
 
-  claim if no_blank_path(postings) {
-    every heading, below in result { not is_blank(heading) and no_blank_path(below) }
+  claim every path: List<Text> {
+    if path.size > 0
+        and result.get(path[0]) is some(below)
+        and (path.size == 1 or is_posted_within(below, path[1..])) {
+      is_posted_within(postings, path)
+    }
   }
 
   var groups = Map<Text, List<Posting>>()

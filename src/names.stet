@@ -13,6 +13,11 @@ pub spec fn are_variants(declared: [Variants], a: Text, b: Text) -> Bool {
   any name in declared { name.spellings.has(a) and name.spellings.has(b) }
 }
 
+// Whether `path` is just a main heading, which is one of the declared spellings.
+pub spec fn is_declared(declared: [Variants], path: [Text]) -> Bool {
+  path.size == 1 and any name in declared { name.spellings.has(path[0]) }
+}
+
 // The declared variants, arranged for looking a spelling up.
 pub type Names {
   // Without their blank spellings.

@@ -2,18 +2,13 @@
 
 import ./blanks { none_blank }
 import ./book { Mark }
-import ./entries { Location, Reference }
+import ./entries { Location, Reference, is_within }
 import ./names { Names }
 import ./placing { path_of }
 import ./script { Script }
 
 // A reference, and the entry that it's printed under.
 pub data Link { source: Location, reference: Reference }
-
-// Whether `path` is the entry at `parent`, or a subentry of it at any depth.
-pub spec fn is_within(path: [Text], parent: [Text]) -> Bool {
-  0 < parent.size <= path.size and path[..parent.size] == parent
-}
 
 pub spec fn all_lead_into(links: [Link], real: Set<Location>) -> Bool {
   every link in links { real.has(link.reference.target) }

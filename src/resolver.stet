@@ -4,8 +4,8 @@ import graph
 import ./blanks { none_blank }
 import ./book { CrossReference }
 import ./entries { Location, Reference, ReferenceKind }
-import ./names { Names }
-import ./placing { has_blank, path_of }
+import ./names { Names, is_declared }
+import ./placing { has_blank, path_of, spells }
 import ./problems { Fault, Problem }
 import ./references { Link, all_lead_into, no_blank_source }
 import ./script { Script, script_of }
@@ -27,14 +27,14 @@ fn topic_of(term: [Text], names: Names) -> Topic {
 }
 
 pub type Resolver {
-  names: read Names,
+  pub readonly names: read Names,
   pub readonly real: read Set<Location>,
   // The other topics that each one refers to.
   targets: Map<Topic, List<Topic>>,
 }
 
 pub fn Resolver.new(references: [CrossReference], real: Set<Location>, names: Names) -> Resolver {
-  claim identical(result.real, real)
+  claim identical(result.real, real) and identical(result.names, names)
 
   var targets = Map<Topic, List<Topic>>()
   for reference in references {
@@ -50,6 +50,9 @@ pub fn Resolver.new(references: [CrossReference], real: Set<Location>, names: Na
 pub fn Resolver.resolve_all(self, references: [CrossReference]) -> (List<Link>, List<Problem>) {
   claim all_lead_into(result.0, @real)
   claim no_blank_source(result.0)
+  claim every link in result.0 {
+    any reference in references { spells(@names.declared, reference.source, link.source.path) }
+  }
 
   var links = List<Link>(), problems = List<Problem>()
   for position, reference in references {
@@ -63,6 +66,9 @@ pub fn Resolver.resolve_all(self, references: [CrossReference]) -> (List<Link>, 
 
 fn Resolver.resolve(self, reference: CrossReference) -> List<Link> {
   claim if succeeds { all_lead_into(result, @real) and no_blank_source(result) }
+  claim if succeeds {
+    every link in result { spells(@names.declared, reference.source, link.source.path) }
+  }
 
   if has_blank(reference.source) or has_blank(reference.target) { fail Fault.blank }
 
@@ -94,6 +100,9 @@ fn Resolver.resolve(self, reference: CrossReference) -> List<Link> {
 fn Resolver.between_spellings(self, reference: CrossReference) -> List<Link> {
   claim all_lead_into(result, @real)
   claim if none_blank(reference.source) { no_blank_source(result) }
+  claim if none_blank(reference.source) {
+    every link in result { spells(@names.declared, reference.source, link.source.path) }
+  }
 
   var level = 0
   while reference.source[level] == reference.target[level] { level += 1 }
@@ -112,6 +121,7 @@ fn Resolver.between_spellings(self, reference: CrossReference) -> List<Link> {
 pub fn Resolver.variant_links(self, collator: Collator) -> List<Link> {
   claim all_lead_into(result, @real)
   claim no_blank_source(result)
+  claim every link in result { is_declared(@names.declared, link.source.path) }
 
   var links = List<Link>()
   for spelling in @names.declared.flat_map(name => name.spellings) {
