@@ -175,3 +175,67 @@ test "one ayn or hamza never moves a heading, however it's typed" {
     }
   }
 }
+
+// None of these is an exception, or begins with an article or a leading word.
+const stems: List<Text> = [
+  "Farabi", "ʿUmarī", "‘Arish", "Aleppo", "Égypte", "1919", "جاحظ", "أزهر", "لَيْل", "لهجات", "١٩",
+]
+
+const gaps: List<Text> = [" ", "\u{a0} ", ", ", "، ", "-", "–", "/", ".", " (", " «", " \u{200f}"]
+
+// Each is an article as a house lists it, and as an author types it.
+const articles: List<(Text, Text)> = [
+  ("al-", "al-"),
+  ("al-", "Al‑"),
+  ("al-", "āl-"),
+  ("el-", "EL-"),
+  ("ال", "ال"),
+  ("ال", "اَلْ"),
+  ("ال", "الـ"),
+  ("ال", "ﺍﻟ"),
+  ("ٱل", "ٱل"),
+  ("Ash-", "ash-"),
+  ("l'", "L'"),
+  ("de la ", "De  la "),
+  ("وال", "وَال"),
+]
+
+type Stem = Int where 0 <= it < stems.size
+type Gap = Int where 0 <= it < gaps.size
+type Article = Int where 0 <= it < articles.size
+
+test "an article never moves a heading, on any word and however it's typed" (
+  words: List<(Gap, Article?, Stem)>,
+  has_leading_word: Bool,
+  order: Order,
+) {
+  var rules = HouseRules { ..HouseRules.standard(), order }
+  var typed = if has_leading_word and not words.is_empty() { "The " } else { "" }, bare = ""
+  for at, (gap, article, stem) in words {
+    (listed, prefix) = article.map(pick => articles[pick]) else ("", "")
+    rules.articles.push_unique(listed)
+
+    before = if at == 0 { "" } else { gaps[gap] }
+    typed.add("{before}{prefix}{stems[stem]}")
+    bare.add("{before}{stems[stem]}")
+  }
+
+  expect ties(typed, bare, rules)
+}
+
+test "a standard article is ignored, whatever is around its word" (
+  before: Text,
+  stem: Stem,
+  after: Text,
+) {
+  for article in ["al-", "el-", "ال", "ٱل"] {
+    expect ties("{before} {article}{stems[stem]} {after}", "{before} {stems[stem]} {after}")
+  }
+}
+
+test "only a word's first article is ignored, and only at its start" {
+  stem = stems[each(0..stems.size)]
+  article = each("al-", "el-", "ال", "ٱل")
+  expect not ties("{article}{article}{stem}", stem)
+  expect not ties("{stem}{article}{stem}", "{stem}{stem}")
+}
