@@ -1,95 +1,15 @@
 // Tries the rules of NOTES.md on generated books, against a model that calls none of the library.
 
 import /fihris { Indexes, build_indexes }
-import /src/book { Book, CrossReference, Mark }
+import /src/book { Book }
 import /src/entries { Entry, Location, Reference }
 import /src/names { Variants }
 import /src/pages { Page }
 import /src/rules { HouseRules }
 import /src/script { Script }
-
-// With so few spellings and pages, terms often meet, and pages often form runs.
-const words: List<Text> = ["Razi", "al-Razi", "Rhazes", "optics", "الرازي", "الرَّازِي", "بصريات"]
-
-type Word = Int where 0 <= it < 7
-data Term { main: Word, second: Word?, third: Word? }
-type Small = u32 where it < 6
-
-data Draft {
-  marks: List<(Term, Bool, Small)>,
-  names: List<(Word, Word, Word?)>,
-  references: List<(Term, Term)>,
-}
-
-fn spelled(picks: [Word?]) -> List<Text> { picks.filter_map(pick => pick.map(at => words[at])) }
-
-fn Term.levels(self) -> List<Text> { spelled([@main, @second, @third]) }
-
-fn Draft.book(self) -> Book {
-  Book {
-    marks: @marks.map(((term, is_text, number)) => {
-      Mark { term: term.levels(), page: Page { section: if is_text { 1 } else { 0 }, number } }
-    }),
-    variants: @names.map(((a, b, c)) => Variants { spellings: spelled([a, b, c]) }),
-    cross_references: @references.map(((a, b)) => CrossReference {
-      source: a.levels(),
-      target: b.levels(),
-    }),
-  }
-}
-
-// The model.
-
-fn written_in(word: Str) -> Script {
-  if word.bytes.is_ascii() { :english } else { :arabic }
-}
-
-fn has_one_name(book: Book, word: Text) -> Bool {
-  listing = book.variants.filter(name => name.spellings.has(word))
-  not listing.is_empty() and listing.all(name => name == listing[0])
-}
-
-fn same_name(book: Book, word: Text) -> List<Text> {
-  if not has_one_name(book, word) { return [word] }
-  book.variants
-    .filter(name => name.spellings.has(word))[0].spellings
-    .filter(other => has_one_name(book, other))
-}
-
-fn meaning(book: Book, term: [Text]) -> List<Text> { term.map(word => same_name(book, word)[0]) }
-
-fn expected_path(book: Book, term: [Text], script: Script) -> List<Text> {
-  var path = List<Text>()
-  for word in term {
-    spellings = same_name(book, word)
-    var choices = spellings.filter(other => written_in(other) == script)
-    if written_in(term[0]) == script { choices += spellings }
-    path.push(choices.first() else break)
-  }
-
-  path
-}
-
-fn is_discussed(book: Book, term: [Text]) -> Bool {
-  book.marks.any(mark => meaning(book, mark.term.first_items(term.size)) == meaning(book, term))
-}
-
-// The meanings of the entries that a reader who follows `reference` ends up at.
-fn destinations(book: Book, reference: CrossReference) -> List<List<Text>> {
-  var visited: List<List<Text>> = [meaning(book, reference.target)], at = 0
-  while at < visited.size {
-    if not is_discussed(book, visited[at]) {
-      for next in book.cross_references {
-        if meaning(book, next.source) == visited[at] {
-          visited.push_unique(meaning(book, next.target))
-        }
-      }
-    }
-
-    at += 1
-  }
-
-  visited.filter(term => is_discussed(book, term))
+import ./books { Draft, House, Small, rules_of }
+import ./model {
+  destinations, expected_path, filed_as, is_blank, is_discussed, meaning, without_blanks,
 }
 
 // Reading the result.
@@ -117,7 +37,7 @@ fn rows_of(indexes: Indexes) -> List<Row> {
   rows_below(indexes.arabic, :arabic, []) + rows_below(indexes.english, :english, [])
 }
 
-test "each heading is printed once, with exactly its marked pages" (draft: Draft) {
+test "each heading is printed once, with exactly its marked pages" (draft: Draft, house: House?) {
   book = draft.book()
   var expected = Set<(Location, Page)>()
   for mark in book.marks {
@@ -127,15 +47,28 @@ test "each heading is printed once, with exactly its marked pages" (draft: Draft
     }
   }
 
-  rows = rows_of(build_indexes(book, HouseRules.standard()))
+  rows = rows_of(build_indexes(book, rules_of(house)))
   printed = rows.flat_map(row => row.pages.map(page => (row.location, page)))
   expect Set.of(printed) == expected and printed.size == expected.size
   expect Set.of(rows.map(row => row.location)).size == rows.size
 }
 
-test "every reference leads to another entry, which has pages" (draft: Draft) {
+test "entries and their references are in the house's order" (draft: Draft, house: House?) {
+  rules = rules_of(house)
+  rows = rows_of(build_indexes(draft.book(), rules))
+  expect rows.map(row => (Int(row.location.script), place(row.location, rules))).is_sorted()
+  for row in rows {
+    expect row.references.map(to => (Int(to.kind), place(to.target, rules))).is_sorted()
+  }
+}
+
+fn place(location: Location, rules: HouseRules) -> List<(Text, Text)> {
+  location.path.map(heading => (filed_as(heading, rules), heading))
+}
+
+test "every reference leads to another entry, which has pages" (draft: Draft, house: House?) {
   book = draft.book()
-  rows = rows_of(build_indexes(book, HouseRules.standard()))
+  rows = rows_of(build_indexes(book, rules_of(house)))
   for row in rows {
     for reference in row.references {
       expect reference.target != row.location
@@ -154,13 +87,21 @@ fn has_pages(rows: [Row], at: Location) -> Bool {
   })
 }
 
-test "the author's references are printed or reported, and no others are made up" (draft: Draft) {
+test "the author's references are printed or reported, and no others are made up" (
+  draft: Draft,
+  house: House?,
+) {
   book = draft.book()
-  indexes = build_indexes(book, HouseRules.standard())
+  indexes = build_indexes(book, rules_of(house))
   var expected = Set<(List<Text>, List<Text>)>()
   for at, reference in book.cross_references {
     source = meaning(book, reference.source)
-    ends = destinations(book, reference)
+    ends: List<List<Text>> = if is_blank(reference) {
+      []
+    } else {
+      destinations(book, reference.target)
+    }
+
     others = ends.filter(end => end != source)
     expected.extend(others.map(end => (source, end)))
 
@@ -180,17 +121,16 @@ test "the author's references are printed or reported, and no others are made up
   expect Set.of(printed.filter(((source, target)) => source != target)) == expected
 }
 
-test "the order of the input makes no difference" (draft: Draft) {
+test "the order of the input makes no difference" (draft: Draft, house: House?) {
   backward = Draft {
+    ..draft,
     marks: draft.marks.reversed(),
     names: draft.names.reversed(),
     references: draft.references.reversed(),
   }
 
-  (a, b) = (
-    build_indexes(draft.book(), HouseRules.standard()),
-    build_indexes(backward.book(), HouseRules.standard()),
-  )
+  (a, b) =
+    (build_indexes(draft.book(), rules_of(house)), build_indexes(backward.book(), rules_of(house)))
   expect a.arabic == b.arabic and a.english == b.english
 }
 
@@ -202,11 +142,13 @@ table Blank | typed: Str {
 
 test "blank spellings change nothing, but each declaration that has any is reported" (
   draft: Draft,
+  house: House?,
   blanks: List<(Small, Small, Blank)>,
 ) {
   var book = draft.book(), positions = List<Int>()
+  for edit name in book.variants { name.spellings = without_blanks(name.spellings) }
   book.variants.push(Variants { spellings: [] })
-  without = build_indexes(book, HouseRules.standard())
+  without = build_indexes(book, rules_of(house))
 
   for (name, place, blank) in blanks {
     at = Int(name) % book.variants.size
@@ -215,12 +157,14 @@ test "blank spellings change nothing, but each declaration that has any is repor
     positions.push_unique(at)
   }
 
-  indexes = build_indexes(book, HouseRules.standard())
+  indexes = build_indexes(book, rules_of(house))
   expect indexes.arabic == without.arabic and indexes.english == without.english
 
   reports = positions.sorted().map(at => "declaration {at} has a blank spelling")
+  others = without.problems.map(problem => problem.text())
+  blank_marks = without.problems.count(problem => problem is :blank_mark(_))
   expect indexes.problems.map(problem => problem.text())
-    == reports + without.problems.map(problem => problem.text())
+    == others[..blank_marks] + reports + others[blank_marks..]
 }
 
 test "any book can be indexed under any rules" (book: Book, rules: HouseRules) {
