@@ -30,7 +30,7 @@ Cross-references:
 - A reference to an entry that has no pages, and only refers on, is printed as a reference to where that leads.
 - A reference is printed in both indexes if all of its source is spelled in both. It points into the other index only if its own has no such entry.
 - A variant gets a "see" entry only if its name is a main entry in this book, and the two don't sort the same. `lists_variants` turns these off, apart from those that the author asks for.
-- A reference between two spellings of one name isn't a circle. It's printed as a "see" from the variant, and adds nothing if its source is the heading already.
+- A reference between two spellings of one name isn't a circle. It's printed as a "see" from the variant, at the first level where the source is spelled as neither the target nor the heading is, and adds nothing if there's no such level. Its deeper levels are kept only if the name has no pages there.
 
 Sorting:
 - Case, invisible characters and most punctuation are ignored. A hyphen or a slash counts as a space, and a comma comes before a space.

@@ -259,6 +259,33 @@ test "an author's reference from a variant of a subheading is printed beside it"
   expect indexes.problems.is_empty()
 }
 
+test "a reference from a subheading's variant is printed, however the target spells its parent" {
+  indexes = build(Book {
+    marks: [mark(["medicine", "Ibn Sina"], 1)],
+    variants: [ibn_sina, medicine],
+    cross_references: [refer(["medicine", "Avicenna"], ["الطب", "ابن سينا"])],
+  })
+
+  expect links(indexes.english)
+    == ["medicine counterpart arabic:الطب", "medicine/Avicenna see english:medicine/Ibn Sina"]
+  expect indexes.problems.is_empty()
+}
+
+test "a reference from a variant keeps its subheadings if the name has no pages to point to" {
+  indexes = build(Book {
+    marks: [mark(["Canon"], 1)],
+    variants: [ibn_sina],
+    cross_references: [
+      refer(["Avicenna", "works"], ["Ibn Sina", "works"]),
+      refer(["Ibn Sina", "works"], ["Canon"]),
+    ],
+  })
+
+  expect links(indexes.english)
+    == ["Avicenna/works see english:Canon", "Ibn Sina/works see english:Canon"]
+  expect indexes.problems.is_empty()
+}
+
 test "undeclared spellings that sort the same are reported, and not merged" {
   indexes = build(Book {
     marks: [

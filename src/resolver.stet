@@ -5,7 +5,7 @@ import ./blanks { none_blank }
 import ./book { CrossReference }
 import ./entries { Location, Reference, ReferenceKind }
 import ./names { Names, is_declared }
-import ./placing { has_blank, path_of, spells }
+import ./placing { has_blank, levels_of, path_of, spells }
 import ./problems { Fault, Problem }
 import ./references { Link, all_lead_into, no_blank_source }
 import ./script { Script, script_of }
@@ -96,7 +96,7 @@ fn Resolver.resolve(self, reference: CrossReference) -> List<Link> {
 }
 
 // For a reference between two spellings of one term, gives the source's spelling an entry of its
-// own, at the first level where they differ. It needs none if it's the heading there.
+// own, at the first level where they differ and it isn't the heading already.
 fn Resolver.between_spellings(self, reference: CrossReference) -> List<Link> {
   claim all_lead_into(result, @real)
   claim if none_blank(reference.source) { no_blank_source(result) }
@@ -104,16 +104,25 @@ fn Resolver.between_spellings(self, reference: CrossReference) -> List<Link> {
     every link in result { spells(@names.declared, reference.source, link.source.path) }
   }
 
+  CrossReference { source, target } = reference
+  script = script_of(source[0])
+  var path = path_of(source, script, @names)
+  prove if none_blank(source) {
+    levels_of(source) == source and spells(@names.declared, source, path)
+  }
+
   var level = 0
-  while reference.source[level] == reference.target[level] { level += 1 }
+  while source[level] == target[level] or source[level] == path[level] {
+    level += 1
+    if level == source.size { return [] }
+  }
 
-  term = reference.source[..level + 1]
-  script = script_of(term[0])
-  var path = path_of(term, script, @names)
-  if path[level] == term[level] { return [] }
+  // If the name has pages, the reader is sent there, and finds any deeper levels below it.
+  if @has_pages(topic_of(source[..level + 1], @names)) { path.truncate(level + 1) }
+  ends = @follow(topic_of(source[..path.size], @names))
 
-  path[level] = term[level]
-  @links(Location { script, path }, @follow(topic_of(term, @names)))
+  path[level] = source[level]
+  @links(Location { script, path }, ends)
 }
 
 // Sends the reader from each declared variant to its name's entry. A name that isn't in the book
