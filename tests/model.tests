@@ -2,6 +2,7 @@
 // the words in books.tests.
 
 import /src/book { Book, CrossReference }
+import /src/entries { Location, Reference }
 import /src/rules { HouseRules }
 import /src/script { Script }
 import ./books { arabic_words, blank_words }
@@ -96,4 +97,97 @@ pub fn destinations(book: Book, term: [Text]) -> List<List<Text>> {
   }
 
   visited.filter(end => is_discussed(book, end))
+}
+
+fn has_pages_at(book: Book, location: Location) -> Bool {
+  book.marks.any(mark => {
+    expected_path(book, mark.term, location.script).first_items(location.path.size) == location.path
+  })
+}
+
+// The entries that have pages, and mean the same as `term`.
+fn entries_about(book: Book, term: [Text]) -> List<Location> {
+  var found = List<Location>()
+  for mark in book.marks {
+    for script in Script.all {
+      path = copy expected_path(book, mark.term, script).first_items(term.size)
+      if meaning(book, path) == meaning(book, term) { found.push_unique(Location { script, path }) }
+    }
+  }
+
+  found
+}
+
+// A reference, and the entry that it's printed under.
+pub type Link = (Location, Reference)
+
+pub fn expected_links(book: Book, rules: HouseRules) -> Set<Link> {
+  var links = counterparts(book)
+  for reference in book.cross_references {
+    if not is_blank(reference) { links += requested_links(book, reference) }
+  }
+
+  if rules.lists_variants { links += variant_links(book, rules) }
+  Set.of(links)
+}
+
+fn counterparts(book: Book) -> List<Link> {
+  var links = List<Link>()
+  for mark in book.marks {
+    main = without_blanks(mark.term).first() else continue
+    [a, b] = entries_about(book, [main]) else continue
+    links.push((a, Reference { kind: :counterpart, target: b }))
+    links.push((b, Reference { kind: :counterpart, target: a }))
+  }
+
+  links
+}
+
+fn variant_links(book: Book, rules: HouseRules) -> List<Link> {
+  var links = List<Link>()
+  for word in book.variants.flat_map(name => without_blanks(name.spellings)) {
+    source = Location { script: written_in(word), path: [word] }
+    heading = expected_path(book, [word], source.script)[0]
+    if filed_as(word, rules) != filed_as(heading, rules) {
+      links += point(book, source, destinations(book, [word]))
+    }
+  }
+
+  links
+}
+
+fn requested_links(book: Book, reference: CrossReference) -> List<Link> {
+  CrossReference { source, target } = reference
+  if source != target and meaning(book, source) == meaning(book, target) {
+    return respelling_links(book, source, target)
+  }
+
+  ends = destinations(book, target).filter(end => end != meaning(book, source))
+  Script.all
+    .map(script => Location { script, path: expected_path(book, source, script) })
+    .filter(place => place.path.size == source.size)
+    .flat_map(place => point(book, place, ends))
+}
+
+fn respelling_links(book: Book, source: [Text], target: [Text]) -> List<Link> {
+  if destinations(book, target).is_empty() { return [] }
+
+  script = written_in(source[0])
+  headings = expected_path(book, source, script)
+  for at, word in source {
+    if word == target[at] or word == headings[at] { continue }
+    depth = if is_discussed(book, source[..at + 1]) { at + 1 } else { source.size }
+    path = headings[..at] + [word] + headings[at + 1..depth]
+    return point(book, Location { script, path }, destinations(book, source[..depth]))
+  }
+
+  []
+}
+
+fn point(book: Book, source: Location, ends: [List<Text>]) -> List<Link> {
+  ends.map(end => {
+    choices = entries_about(book, end)
+    target = choices.first_where(choice => choice.script == source.script) else choices[0]
+    (source, Reference { kind: if has_pages_at(book, source) { :see_also } else { :see }, target })
+  })
 }

@@ -1,7 +1,7 @@
 // Tries the rules of NOTES.md on generated books, against a model that calls none of the library.
 
 import /fihris { Indexes, build_indexes }
-import /src/book { Book }
+import /src/book { Book, CrossReference, Mark }
 import /src/entries { Entry, Location, Reference }
 import /src/names { Variants }
 import /src/pages { Page }
@@ -9,7 +9,8 @@ import /src/rules { HouseRules }
 import /src/script { Script }
 import ./books { Draft, House, Small, rules_of }
 import ./model {
-  destinations, expected_path, filed_as, is_blank, is_discussed, meaning, without_blanks,
+  destinations, expected_links, expected_path, filed_as, is_blank, is_discussed, meaning,
+  without_blanks,
 }
 
 // Reading the result.
@@ -119,6 +120,48 @@ test "the author's references are printed or reported, and no others are made up
 
   // The rest are between spellings of one name.
   expect Set.of(printed.filter(((source, target)) => source != target)) == expected
+}
+
+fn expect_links(book: Book, rules: HouseRules) {
+  rows = rows_of(build_indexes(book, rules))
+  printed = rows.flat_map(row => row.references.map(reference => (row.location, reference)))
+  expected = expected_links(book, rules)
+  expect Set.of(printed) == expected
+  expect printed.size == expected.size
+}
+
+test "each index has exactly its references, counterparts and variants" (
+  draft: Draft,
+  house: House?,
+) {
+  expect_links(draft.book(), rules_of(house))
+}
+
+// In generated books, a reference seldom joins two spellings of a term that has subheadings.
+test "every reference between a few terms is printed as the model has it" {
+  mains: List<Text> = ["Razi", "Rhazes", "الرازي", "Umari"]
+  subheadings: List<Text> = ["optics", "The Optics", "بصريات", "الله"]
+  var terms = List<List<Text>>()
+  for main in mains {
+    terms.push([main])
+    for subheading in subheadings { terms.push([main, subheading]) }
+  }
+
+  page = Page { section: 1, number: 1 }
+  marked: List<Text> = each(["Umari"], ["Razi", "optics"], ["Umari", "بصريات"], ["الرازي", "الله"])
+  onward = CrossReference { source: each(["Razi"], ["Razi", "optics"]), target: ["Abulafia"] }
+  rules = HouseRules { lists_variants: false }
+  for source in terms {
+    for target in terms {
+      book = Book {
+        marks: [Mark { term: marked, page }, Mark { term: ["Abulafia"], page }],
+        variants: [Variants { spellings: mains[..3] }, Variants { spellings: subheadings[..3] }],
+        cross_references: [CrossReference { source, target }, onward],
+      }
+
+      expect_links(book, rules)
+    }
+  }
 }
 
 test "the order of the input makes no difference" (draft: Draft, house: House?) {
