@@ -311,6 +311,17 @@ test "declared variants that sort the same aren't reported" {
   expect indexes.problems.is_empty()
 }
 
+test "declared variants in two scripts aren't look-alikes under one heading" {
+  indexes = build(Book {
+    marks: [mark(["revolution", "1919"], 1)],
+    variants: [Variants { spellings: ["1919", "١٩١٩"] }],
+    cross_references: [refer(["revolution", "١٩١٩"], ["revolution", "1919"])],
+  })
+
+  expect lines(indexes.english) == ["revolution", "- 1919 1", "- ١٩١٩"]
+  expect messages(indexes) == []
+}
+
 // Marks each heading on a page of its own, and expects them in this order, as they were typed.
 fn expect_order(
   headings: [Text],

@@ -80,6 +80,11 @@ pub fn Names.own_heading(self, spelling: Text) -> Text {
   @heading(spelling, script_of(spelling)) else panic("a spelling has no heading in its own script")
 }
 
+// Returns the name's heading in `script` if it has one, and otherwise its own.
+pub fn Names.nearest_heading(self, spelling: Text, script: Script) -> Text {
+  @heading(spelling, script) else @own_heading(spelling)
+}
+
 // **Only declared variants merge.**
 pub proof fn only_variants_share_a_heading(names: Names, a: Text, b: Text, script: Script) {
   claim if names.heading(a, script) is some(heading) and names.heading(b, script) == heading {

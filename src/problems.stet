@@ -87,7 +87,8 @@ pub fn look_alikes(
 ) -> List<Problem> {
   var problems = List<Problem>()
   for run in entries.chunks_by(entry => collator.key(entry.heading)) {
-    if run.any(entry => names.own_heading(entry.heading) != names.own_heading(run[0].heading)) {
+    first = names.nearest_heading(run[0].heading, script)
+    if run.any(entry => names.nearest_heading(entry.heading, script) != first) {
       problems.push(:look_alikes(run.map(entry => Location {
         script,
         path: parent + [entry.heading],

@@ -19,10 +19,7 @@ fn topic_of(term: [Text], names: Names) -> Topic {
   require not term.is_empty()
 
   Script.all.filter(script => names.heading(term[0], script) is not none).map(script => {
-    Location {
-      script,
-      path: term.map(level => names.heading(level, script) else names.own_heading(level)),
-    }
+    Location { script, path: term.map(level => names.nearest_heading(level, script)) }
   })
 }
 

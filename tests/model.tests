@@ -3,6 +3,7 @@
 
 import /src/book { Book, CrossReference }
 import /src/entries { Location, Reference }
+import /src/problems { Fault, Problem }
 import /src/rules { HouseRules }
 import /src/script { Script }
 import ./books { arabic_words, blank_words }
@@ -81,22 +82,35 @@ pub fn is_discussed(book: Book, term: [Text]) -> Bool {
   })
 }
 
-// The meanings of the entries that a reader who is sent to `term` ends up at.
-pub fn destinations(book: Book, term: [Text]) -> List<List<Text>> {
+// The other meanings that the author refers on to from `meant`.
+fn next_from(book: Book, meant: [Text]) -> List<List<Text>> {
+  book.cross_references
+    .filter(next => not is_blank(next) and meaning(book, next.source) == meant)
+    .map(next => meaning(book, next.target))
+    .filter(target => target != meant)
+}
+
+// The meanings of the entries that a reader who is sent to `term` looks at.
+fn visits(book: Book, term: [Text]) -> List<List<Text>> {
   var visited: List<List<Text>> = [meaning(book, term)], at = 0
   while at < visited.size {
     if not is_discussed(book, visited[at]) {
-      for next in book.cross_references {
-        if not is_blank(next) and meaning(book, next.source) == visited[at] {
-          visited.push_unique(meaning(book, next.target))
-        }
-      }
+      for next in next_from(book, visited[at]) { visited.push_unique(next) }
     }
 
     at += 1
   }
 
-  visited.filter(end => is_discussed(book, end))
+  visited
+}
+
+pub fn destinations(book: Book, term: [Text]) -> List<List<Text>> {
+  visits(book, term).filter(end => is_discussed(book, end))
+}
+
+fn is_respelling(book: Book, reference: CrossReference) -> Bool {
+  reference.source != reference.target
+    and meaning(book, reference.source) == meaning(book, reference.target)
 }
 
 fn has_pages_at(book: Book, location: Location) -> Bool {
@@ -158,9 +172,7 @@ fn variant_links(book: Book, rules: HouseRules) -> List<Link> {
 
 fn requested_links(book: Book, reference: CrossReference) -> List<Link> {
   CrossReference { source, target } = reference
-  if source != target and meaning(book, source) == meaning(book, target) {
-    return respelling_links(book, source, target)
-  }
+  if is_respelling(book, reference) { return respelling_links(book, source, target) }
 
   ends = destinations(book, target).filter(end => end != meaning(book, source))
   Script.all
@@ -190,4 +202,57 @@ fn point(book: Book, source: Location, ends: [List<Text>]) -> List<Link> {
     target = choices.first_where(choice => choice.script == source.script) else choices[0]
     (source, Reference { kind: if has_pages_at(book, source) { :see_also } else { :see }, target })
   })
+}
+
+// Problems.
+
+// `printed` is every entry of both indexes, in order.
+pub fn expected_problems(book: Book, rules: HouseRules, printed: [Location]) -> List<Problem> {
+  var problems = List<Problem>()
+  for at, mark in book.marks {
+    if has_blank(mark.term) { problems.push(:blank_mark(at)) }
+  }
+
+  for at, name in book.variants {
+    if has_blank(name.spellings) { problems.push(:blank_spelling(at)) }
+    for word in name.spellings {
+      if names_with(book, word).size > 1 { problems.push_unique(:ambiguous_spelling(word)) }
+    }
+  }
+
+  for at, reference in book.cross_references {
+    if fault_of(book, reference) is some(fault) {
+      problems.push(:broken_reference(at, reference, fault))
+    }
+  }
+
+  for entry in printed {
+    alike = printed.filter(other => ties_with(entry, other, rules))
+    if alike.any(other => meaning(book, other.path) != meaning(book, entry.path)) {
+      problems.push_unique(:look_alikes(alike))
+    }
+  }
+
+  problems
+}
+
+fn fault_of(book: Book, reference: CrossReference) -> Fault? {
+  if is_blank(reference) { return :blank }
+
+  ends = destinations(book, reference.target)
+  if ends.is_empty() {
+    has_dead_end = visits(book, reference.target).any(meant => next_from(book, meant).is_empty())
+    return if has_dead_end { :missing_target } else { :circular }
+  }
+
+  only_leads_back = ends.all(end => end == meaning(book, reference.source))
+  if only_leads_back and not is_respelling(book, reference) { :circular } else { none }
+}
+
+// Whether two entries have one parent, and sort the same.
+fn ties_with(a: Location, b: Location, rules: HouseRules) -> Bool {
+  last = a.path.size - 1
+  a.script == b.script
+    and a.path[..last] == b.path[..b.path.size - 1]
+    and filed_as(a.path[last], rules) == filed_as(b.path[last], rules)
 }

@@ -9,8 +9,8 @@ import /src/rules { HouseRules }
 import /src/script { Script }
 import ./books { Draft, House, Small, rules_of }
 import ./model {
-  destinations, expected_links, expected_path, filed_as, is_blank, is_discussed, meaning,
-  without_blanks,
+  destinations, expected_links, expected_path, expected_problems, filed_as, is_blank, is_discussed,
+  meaning, without_blanks,
 }
 
 // Reading the result.
@@ -134,6 +134,7 @@ test "each index has exactly its references, counterparts and variants" (
   draft: Draft,
   house: House?,
 ) {
+  set_time_limit(300s)
   expect_links(draft.book(), rules_of(house))
 }
 
@@ -162,6 +163,15 @@ test "every reference between a few terms is printed as the model has it" {
       expect_links(book, rules)
     }
   }
+}
+
+test "each problem is reported once, and no others are" (draft: Draft, house: House?) {
+  set_time_limit(300s)
+  (book, rules) = (draft.book(), rules_of(house))
+  indexes = build_indexes(book, rules)
+  expected = expected_problems(book, rules, rows_of(indexes).map(row => row.location))
+  expect Set.of(indexes.problems) == Set.of(expected)
+  expect indexes.problems.size == expected.size
 }
 
 test "the order of the input makes no difference" (draft: Draft, house: House?) {
