@@ -1,5 +1,6 @@
 // Makes books and house rules from generated values.
 
+import random
 import /src/book { Book, CrossReference, Mark }
 import /src/names { Variants }
 import /src/pages { Page }
@@ -41,6 +42,7 @@ type Word = Int where 0 <= it < words.size
 // One book uses so few words and pages that terms often meet, and pages often form runs.
 type Vocabulary = [Word; 7]
 type Pick = Int where 0 <= it < 7
+type Depth = Int where 1 <= it <= 3
 pub type Small = u32 where it < 6
 
 pub data Term { main: Pick, second: Pick?, third: Pick? }
@@ -50,6 +52,20 @@ pub data Draft {
   marks: List<(Term, Bool, Small)>,
   names: List<(Pick, Pick, Pick?)>,
   references: List<(Term, Term)>,
+  // Without this, most spellings would be shared, and few would merge.
+  keeps_names_apart: Bool,
+  // Shallow terms meet more often, which makes chains of references.
+  depth: Depth,
+}
+
+// For the parts of the model that are slow on a long book.
+pub fn Draft.shortened(self) -> Draft {
+  Draft {
+    ..self,
+    marks: @marks.first_items(20),
+    names: @names.first_items(20),
+    references: @references.first_items(20),
+  }
 }
 
 pub fn Draft.book(self) -> Book {
@@ -57,7 +73,7 @@ pub fn Draft.book(self) -> Book {
     marks: @marks.map(((term, is_text, number)) => {
       Mark { term: @levels(term), page: Page { section: if is_text { 1 } else { 0 }, number } }
     }),
-    variants: @names.map(((a, b, c)) => Variants { spellings: @spelled([a, b, c]) }),
+    variants: @variants(),
     cross_references: @references.map(((a, b)) => CrossReference {
       source: @levels(a),
       target: @levels(b),
@@ -65,7 +81,23 @@ pub fn Draft.book(self) -> Book {
   }
 }
 
-fn Draft.levels(self, term: Term) -> List<Text> { @spelled([term.main, term.second, term.third]) }
+fn Draft.variants(self) -> List<Variants> {
+  var variants = List<Variants>()
+  for (a, b, c) in @names {
+    var spellings = @spelled([a, b, c])
+    if @keeps_names_apart {
+      spellings.retain(word => not variants.any(name => name.spellings.has(word)))
+    }
+
+    variants.push(Variants { spellings })
+  }
+
+  variants
+}
+
+fn Draft.levels(self, term: Term) -> List<Text> {
+  @spelled([term.main, term.second, term.third]).first_items(@depth)
+}
 
 fn Draft.spelled(self, picks: [Pick?]) -> List<Text> {
   picks.filter_map(pick => pick.map(at => words[@vocabulary[at]]))
@@ -95,3 +127,39 @@ pub fn rules_of(choices: House?) -> HouseRules {
   if not house.merges_letters { rules.sorts_as = Map() }
   HouseRules { ..rules, order: house.order, lists_variants: house.lists_variants }
 }
+
+// A test's parameters make a few hundred books, mostly so full that every term has pages. These
+// are small enough to try thousands, and their words are neighbors, which often sort the same.
+pub fn small_draft(edit rng: random.Rng) -> Draft {
+  start = rng.below(words.size)
+  var vocabulary: Vocabulary = [0; 7]
+  for at in 0..7 { vocabulary[at] = (start + rng.below(14)) % words.size }
+
+  Draft {
+    vocabulary,
+    marks: List.filled_by(1 + rng.below(5), _ => (any_term(edit rng), true, u32(rng.below(6)))),
+    names: List.filled_by(rng.below(3), _ => (rng.below(7), rng.below(7), rng.below(7))),
+    references: List.filled_by(rng.below(6), _ => (any_term(edit rng), any_term(edit rng))),
+    keeps_names_apart: toss(edit rng),
+    depth: 1 + rng.below(3),
+  }
+}
+
+fn any_term(edit rng: random.Rng) -> Term {
+  Term { main: rng.below(7), second: Pick.of(rng.below(14)), third: Pick.of(rng.below(21)) }
+}
+
+pub fn any_house(edit rng: random.Rng) -> House {
+  House {
+    has_articles: toss(edit rng),
+    has_exceptions: toss(edit rng),
+    has_leading_words: toss(edit rng),
+    ignores_ibn: toss(edit rng),
+    ignores_marks: toss(edit rng),
+    merges_letters: toss(edit rng),
+    order: if toss(edit rng) { :word_by_word } else { :letter_by_letter },
+    lists_variants: toss(edit rng),
+  }
+}
+
+fn toss(edit rng: random.Rng) -> Bool { rng.below(2) == 0 }

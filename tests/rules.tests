@@ -1,5 +1,6 @@
 // Tries the rules of NOTES.md on generated books, against a model that calls none of the library.
 
+import random
 import /fihris { Indexes, build_indexes }
 import /src/book { Book, CrossReference, Mark }
 import /src/entries { Entry, Location, Reference }
@@ -7,7 +8,7 @@ import /src/names { Variants }
 import /src/pages { Page }
 import /src/rules { HouseRules }
 import /src/script { Script }
-import ./books { Draft, House, Small, rules_of }
+import ./books { Draft, House, Small, any_house, rules_of, small_draft }
 import ./model {
   destinations, expected_links, expected_path, expected_problems, filed_as, is_blank, is_discussed,
   meaning, without_blanks,
@@ -39,7 +40,10 @@ fn rows_of(indexes: Indexes) -> List<Row> {
 }
 
 test "each heading is printed once, with exactly its marked pages" (draft: Draft, house: House?) {
-  book = draft.book()
+  expect_pages(draft.book(), rules_of(house))
+}
+
+fn expect_pages(book: Book, rules: HouseRules) {
   var expected = Set<(Location, Page)>()
   for mark in book.marks {
     for script in Script.all {
@@ -48,15 +52,18 @@ test "each heading is printed once, with exactly its marked pages" (draft: Draft
     }
   }
 
-  rows = rows_of(build_indexes(book, rules_of(house)))
+  rows = rows_of(build_indexes(book, rules))
   printed = rows.flat_map(row => row.pages.map(page => (row.location, page)))
   expect Set.of(printed) == expected and printed.size == expected.size
   expect Set.of(rows.map(row => row.location)).size == rows.size
 }
 
 test "entries and their references are in the house's order" (draft: Draft, house: House?) {
-  rules = rules_of(house)
-  rows = rows_of(build_indexes(draft.book(), rules))
+  expect_order(draft.book(), rules_of(house))
+}
+
+fn expect_order(book: Book, rules: HouseRules) {
+  rows = rows_of(build_indexes(book, rules))
   expect rows.map(row => (Int(row.location.script), place(row.location, rules))).is_sorted()
   for row in rows {
     expect row.references.map(to => (Int(to.kind), place(to.target, rules))).is_sorted()
@@ -134,8 +141,7 @@ test "each index has exactly its references, counterparts and variants" (
   draft: Draft,
   house: House?,
 ) {
-  set_time_limit(300s)
-  expect_links(draft.book(), rules_of(house))
+  expect_links(draft.shortened().book(), rules_of(house))
 }
 
 // In generated books, a reference seldom joins two spellings of a term that has subheadings.
@@ -166,24 +172,36 @@ test "every reference between a few terms is printed as the model has it" {
 }
 
 test "each problem is reported once, and no others are" (draft: Draft, house: House?) {
-  set_time_limit(300s)
-  (book, rules) = (draft.book(), rules_of(house))
+  expect_problems(draft.shortened().book(), rules_of(house))
+}
+
+fn expect_problems(book: Book, rules: HouseRules) {
   indexes = build_indexes(book, rules)
   expected = expected_problems(book, rules, rows_of(indexes).map(row => row.location))
   expect Set.of(indexes.problems) == Set.of(expected)
   expect indexes.problems.size == expected.size
 }
 
+test "thousands of small books agree with the model" {
+  var rng = random.new(each(0..40))
+  for _ in 0..100 {
+    (book, rules) = (small_draft(edit rng).book(), rules_of(any_house(edit rng)))
+    expect_pages(book, rules)
+    expect_order(book, rules)
+    expect_links(book, rules)
+    expect_problems(book, rules)
+  }
+}
+
 test "the order of the input makes no difference" (draft: Draft, house: House?) {
-  backward = Draft {
-    ..draft,
-    marks: draft.marks.reversed(),
-    names: draft.names.reversed(),
-    references: draft.references.reversed(),
+  book = draft.book()
+  backward = Book {
+    marks: book.marks.reversed(),
+    variants: book.variants.reversed(),
+    cross_references: book.cross_references.reversed(),
   }
 
-  (a, b) =
-    (build_indexes(draft.book(), rules_of(house)), build_indexes(backward.book(), rules_of(house)))
+  (a, b) = (build_indexes(book, rules_of(house)), build_indexes(backward, rules_of(house)))
   expect a.arabic == b.arabic and a.english == b.english
 }
 
