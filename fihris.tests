@@ -207,6 +207,7 @@ test "a reference that leads nowhere is reported, and leaves nothing in the inde
     (5, :blank),
     (6, :blank),
   ]
+  expect indexes.problems[6].text() == `the reference from "Misr" to "Cairo: " has a blank heading`
   expect indexes.problems[1].text()
     == `the reference from "Misr" to "Cairo: gates" leads to no entry that has pages`
 }

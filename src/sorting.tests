@@ -92,6 +92,8 @@ test "an apostrophe that the house doesn't ignore is punctuation" {
 test "a house sorts word by word or letter by letter" {
   expect ascends(["Abu Zayd", "Abulafia", "Hasan", "Hasan, Zaki", "Hasan Fathy"])
   expect ties("Qur'an", "Quran")
+  expect ties("Syria/Palestine", "Syria Palestine")
+  expect ascends(["حسن", "حسن، زكي", "حسن البنا"])
 
   rules = HouseRules { order: :letter_by_letter }
   expect ascends(["Abulafia", "Abu Zayd", "Hasan, Zaki", "Hasan Fathy"], rules)
@@ -113,6 +115,20 @@ test "any heading has a key under any rules" (heading: Text, rules: HouseRules) 
 
 test "a vowel mark never moves a heading" (before: Text, after: Text) {
   expect ties("{before}\u{64e}{after}", before + after)
+}
+
+test "each Arabic vowel mark and each accent of a transliteration is ignored" {
+  for mark in "\u{64b}\u{64c}\u{64d}\u{64e}\u{64f}\u{650}\u{651}\u{652}\u{670}".chars {
+    expect ties("ا{mark}ل{mark}ع{mark}لم{mark}", "علم")
+  }
+
+  expect ties("āīūâîûáḍḥṣṭẓḏṯḫšǧġç", "aiuaiuadhstzdthsggc")
+}
+
+test "the standard rules file each form of a letter with the plain one" {
+  expect ties("آ أ إ ٱ ؤ ئ ى ة", "ا ا ا ا و ي ي ه")
+  expect ties("پ چ ژ ڤ ک گ ی", "ب ج ز ف ك ك ي")
+  expect ties("æ œ ø ł ı", "ae oe o l i")
 }
 
 // Whatever sorting treats specially, whole and in parts, so that a mark can land inside it.
@@ -238,4 +254,11 @@ test "only a word's first article is ignored, and only at its start" {
   article = each("al-", "el-", "ال", "ٱل")
   expect not ties("{article}{article}{stem}", stem)
   expect not ties("{stem}{article}{stem}", "{stem}{stem}")
+}
+
+test "an article is only ignored if its word follows at once, and that's never a leading word" {
+  expect ascends(["al-“Ayyam”", "Amarna", "الـ«يونسكو»", "بغداد"])
+
+  rules = HouseRules { ..HouseRules.standard(), leading_words: ["ابن"] }
+  expect ascends(["الابن الضال", "بغداد", "ابن خلدون"], rules)
 }
