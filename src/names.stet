@@ -18,6 +18,15 @@ pub spec fn is_declared(declared: [Variants], path: [Text]) -> Bool {
   path.size == 1 and any name in declared { name.spellings.has(path[0]) }
 }
 
+// Whether two different declarations list `spelling`.
+pub spec fn is_shared(declared: [Variants], spelling: Text) -> Bool {
+  any a in declared {
+    any b in declared {
+      a != b and a.spellings.has(spelling) and b.spellings.has(spelling)
+    }
+  }
+}
+
 // The declared variants, arranged for looking a spelling up.
 pub type Names {
   // Without their blank spellings.
@@ -31,6 +40,25 @@ pub type Names {
   claim every spelling, owner in @owners {
     owner < @declared.size and @declared[owner].spellings.has(spelling)
   }
+  claim every spelling in @ambiguous { is_shared(@declared, spelling) }
+  claim every at in 0..@declared.size {
+    every spelling in @declared[at].spellings {
+      is_filed(@declared, @owners, @ambiguous, at, spelling)
+    }
+  }
+
+// Whether a spelling of declaration `at` is ambiguous, or else belongs to it or to an earlier copy.
+spec fn is_filed(
+  declared: [Variants],
+  owners: Map<Text, Size>,
+  ambiguous: Set<Text>,
+  at: Int,
+  spelling: Text,
+) -> Bool {
+  owners.get(spelling) is some(owner)
+    and owner <= at < declared.size
+    and (ambiguous.has(spelling) or declared[owner] == declared[at])
+}
 
 pub fn Names.new(variants: [Variants]) -> Names {
   claim result.declared.size == variants.size
@@ -45,7 +73,27 @@ pub fn Names.new(variants: [Variants]) -> Names {
 
   var owners = Map<Text, Size>(), ambiguous = Set<Text>()
   for at, name in declared {
-    for spelling in name.spellings {
+    invariant every _, owner in owners { owner < at }
+    invariant every spelling in ambiguous { is_shared(declared, spelling) }
+    invariant every done in 0..at {
+      every spelling in declared[done].spellings {
+        is_filed(declared, owners, ambiguous, done, spelling)
+      }
+    }
+
+    for place, spelling in name.spellings {
+      invariant every _, first in owners { first <= at }
+      invariant every other in ambiguous { is_shared(declared, other) }
+      invariant every done in 0..at {
+        every other in declared[done].spellings {
+          is_filed(declared, owners, ambiguous, done, other)
+        }
+      }
+
+      invariant every other in name.spellings[..place] {
+        is_filed(declared, owners, ambiguous, at, other)
+      }
+
       owner = owners.get_or_insert(spelling, at)
       if declared[owner] != name { ambiguous.add(spelling) }
     }
@@ -89,5 +137,14 @@ pub fn Names.nearest_heading(self, spelling: Text, script: Script) -> Text {
 pub proof fn only_variants_share_a_heading(names: Names, a: Text, b: Text, script: Script) {
   claim if names.heading(a, script) is some(heading) and names.heading(b, script) == heading {
     a == b or are_variants(names.declared, a, b)
+  }
+}
+
+// **Declared variants do merge,** unless another name shares one of them.
+pub proof fn variants_share_a_heading(names: Names, a: Text, b: Text, script: Script) {
+  claim if are_variants(names.declared, a, b)
+      and not is_shared(names.declared, a)
+      and not is_shared(names.declared, b) {
+    names.heading(a, script) == names.heading(b, script)
   }
 }
