@@ -81,19 +81,7 @@ pub fn Names.new(variants: [Variants]) -> Names {
       }
     }
 
-    for place, spelling in name.spellings {
-      invariant every _, first in owners { first <= at }
-      invariant every other in ambiguous { is_shared(declared, other) }
-      invariant every done in 0..at {
-        every other in declared[done].spellings {
-          is_filed(declared, owners, ambiguous, done, other)
-        }
-      }
-
-      invariant every other in name.spellings[..place] {
-        is_filed(declared, owners, ambiguous, at, other)
-      }
-
+    for spelling in name.spellings {
       owner = owners.get_or_insert(spelling, at)
       if declared[owner] != name { ambiguous.add(spelling) }
     }
