@@ -60,29 +60,44 @@ cross-reference, has more, the call returns an error (`AnswerLost`) and no index
 
 For any book and any house rules, if the call returns its indexes:
 
-- Every marked page appears under its heading, and no range includes a page that wasn't marked for it.
+- Every marked page appears under its heading, unless its whole term is blank. No range includes a
+  page that wasn't marked for its heading.
 - An entry's ranges are in order, and no two of them overlap or could be printed as one.
 - Every heading above a page is spelled exactly as it was marked, or as a declared variant. Any
-  other entry is spelled as in a cross-reference's source, or as in a declaration. The sorting rules
-  can't change a spelling.
-- Two marked spellings share a heading only if one declaration lists both.
+  other entry has a spelling that the book gives too, in a mark, a reference's source or a
+  declaration. The sorting rules can't change a spelling.
+- Two marked spellings share a heading only if one declaration lists both. Two that it does list
+  get the same heading in each script, unless one is blank or another name shares it.
 - Every cross-reference leads to an entry in the index that it names, and that entry has pages of
   its own or in its subentries.
 - No entry, and no target of a reference, has a blank heading at any level.
-- At every level, no heading is printed twice, and the entries are in the order of what their headings
-  sort as. Those that sort the same are in the order of their code points.
+- At every level, no heading is printed twice, and the entries are in the order of what their
+  headings sort as. Those that sort the same are in the order of their code points.
 
 ## What's only tested
 
-- Telling which script a spelling is in, and whether a heading is blank. The first three proofs
-  rely on both, and the last relies on telling what's blank.
-- That an apostrophe sorts as ʿ does, and that a blank spelling leaves both indexes as they'd be without it.
-- That declared variants do merge, which of them is the heading, and how much of a term appears in
-  the other script's index.
-- That each cross-reference is either printed, under the right heading and with the right target, or reported.
-- Working out what a heading sorts as, which the proof of the order relies on.
-- The list of problems.
-- That the call ends without a panic, and the Rust caller.
+The proofs stop at three jobs, whose answers they take as given:
 
-[tests/rules.tests](tests/rules.tests) compares generated books with a plain model, and
-[test/hosts.sh](test/hosts.sh) runs the Rust tests.
+- Telling which script a spelling is in.
+- Telling whether a heading is blank.
+- Working out what a heading sorts as. Generated headings test that an article or a vowel mark
+  doesn't move one, and that an apostrophe sorts as ʿ does.
+
+[tests/rules.tests](tests/rules.tests) compares generated books with [a plain model](tests/model.tests).
+They're made from some thirty words in both scripts, with blank levels and varied house rules. That covers:
+
+- Which of a name's spellings is its heading, which script a subheading is printed in, and how much
+  of a term appears in the other index.
+- That each cross-reference is either reported or printed, in the right index, under the right
+  heading, of the right kind, with the right target and in order.
+- That the counterparts and the variants' "see" entries are all there, and that nothing else is.
+- Which problems are listed.
+- That neither a blank spelling nor the order of the input changes the indexes.
+
+That the call ends without a panic is only tested too. [test/hosts.sh](test/hosts.sh) tests the Rust
+caller, a large book and the limit of 128 levels.
+
+## What's checked at run time
+
+A position in a list or a text, or a sum, that the compiler can't prove safe is checked as it's used.
+If a bug made one fail, the call would return an error (`Aborted`).
