@@ -12,6 +12,9 @@
 5. **No reference dangles.** Every printed cross-reference leads to a real entry.
 6. **An apostrophe sorts as an ayn.** Under the standard rules, typing ʿ or ʾ as an apostrophe (U+0027, U+2018, U+2019 or U+0060) never changes what a heading sorts as, and it's still printed as it was typed.
 7. **No heading is blank.** No entry, and no target of a reference, ever has a blank heading.
+8. **Entries are in order.** Every level follows the house's rules, and has no heading twice.
+9. **Runs are joined.** An entry's ranges are in order, and as long as they can be.
+10. **Declared variants do merge,** unless a spelling is blank or another name shares it.
 
 ## Other rules
 Headings:
