@@ -41,6 +41,6 @@ Sorting:
 - Numbers come before letters and sort by value, in either script's digits. Latin letters come before Arabic ones, in both indexes.
 - An article is ignored on every word of a heading, so "Ibn al-Haytham" sorts as "Ibn Haytham". An alif with a hamza or a madda doesn't begin "ال".
 - The word after an article is never a leading word, so a house that ignores "ابن" still files "الابن الضال" under ا.
- article or leading word has to be in the heading too, so "l'" leaves "Luxor" under L. One that begins with an apostrophe, such as "'l-", matches nothing, but "l-" does match in "Abu 'l-Fida".
+- An apostrophe in a house's article or leading word has to be in the heading too, so "l'" leaves "Luxor" under L. One that begins with an apostrophe, such as "'l-", matches nothing, but "l-" does match in "Abu 'l-Fida".
 - The standard rules don't ignore "Ibn", "Abu" or their Arabic forms, or assimilated articles such as "ash-". A house can add them.
 - Headings that sort the same are ordered by their code points.
