@@ -414,3 +414,18 @@ test "a declaration that differs from another only by a blank spelling is a repe
   expect links(indexes.arabic) == ["ابن سينا counterpart english:Ibn Sina"]
   expect messages(indexes) == ["declaration 1 has a blank spelling"]
 }
+
+test "a spelling or a term of control characters is blank" {
+  empty_cell = "\r\u{7}"  // This is how Word gives an empty cell of a table.
+  indexes = build(Book {
+    marks: [mark(["Ibn Sina"], 1), mark(["\u{0}"], 2)],
+    variants: [Variants { spellings: [empty_cell, "Ibn Sina"] }],
+  })
+
+  expect lines(indexes.english) == ["Ibn Sina 1"]
+  expect indexes.problems == [:blank_mark(1), :blank_spelling(0)]
+}
+
+test "a control character doesn't send a heading to the top" {
+  expect_order(["Basra", "\u{2}Cairo", "Damascus"])
+}
