@@ -1,6 +1,7 @@
 // Works out where a heading sorts. A key is a list of numbers, so it can't be printed by mistake.
 
 import unicode
+import ./blanks { is_invisible }
 import ./rules { HouseRules, Order }
 
 pub type SortKey = List<Int>
@@ -64,7 +65,7 @@ pub fn Collator.key(self, heading: Str) -> SortKey {
 fn simplify(text: Str, ignored_marks: Set<Char>) -> Text {
   var simple = ""
   for c in unicode.fold_full(unicode.nfkd(text)).chars {
-    if unicode.is_default_ignorable(c) { continue }
+    if is_invisible(c) { continue }
     if ignored_marks.has(c) and not is_hamza_mark(c) and not is_apostrophe(c) { continue }
 
     if c.is_space() {
