@@ -323,7 +323,8 @@ test "declared variants in two scripts aren't look-alikes under one heading" {
   expect messages(indexes) == []
 }
 
-// Marks each heading on a page of its own, and expects them in this order, as they were typed.
+// Marks each heading on a page of its own, and expects them in this order, as they were typed. The
+// English index comes first.
 fn expect_order(
   headings: [Text],
   problems: [Text] = [],
@@ -331,7 +332,8 @@ fn expect_order(
 ) {
   marks = List.filled_by(headings.size, at => mark([headings[at]], u32(at + 1)))
   indexes = build_indexes(Book { marks: marks.reversed() }, rules)
-  expect lines(indexes.english) == marks.map(marked => "{marked.term[0]} {marked.page.number}")
+  expect lines(indexes.english + indexes.arabic)
+    == marks.map(marked => "{marked.term[0]} {marked.page.number}")
   expect messages(indexes) == problems
 }
 
@@ -428,4 +430,17 @@ test "a spelling or a term of control characters is blank" {
 
 test "a control character doesn't send a heading to the top" {
   expect_order(["Basra", "\u{2}Cairo", "Damascus"])
+}
+
+test "a vowel mark that was copied from a PDF doesn't split its word" {
+  shadda_with_fatha = '\u{fc60}'
+  expect_order(["محمد البهي", "ﻣﺤﻤ{shadda_with_fatha}ﺪ عبده", "محمد علي"])
+}
+
+test "an accent that's typed for a hamza doesn't split its word" {
+  expect_order(["Qurah", "Qur´an", "Quraysh"])
+}
+
+test "the Qur'an's own sukun doesn't move a heading" {
+  expect_order(["آدم", "ٱل\u{6e1}بَقَرَة", "دمشق"])
 }
