@@ -1,5 +1,6 @@
 // Tries whole ranges of characters on the jobs whose answers the proofs take as given.
 
+import unicode
 import /src/blanks { is_blank }
 import /src/rules { HouseRules }
 import /src/sorting { Collator }
@@ -37,5 +38,33 @@ test "a character that leaves no ink sorts as nothing, or as a space" {
   for c in inkless {
     expected = if c.is_space() { "Fa rabi" } else { "Farabi" }
     expect collator.key("{c}al-Fa{c}rabi{c}") == collator.key(expected)
+  }
+}
+
+test "no mark that's written on an Arabic letter moves a heading, in any of its forms" {
+  arabic = characters([(0x600, 0x6ff), (0x870, 0x8ff)])
+  marks = arabic.filter(c => unicode.category(c) is :nonspacing_mark | :modifier_letter)
+  presentation_forms = characters([
+    (0xfc5e, 0xfc63),
+    (0xfcf2, 0xfcf4),
+    (0xfe70, 0xfe72),
+    (0xfe74, 0xfe74),
+    (0xfe76, 0xfe7f),
+  ])
+
+  collator = Collator(HouseRules.standard())
+  for mark in marks + presentation_forms {
+    expect collator.key("ال{mark}ع{mark}لم{mark}") == collator.key("علم")
+  }
+}
+
+test "only a space, a dash or a slash splits a word" {
+  by_word = Collator(HouseRules.standard())
+  by_letter = Collator(HouseRules { ..HouseRules.standard(), order: :letter_by_letter })
+
+  // U+FDFA and U+FDFB are left out, since each is a whole phrase.
+  for c in characters([(0, 0x8ff), (0x1e00, 0x206f), (0xfb00, 0xfdf9), (0xfe70, 0xfeff)]) {
+    splits = c.is_space() or c == '/' or unicode.category(c) is :dash_punctuation
+    expect (by_word.key("x{c}y") != by_letter.key("x{c}y")) == splits
   }
 }
