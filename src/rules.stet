@@ -30,6 +30,10 @@ pub type Order =
 export fn HouseRules.standard() -> HouseRules {
   latin_accents = characters(0x300, 0x36f)
   arabic_vowels = characters(0x64b, 0x65f) + "\u{670}"
+  quranic_marks = characters(0x610, 0x61a)
+    + characters(0x6d6, 0x6ed)
+    + characters(0x897, 0x89f)
+    + characters(0x8c9, 0x8ff)
   transliterated_ayn_and_hamza = "ʿʾʻʼ"
   apostrophes = "'‘’`"  // Authors often type these for an ayn or a hamza.
   tatweel = "\u{640}"
@@ -40,6 +44,7 @@ export fn HouseRules.standard() -> HouseRules {
     leading_words: ["the", "a", "an"],
     ignored_marks: latin_accents
       + arabic_vowels
+      + quranic_marks
       + transliterated_ayn_and_hamza
       + apostrophes
       + tatweel,

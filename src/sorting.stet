@@ -64,7 +64,7 @@ pub fn Collator.key(self, heading: Str) -> SortKey {
 // article. Apostrophes stay, since one may be part of an article.
 fn simplify(text: Str, ignored_marks: Set<Char>) -> Text {
   var simple = ""
-  for c in unicode.fold_full(unicode.nfkd(text)).chars {
+  for c in decompose(text).chars {
     if is_invisible(c) { continue }
     if ignored_marks.has(c) and not is_hamza_mark(c) and not is_apostrophe(c) { continue }
 
@@ -78,6 +78,24 @@ fn simplify(text: Str, ignored_marks: Set<Char>) -> Text {
   }
 
   unicode.nfc(simple)
+}
+
+// Splits ligatures and accented letters into their parts, in lower case.
+fn decompose(text: Str) -> Text {
+  var decomposed = ""
+  for c in text.chars {
+    parts = unicode.fold_full(unicode.nfkd("{c}"))
+
+    // Unicode sets a lone mark on a space, which would split its word. One that's a symbol, such
+    // as "´", stays one.
+    if not c.is_space() and parts.strip_prefix(" ") is some(marks) {
+      if is_separator(c) { decomposed.push_char(c) } else { decomposed.add(marks) }
+    } else {
+      decomposed.add(parts)
+    }
+  }
+
+  decomposed
 }
 
 // A madda or a hamza shows that an alif isn't the article's, so even a house that ignores them has
