@@ -444,3 +444,7 @@ test "an accent that's typed for a hamza doesn't split its word" {
 test "the Qur'an's own sukun doesn't move a heading" {
   expect_order(["آدم", "ٱل\u{6e1}بَقَرَة", "دمشق"])
 }
+
+test "an article is ignored before a quotation mark or a bracket" {
+  expect_order(["Basra", "al-[Ḥ]asan", "al-“Hilal”", "Luxor", "بغداد", "الـ«يونسكو»"])
+}

@@ -256,9 +256,7 @@ test "only a word's first article is ignored, and only at its start" {
   expect not ties("{stem}{article}{stem}", "{stem}{stem}")
 }
 
-test "an article is only ignored if its word follows at once, and that's never a leading word" {
-  expect ascends(["al-“Ayyam”", "Amarna", "الـ«يونسكو»", "بغداد"])
-
+test "the word after an article is never a leading word" {
   rules = HouseRules { ..HouseRules.standard(), leading_words: ["ابن"] }
   expect ascends(["الابن الضال", "بغداد", "ابن خلدون"], rules)
 }
