@@ -68,3 +68,24 @@ test "only a space, a dash or a slash splits a word" {
     expect (by_word.key("x{c}y") != by_letter.key("x{c}y")) == splits
   }
 }
+
+test "an article is ignored whatever punctuation follows it, unless that ends the word" {
+  collator = Collator(HouseRules.standard())
+  punctuation = characters([
+    (0x20, 0x7e),
+    (0xab, 0xbb),
+    (0x600, 0x6ff),
+    (0x2010, 0x2027),
+    (0xfd3e, 0xfd3f),
+  ]).filter(c => c == ' ' or unicode.is_punctuation_or_symbol(c))
+
+  article = each("al-", "El‑", "ال", "الـ", "ٱل")
+  word = each("Hilal", "‘Umari", "يونسكو", "48")
+  for c in punctuation {
+    ends_word = c is ' ' | ',' | '،' | '/' or unicode.category(c) is :dash_punctuation
+    for between in ["{c}", "({c}"] {
+      is_ignored = collator.key("x {article}{between}{word}") == collator.key("x {between}{word}")
+      expect is_ignored == not ends_word
+    }
+  }
+}
