@@ -2,7 +2,6 @@
 
 ## Open questions
 - Should a house's article "l'" also match "l’Égypte", which has another apostrophe? It doesn't, so a house lists each form that its authors type.
-- Should an article be ignored before a quotation mark, as in "الـ«يونسكو»"? It isn't, since an article counts only if its word follows at once. One inside the quotation marks is ignored.
 
 ## Rules that always hold
 1. **No page is lost.** Every marked page appears under its heading.
@@ -40,6 +39,7 @@ Sorting:
 - Case, invisible characters and most punctuation are ignored. A hyphen or a slash counts as a space, and a comma comes before a space.
 - Numbers come before letters and sort by value, in either script's digits. Latin letters come before Arabic ones, in both indexes.
 - An article is ignored on every word of a heading, so "Ibn al-Haytham" sorts as "Ibn Haytham". An alif with a hamza or a madda doesn't begin "ال".
+- An article is ignored before a quotation mark or a bracket, as in "الـ«يونسكو»". Before a space, a comma, a dash or a slash, it stands alone and counts, as in "ال التعريف".
 - The word after an article is never a leading word, so a house that ignores "ابن" still files "الابن الضال" under ا.
 - An apostrophe in a house's article or leading word has to be in the heading too, so "l'" leaves "Luxor" under L. One that begins with an apostrophe, such as "'l-", matches nothing, but "l-" does match in "Abu 'l-Fida".
 - The standard rules don't ignore "Ibn", "Abu" or their Arabic forms, or assimilated articles such as "ash-". A house can add them.

@@ -104,6 +104,11 @@ fn is_hamza_mark(c: Char) -> Bool { c is '\u{653}'..='\u{655}' }
 
 fn is_separator(c: Char) -> Bool { c == ' ' or unicode.is_punctuation_or_symbol(c) }
 
+// The separators that have a weight.
+fn is_gap(c: Char) -> Bool { is_comma(c) or c is ' ' | '-' | '/' }
+
+fn is_comma(c: Char) -> Bool { c is ',' | '،' }
+
 fn is_apostrophe(c: Char) -> Bool { c is '\'' | '‘' | '’' | '`' }
 
 // Takes out the apostrophes that the house ignores, so that they don't split words. Where a word
@@ -135,16 +140,11 @@ fn Collator.drop_leading_words(self, heading: Str) -> Str {
   rest
 }
 
-// Drops at most one article from each word, and none that stands alone.
+// Drops at most one article from each word.
 fn Collator.drop_articles(self, heading: Str) -> Text {
   var kept = "", rest = heading
   while not rest.is_empty() {
-    if longest_prefix(rest, @articles) is some(size)
-        and not first_word(rest[size..]).is_empty()
-        and not @article_exceptions.any(word => starts_with_word(rest, word)) {
-      rest = rest[size..]
-    }
-
+    rest = rest[@article_size(rest)..]
     word = first_word(rest)
     (gap, after) = unicode.split_prefix_where(rest[word.size..], is_separator)
     kept.add("{word}{gap}")
@@ -152,6 +152,16 @@ fn Collator.drop_articles(self, heading: Str) -> Text {
   }
 
   kept
+}
+
+// Returns the size of the article that `text` starts with, and of any quotation marks or brackets
+// between that and its word. It's 0 if there's no article, or one that stands alone.
+fn Collator.article_size(self, text: Str) -> Int {
+  size = longest_prefix(text, @articles) else return 0
+  if @article_exceptions.any(word => starts_with_word(text, word)) { return 0 }
+
+  (quotes, after) = unicode.split_prefix_where(text[size..], c => is_separator(c) and not is_gap(c))
+  if first_word(after).is_empty() { 0 } else { size + quotes.size }
 }
 
 fn first_word(text: Str) -> Str { unicode.split_prefix_where(text, c => not is_separator(c)).0 }
@@ -206,6 +216,6 @@ fn weigh_number(digits: [Char]) -> SortKey {
 
 // Other punctuation, such as the apostrophe in "Qur'an", has no weight.
 fn Collator.weigh_gap(self, gap: [Char]) -> Int? {
-  if gap.any(c => c is ',' | '،') { return comma_weight }
-  if @order is :word_by_word and gap.any(c => c is ' ' | '-' | '/') { space_weight } else { none }
+  if gap.any(is_comma) { return comma_weight }
+  if @order is :word_by_word and gap.any(is_gap) { space_weight } else { none }
 }
