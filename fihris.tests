@@ -448,3 +448,13 @@ test "the Qur'an's own sukun doesn't move a heading" {
 test "an article is ignored before a quotation mark or a bracket" {
   expect_order(["Basra", "al-[Ḥ]asan", "al-“Hilal”", "Luxor", "بغداد", "الـ«يونسكو»"])
 }
+
+test "a house's own article or leading word may begin with an apostrophe" {
+  var rules = HouseRules.standard()
+  rules.articles.push("'l-")
+  rules.leading_words.push("'t")
+  expect_order(
+    ["Abu 'l-Fida", "Abu Hanifa", "'t Hooft", "L-plan", "Minya", "T cells"],
+    rules: rules,
+  )
+}
