@@ -89,3 +89,17 @@ test "an article is ignored whatever punctuation follows it, unless that ends th
     }
   }
 }
+
+test "a house's article or leading word is ignored, wherever it has punctuation" {
+  rules = each(HouseRules.standard(), HouseRules {})
+  shape = each("_zq", "z_q", "zq_")
+  before = each("", "“", "(- ")
+  for c in "'‘’`ʼʿʾ´.·^-/,".chars {
+    prefix = shape.replace("_", "{c}")
+    with_article = Collator(HouseRules { ..rules, articles: [prefix] })
+    expect with_article.key("{before}{prefix}Fida {prefix}Din") == with_article.key("Fida Din")
+
+    with_word = Collator(HouseRules { ..rules, leading_words: [prefix] })
+    expect with_word.key("{before}{prefix} Fida") == with_word.key("Fida")
+  }
+}
