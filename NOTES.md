@@ -41,6 +41,6 @@ Sorting:
 - An article is ignored on every word of a heading, so "Ibn al-Haytham" sorts as "Ibn Haytham". An alif with a hamza or a madda doesn't begin "ال".
 - An article is ignored before a quotation mark or a bracket, as in "الـ«يونسكو»". Before a space, a comma, a dash or a slash, it stands alone and counts, as in "ال التعريف".
 - The word after an article is never a leading word, so a house that ignores "ابن" still files "الابن الضال" under ا.
-- An apostrophe in a house's article or leading word has to be in the heading too, so "l'" leaves "Luxor" under L. One that begins with an apostrophe, such as "'l-", matches nothing, but "l-" does match in "Abu 'l-Fida".
+- An apostrophe in a house's article or leading word has to be in the heading too, so "l'" leaves "Luxor" under L. An article only begins a word, so "'l-" matches in "Abu 'l-Fida", and not in "Abu'l-Fida".
 - The standard rules don't ignore "Ibn", "Abu" or their Arabic forms, or assimilated articles such as "ash-". A house can add them.
 - Headings that sort the same are ordered by their code points.

@@ -130,25 +130,33 @@ fn drop_apostrophes(text: Str, ignored_marks: Set<Char>, elisions: [Text]) -> Te
   kept
 }
 
-// Drops opening punctuation too. A heading's last word always stays.
+// A heading's last word always stays. Punctuation is passed a character at a time, since a leading
+// word may begin with some, as "'t" does.
 fn Collator.drop_leading_words(self, heading: Str) -> Str {
-  var rest = unicode.trim_where(heading, is_separator)
-  while longest_prefix(rest, @leading_words) is some(size) {
-    rest = unicode.trim_where(rest[size..], is_separator)
+  var kept = heading, rest = heading
+  while rest.chars.first() is some(c) {
+    if longest_prefix(rest, @leading_words) is some(size)
+        and not rest[size..].chars.all(is_separator) {
+      rest = rest[size..]
+      kept = rest
+    } else if is_separator(c) {
+      rest = rest[c.utf8_size()..]
+    } else {
+      break
+    }
   }
 
-  rest
+  kept
 }
 
-// Drops at most one article from each word.
+// Drops at most one article from each word. It looks after every separator, since an article may
+// begin with another, as "'l-" does.
 fn Collator.drop_articles(self, heading: Str) -> Text {
-  var kept = "", rest = heading
-  while not rest.is_empty() {
-    rest = rest[@article_size(rest)..]
-    word = first_word(rest)
-    (gap, after) = unicode.split_prefix_where(rest[word.size..], is_separator)
-    kept.add("{word}{gap}")
-    rest = after
+  var kept = "", starts_word = true, article_end = 0
+  for (at, c) in unicode.char_indices(heading) {
+    if starts_word { article_end = at + @article_size(heading[at..]) }
+    if at >= article_end { kept.push_char(c) }
+    starts_word = at >= article_end and is_separator(c)
   }
 
   kept
@@ -188,9 +196,14 @@ fn Collator.replace_letters(self, heading: Str) -> Text {
   unicode.nfd(replaced)
 }
 
+// Separators at either end have no weight.
 fn Collator.weigh(self, heading: Str) -> SortKey {
+  counted = heading.char_list().filter(c => not @ignored_marks.has(c))
+  first = counted.find_where(c => not is_separator(c)) else return []
+  last = counted.find_last_where(c => not is_separator(c)) else panic("a first but no last")
+
   var key = List<Int>()
-  for run in heading.char_list().filter(c => not @ignored_marks.has(c)).chunks_by(kind_of) {
+  for run in counted[first..last + 1].chunks_by(kind_of) {
     match kind_of(run[0]) {
       :letter => key.append(run.map(c => Int(c)))
       :digit => key.append(weigh_number(run))
