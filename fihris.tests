@@ -458,3 +458,15 @@ test "a house's own article or leading word may begin with an apostrophe" {
     rules: rules,
   )
 }
+
+test "ignoring hyphens or spaces doesn't make an article of a word's first letters" {
+  var rules = HouseRules.standard()
+  rules.ignored_marks.add(each("-", " "))
+  expect_order(["Aleppo", "Aswan", "Basra", "al-Farabi", "Luxor", "Thebes"], rules: rules)
+}
+
+test "an article that ends in a modifier apostrophe doesn't take the L off Luxor" {
+  var rules = HouseRules.standard()
+  rules.articles.push("l\u{2bc}")
+  expect_order(["l\u{2bc}Égypte", "Fayyum", "Luxor", "Minya"], rules: rules)
+}
