@@ -103,3 +103,18 @@ test "a house's article or leading word is ignored, wherever it has punctuation"
     expect with_word.key("{before}{prefix} Fida") == with_word.key("Fida")
   }
 }
+
+test "whatever a house ignores, a word loses its first letters only to a whole article" {
+  standard = HouseRules.standard()
+  endings = characters([(0x20, 0x2f), (0x5b, 0x60), (0xa0, 0xbf), (0x2b0, 0x2ff), (0x2010, 0x2027)])
+  for c in endings {
+    ignored_marks = "{standard.ignored_marks}{c}"
+    house =
+      Collator(HouseRules { ..standard, ignored_marks, articles: standard.articles + ["l{c}"] })
+    no_articles = Collator(HouseRules { ignored_marks })
+    for word in ["Aleppo", "Antioch", "Aswan", "Elephantine", "Luxor", "Thebes"] {
+      expect house.key(word) == no_articles.key(word)
+      expect house.key("The Ibn al-{word} l{c}{word}") == no_articles.key("Ibn {word} {word}")
+    }
+  }
+}
