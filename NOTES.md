@@ -41,6 +41,8 @@ Sorting:
 - An article is ignored on every word of a heading, so "Ibn al-Haytham" sorts as "Ibn Haytham". An alif with a hamza or a madda doesn't begin "ال".
 - An article is ignored before a quotation mark or a bracket, as in "الـ«يونسكو»". Before a space, a comma, a dash or a slash, it stands alone and counts, as in "ال التعريف".
 - The word after an article is never a leading word, so a house that ignores "ابن" still files "الابن الضال" under ا.
-- An apostrophe in a house's article or leading word has to be in the heading too, so "l'" leaves "Luxor" under L. An article only begins a word, so "'l-" matches in "Abu 'l-Fida", and not in "Abu'l-Fida".
+- Punctuation in a house's article or leading word has to be in the heading too, even if the house ignores it, and so does a mark such as ʼ that ends an article. So "l'" leaves "Luxor" under L, and "al-" leaves "Aleppo" under A.
+- An ignored space, hyphen, comma or slash has no place in the order, but an article after it is still found.
+- An article only begins a word, so "'l-" matches in "Abu 'l-Fida", and not in "Abu'l-Fida".
 - The standard rules don't ignore "Ibn", "Abu" or their Arabic forms, or assimilated articles such as "ash-". A house can add them.
 - Headings that sort the same are ordered by their code points.

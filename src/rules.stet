@@ -10,8 +10,8 @@ pub data HouseRules {
   // Whole words that sorting ignores at the start of a heading, such as "the" or "ابن".
   leading_words: List<Text> = [],
   // Each character here is ignored in sorting. Give an accent as a combining mark: U+0304 makes
-  // "ā" sort as "a", however it was typed. An apostrophe still counts in an article or a leading
-  // word, such as "l'".
+  // "ā" sort as "a", however it was typed. Punctuation still counts in an article or a leading
+  // word, such as "l'" or "al-".
   ignored_marks: Text = "",
   // Letters that sort as others do, such as 'أ' as "ا".
   sorts_as: Map<Char, Text> = Map(),

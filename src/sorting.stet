@@ -18,7 +18,7 @@ pub type Collator {
   article_exceptions: List<Text>,
   // Each ends with a space.
   leading_words: List<Text>,
-  // The articles and leading words that have an apostrophe, such as "l'".
+  // The articles and leading words that keep their ignored marks, such as "l'".
   elisions: List<Text>,
   ignored_marks: Set<Char>,
   sorts_as: Map<Char, Text>,
@@ -29,13 +29,13 @@ pub fn Collator.new(rules: HouseRules) -> Collator {
   ignored_marks = Set.of(rules.ignored_marks.char_list().map(c => unicode.fold_char(c)))
   articles = rules.articles.map(article => simplify(article, ignored_marks))
   leading_words = rules.leading_words.map(word => simplify("{word} ", ignored_marks))
-  elisions = (articles + leading_words).filter(prefix => prefix.chars.any(is_apostrophe))
+  elisions = (articles + leading_words).filter(prefix => is_elision(prefix, ignored_marks))
   Collator {
-    articles,
+    articles: articles.map(article => drop_marks(article, ignored_marks, elisions)),
     article_exceptions: rules.article_exceptions.map(
-      word => drop_apostrophes(simplify(word, ignored_marks), ignored_marks, elisions)
+      word => drop_marks(simplify(word, ignored_marks), ignored_marks, elisions)
     ),
-    leading_words,
+    leading_words: leading_words.map(word => drop_marks(word, ignored_marks, elisions)),
     elisions,
     ignored_marks,
     sorts_as: Map.of_pairs(
@@ -54,21 +54,22 @@ pub spec fn Collator.puts_before(self, a: Text, b: Text) -> Bool {
 pub fn Collator.rank(self, heading: Str) -> (SortKey, Text) { (@key(heading), heading) }
 
 pub fn Collator.key(self, heading: Str) -> SortKey {
-  simple = drop_apostrophes(simplify(heading, @ignored_marks), @ignored_marks, @elisions)
+  simple = drop_marks(simplify(heading, @ignored_marks), @ignored_marks, @elisions)
 
   // Articles go first, or the "أل" of "ألف ليلة" would turn into one.
   @weigh(@replace_letters(@drop_articles(@drop_leading_words(simple))))
 }
 
 // Removes the differences of case, ligatures, spacing, dashes and vowels that would hide an
-// article. Apostrophes stay, since one may be part of an article.
+// article. Marks that stand between letters stay, since one may be part of an article.
 fn simplify(text: Str, ignored_marks: Set<Char>) -> Text {
   var simple = ""
-  for c in decompose(text).chars {
+  for c in decompose(text, ignored_marks).chars {
     if is_invisible(c) { continue }
-    if ignored_marks.has(c) and not is_hamza_mark(c) and not is_apostrophe(c) { continue }
 
-    if c.is_space() {
+    if is_dropped(c, ignored_marks) {
+      if not is_on_letter(c) or is_hamza_mark(c) { simple.push_char(c) }
+    } else if c.is_space() {
       if not simple.is_empty() and not simple.ends_with(" ") { simple.push(' ') }
     } else if unicode.category(c) is :dash_punctuation {
       simple.push('-')
@@ -80,10 +81,15 @@ fn simplify(text: Str, ignored_marks: Set<Char>) -> Text {
   unicode.nfc(simple)
 }
 
-// Splits ligatures and accented letters into their parts, in lower case.
-fn decompose(text: Str) -> Text {
+// Splits ligatures and accented letters into their parts, in lower case. Those in `whole` stay so.
+fn decompose(text: Str, whole: Set<Char>) -> Text {
   var decomposed = ""
   for c in text.chars {
+    if whole.has(c) {
+      decomposed.push_char(c)
+      continue
+    }
+
     parts = unicode.fold_full(unicode.nfkd("{c}"))
 
     // Unicode sets a lone mark on a space, which would split its word. One that's a symbol, such
@@ -109,20 +115,29 @@ fn is_gap(c: Char) -> Bool { is_comma(c) or c is ' ' | '-' | '/' }
 
 fn is_comma(c: Char) -> Bool { c is ',' | '،' }
 
-fn is_apostrophe(c: Char) -> Bool { c is '\'' | '‘' | '’' | '`' }
+// An accent, a vowel mark or a tatweel.
+fn is_on_letter(c: Char) -> Bool { unicode.category(c) is :nonspacing_mark or c == '\u{640}' }
 
-// Takes out the apostrophes that the house ignores, so that they don't split words. Where a word
+// Whether an article or a leading word would match other words without its ignored marks. That's
+// so if one is punctuation or ends it, but "ʿAbd" needs no ayn.
+fn is_elision(prefix: Str, ignored_marks: Set<Char>) -> Bool {
+  prefix.chars.any(c => is_separator(c) and is_dropped(c, ignored_marks))
+    or (prefix.chars.last() is some(last) and is_dropped(last, ignored_marks))
+}
+
+// An ignored hyphen or space still divides words, so it's only left out as they're weighed.
+fn is_dropped(c: Char, ignored_marks: Set<Char>) -> Bool { ignored_marks.has(c) and not is_gap(c) }
+
+// Takes out the ignored marks that `simplify` left, so that they don't split words. Where a word
 // begins with one of `elisions`, that's kept whole, which tells "l'Égypte" from "Luxor".
-fn drop_apostrophes(text: Str, ignored_marks: Set<Char>, elisions: [Text]) -> Text {
-  if not text.chars.any(is_apostrophe) { return text }
-
+fn drop_marks(text: Str, ignored_marks: Set<Char>, elisions: [Text]) -> Text {
   var kept = "", starts_word = true, elision_end = 0
   for (at, c) in unicode.char_indices(text) {
     if starts_word and longest_prefix(text[at..], elisions) is some(size) {
       elision_end = max(elision_end, at + size)
     }
 
-    if at >= elision_end and is_apostrophe(c) and ignored_marks.has(c) { continue }
+    if at >= elision_end and is_dropped(c, ignored_marks) { continue }
     kept.push_char(c)
     starts_word = is_separator(c)
   }

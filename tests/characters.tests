@@ -106,7 +106,14 @@ test "a house's article or leading word is ignored, wherever it has punctuation"
 
 test "whatever a house ignores, a word loses its first letters only to a whole article" {
   standard = HouseRules.standard()
-  endings = characters([(0x20, 0x2f), (0x5b, 0x60), (0xa0, 0xbf), (0x2b0, 0x2ff), (0x2010, 0x2027)])
+  endings = characters([
+    (0x20, 0x2f),
+    (0x5b, 0x60),
+    (0xa0, 0xac),
+    (0xae, 0xbf),
+    (0x2b0, 0x2ff),
+    (0x2010, 0x2027),
+  ])
   for c in endings {
     ignored_marks = "{standard.ignored_marks}{c}"
     house =
@@ -117,4 +124,9 @@ test "whatever a house ignores, a word loses its first letters only to a whole a
       expect house.key("The Ibn al-{word} l{c}{word}") == no_articles.key("Ibn {word} {word}")
     }
   }
+}
+
+test "an invisible character is no part of an article" {
+  house = Collator(HouseRules { articles: ["l\u{ad}"], ignored_marks: each("", "\u{ad}") })
+  expect house.key("Luxor") == Collator(HouseRules { articles: ["l"] }).key("Luxor")
 }
