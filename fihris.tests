@@ -470,3 +470,10 @@ test "an article that ends in a modifier apostrophe doesn't take the L off Luxor
   rules.articles.push("l\u{2bc}")
   expect_order(["l\u{2bc}Égypte", "Fayyum", "Luxor", "Minya"], rules: rules)
 }
+
+test "a house may say how an accented letter or a symbol sorts" {
+  var rules = HouseRules.standard()
+  rules.sorts_as['ǧ'] = "j"
+  rules.sorts_as['&'] = "and"
+  expect_order(["Amin", "&c.", "Basra", "Hama", "al-Ǧāḥiẓ", "Luxor"], rules: rules)
+}
