@@ -130,3 +130,23 @@ test "an invisible character is no part of an article" {
   house = Collator(HouseRules { articles: ["l\u{ad}"], ignored_marks: each("", "\u{ad}") })
   expect house.key("Luxor") == Collator(HouseRules { articles: ["l"] }).key("Luxor")
 }
+
+test "a house's rule for a character holds, in either case and however it's composed" {
+  standard = HouseRules.standard()
+  for c in characters([
+    (0xa1, 0xac),
+    (0xae, 0x24f),
+    (0x1d9c, 0x1d9c),
+    (0x1e00, 0x1eff),
+    (0xfb00, 0xfb06),
+  ]) {
+    var rules = copy standard
+    rules.sorts_as[c] = "zq"
+    replacing = Collator(rules)
+    ignoring = Collator(HouseRules { ..standard, ignored_marks: "{standard.ignored_marks}{c}" })
+    for typed in ["{c}", unicode.nfd("{c}"), unicode.fold_simple("{c}")] {
+      expect replacing.key("al-{typed}x{typed}") == replacing.key("zqxzq")
+      expect ignoring.key("al-{typed}x{typed}") == ignoring.key("x")
+    }
+  }
+}
