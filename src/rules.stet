@@ -13,7 +13,8 @@ pub data HouseRules {
   // "ā" sort as "a", however it was typed. Punctuation still counts in an article or a leading
   // word, such as "l'" or "al-".
   ignored_marks: Text = "",
-  // Letters that sort as others do, such as 'أ' as "ا".
+  // Letters that sort as others do, such as 'أ' as "ا". A rule for 'ǧ' holds even if its accent is
+  // ignored.
   sorts_as: Map<Char, Text> = Map(),
   order: Order = :word_by_word,
   // Whether each variant gets an entry that points to its heading, as in "Avicenna, see Ibn Sina".

@@ -27,20 +27,21 @@ pub type Collator {
 
 pub fn Collator.new(rules: HouseRules) -> Collator {
   ignored_marks = Set.of(rules.ignored_marks.char_list().map(c => unicode.fold_char(c)))
-  articles = rules.articles.map(article => simplify(article, ignored_marks))
-  leading_words = rules.leading_words.map(word => simplify("{word} ", ignored_marks))
+  sorts_as = Map.of_pairs(
+    rules.sorts_as.map((letter, others) => (unicode.fold_char(letter), unicode.fold_full(others)))
+  )
+
+  articles = rules.articles.map(article => simplify(article, ignored_marks, sorts_as))
+  exceptions = rules.article_exceptions.map(word => simplify(word, ignored_marks, sorts_as))
+  leading_words = rules.leading_words.map(word => simplify("{word} ", ignored_marks, sorts_as))
   elisions = (articles + leading_words).filter(prefix => is_elision(prefix, ignored_marks))
   Collator {
     articles: articles.map(article => drop_marks(article, ignored_marks, elisions)),
-    article_exceptions: rules.article_exceptions.map(
-      word => drop_marks(simplify(word, ignored_marks), ignored_marks, elisions)
-    ),
+    article_exceptions: exceptions.map(word => drop_marks(word, ignored_marks, elisions)),
     leading_words: leading_words.map(word => drop_marks(word, ignored_marks, elisions)),
     elisions,
     ignored_marks,
-    sorts_as: Map.of_pairs(
-      rules.sorts_as.map((letter, others) => (unicode.fold_char(letter), unicode.fold_full(others)))
-    ),
+    sorts_as,
     order: rules.order,
   }
 }
@@ -54,7 +55,7 @@ pub spec fn Collator.puts_before(self, a: Text, b: Text) -> Bool {
 pub fn Collator.rank(self, heading: Str) -> (SortKey, Text) { (@key(heading), heading) }
 
 pub fn Collator.key(self, heading: Str) -> SortKey {
-  simple = drop_marks(simplify(heading, @ignored_marks), @ignored_marks, @elisions)
+  simple = drop_marks(simplify(heading, @ignored_marks, @sorts_as), @ignored_marks, @elisions)
 
   // Articles go first, or the "أل" of "ألف ليلة" would turn into one.
   @weigh(@replace_letters(@drop_articles(@drop_leading_words(simple))))
@@ -62,9 +63,9 @@ pub fn Collator.key(self, heading: Str) -> SortKey {
 
 // Removes the differences of case, ligatures, spacing, dashes and vowels that would hide an
 // article. Marks that stand between letters stay, since one may be part of an article.
-fn simplify(text: Str, ignored_marks: Set<Char>) -> Text {
+fn simplify(text: Str, ignored_marks: Set<Char>, sorts_as: Map<Char, Text>) -> Text {
   var simple = ""
-  for c in decompose(text, ignored_marks).chars {
+  for c in decompose(text, typed => ignored_marks.has(typed) or sorts_as.has(typed)).chars {
     if is_invisible(c) { continue }
 
     if is_dropped(c, ignored_marks) {
@@ -81,11 +82,12 @@ fn simplify(text: Str, ignored_marks: Set<Char>) -> Text {
   unicode.nfc(simple)
 }
 
-// Splits ligatures and accented letters into their parts, in lower case. Those in `whole` stay so.
-fn decompose(text: Str, whole: Set<Char>) -> Text {
+// Splits ligatures and accented letters into their parts, in lower case. One that the house has a
+// rule for stays whole, or the rule would never find it.
+fn decompose(text: Str, has_rule: fn(Char) -> Bool) -> Text {
   var decomposed = ""
-  for c in text.chars {
-    if whole.has(c) {
+  for c in unicode.fold_simple(unicode.nfc(text)).chars {
+    if has_rule(c) {
       decomposed.push_char(c)
       continue
     }
@@ -177,20 +179,20 @@ fn Collator.drop_articles(self, heading: Str) -> Text {
   kept
 }
 
-// Returns the size of the article that `text` starts with, and of any quotation marks or brackets
-// between that and its word. It's 0 if there's no article, or one that stands alone.
+// Returns the size of the article that `text` starts with, or 0 if there's none or it stands alone.
+// Quotation marks or brackets may come between an article and its word.
 fn Collator.article_size(self, text: Str) -> Int {
   size = longest_prefix(text, @articles) else return 0
   if @article_exceptions.any(word => starts_with_word(text, word)) { return 0 }
 
-  (quotes, after) = unicode.split_prefix_where(text[size..], c => is_separator(c) and not is_gap(c))
-  if first_word(after).is_empty() { 0 } else { size + quotes.size }
+  next = text[size..].chars.first_where(c => is_gap(c) or not is_separator(c)) else return 0
+  if is_gap(next) { 0 } else { size }
 }
 
-fn first_word(text: Str) -> Str { unicode.split_prefix_where(text, c => not is_separator(c)).0 }
-
 fn starts_with_word(text: Str, word: Str) -> Bool {
-  text.strip_prefix(word) is some(rest) and first_word(rest).is_empty()
+  rest = text.strip_prefix(word) else return false
+  next = rest.chars.first() else return true
+  is_separator(next)
 }
 
 // Returns the size of the longest of `prefixes` that `text` starts with, leaving out empty ones.
