@@ -477,3 +477,10 @@ test "a house may say how an accented letter or a symbol sorts" {
   rules.sorts_as['&'] = "and"
   expect_order(["Amin", "&c.", "Basra", "Hama", "al-Ǧāḥiẓ", "Luxor"], rules: rules)
 }
+
+test "a reference may be passed again for every page that it's on" {
+  once: List<CrossReference> = [refer(["Misr"], ["al-Qahira"]), refer(["al-Qahira"], ["Cairo"])]
+  cross_references = List.filled_by(40_000, at => once[at % 2])
+  indexes = build(Book { marks: [mark(["Cairo"], 1)], cross_references })
+  expect links(indexes.english) == ["Misr see english:Cairo", "al-Qahira see english:Cairo"]
+}
