@@ -27,17 +27,17 @@ pub type Resolver {
   pub readonly names: read Names,
   pub readonly real: read Set<Location>,
   // The other topics that each one refers to.
-  targets: Map<Topic, List<Topic>>,
+  targets: Map<Topic, Set<Topic>>,
 }
 
 pub fn Resolver.new(references: [CrossReference], real: Set<Location>, names: Names) -> Resolver {
   claim identical(result.real, real) and identical(result.names, names)
 
-  var targets = Map<Topic, List<Topic>>()
+  var targets = Map<Topic, Set<Topic>>()
   for reference in references {
     if has_blank(reference.source) or has_blank(reference.target) { continue }
     (source, target) = (topic_of(reference.source, names), topic_of(reference.target, names))
-    if source != target { targets.get_or_insert(source, []).push(target) }
+    if source != target { targets.get_or_insert(source, Set()).add(target) }
   }
 
   Resolver { names, real, targets }
@@ -144,7 +144,11 @@ pub fn Resolver.variant_links(self, collator: Collator) -> List<Link> {
 // Returns every topic that a reader sent to `start` would visit, stopping at those that have pages.
 fn Resolver.follow(self, start: Topic) -> List<Topic> {
   graph
-    .reachable([start], topic => if @has_pages(topic) { [] } else { @targets.get(topic) else [] })
+    .reachable([start], topic => if @has_pages(topic) {
+      []
+    } else {
+      @targets.get(topic)?.keys() else []
+    })
     .keys()
 }
 
