@@ -62,6 +62,7 @@ For any book and any house rules, if the call returns its indexes:
 
 - Every marked page appears under its heading, unless its whole term is blank. No range includes a
   page that wasn't marked for its heading.
+- The main heading above a page is in the script of its index.
 - An entry's ranges are in order, and no two of them overlap or could be printed as one.
 - Every heading above a page is spelled exactly as it was marked, or as a declared variant. Any
   other entry has a spelling that the book gives too, in a mark, a reference's source or a

@@ -12,7 +12,7 @@ import ./src/problems { Problem, ambiguous_spellings, blank_marks, blank_spellin
 import ./src/references { Link, counterparts, no_blank_source, real_entries }
 import ./src/resolver { Resolver }
 import ./src/rules { HouseRules }
-import ./src/script { Script }
+import ./src/script { Script, script_of }
 import ./src/sorting { Collator }
 
 // The main entries of each index, in the house's order.
@@ -54,6 +54,11 @@ export fn build_indexes(book: Book, rules: HouseRules) -> Indexes {
       == (path.size > 0 and any mark in book.marks {
         mark.page == page and path_of(mark.term, script, Names(book.variants)) == path
       })
+  }
+
+  // **Each index keeps to its script.**
+  claim every script: Script, path: List<Text>, page: Page {
+    if shows(result.entries(script), path, :page(page)) { script_of(path[0]) == script }
   }
 
   // **No reference dangles.**

@@ -34,6 +34,9 @@ pub fn path_of(term: [Text], script: Script, names: Names) -> List<Text> {
     result.size == levels_of(term).size
   }
 
+  // **Each index keeps to its script.**
+  claim if result.first() is some(main) { script_of(main) == script }
+
   // **No heading is blank.**
   claim none_blank(result)
 
