@@ -54,7 +54,9 @@ fn main() -> Result<(), stet::CallError> {
 
 [NOTES.md](NOTES.md) has the finer rules. A book with 20,000 names and 300,000 marks takes under
 three seconds. An entry can be at most 128 levels deep. If a mark, or the source of a printed
-cross-reference, has more, the call returns an error (`AnswerLost`) and no indexes.
+cross-reference, has more, the call returns an error (`AnswerLost`) and no indexes. Time grows with
+the square of a term's depth, and of the length of a chain of references: 4,000 of either take
+about two seconds.
 
 ## What's proved
 
@@ -84,13 +86,16 @@ The proofs stop at three jobs, whose answers they take as given:
 - Working out what a heading sorts as. Generated headings test that an article or a vowel mark
   doesn't move one, and that an apostrophe sorts as ʿ does.
 
+[tests/characters.tests](tests/characters.tests) tries the last two on whole ranges of characters.
+
 [tests/rules.tests](tests/rules.tests) compares generated books with [a plain model](tests/model.tests).
 They're made from some thirty words in both scripts, with blank levels and varied house rules. That covers:
 
 - Which of a name's spellings is its heading, which script a subheading is printed in, and how much
   of a term appears in the other index.
 - That each cross-reference is either reported or printed, in the right index, under the right
-  heading, of the right kind, with the right target and in order.
+  heading, of the right kind, with the right target and in order. One from a name's heading to
+  another of its spellings is neither, since the reader is already at its entry.
 - That the counterparts and the variants' "see" entries are all there, and that nothing else is.
 - Which problems are listed.
 - That neither a blank spelling nor the order of the input changes the indexes.
