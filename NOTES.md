@@ -49,6 +49,8 @@ Sorting:
 - An article is ignored before a quotation mark or a bracket, as in "الـ«يونسكو»". Before a space, a comma, a dash or a slash, it stands alone and counts, as in "ال التعريف".
 - The word after an article is never a leading word, so a house that ignores "ابن" still files "الابن الضال" under ا.
 - Punctuation in a house's article or leading word has to be in the heading too, even if the house ignores it, and so does a mark such as ʼ that ends an article. So "l'" leaves "Luxor" under L, and "al-" leaves "Aleppo" under A.
+- A character that's both ignored and in `sorts_as` is ignored. In `sorts_as`, "-" stands for every dash and " " for every space.
+- Leading words are found after marks are ignored, so a house that ignores "." files "A. J. Arberry" under J.
 - An ignored space, hyphen, comma or slash has no place in the order, but an article after it is still found.
 - An article only begins a word, so "'l-" matches in "Abu 'l-Fida", and not in "Abu'l-Fida".
 - The standard rules ignore the Qur'an's own marks as well as the usual vowels.
