@@ -2,13 +2,9 @@
 
 ## Open questions
 - Should a house's word match its other forms? "l'" doesn't match "l’Égypte", which has another apostrophe, and the leading words "أبو" and "أبي" don't match "ابو" and "أبى". So a house lists each form that its authors type. Matching loosely would save that, but "على" would then match "علي".
-- Should a subheading that's marked under both of a name's scripts, and declared in only one, list all its pages in both indexes? With "Ibn Sina: logic" on page 1 and "ابن سينا: logic" on page 5, the Arabic index has 5 under "logic", and 1 under the name itself.
 - Should more near misses be reported? Only printed headings that sort the same are. "عبد الرحمن" and "عبدالرحمن" sort apart word by word, so they aren't, and nor is "avicenna" where the declared "Avicenna" has no entry.
-- Should two declarations with the same spellings in another order count as one? They don't, so every spelling is reported as shared and none merges. If they did, the first would have to choose the heading.
 - Should "1,001 Nights" sort as 1001? It sorts as 1, a comma and 1, as a list of numbers should.
-- Should an article that stands apart be ignored, as in "Farabi, al-" or "الـ «يونسكو»"? It isn't, which keeps "ال التعريف" under ا.
 - Should "Āl-i Aḥmad" stay under A? Accents are ignored before articles are found, so it's under I unless the house lists it as an exception.
-- Should a term of more than 128 levels be a problem in the list? It fails the whole call.
 
 ## Rules that always hold
 1. **No page is lost.** Every marked page appears under its heading.
@@ -28,11 +24,13 @@ Headings:
 - A term belongs in the index of its main heading's first letter, or of its first digit if it has no letters. Whatever isn't Arabic goes in the English index.
 - A name that's declared in both scripts lists all its pages in both indexes.
 - In a term's own index, a subheading is printed in the index's script if it has a declared spelling there, and otherwise in its own.
-- In the other index, a term goes only as deep as it's spelled in that script, and its page is listed at that level.
+- A subheading goes into the other index only if it's spelled in that script. A term goes that deep there, and its page is listed at that level. With "Ibn Sina: logic" on page 1 and "ابن سينا: logic" on page 5, the Arabic index has 5 under "logic", and 1 under the name itself.
 - A spelling that two names share merges with neither, and is reported. It can't be either name's heading, so the next in that script is. An exact repeat of a declaration is ignored.
+- Two declarations with the same spellings in another order are two names, so their spellings are reported and merge nothing.
 - A spelling or a level is blank if it has only spaces and invisible characters, or nothing. Control characters count as invisible.
 - A blank spelling is left out of its declaration, so it's never shared, and doesn't stop a repeat from being exact. Each declaration that has any is reported once, by its position.
 - A mark's blank levels are left out. A mark with nothing else has no heading, so its page isn't printed. Both are reported.
+- A term of more than 128 levels fails the call.
 - Two consecutive pages already make a range.
 
 Cross-references:
@@ -46,7 +44,7 @@ Sorting:
 - Case, invisible characters and most punctuation are ignored. A hyphen or a slash counts as a space, and a comma comes before a space.
 - Numbers come before letters and sort by value, in either script's digits. Latin letters come before Arabic ones, in both indexes.
 - An article is ignored on every word of a heading, so "Ibn al-Haytham" sorts as "Ibn Haytham". An alif with a hamza or a madda doesn't begin "ال".
-- An article is ignored before a quotation mark or a bracket, as in "الـ«يونسكو»". Before a space, a comma, a dash or a slash, it stands alone and counts, as in "ال التعريف".
+- An article is ignored before a quotation mark or a bracket, as in "الـ«يونسكو»". One that stands apart counts: before a space, a comma, a dash or a slash, or at the end, as in "ال التعريف", "الـ «يونسكو»" and "Farabi, al-".
 - The word after an article is never a leading word, so a house that ignores "ابن" still files "الابن الضال" under ا.
 - Punctuation in a house's article or leading word has to be in the heading too, even if the house ignores it, and so does a mark such as ʼ that ends an article. So "l'" leaves "Luxor" under L, and "al-" leaves "Aleppo" under A.
 - A character that's both ignored and in `sorts_as` is ignored. In `sorts_as`, "-" stands for every dash and " " for every space.
