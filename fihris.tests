@@ -478,6 +478,13 @@ test "a house may say how an accented letter or a symbol sorts" {
   expect_order(["Amin", "&c.", "Basra", "Hama", "al-Ǧāḥiẓ", "Luxor"], rules: rules)
 }
 
+test "an ignored hyphen has no place in the order, even if it would sort as a space" {
+  var rules = HouseRules.standard()
+  rules.ignored_marks.add("-")
+  rules.sorts_as['-'] = " "
+  expect_order(["Abulafia", "Abu-Zayd"], rules: rules)
+}
+
 test "a reference may be passed again for every page that it's on" {
   once: List<CrossReference> = [refer(["Misr"], ["al-Qahira"]), refer(["al-Qahira"], ["Cairo"])]
   cross_references = List.filled_by(40_000, at => once[at % 2])
