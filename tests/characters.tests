@@ -150,3 +150,10 @@ test "a house's rule for a character holds, in either case and however it's comp
     }
   }
 }
+
+test "an ignored character has no place in the order, whatever it would sort as" {
+  for c in characters([(0x20, 0x7e), (0xa0, 0x17f), (0x600, 0x66f), (0x2010, 0x2027)]) {
+    collator = Collator(HouseRules { ignored_marks: "{c}", sorts_as: Map.of_pairs([(c, "þ")]) })
+    expect collator.key("{c}ж{c}ж") == collator.key("жж")
+  }
+}
