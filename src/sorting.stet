@@ -27,9 +27,10 @@ pub type Collator {
 
 pub fn Collator.new(rules: HouseRules) -> Collator {
   ignored_marks = Set.of(rules.ignored_marks.char_list().map(c => unicode.fold_char(c)))
-  sorts_as = Map.of_pairs(
+  var sorts_as = Map.of_pairs(
     rules.sorts_as.map((letter, others) => (unicode.fold_char(letter), unicode.fold_full(others)))
   )
+  sorts_as.retain((letter, _) => not ignored_marks.has(letter))
 
   articles = rules.articles.map(article => simplify(article, ignored_marks, sorts_as))
   exceptions = rules.article_exceptions.map(word => simplify(word, ignored_marks, sorts_as))
