@@ -491,3 +491,54 @@ test "a reference may be passed again for every page that it's on" {
   indexes = build(Book { marks: [mark(["Cairo"], 1)], cross_references })
   expect links(indexes.english) == ["Misr see english:Cairo", "al-Qahira see english:Cairo"]
 }
+
+test "names that differ by a space are reported, unless they're declared as variants" {
+  rules = HouseRules { ..HouseRules.standard(), order: each(:word_by_word, :letter_by_letter) }
+  marks: List<Mark> = [mark(["عبد الرحمن"], 1), mark(["عبدالرحمن"], 2), mark(["عبد الناصر"], 3)]
+  indexes = build_indexes(Book { marks }, rules)
+  expect lines(indexes.arabic)
+    == if rules.order is :word_by_word {
+      ["عبد الرحمن 1", "عبد الناصر 3", "عبدالرحمن 2"]
+    } else {
+      ["عبدالرحمن 2", "عبد الرحمن 1", "عبد الناصر 3"]
+    }
+
+  both = indexes.arabic.map(entry => "\"{entry.heading}\"").filter(name => name.contains("رحمن"))
+  expect messages(indexes)
+    == ["{both[0]} and {both[1]} differ only in spacing, but aren't declared as variants"]
+
+  variants: List<Variants> = [Variants { spellings: ["عبد الرحمن", "عبدالرحمن"] }]
+  expect build_indexes(Book { marks, variants }, rules).problems.is_empty()
+}
+
+test "entries that differ in spacing aren't reported twice if they sort the same" {
+  expect_order(["Abu Zayd", "Abuzayd"], problems: [
+    `"Abu Zayd" and "Abuzayd" differ only in spacing, but aren't declared as variants`,
+  ])
+
+  rules = HouseRules { ..HouseRules.standard(), order: :letter_by_letter }
+  expect_order(
+    ["Abu Zayd", "Abuzayd"],
+    problems: [`"Abu Zayd" and "Abuzayd" sort the same, but aren't declared as variants`],
+    rules: rules,
+  )
+}
+
+test "a group that differs in spacing is one problem, and has one parent" {
+  indexes = build(Book {
+    marks: [
+      mark(["Cairo", "Abuzayd"], 1),
+      mark(["Cairo", "Abu-Zayd"], 2),
+      mark(["Cairo", "Abu Zayd"], 3),
+      mark(["Cairo", "Abu, Zayd"], 4),
+      mark(["Giza", "Abuzayd"], 5),
+      mark(["Abu Zayd"], 6),
+    ],
+  })
+
+  pair = `"Cairo: Abu Zayd" and "Cairo: Abu-Zayd"`
+  expect messages(indexes) == [
+    "{pair} sort the same, but aren't declared as variants",
+    "{pair} and \"Cairo: Abuzayd\" differ only in spacing, but aren't declared as variants",
+  ]
+}
