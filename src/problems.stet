@@ -21,6 +21,8 @@ pub type Problem =
   | broken_reference(position: Size, reference: CrossReference, fault: Fault)
   // These entries sort the same, but weren't declared to be variants, so they're printed apart.
   | look_alikes(List<Location>)
+  // These entries differ only in spacing, but weren't declared to be variants either.
+  | spaced_differently(List<Location>)
 
 // What's wrong with a cross-reference.
 pub type Fault =
@@ -47,12 +49,16 @@ pub Problem is Shown {
         (source, target) = (reference.source.join(": "), reference.target.join(": "))
         "the reference from \"{source}\" to \"{target}\" {describe(fault)}"
       }
-      :look_alikes(locations) => {
-        terms = locations.map(location => "\"{location.path.join(": ")}\"")
-        "{terms.join(" and ")} sort the same, but aren't declared as variants"
-      }
+      :look_alikes(locations) =>
+        "{listed(locations)} sort the same, but aren't declared as variants"
+      :spaced_differently(locations) =>
+        "{listed(locations)} differ only in spacing, but aren't declared as variants"
     }
   }
+}
+
+fn listed(locations: [Location]) -> Text {
+  locations.map(location => "\"{location.path.join(": ")}\"").join(" and ")
 }
 
 pub fn blank_marks(marks: [Mark]) -> List<Problem> {

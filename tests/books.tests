@@ -19,8 +19,10 @@ const english_words: List<Text> = [
   "The",
   "Ibn Razi",
   "Ibn al-Razi",
+  "Ibn Alrazi",
   "Abu Zayd",
   "Abu-Zayd",
+  "Abuzayd",
   "Abu, Zayd",
   "Abulafia",
   "al-‘Umari",
@@ -31,7 +33,7 @@ const english_words: List<Text> = [
 ]
 
 pub const arabic_words: List<Text> = [
-  "الرازي", "الرَّازِي", "بصريات", "رازى", "ابن الرازي", "الله", "له", "١٠",
+  "الرازي", "الرَّازِي", "بصريات", "رازى", "ابن الرازي", "ابنالرازي", "الله", "له", "١٠",
 ]
 
 pub const blank_words: List<Text> = ["", " \t\u{a0}", "\u{200f}"]

@@ -64,6 +64,11 @@ pub fn filed_as(heading: Text, rules: HouseRules) -> Text {
   if rules.order is :letter_by_letter { filed.replace(" ", "") } else { filed }
 }
 
+// What a heading is filed as if its spaces and hyphens don't count, and all its words do.
+fn unspaced(heading: Text, rules: HouseRules) -> Text {
+  filed_as(heading, HouseRules { ..rules, articles: [], leading_words: [] }).replace(" ", "")
+}
+
 fn word_filed_as(word: Str, rules: HouseRules) -> Text {
   if word.replace("١٠", "10").to_int() is some(number) { return number.zero_pad(2) }
   if rules.article_exceptions.has(word) { return word }
@@ -227,9 +232,15 @@ pub fn expected_problems(book: Book, rules: HouseRules, printed: [Location]) -> 
   }
 
   for entry in printed {
-    alike = printed.filter(other => ties_with(entry, other, rules))
-    if alike.any(other => meaning(book, other.path) != meaning(book, entry.path)) {
-      problems.push_unique(:look_alikes(alike))
+    siblings = printed.filter(other => are_siblings(entry, other))
+    filed = filed_as(heading_of(entry), rules)
+    alike = siblings.filter(other => filed_as(heading_of(other), rules) == filed)
+    if not is_one_name(book, alike) { problems.push_unique(:look_alikes(alike)) }
+
+    letters = unspaced(heading_of(entry), rules)
+    spaced = siblings.filter(other => unspaced(heading_of(other), rules) == letters)
+    if not is_one_name(book, spaced) and not spaced.all(other => alike.has(other)) {
+      problems.push_unique(:spaced_differently(spaced))
     }
   }
 
@@ -249,10 +260,12 @@ fn fault_of(book: Book, reference: CrossReference) -> Fault? {
   if only_leads_back and not is_respelling(book, reference) { :circular } else { none }
 }
 
-// Whether two entries have one parent, and sort the same.
-fn ties_with(a: Location, b: Location, rules: HouseRules) -> Bool {
-  last = a.path.size - 1
-  a.script == b.script
-    and a.path[..last] == b.path[..b.path.size - 1]
-    and filed_as(a.path[last], rules) == filed_as(b.path[last], rules)
+fn heading_of(entry: Location) -> Text { entry.path[entry.path.size - 1] }
+
+fn are_siblings(a: Location, b: Location) -> Bool {
+  a.script == b.script and a.path[..a.path.size - 1] == b.path[..b.path.size - 1]
+}
+
+fn is_one_name(book: Book, entries: [Location]) -> Bool {
+  entries.all(entry => meaning(book, entry.path) == meaning(book, entries[0].path))
 }

@@ -182,6 +182,34 @@ fn expect_problems(book: Book, rules: HouseRules) {
   expect indexes.problems.size == expected.size
 }
 
+// Spacing decides whether most of these are an article, a leading word or a whole number.
+const syllables: List<Text> = [
+  "al", "The", "a", "ibn", "Rāzī", "‘Abd", "ال", "له", "ابن", "19", ".",
+]
+
+const spacings: List<Text> = ["", " ", "-", "\u{a0}", "–", " - "]
+
+type Syllable = Int where 0 <= it < syllables.size
+type Spacing = Int where 0 <= it < spacings.size
+
+test "however a name is spaced, it's never split without a problem that says so" (
+  parts: List<(Spacing, Spacing, Syllable)>,
+  last: Syllable,
+  house: House?,
+) {
+  var a = "", b = ""
+  for (in_a, in_b, syllable) in parts.first_items(4) {
+    a.add("{syllables[syllable]}{spacings[in_a]}")
+    b.add("{syllables[syllable]}{spacings[in_b]}")
+  }
+
+  terms = Set.of([a, b].map(start => "{start}{syllables[last]}")).keys()
+  marks = terms.map(term => Mark { term: [term], page: Page { section: 1, number: 1 } })
+  problems = build_indexes(Book { marks }, rules_of(house)).problems
+  expect problems.size == terms.size - 1
+  expect problems.all(problem => terms.all(term => problem.text().contains("\"{term}\"")))
+}
+
 test "thousands of small books agree with the model" {
   var rng = random.new(each(0..40))
   for _ in 0..100 {
