@@ -2,7 +2,8 @@
 
 ## Open questions
 - Should a house's word match its other forms? "l'" doesn't match "l’Égypte", which has another apostrophe, and the leading words "أبو" and "أبي" don't match "ابو" and "أبى". So a house lists each form that its authors type. Matching loosely would save that, but "على" would then match "علي".
-- Should more near misses be reported? Only printed headings that sort the same are. "عبد الرحمن" and "عبدالرحمن" sort apart word by word, so they aren't, and nor is "avicenna" where the declared "Avicenna" has no entry.
+- Should more near misses be reported? "avicenna" isn't, where the declared "Avicenna" has no entry.
+- Should a space or a hyphen between digits count as spacing? It does, so "10 000" beside "10000" is reported, but so is "1-2" beside "12".
 - Should "1,001 Nights" sort as 1001? It sorts as 1, a comma and 1, as a list of numbers should.
 - Should "Āl-i Aḥmad" stay under A? Accents are ignored before articles are found, so it's under I unless the house lists it as an exception.
 
@@ -32,6 +33,11 @@ Headings:
 - A mark's blank levels are left out. A mark with nothing else has no heading, so its page isn't printed. Both are reported.
 - A term of more than 128 levels fails the call.
 - Two consecutive pages already make a range.
+
+Near misses:
+- Two headings differ only in spacing if they'd sort the same with spaces and hyphens ignored, and with no article or leading word ignored. A slash counts as a space here too, unless it's between digits. A comma doesn't.
+- Each group of such entries under one parent, or among one index's main entries, is one problem. There's none if they're all spellings of one declared name, or if they all sort the same, which is reported already.
+- A spelling that two names share belongs to neither, so its entry is reported if it's like either's.
 
 Cross-references:
 - An entry that has pages, of its own or in its subentries, says "see also". One that has none says "see".

@@ -8,7 +8,9 @@ import ./src/entries {
 import ./src/names { Names, are_variants, is_declared }
 import ./src/pages { Page }
 import ./src/placing { levels_of, path_of, spells }
-import ./src/problems { Problem, ambiguous_spellings, blank_marks, blank_spellings, look_alikes }
+import ./src/problems {
+  Problem, ambiguous_spellings, blank_marks, blank_spellings, similar_entries,
+}
 import ./src/references { Link, counterparts, no_blank_source, real_entries }
 import ./src/resolver { Resolver }
 import ./src/rules { HouseRules }
@@ -123,12 +125,13 @@ export fn build_indexes(book: Book, rules: HouseRules) -> Indexes {
 
   arabic = build_index(:arabic, book.marks, links, names, collator)
   english = build_index(:english, book.marks, links, names, collator)
+  unspaced = Collator.without_spacing(rules)
   problems = blank_marks(book.marks)
     + blank_spellings(book.variants)
     + ambiguous_spellings(names)
     + broken_references
-    + look_alikes(arabic, :arabic, names, collator)
-    + look_alikes(english, :english, names, collator)
+    + similar_entries(arabic, :arabic, names, collator, unspaced)
+    + similar_entries(english, :english, names, collator, unspaced)
   indexes = Indexes { arabic, english, problems }
 
   // The mark that made an entry real has its page printed there.

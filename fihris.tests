@@ -542,3 +542,9 @@ test "a group that differs in spacing is one problem, and has one parent" {
     "{pair} and \"Cairo: Abuzayd\" differ only in spacing, but aren't declared as variants",
   ]
 }
+
+test "a slash is spacing, unless it's between digits" {
+  expect_order(["1/2", "12", "Syria/Palestine", "SyriaPalestine"], problems: [
+    `"Syria/Palestine" and "SyriaPalestine" differ only in spacing, but aren't declared as variants`,
+  ])
+}

@@ -83,30 +83,47 @@ pub fn ambiguous_spellings(names: Names) -> List<Problem> {
   names.ambiguous.map(spelling => Problem.ambiguous_spelling(spelling))
 }
 
-// `entries` are the sorted subentries of `parent`, or an index's main entries.
-pub fn look_alikes(
+// `entries` are the sorted subentries of `parent`, or an index's main entries. `unspaced` is from
+// `Collator.without_spacing`.
+pub fn similar_entries(
   entries: [Entry],
   script: Script,
   names: Names,
   collator: Collator,
+  unspaced: Collator,
   parent: [Text] = [],
 ) -> List<Problem> {
+  headings = entries.map(entry => entry.heading)
   var problems = List<Problem>()
-  for run in entries.chunks_by(entry => collator.key(entry.heading)) {
-    first = names.nearest_heading(run[0].heading, script)
-    if run.any(entry => names.nearest_heading(entry.heading, script) != first) {
-      problems.push(:look_alikes(run.map(entry => Location {
-        script,
-        path: parent + [entry.heading],
-      })))
+  for run in headings.chunks_by(heading => collator.key(heading)) {
+    if not is_one_name(run, script, names) {
+      problems.push(:look_alikes(locate(run, script, parent)))
+    }
+  }
+
+  for _, group in headings.group_by(heading => unspaced.key(heading)) {
+    if not is_one_name(group, script, names) and not sort_the_same(group, collator) {
+      problems.push(:spaced_differently(locate(group, script, parent)))
     }
   }
 
   for entry in entries {
-    problems.append(
-      look_alikes(entry.subentries, script, names, collator, parent + [entry.heading])
-    )
+    path = parent + [entry.heading]
+    problems.append(similar_entries(entry.subentries, script, names, collator, unspaced, path))
   }
 
   problems
+}
+
+fn is_one_name(headings: [Text], script: Script, names: Names) -> Bool {
+  headings.size == 1
+    or Set.of(headings.map(heading => names.nearest_heading(heading, script))).size == 1
+}
+
+fn sort_the_same(headings: [Text], collator: Collator) -> Bool {
+  Set.of(headings.map(heading => collator.key(heading))).size == 1
+}
+
+fn locate(headings: [Text], script: Script, parent: [Text]) -> List<Location> {
+  headings.map(heading => Location { script, path: parent + [heading] })
 }

@@ -47,6 +47,19 @@ pub fn Collator.new(rules: HouseRules) -> Collator {
   }
 }
 
+// Gives two headings the same key if they differ only in spacing. No article or leading word is
+// ignored, since it takes a space to find one.
+pub fn Collator.without_spacing(rules: HouseRules) -> Collator {
+  Collator(HouseRules {
+    ..rules,
+    articles: [],
+    leading_words: [],
+    // The order alone would leave "10 000" as two numbers.
+    ignored_marks: "{rules.ignored_marks} -",
+    order: :letter_by_letter,
+  })
+}
+
 // Whether `a` has the lower key, or the same key and the lower spelling.
 pub spec fn Collator.puts_before(self, a: Text, b: Text) -> Bool {
   a != b and if @key(a) returns first and @key(b) returns second { (first, a) < (second, b) }
