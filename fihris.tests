@@ -548,3 +548,59 @@ test "a slash is spacing, unless it's between digits" {
     `"Syria/Palestine" and "SyriaPalestine" differ only in spacing, but aren't declared as variants`,
   ])
 }
+
+test "a slip in a declared name is reported once, until it's declared on its own" {
+  var book = Book {
+    marks: [mark(["احمد شوقي"], 1), mark(["احمد شوقي"], 2)],
+    variants: [Variants { spellings: ["Shawqi, Ahmad", "أحمد شوقي"] }],
+  }
+
+  indexes = build(book, lists_variants: true)
+  expect lines(indexes.arabic) == ["احمد شوقي 1-2"] and indexes.english.is_empty()
+  expect messages(indexes) == [`"احمد شوقي" is marked but not declared, and resembles "أحمد شوقي"`]
+
+  book.variants.push(Variants { spellings: ["احمد شوقي"] })
+  expect build(book, lists_variants: true) == Indexes { ..indexes, problems: [] }
+}
+
+test "a slip isn't reported again if its entry is reported beside the declared spelling's" {
+  var book = Book {
+    marks: [mark(["avicenna"], 1)],
+    variants: [Variants { spellings: ["Ibn Sīnā", "Avicenna", "ابن سينا"] }],
+  }
+
+  expect messages(build(book, lists_variants: true))
+    == [`"avicenna" is marked but not declared, and resembles "Avicenna"`]
+
+  book.marks.push(mark(["Ibn Sīnā"], 2))
+  expect messages(build(book, lists_variants: true))
+    == [`"Avicenna" and "avicenna" sort the same, but aren't declared as variants`]
+}
+
+test "a slip in a subheading's spacing is reported, and printed as it was marked" {
+  book = Book {
+    marks: [mark(["Umayyads", "Abdalrahman"], 7)],
+    variants: [Variants { spellings: ["ʿAbd al-Raḥmān", "عبد الرحمن"] }],
+  }
+
+  indexes = build(book, lists_variants: true)
+  expect lines(indexes.english) == ["Umayyads", "- Abdalrahman 7"] and indexes.arabic.is_empty()
+  expect messages(indexes)
+    == [`"Abdalrahman" is marked but not declared, and resembles "ʿAbd al-Raḥmān"`]
+}
+
+test "a slip's problem names each spelling that it resembles, apart from those beside it" {
+  decomposed = "Ibn Si\u{304}na\u{304}"
+  indexes = build(Book {
+    marks: [mark([decomposed], 1), mark(["IbnSina"], 2), mark(["logic", "Ibn Sīnā"], 3)],
+    variants: [
+      Variants { spellings: ["Ibn Sīnā", "Ibn Sina"] },
+      Variants { spellings: ["IbnSina"] },
+    ],
+  })
+
+  expect messages(indexes) == [
+    "\"{decomposed}\" and \"IbnSina\" differ only in spacing, but aren't declared as variants",
+    "\"{decomposed}\" is marked but not declared, and resembles \"Ibn Sīnā\" and \"Ibn Sina\"",
+  ]
+}
