@@ -23,6 +23,9 @@ pub type Problem =
   | look_alikes(List<Location>)
   // These entries differ only in spacing, but weren't declared to be variants either.
   | spaced_differently(List<Location>)
+  // No declaration lists this marked spelling, but it sorts the same as these, or differs from them
+  // only in spacing. Any that a problem about entries names beside it is left out.
+  | near_miss(marked: Text, declared: List<Text>)
 
 // What's wrong with a cross-reference.
 pub type Fault =
@@ -53,12 +56,30 @@ pub Problem is Shown {
         "{listed(locations)} sort the same, but aren't declared as variants"
       :spaced_differently(locations) =>
         "{listed(locations)} differ only in spacing, but aren't declared as variants"
+      :near_miss(marked, declared) =>
+        "\"{marked}\" is marked but not declared, and resembles {quoted(declared)}"
     }
   }
 }
 
 fn listed(locations: [Location]) -> Text {
-  locations.map(location => "\"{location.path.join(": ")}\"").join(" and ")
+  quoted(locations.map(location => location.path.join(": ")))
+}
+
+fn quoted(terms: [Text]) -> Text { terms.map(term => "\"{term}\"").join(" and ") }
+
+// Whether `problem` shows the editor that `a` is like `b`.
+pub spec fn compares(problem: Problem, a: Text, b: Text) -> Bool {
+  match problem {
+    :look_alikes(entries) | :spaced_differently(entries) =>
+      has_heading(entries, a) and has_heading(entries, b)
+    :near_miss(marked, declared) => marked == a and declared.has(b)
+    else => false
+  }
+}
+
+spec fn has_heading(entries: [Location], heading: Text) -> Bool {
+  any entry in entries { entry.path.last() == heading }
 }
 
 pub fn blank_marks(marks: [Mark]) -> List<Problem> {

@@ -244,7 +244,32 @@ pub fn expected_problems(book: Book, rules: HouseRules, printed: [Location]) -> 
     }
   }
 
+  problems + near_misses(book, rules, problems)
+}
+
+fn near_misses(book: Book, rules: HouseRules, reported: [Problem]) -> List<Problem> {
+  declared = Set.of(book.variants.flat_map(name => without_blanks(name.spellings))).keys()
+  var problems = List<Problem>()
+  for word in Set.of(book.marks.flat_map(mark => without_blanks(mark.term))) {
+    if declared.has(word) { continue }
+    resembled = declared
+      .filter(other => {
+        filed_as(word, rules) == filed_as(other, rules)
+          or unspaced(word, rules) == unspaced(other, rules)
+      })
+      .filter(other => not reported.any(problem => names_both(problem, word, other)))
+    if not resembled.is_empty() { problems.push(:near_miss(word, resembled)) }
+  }
+
   problems
+}
+
+fn names_both(problem: Problem, a: Text, b: Text) -> Bool {
+  match problem {
+    :look_alikes(entries) | :spaced_differently(entries) =>
+      entries.map(heading_of).has(a) and entries.map(heading_of).has(b)
+    else => false
+  }
 }
 
 fn fault_of(book: Book, reference: CrossReference) -> Fault? {
