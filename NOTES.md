@@ -2,7 +2,6 @@
 
 ## Open questions
 - Should a house's word match its other forms? "l'" doesn't match "l’Égypte", which has another apostrophe, and the leading words "أبو" and "أبي" don't match "ابو" and "أبى". So a house lists each form that its authors type. Matching loosely would save that, but "على" would then match "علي".
-- Should more near misses be reported? "avicenna" isn't, where the declared "Avicenna" has no entry.
 - Should a space or a hyphen between digits count as spacing? It does, so "10 000" beside "10000" is reported, but so is "1-2" beside "12".
 - Should "1,001 Nights" sort as 1001? It sorts as 1, a comma and 1, as a list of numbers should.
 - Should "Āl-i Aḥmad" stay under A? Accents are ignored before articles are found, so it's under I unless the house lists it as an exception.
@@ -18,6 +17,9 @@
 8. **Entries are in order.** Every level follows the house's rules, and has no heading twice.
 9. **Runs are joined.** An entry's ranges are in order, and as long as they can be.
 10. **Declared variants do merge,** unless a spelling is blank or another name shares it.
+11. **Reports change nothing.** Reporting a near miss never merges, moves or respells an entry.
+12. **No slip goes unreported.** Every marked spelling that's undeclared, and sorts the same as a declared one, is named in a problem.
+13. **A long list of names is fast.** A house's list of 20,000 names takes seconds, with all the reports.
 
 ## Other rules
 Headings:
@@ -37,7 +39,10 @@ Headings:
 Near misses:
 - Two headings differ only in spacing if they'd sort the same with spaces and hyphens ignored, and with no article or leading word ignored. A slash counts as a space here too, unless it's between digits. A comma doesn't.
 - Each group of such entries under one parent, or among one index's main entries, is one problem. There's none if they're all spellings of one declared name, or if they all sort the same, which is reported already.
-- A spelling that two names share belongs to neither, so its entry is reported if it's like either's.
+- A marked spelling, at any level, that no declaration lists is reported if it sorts the same as a declared spelling, or differs from one only in spacing. That one needn't be printed. Declaring the marked spelling on its own ends the report.
+- Each such spelling is one problem, however often it's marked, which names the declared spellings that it resembles, in the order that they were declared. It leaves out any that a problem about entries names beside it, anywhere in the book, and isn't listed if none is left.
+- A spelling that two names share counts as declared. It belongs to neither, so its entry is reported if it's like either's.
+- A cross-reference's spellings aren't compared with the declared ones, unless they're printed side by side.
 
 Cross-references:
 - An entry that has pages, of its own or in its subentries, says "see also". One that has none says "see".

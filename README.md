@@ -50,7 +50,9 @@ fn main() -> Result<(), stet::CallError> {
   The standard rules ignore ʿ and ʾ even when they're typed as apostrophes, so "al-‘Umari" is under U.
 - A **problem** is a blank heading in a mark, a blank spelling in a declaration, a spelling declared
   for two names, a cross-reference that leads nowhere or in a circle, or headings that sort the same
-  or differ only in spacing, but weren't declared as variants.
+  or differ only in spacing, but weren't declared as variants. A marked spelling that's undeclared,
+  but is like a declared one in either of those ways, is a problem too. If you mean a different name,
+  declare it on its own.
 
 [NOTES.md](NOTES.md) has the finer rules. A book with 20,000 names and 300,000 marks takes under
 three seconds. An entry can be at most 128 levels deep. If a mark, or the source of a printed

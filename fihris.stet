@@ -9,7 +9,8 @@ import ./src/names { Names, are_variants, is_declared }
 import ./src/pages { Page }
 import ./src/placing { levels_of, path_of, spells }
 import ./src/problems {
-  Problem, ambiguous_spellings, blank_marks, blank_spellings, compares, similar_entries,
+  Problem, ambiguous_spellings, blank_marks, blank_spellings, compares, near_misses,
+  similar_entries,
 }
 import ./src/references { Link, counterparts, no_blank_source, real_entries }
 import ./src/resolver { Resolver }
@@ -146,12 +147,14 @@ export fn build_indexes(book: Book, rules: HouseRules) -> Indexes {
   arabic = build_index(:arabic, book.marks, links, names, collator)
   english = build_index(:english, book.marks, links, names, collator)
   unspaced = Collator.without_spacing(rules)
+  similar = similar_entries(arabic, :arabic, names, collator, unspaced)
+    + similar_entries(english, :english, names, collator, unspaced)
   problems = blank_marks(book.marks)
     + blank_spellings(book.variants)
     + ambiguous_spellings(names)
     + broken_references
-    + similar_entries(arabic, :arabic, names, collator, unspaced)
-    + similar_entries(english, :english, names, collator, unspaced)
+    + similar
+    + near_misses(book.marks, names, collator, unspaced, similar)
   indexes = Indexes { arabic, english, problems }
 
   // The mark that made an entry real has its page printed there.

@@ -90,6 +90,9 @@ pub fn Names.new(variants: [Variants]) -> Names {
   Names { declared, owners, ambiguous }
 }
 
+// Whether any declaration lists `spelling`.
+pub fn Names.lists(self, spelling: Text) -> Bool { @owners.has(spelling) }
+
 fn Names.owner(self, spelling: Text) -> Size? {
   if @ambiguous.has(spelling) { none } else { @owners.get(spelling) }
 }

@@ -148,3 +148,63 @@ fn sort_the_same(headings: [Text], collator: Collator) -> Bool {
 fn locate(headings: [Text], script: Script, parent: [Text]) -> List<Location> {
   headings.map(heading => Location { script, path: parent + [heading] })
 }
+
+// Compares each undeclared spelling in `marks` with the declared ones, whether or not those are
+// printed. `reported` has the problems about entries.
+pub fn near_misses(
+  marks: [Mark],
+  names: Names,
+  collator: Collator,
+  unspaced: Collator,
+  reported: [Problem],
+) -> List<Problem> {
+  undeclared = undeclared_spellings(marks, names)
+  if undeclared.is_empty() { return [] }
+
+  by_key = undeclared.group_by(marked => collator.key(marked))
+  by_letters = undeclared.group_by(marked => unspaced.key(marked))
+  mentions = mentions_in(reported)
+
+  var resembled = Map<Text, Set<Text>>()
+  for declared in Set.of(names.declared.flat_map(name => name.spellings)) {
+    alike = (by_key.get(collator.key(declared)) else [])
+      + (by_letters.get(unspaced.key(declared)) else [])
+    for marked in alike {
+      if not share_a_problem(mentions, marked, declared) {
+        resembled.get_or_insert(marked, Set()).add(declared)
+      }
+    }
+  }
+
+  resembled.map((marked, declared) => Problem.near_miss(marked, declared.keys()))
+}
+
+fn undeclared_spellings(marks: [Mark], names: Names) -> List<Text> {
+  var spellings = Set<Text>()
+  for mark in marks {
+    for level in mark.term {
+      if not is_blank(level) and not names.lists(level) { spellings.add(level) }
+    }
+  }
+
+  spellings.keys()
+}
+
+// For each heading, the positions of the problems that name an entry with that heading.
+fn mentions_in(problems: [Problem]) -> Map<Text, Set<Size>> {
+  var mentions = Map<Text, Set<Size>>()
+  for at, problem in problems {
+    if problem is :look_alikes(entries) | :spaced_differently(entries) {
+      for entry in entries {
+        heading = entry.path.last() else panic("an entry has no heading")
+        mentions.get_or_insert(heading, Set()).add(at)
+      }
+    }
+  }
+
+  mentions
+}
+
+fn share_a_problem(mentions: Map<Text, Set<Size>>, a: Text, b: Text) -> Bool {
+  mentions.get(a) is some(first) and mentions.get(b) is some(second) and first.has_any(second)
+}
