@@ -372,6 +372,15 @@ test "a house's own article may have an apostrophe" {
   expect_order(["l'Égypte", "Fayyum", "Luxor", "Minya", "al-'Umari"], rules: rules)
 }
 
+test "a house's article matches however its apostrophe is typed" {
+  var rules = HouseRules.standard()
+  rules.articles += ["l'", "'l-"]
+  expect_order(
+    ["Abu Bakr", "Abu ʾl-Fida", "Abu Hanifa", "Delta", "l’Égypte", "Fayyum", "Luxor"],
+    rules: rules,
+  )
+}
+
 test "a blank spelling is neither a heading nor a variant, and is reported" {
   var spellings: List<Text> = ["Ibn Sina", "ابن سينا"]
   spellings.insert(each(0..=2), each("", " ", "\u{a0}\u{200f}"))

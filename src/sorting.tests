@@ -72,7 +72,7 @@ test "an apostrophe in an article or a leading word has to be in the heading too
   expect ties("al-Milal wa’l-Nihal", "Milal Nihal", rules)
   expect ties("de' Medici", "Medici", rules)
   expect ties("Mal'ab", "Malab", rules)
-  expect ascends(["de Gaulle", "Fayyum", "l’Égypte", "Luxor", "Tunis", "Wal-Mart"], rules)
+  expect ascends(["de Gaulle", "l’Égypte", "Fayyum", "Luxor", "Tunis", "Wal-Mart"], rules)
 }
 
 test "an exception may have an apostrophe" {
