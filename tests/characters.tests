@@ -104,6 +104,54 @@ test "a house's article or leading word is ignored, wherever it has punctuation"
   }
 }
 
+// Houses that ignore all of the apostrophes, none, and just some.
+fn any_ignored_marks() -> Text { each(HouseRules.standard().ignored_marks, "", "'", "’ʾ") }
+
+test "a house's apostrophe matches each way of typing one, and no other mark is matched loosely" {
+  rules = HouseRules { ignored_marks: any_ignored_marks() }
+  shape = each("_zq", "z_q", "zq_")
+  for listed in "'‘’`´\"′.".chars {
+    prefix = shape.replace("_", "{listed}")
+    with_article = Collator(HouseRules { ..rules, articles: [prefix] })
+    with_word = Collator(HouseRules { ..rules, leading_words: [prefix] })
+    for mark in ["'", "‘", "’", "`", "ʼ", "ʾ", "ʿ", "ʻ", "´", "\"", "′", ".", ""] {
+      typed = shape.replace("_", mark)
+      matches =
+        typed == prefix or ("'‘’`".chars.has(listed) and mark is "'" | "‘" | "’" | "`" | "ʼ" | "ʾ")
+      expect (with_article.key("Abu {typed}Fida") == with_article.key("Abu Fida")) == matches
+      expect (with_word.key("{typed} Fida") == with_word.key("Fida")) == matches
+    }
+  }
+}
+
+test "an article that ends in a modifier apostrophe matches only that" {
+  collator = Collator(HouseRules { articles: ["lʼ"], ignored_marks: any_ignored_marks() })
+  for c in "'‘’`ʼʾ".chars {
+    expect (collator.key("l{c}Orient") == collator.key("Orient")) == (c == 'ʼ')
+  }
+}
+
+test "an exception holds however it or the heading types its article's apostrophe" {
+  rules = HouseRules { ignored_marks: any_ignored_marks() }
+  for listed in "'‘’`ʼʾ".chars {
+    collator =
+      Collator(HouseRules { ..rules, articles: ["l'"], article_exceptions: ["L{listed}Aquila"] })
+    for c in "'‘’`ʼʾ".chars {
+      expect collator.key("L{c}Aquila") == Collator(rules).key("L{c}Aquila")
+      expect collator.key("L{c}Aquilante") == collator.key("Aquilante")
+    }
+  }
+}
+
+test "an article with a hamza needs none, even if the house also lists it with an apostrophe" {
+  collator = Collator(HouseRules { ..HouseRules.standard(), articles: ["'l-", "ʾl-", "abu ʾl-"] })
+  for mark in ["", "'", "’", "ʾ", "ʿ"] {
+    expect collator.key("Dhu {mark}l-Nun") == collator.key("Dhu Nun")
+  }
+
+  expect collator.key("Abu {each("", "ʾ")}l-Fida") == collator.key("Fida")
+}
+
 test "whatever a house ignores, a word loses its first letters only to a whole article" {
   standard = HouseRules.standard()
   endings = characters([
