@@ -1,7 +1,6 @@
 # Notes
 
 ## Open questions
-- Should a house's word match its other forms? "l'" doesn't match "l’Égypte", which has another apostrophe, and the leading words "أبو" and "أبي" don't match "ابو" and "أبى". So a house lists each form that its authors type. Matching loosely would save that, but "على" would then match "علي".
 - Should a space or a hyphen between digits count as spacing? It does, so "10 000" beside "10000" is reported, but so is "1-2" beside "12".
 - Should "1,001 Nights" sort as 1001? It sorts as 1, a comma and 1, as a list of numbers should.
 - Should "Āl-i Aḥmad" stay under A? Accents are ignored before articles are found, so it's under I unless the house lists it as an exception.
@@ -58,6 +57,8 @@ Sorting:
 - An article is ignored before a quotation mark or a bracket, as in "الـ«يونسكو»". One that stands apart counts: before a space, a comma, a dash or a slash, or at the end, as in "ال التعريف", "الـ «يونسكو»" and "Farabi, al-".
 - The word after an article is never a leading word, so a house that ignores "ابن" still files "الابن الضال" under ا.
 - Punctuation in a house's article or leading word has to be in the heading too, even if the house ignores it, and so does a mark such as ʼ that ends an article. So "l'" leaves "Luxor" under L, and "al-" leaves "Aleppo" under A.
+- In a house's article or leading word, any of the four apostrophes (U+0027, U+2018, U+2019, U+0060) matches any of the four in a heading, and also ʼ (U+02BC) and ʾ (U+02BE). Nothing else is matched more loosely, so a house lists both "أبو" and "ابو".
+- That holds for the article in an exception too, so the exception "L'Aquila" keeps "L’Aquila" under L.
 - A character that's both ignored and in `sorts_as` is ignored. In `sorts_as`, "-" stands for every dash and " " for every space.
 - Leading words are found after marks are ignored, so a house that ignores "." files "A. J. Arberry" under J.
 - An ignored space, hyphen, comma or slash has no place in the order, but an article after it is still found.

@@ -48,6 +48,7 @@ fn main() -> Result<(), stet::CallError> {
 - The **house rules** give the articles, leading words and marks to ignore, the letters that sort
   alike, and word-by-word or letter-by-letter order. See [src/rules.stet](src/rules.stet).
   The standard rules ignore ʿ and ʾ even when they're typed as apostrophes, so "al-‘Umari" is under U.
+  A house's "l'" also matches "l’Égypte", with a word processor's apostrophe.
 - A **problem** is a blank heading in a mark, a blank spelling in a declaration, a spelling declared
   for two names, a cross-reference that leads nowhere or in a circle, or headings that sort the same
   or differ only in spacing, but weren't declared as variants. A marked spelling that's undeclared,

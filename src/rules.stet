@@ -3,7 +3,8 @@
 // A press's rules. One set serves both indexes, since either may hold words of the other script.
 // Case never matters in them, and none of them changes how a heading is spelled.
 pub data HouseRules {
-  // Prefixes that sorting ignores on any word, such as "al-" and "ال".
+  // Prefixes that sorting ignores on any word, such as "al-" and "ال". An apostrophe here or in a
+  // leading word matches any of ', ‘, ’, `, ʼ and ʾ in a heading.
   articles: List<Text> = [],
   // Words that only seem to begin with an article, such as "الله".
   article_exceptions: List<Text> = [],

@@ -35,11 +35,11 @@ pub fn Collator.new(rules: HouseRules) -> Collator {
   articles = rules.articles.map(article => simplify(article, ignored_marks, sorts_as))
   exceptions = rules.article_exceptions.map(word => simplify(word, ignored_marks, sorts_as))
   leading_words = rules.leading_words.map(word => simplify("{word} ", ignored_marks, sorts_as))
-  elisions = (articles + leading_words).filter(prefix => is_elision(prefix, ignored_marks))
+  elisions = (articles + leading_words).filter_map(prefix => as_elision(prefix, ignored_marks))
   Collator {
-    articles: articles.map(article => drop_marks(article, ignored_marks, elisions)),
-    article_exceptions: exceptions.map(word => drop_marks(word, ignored_marks, elisions)),
-    leading_words: leading_words.map(word => drop_marks(word, ignored_marks, elisions)),
+    articles: articles.flat_map(article => forms_of(article, ignored_marks, elisions)),
+    article_exceptions: exceptions.flat_map(word => forms_of(word, ignored_marks, elisions)),
+    leading_words: leading_words.flat_map(word => forms_of(word, ignored_marks, elisions)),
     elisions,
     ignored_marks,
     sorts_as,
@@ -131,14 +131,30 @@ fn is_gap(c: Char) -> Bool { is_comma(c) or c is ' ' | '-' | '/' }
 
 fn is_comma(c: Char) -> Bool { c is ',' | '،' }
 
+fn is_apostrophe(c: Char) -> Bool { c is '\'' | '‘' | '’' | '`' }
+
 // An accent, a vowel mark or a tatweel.
 fn is_on_letter(c: Char) -> Bool { unicode.category(c) is :nonspacing_mark or c == '\u{640}' }
 
-// Whether an article or a leading word would match other words without its ignored marks. That's
-// so if one is punctuation or ends it, but "ʿAbd" needs no ayn.
-fn is_elision(prefix: Str, ignored_marks: Set<Char>) -> Bool {
-  prefix.chars.any(c => is_separator(c) and is_dropped(c, ignored_marks))
-    or (prefix.chars.last() is some(last) and is_dropped(last, ignored_marks))
+// Returns an article or a leading word if it would match other words without its ignored marks.
+// That's so if one is punctuation or ends it, but "ʿAbd" needs no ayn.
+fn as_elision(prefix: Str, ignored_marks: Set<Char>) -> Text? {
+  if prefix.chars.any(c => is_separator(c) and is_dropped(c, ignored_marks))
+      or (prefix.chars.last() is some(last) and is_dropped(last, ignored_marks)) {
+    return prefix
+  }
+
+  // The house may ignore the apostrophe that a heading has, even though it doesn't ignore this one.
+  if prefix.chars.any(is_apostrophe) { drop_marks(prefix, ignored_marks, []) } else { none }
+}
+
+// Returns what a house's word is matched as. Beside "'l-", the article "ʾl-" has two forms: a
+// heading keeps that hamza, but still doesn't need one.
+fn forms_of(word: Str, ignored_marks: Set<Char>, elisions: [Text]) -> List<Text> {
+  exact = elisions.filter(elision => word.contains(elision))
+  var forms: List<Text> = [drop_marks(word, ignored_marks, exact)]
+  forms.push_unique(drop_marks(word, ignored_marks, elisions))
+  forms
 }
 
 // An ignored hyphen or space still divides words, so it's only left out as they're weighed.
@@ -197,10 +213,20 @@ fn Collator.drop_articles(self, heading: Str) -> Text {
 // Quotation marks or brackets may come between an article and its word.
 fn Collator.article_size(self, text: Str) -> Int {
   size = longest_prefix(text, @articles) else return 0
-  if @article_exceptions.any(word => starts_with_word(text, word)) { return 0 }
+  if @starts_with_exception(text) { return 0 }
 
   next = text[size..].chars.first_where(c => is_gap(c) or not is_separator(c)) else return 0
   if is_gap(next) { 0 } else { size }
+}
+
+// The two may type their article's apostrophe differently, as "L'Aquila" and "L’Aquila" do.
+fn Collator.starts_with_exception(self, text: Str) -> Bool {
+  @article_exceptions.any(word => starts_with_word(text, word)) or @articles.any(article => {
+    size = prefix_size(text, article) else return false
+    @article_exceptions.any(word => {
+      prefix_size(word, article) is some(own) and starts_with_word(text[size..], word[own..])
+    })
+  })
 }
 
 fn starts_with_word(text: Str, word: Str) -> Bool {
@@ -211,10 +237,24 @@ fn starts_with_word(text: Str, word: Str) -> Bool {
 
 // Returns the size of the longest of `prefixes` that `text` starts with, leaving out empty ones.
 fn longest_prefix(text: Str, prefixes: [Text]) -> Int? {
-  prefixes
-    .filter(prefix => not prefix.is_empty() and text.starts_with(prefix))
-    .map(prefix => prefix.size)
-    .max()
+  prefixes.filter_map(prefix => prefix_size(text, prefix)).max()
+}
+
+// Returns how much of `text` a house's `prefix` matches, or none if it doesn't or is empty.
+fn prefix_size(text: Str, prefix: Str) -> Int? {
+  var size = 0
+  for listed in prefix.chars {
+    typed = try text[size..].chars.first()
+    if not matches(listed, typed) { return none }
+    size += typed.utf8_size()
+  }
+
+  if size > 0 { size } else { none }
+}
+
+// Whether a heading may have `typed` where a house's article or leading word has `listed`.
+fn matches(listed: Char, typed: Char) -> Bool {
+  typed == listed or (is_apostrophe(listed) and (is_apostrophe(typed) or typed is 'ʼ' | 'ʾ'))
 }
 
 // The result is decomposed, so that a letter whose accent isn't ignored stays near the plain one.
