@@ -458,6 +458,18 @@ test "an article is ignored before a quotation mark or a bracket" {
   expect_order(["Basra", "al-[Ḥ]asan", "al-“Hilal”", "Luxor", "بغداد", "الـ«يونسكو»"])
 }
 
+test "Āl, which means family, isn't the article" {
+  expect_order(["Āl-i Aḥmad, Jalāl", "Āl Saʿūd", "Aleppo", "al-Āmidī", "Basra", "al-Fārābī"])
+}
+
+test "Āl without its macron needs an exception" {
+  expect_order(["Basra", "Al-i Ahmad"])
+
+  var rules = HouseRules.standard()
+  rules.article_exceptions.push(each("Al-i", "Āl-i"))
+  expect_order(["Āl-i Aḥmad", "Al-i Buya", "Basra"], rules: rules)
+}
+
 test "a house's own article or leading word may begin with an apostrophe" {
   var rules = HouseRules.standard()
   rules.articles.push("'l-")

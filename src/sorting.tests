@@ -203,7 +203,7 @@ const gaps: List<Text> = [" ", "\u{a0} ", ", ", "، ", "-", "–", "/", ".", " (
 const articles: List<(Text, Text)> = [
   ("al-", "al-"),
   ("al-", "Al‑"),
-  ("al-", "āl-"),
+  ("al-", "ál-"),
   ("el-", "EL-"),
   ("ال", "ال"),
   ("ال", "اَلْ"),
