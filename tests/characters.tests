@@ -205,3 +205,42 @@ test "an ignored character has no place in the order, whatever it would sort as"
     expect collator.key("{c}ж{c}ж") == collator.key("жж")
   }
 }
+
+test "an A begins the article with any accent but a macron, in either case and form" {
+  standard = HouseRules.standard()
+  (collator, no_articles) = (Collator(standard), Collator(HouseRules { ..standard, articles: [] }))
+  before = each("", "The ", "Jalāl ", "“", "ʿ")
+  between = each("", "\u{200f}", "ʾ")
+  for accent in characters([(0x300, 0x344), (0x346, 0x36f)]) {
+    for letter in ["a{accent}", "A{accent}", unicode.nfc("a{accent}"), unicode.nfc("A{accent}")] {
+      kept = if accent == '\u{304}' { "{before}al-i Ahmad" } else { "{before}i Ahmad" }
+      expect collator.key("{before}{letter}{between}l-i Ahmad") == no_articles.key(kept)
+    }
+  }
+}
+
+test "a macron makes no difference to a house's other words" {
+  word = each("a", "al", "al-i", "ash-", "mawlana", "wa'l-", "wa-al-")
+  listed = each(word, word.replace("a", "ā"))
+  typed = each(word, word.replace("a", "ā"))
+
+  standard = HouseRules.standard()
+  leading = Collator(HouseRules { ..standard, leading_words: [listed] })
+  expect leading.key("{typed} Rumi") == leading.key("Rumi")
+
+  excepting = Collator(HouseRules { ..standard, article_exceptions: ["el-{listed}"] })
+  expect excepting.key("el-{typed} Rumi") < excepting.key("Fayyum")
+  expect excepting.key("el-{typed} Rumi") > excepting.key("Delta")
+
+  // Only a house that lists the macron has it begin "al-".
+  with_article = Collator(HouseRules { ..standard, articles: [listed] })
+  is_ignored = with_article.key("{typed}Rumi") == with_article.key("Rumi")
+  expect is_ignored == not (listed == "al-i" and typed == "āl-i")
+}
+
+test "an ignored macron leaves no trace, even beside an accent that isn't ignored" {
+  collator = Collator(HouseRules { ignored_marks: "\u{304}" })
+  for accent in characters([(0x300, 0x36f)]) {
+    expect collator.key("bā{accent}b") == collator.key("ba{accent}b")
+  }
+}
