@@ -49,6 +49,8 @@ fn main() -> Result<(), stet::CallError> {
   alike, and word-by-word or letter-by-letter order. See [src/rules.stet](src/rules.stet).
   The standard rules ignore ʿ and ʾ even when they're typed as apostrophes, so "al-‘Umari" is under U.
   A house's "l'" also matches "l’Égypte", with a word processor's apostrophe.
+  "Āl-i Aḥmad" is under A, since its macron shows that it has no article. "Al-i Ahmad", typed
+  without the macron, needs an exception in the house's rules, such as "Al-i".
 - A **problem** is a blank heading in a mark, a blank spelling in a declaration, a spelling declared
   for two names, a cross-reference that leads nowhere or in a circle, or headings that sort the same
   or differ only in spacing, but weren't declared as variants. A marked spelling that's undeclared,

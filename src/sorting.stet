@@ -12,6 +12,8 @@ const comma_weight = -3
 const space_weight = -2
 const number_weight = -1
 
+const macron = '\u{304}'
+
 // House rules, in the simplified form that headings are matched in.
 pub type Collator {
   articles: List<Text>,
@@ -76,7 +78,9 @@ pub fn Collator.key(self, heading: Str) -> SortKey {
 }
 
 // Removes the differences of case, ligatures, spacing, dashes and vowels that would hide an
-// article. Marks that stand between letters stay, since one may be part of an article.
+// article. Marks that stand between letters stay, since one may be part of an article. The result
+// is in lower case, except that an "a" whose macron is ignored becomes "A". That tells "Āl-" from
+// "al-", while any other word can be matched without regard to case.
 fn simplify(text: Str, ignored_marks: Set<Char>, sorts_as: Map<Char, Text>) -> Text {
   var simple = ""
   for c in decompose(text, typed => ignored_marks.has(typed) or sorts_as.has(typed)).chars {
@@ -84,6 +88,10 @@ fn simplify(text: Str, ignored_marks: Set<Char>, sorts_as: Map<Char, Text>) -> T
 
     if is_dropped(c, ignored_marks) {
       if not is_on_letter(c) or is_hamza_mark(c) { simple.push_char(c) }
+      if c == macron and simple.ends_with("a") {
+        _ = simple.pop()
+        simple.push('A')
+      }
     } else if c.is_space() {
       if not simple.is_empty() and not simple.ends_with(" ") { simple.push(' ') }
     } else if unicode.category(c) is :dash_punctuation {
@@ -197,12 +205,12 @@ fn Collator.drop_leading_words(self, heading: Str) -> Str {
 }
 
 // Drops at most one article from each word. It looks after every separator, since an article may
-// begin with another, as "'l-" does.
+// begin with another, as "'l-" does. The result is all in lower case.
 fn Collator.drop_articles(self, heading: Str) -> Text {
   var kept = "", starts_word = true, article_end = 0
   for (at, c) in unicode.char_indices(heading) {
     if starts_word { article_end = at + @article_size(heading[at..]) }
-    if at >= article_end { kept.push_char(c) }
+    if at >= article_end { kept.push_char(unicode.fold_char(c)) }
     starts_word = at >= article_end and is_separator(c)
   }
 
@@ -212,7 +220,14 @@ fn Collator.drop_articles(self, heading: Str) -> Text {
 // Returns the size of the article that `text` starts with, or 0 if there's none or it stands alone.
 // Quotation marks or brackets may come between an article and its word.
 fn Collator.article_size(self, text: Str) -> Int {
-  size = longest_prefix(text, @articles) else return 0
+  // "Āl" means "family", so it isn't "al-" unless the house lists it with its macron.
+  longest = if text.starts_with("Al-") {
+    longest_prefix(text, @articles.filter(article => not article.starts_with("al-")))
+  } else {
+    longest_prefix(text, @articles)
+  }
+
+  size = longest else return 0
   if @starts_with_exception(text) { return 0 }
 
   next = text[size..].chars.first_where(c => is_gap(c) or not is_separator(c)) else return 0
@@ -230,8 +245,9 @@ fn Collator.starts_with_exception(self, text: Str) -> Bool {
 }
 
 fn starts_with_word(text: Str, word: Str) -> Bool {
-  rest = text.strip_prefix(word) else return false
-  next = rest.chars.first() else return true
+  start = text.first_bytes(word.size)
+  if not unicode.equals_no_case(start, word) { return false }
+  next = text[start.size..].chars.first() else return true
   is_separator(next)
 }
 
@@ -254,7 +270,8 @@ fn prefix_size(text: Str, prefix: Str) -> Int? {
 
 // Whether a heading may have `typed` where a house's article or leading word has `listed`.
 fn matches(listed: Char, typed: Char) -> Bool {
-  typed == listed or (is_apostrophe(listed) and (is_apostrophe(typed) or typed is 'ʼ' | 'ʾ'))
+  unicode.fold_char(typed) == unicode.fold_char(listed)
+    or (is_apostrophe(listed) and (is_apostrophe(typed) or typed is 'ʼ' | 'ʾ'))
 }
 
 // The result is decomposed, so that a letter whose accent isn't ignored stays near the plain one.

@@ -10,6 +10,7 @@ import /src/rules { HouseRules, Order }
 const english_words: List<Text> = [
   "Razi",
   "al-Razi",
+  "āl-Razi",
   "Rhazes",
   "optics",
   "Optics",

@@ -52,6 +52,7 @@ pub fn expected_path(book: Book, term: [Text], script: Script) -> List<Text> {
 // Rewrites a heading so that comparing code points gives the house's order.
 pub fn filed_as(heading: Text, rules: HouseRules) -> Text {
   var plain = heading.lower_ascii().replace("ā", "a\u{304}").replace("ī", "i\u{304}")
+  plain = plain.replace("a\u{304}l-", "a\u{304}l ")  // It's a word of its own, and no article.
   for mark in rules.ignored_marks.chars { plain = plain.replace("{mark}", "") }
 
   var words = plain.words().list()
