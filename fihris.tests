@@ -625,3 +625,14 @@ test "a slip's problem names each spelling that it resembles, apart from those b
     "\"{decomposed}\" is marked but not declared, and resembles \"Ibn Sīnā\" and \"Ibn Sina\"",
   ]
 }
+
+test "a number with thousands separators sorts by its value" {
+  expect_order([
+    "1,2-dioxin", "2 Kings", "500", "1,001 Nights", "1919 Revolution", "10,000 Martyrs",
+  ])
+  expect_order(["٢ ملوك", "٥٠٠", "١٬٠٠١ ليلة"])
+}
+
+test "a list of three-digit numbers needs a space after its comma" {
+  expect_order(["100, 101", "500", "100,101"])
+}
