@@ -104,6 +104,52 @@ test "numbers sort by value, in either script's digits" {
   expect ties("ثورة ١٩١٩", "ثورة 1919")
 }
 
+table Separator | typed: Str {
+  comma         | ","
+  arabic_comma  | "،"
+  thousands     | "\u{66c}"
+}
+
+fn in_arabic_digits(text: Str) -> Text {
+  var arabic: Text = text
+  for value, digit in "٠١٢٣٤٥٦٧٨٩".char_list() { arabic = arabic.replace("{value}", "{digit}") }
+  arabic
+}
+
+test "a number sorts the same with or without its thousands separators" (
+  number: Size,
+  separator: Separator,
+  is_arabic: Bool,
+  after: Gap,
+  order: Order,
+) {
+  grouped = number.with_commas().replace(",", separator.typed)
+  typed = if is_arabic { in_arabic_digits(grouped) } else { grouped }
+  rules = HouseRules { ..HouseRules.standard(), order }
+  expect ties("al-{typed}{gaps[after]}5", "{number}{gaps[after]}5", rules)
+}
+
+test "a separator joins two numbers only if it's between a digit and exactly three" {
+  // What else a house ignores doesn't change which digits are next to it.
+  rules = HouseRules { ignored_marks: each("", " ", ".", "’") }
+  separator = each(",", "،", "\u{66c}", ";", "\u{66b}")
+  for before in ["1", "1234", "1 ", "1’", "1x"] {
+    for after in ["2", "23", "234", "2345", " 234", "’234", "23x", "234th", "234.5", "234 5"] {
+      joins = separator is "," | "،" | "\u{66c}"
+        and before is "1" | "1234"
+        and after is "234" | "234th" | "234.5" | "234 5"
+
+      // A comma has a weight of its own. The others only end the number.
+      apart = if separator is "," | "،" { ",," } else { ";" }
+      expect ties(
+        "{before}{separator}{after}",
+        before + (if joins { "" } else { apart }) + after,
+        rules,
+      )
+    }
+  }
+}
+
 test "the Arabic alphabet is in its usual order" {
   expect ascends("ا ب ت ث ج ح خ د ذ ر ز س ش ص ض ط ظ ع غ ف ق ك ل م ن ه و ي".words().list())
   expect ascends(["إبراهيم", "أحمد", "آدم", "فاس", "ڤيينا", "قنا"])
