@@ -2,7 +2,6 @@
 
 ## Open questions
 - Should a space or a hyphen between digits count as spacing? It does, so "10 000" beside "10000" is reported, but so is "1-2" beside "12".
-- Should "1,001 Nights" sort as 1001? It sorts as 1, a comma and 1, as a list of numbers should.
 - Should a macron also stop a house's article "al " (with a space)? Only "al-" is stopped, so such a house files "Āl Saʿūd" under S unless it lists that name as an exception.
 
 ## Rules that always hold
@@ -53,6 +52,7 @@ Cross-references:
 Sorting:
 - Case, invisible characters and most punctuation are ignored. A hyphen or a slash counts as a space, and a comma comes before a space.
 - Numbers come before letters and sort by value, in either script's digits. Latin letters come before Arabic ones, in both indexes.
+- A comma of either script, or the Arabic thousands separator (U+066C), is ignored if it has a digit just before it and exactly three digits just after it.
 - An article is ignored on every word of a heading, so "Ibn al-Haytham" sorts as "Ibn Haytham". An alif with a hamza or a madda doesn't begin "ال".
 - An A with a macron, in either case and either Unicode form, doesn't begin "al-", so "Āl-i Aḥmad" is under A. A house that wants it ignored lists "āl-" as an article. In its other words, an ignored macron makes no difference.
 - An article is ignored before a quotation mark or a bracket, as in "الـ«يونسكو»". One that stands apart counts: before a space, a comma, a dash or a slash, or at the end, as in "ال التعريف", "الـ «يونسكو»" and "Farabi, al-".

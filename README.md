@@ -51,6 +51,7 @@ fn main() -> Result<(), stet::CallError> {
   A house's "l'" also matches "l’Égypte", with a word processor's apostrophe.
   "Āl-i Aḥmad" is under A, since its macron shows that it has no article. "Al-i Ahmad", typed
   without the macron, needs an exception in the house's rules, such as "Al-i".
+  "1,001 Nights" sorts as 1001, so a list such as "100,101" needs a space after its comma.
 - A **problem** is a blank heading in a mark, a blank spelling in a declaration, a spelling declared
   for two names, a cross-reference that leads nowhere or in a circle, or headings that sort the same
   or differ only in spacing, but weren't declared as variants. A marked spelling that's undeclared,

@@ -101,7 +101,27 @@ fn simplify(text: Str, ignored_marks: Set<Char>, sorts_as: Map<Char, Text>) -> T
     }
   }
 
-  unicode.nfc(simple)
+  unicode.nfc(join_thousands(simple))
+}
+
+// Takes the separator out of "1,001". This comes before ignored marks and spaces go, or "100, 101"
+// would be one number too.
+fn join_thousands(text: Str) -> Text {
+  var joined = "", follows_digit = false
+  for (at, c) in unicode.char_indices(text) {
+    separates_thousands = follows_digit
+      and (is_comma(c) or c == '\u{66c}')
+      and count_leading_digits(text[at + c.utf8_size()..]) == 3
+    if not separates_thousands { joined.push_char(c) }
+    follows_digit = unicode.is_digit(c)
+  }
+
+  joined
+}
+
+fn count_leading_digits(text: Str) -> Int {
+  (digits, _) = unicode.split_prefix_where(text, unicode.is_digit)
+  digits.char_count()
 }
 
 // Splits ligatures and accented letters into their parts, in lower case. One that the house has a

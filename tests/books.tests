@@ -30,6 +30,8 @@ const english_words: List<Text> = [
   "Umari",
   "9",
   "10",
+  "1,001",
+  "1001",
   "γαλην",
 ]
 

@@ -71,7 +71,8 @@ fn unspaced(heading: Text, rules: HouseRules) -> Text {
 }
 
 fn word_filed_as(word: Str, rules: HouseRules) -> Text {
-  if word.replace("١٠", "10").to_int() is some(number) { return number.zero_pad(2) }
+  digits = word.replace("١٠", "10").replace("1,001", "1001")
+  if digits.to_int() is some(number) { return number.zero_pad(4) }
   if rules.article_exceptions.has(word) { return word }
   rules.articles.filter_map(article => word.strip_prefix(article)).first() else word
 }
