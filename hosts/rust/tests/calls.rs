@@ -38,6 +38,17 @@ fn a_problem_can_be_matched_or_printed() {
 }
 
 #[test]
+fn a_slip_in_a_declared_name_is_reported() {
+    let mut book = Book::with_defaults(vec![mark(&["احمد شوقي"], 1, 1)]);
+    book.variants.push(Variants { spellings: strings(&["Shawqi, Ahmad", "أحمد شوقي"]) });
+
+    let slip = Problem::NearMiss {
+        marked: "احمد شوقي".into(), declared: strings(&["أحمد شوقي"])
+    };
+    assert_eq!(build(&book).problems, [slip]);
+}
+
+#[test]
 fn a_blank_spelling_is_left_out_and_reported() {
     let mut book = Book::with_defaults(vec![mark(&["Ibn Sina"], 1, 1), mark(&["ابن سينا"], 1, 2)]);
     book.variants.push(Variants { spellings: strings(&["", "Ibn Sina", "ابن سينا"]) });

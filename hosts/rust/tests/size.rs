@@ -1,4 +1,4 @@
-use stet_fihris::{build_indexes, stet, Book, HouseRules, Variants};
+use stet_fihris::{build_indexes, stet, Book, HouseRules, Problem, Variants};
 use typesetter::{mark, refer, strings, ENGLISH};
 
 /// About the size of a biographical dictionary in fifty volumes.
@@ -29,6 +29,30 @@ fn twenty_thousand_names_with_300_000_marks() {
         assert_eq!(runs, [(2, 16)]);
         assert_eq!(entry.references.len(), 2);
     }
+}
+
+/// Comparing each marked spelling with each declared one would take minutes.
+#[test]
+fn twenty_thousand_names_that_are_all_mistyped() {
+    const NAMES: usize = 20_000;
+    let mut book = Book::with_defaults(vec![]);
+    for n in 0..NAMES {
+        let (english, arabic) = (format!("ʿAbd al-Raḥmān {n}"), format!("أحمد {n}"));
+        book.variants.push(Variants { spellings: strings(&[&english, &arabic, "Muhammad"]) });
+        book.marks.push(mark(&[&format!("احمد {n}")], 1, 1));
+        book.marks.push(mark(&[&format!("Abdalrahman {n}"), "muhammad"], 1, 2));
+        book.marks.push(mark(&[&format!("Abd Alrahman {n}"), "Muhammad"], 1, 3));
+    }
+
+    let problems = build_indexes(&book, &HouseRules::standard().unwrap()).unwrap().problems;
+    let count = |is_kind: fn(&Problem) -> bool| problems.iter().filter(|p| is_kind(p)).count();
+    assert_eq!(count(|p| matches!(p, Problem::AmbiguousSpelling(_))), 1);
+    assert_eq!(count(|p| matches!(p, Problem::SpacedDifferently(two) if two.len() == 2)), NAMES);
+    assert_eq!(
+        count(|p| matches!(p, Problem::NearMiss { declared, .. } if declared.len() == 1)),
+        3 * NAMES + 1
+    );
+    assert_eq!(problems.len(), 4 * NAMES + 2);
 }
 
 /// The crate's bindings set this limit, so a new version of Stet could move it. README.md gives it.
