@@ -132,7 +132,8 @@ pub fn Resolver.variant_links(self, collator: Collator) -> List<Link> {
   var links = List<Link>()
   for spelling in @names.declared.flat_map(name => name.spellings) {
     // A reader who looks for this spelling is at its heading already.
-    if collator.key(spelling) == collator.key(@names.own_heading(spelling)) { continue }
+    heading = @names.own_heading(spelling)
+    if spelling == heading or collator.key(spelling) == collator.key(heading) { continue }
 
     source = Location { script: script_of(spelling), path: [spelling] }
     links.append(@links(source, @follow(topic_of(source.path, @names))))

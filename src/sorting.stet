@@ -125,11 +125,11 @@ fn count_leading_digits(text: Str) -> Int {
 }
 
 // Splits ligatures and accented letters into their parts, in lower case. One that the house has a
-// rule for stays whole, or the rule would never find it.
+// rule for stays whole, or the rule would never find it. ASCII has no parts, so it's passed over.
 fn decompose(text: Str, has_rule: fn(Char) -> Bool) -> Text {
   var decomposed = ""
   for c in unicode.fold_simple(unicode.nfc(text)).chars {
-    if has_rule(c) {
+    if c < '\u{80}' or has_rule(c) {
       decomposed.push_char(c)
       continue
     }
