@@ -1,15 +1,15 @@
 // Builds a book's Arabic and English indexes from its marked terms.
 
-import ./src/blanks { is_blank, none_blank }
-import ./src/book { Book, Mark }
+import ./src/blanks { none_blank }
+import ./src/book { Book, Mark, is_marked }
 import ./src/entries {
   Entry, Location, Posting, Reference, has_entry, is_within, nest, precedes, runs_are_joined, shows,
 }
-import ./src/names { Names, are_variants, is_declared }
+import ./src/names { Names, are_variants, is_declared, is_listed }
 import ./src/pages { Page }
 import ./src/placing { levels_of, path_of, spells }
 import ./src/problems {
-  Problem, ambiguous_spellings, blank_marks, blank_spellings, compares, near_misses,
+  Problem, ambiguous_spellings, are_compared, blank_marks, blank_spellings, near_misses,
   similar_entries,
 }
 import ./src/references { Link, counterparts, no_blank_source, real_entries }
@@ -41,14 +41,6 @@ spec fn is_spelled_in(book: Book, path: [Text]) -> Bool {
   book.marks.any(mark => spells(book.variants, levels_of(mark.term), path))
     or book.cross_references.any(reference => spells(book.variants, reference.source, path))
     or is_declared(book.variants, path)
-}
-
-spec fn is_marked(book: Book, spelling: Text) -> Bool {
-  not is_blank(spelling) and any mark in book.marks { mark.term.has(spelling) }
-}
-
-spec fn is_listed(book: Book, spelling: Text) -> Bool {
-  not is_blank(spelling) and any name in book.variants { name.spellings.has(spelling) }
 }
 
 proof fn parent_is_spelled_in(book: Book, path: [Text]) {
@@ -105,13 +97,13 @@ export fn build_indexes(book: Book, rules: HouseRules) -> Indexes {
 
   // **No slip goes unreported.**
   claim every marked: Text, declared: Text {
-    if is_marked(book, marked)
-        and not is_listed(book, marked)
-        and is_listed(book, declared)
+    if is_marked(book.marks, marked)
+        and not is_listed(book.variants, marked)
+        and is_listed(book.variants, declared)
         and (Collator(rules).key(marked) == Collator(rules).key(declared)
           or Collator.without_spacing(rules).key(marked)
             == Collator.without_spacing(rules).key(declared)) {
-      any problem in result.problems { compares(problem, marked, declared) }
+      are_compared(result.problems, marked, declared)
     }
   }
 

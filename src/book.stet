@@ -1,5 +1,6 @@
 // What the caller says about a book.
 
+import ./blanks { is_blank }
 import ./names { Variants }
 import ./pages { Page }
 
@@ -15,6 +16,11 @@ pub data Mark {
   // The main heading, followed by any subheadings.
   term: List<Text>,
   page: Page,
+}
+
+// Whether `spelling` is a level of a marked term, and isn't blank.
+pub spec fn is_marked(marks: [Mark], spelling: Text) -> Bool {
+  not is_blank(spelling) and any mark in marks { mark.term.has(spelling) }
 }
 
 // A request to send the reader from one term to another. Each is a main heading followed by any

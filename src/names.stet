@@ -13,6 +13,11 @@ pub spec fn are_variants(declared: [Variants], a: Text, b: Text) -> Bool {
   any name in declared { name.spellings.has(a) and name.spellings.has(b) }
 }
 
+// Whether any declaration lists `spelling`, and it isn't blank.
+pub spec fn is_listed(declared: [Variants], spelling: Text) -> Bool {
+  not is_blank(spelling) and any name in declared { name.spellings.has(spelling) }
+}
+
 // Whether `path` is just a main heading, which is one of the declared spellings.
 pub spec fn is_declared(declared: [Variants], path: [Text]) -> Bool {
   path.size == 1 and any name in declared { name.spellings.has(path[0]) }
@@ -90,8 +95,11 @@ pub fn Names.new(variants: [Variants]) -> Names {
   Names { declared, owners, ambiguous }
 }
 
-// Whether any declaration lists `spelling`.
-pub fn Names.lists(self, spelling: Text) -> Bool { @owners.has(spelling) }
+pub fn Names.lists(self, spelling: Text) -> Bool {
+  claim result == is_listed(@declared, spelling)
+
+  @owners.has(spelling)
+}
 
 fn Names.owner(self, spelling: Text) -> Size? {
   if @ambiguous.has(spelling) { none } else { @owners.get(spelling) }

@@ -1,9 +1,9 @@
 // What an editor should look at before the indexes are printed.
 
 import ./blanks { is_blank }
-import ./book { CrossReference, Mark }
+import ./book { CrossReference, Mark, is_marked }
 import ./entries { Entry, Location }
-import ./names { Names, Variants }
+import ./names { Names, Variants, is_listed }
 import ./placing { has_blank }
 import ./script { Script }
 import ./sorting { Collator }
@@ -68,18 +68,19 @@ fn listed(locations: [Location]) -> Text {
 
 fn quoted(terms: [Text]) -> Text { terms.map(term => "\"{term}\"").join(" and ") }
 
-// Whether `problem` shows the editor that `a` is like `b`.
-pub spec fn compares(problem: Problem, a: Text, b: Text) -> Bool {
-  match problem {
-    :look_alikes(entries) | :spaced_differently(entries) =>
-      has_heading(entries, a) and has_heading(entries, b)
-    :near_miss(marked, declared) => marked == a and declared.has(b)
-    else => false
-  }
+// Whether one of `problems` shows the editor that `a` is like `b`.
+pub spec fn are_compared(problems: [Problem], a: Text, b: Text) -> Bool {
+  any problem in problems { compares(problem, a, b) }
 }
 
-spec fn has_heading(entries: [Location], heading: Text) -> Bool {
-  any entry in entries { entry.path.last() == heading }
+spec fn compares(problem: Problem, a: Text, b: Text) -> Bool {
+  (names_entry(problem, a) and names_entry(problem, b))
+    or (problem is :near_miss(marked, declared) and marked == a and declared.has(b))
+}
+
+spec fn names_entry(problem: Problem, heading: Text) -> Bool {
+  problem is :look_alikes(entries) | :spaced_differently(entries)
+    and any entry in entries { entry.path.last() == heading }
 }
 
 pub fn blank_marks(marks: [Mark]) -> List<Problem> {
@@ -158,6 +159,16 @@ pub fn near_misses(
   unspaced: Collator,
   reported: [Problem],
 ) -> List<Problem> {
+  claim every marked: Text, declared: Text {
+    if is_marked(marks, marked)
+        and not is_listed(names.declared, marked)
+        and is_listed(names.declared, declared)
+        and (collator.key(marked) == collator.key(declared)
+          or unspaced.key(marked) == unspaced.key(declared)) {
+      are_compared(reported, marked, declared) or are_compared(result, marked, declared)
+    }
+  }
+
   undeclared = undeclared_spellings(marks, names)
   if undeclared.is_empty() { return [] }
 
@@ -166,22 +177,79 @@ pub fn near_misses(
   mentions = mentions_in(reported)
 
   var resembled = Map<Text, Set<Text>>()
-  for declared in Set.of(names.declared.flat_map(name => name.spellings)) {
+  spellings = Set.of(names.declared.flat_map(name => name.spellings)).keys()
+  for at, declared in spellings {
+    invariant every done in 0..at {
+      every marked in undeclared {
+        if collator.key(marked) == collator.key(spellings[done])
+            or unspaced.key(marked) == unspaced.key(spellings[done]) {
+          are_compared(reported, marked, spellings[done])
+            or is_paired(resembled, marked, spellings[done])
+        }
+      }
+    }
+
     alike = (by_key.get(collator.key(declared)) else [])
       + (by_letters.get(unspaced.key(declared)) else [])
-    for marked in alike {
+    prove every marked in undeclared {
+      if collator.key(marked) == collator.key(declared)
+          or unspaced.key(marked) == unspaced.key(declared) {
+        alike.has(marked)
+      }
+    }
+
+    spec before = resembled
+    for next, marked in alike {
+      invariant every a: Text, b: Text {
+        if is_paired(before, a, b) { is_paired(resembled, a, b) }
+      }
+
+      invariant every done in 0..next {
+        are_compared(reported, alike[done], declared) or is_paired(resembled, alike[done], declared)
+      }
+
       if not share_a_problem(mentions, marked, declared) {
         resembled.get_or_insert(marked, Set()).add(declared)
       }
     }
   }
 
+  prove every declared: Text {
+    if is_listed(names.declared, declared) { spellings.has(declared) }
+  }
+
+  as_problems(resembled)
+}
+
+fn as_problems(resembled: Map<Text, Set<Text>>) -> List<Problem> {
+  claim every a: Text, b: Text {
+    if is_paired(resembled, a, b) { are_compared(result, a, b) }
+  }
+
   resembled.map((marked, declared) => Problem.near_miss(marked, declared.keys()))
 }
 
+spec fn is_paired(resembled: Map<Text, Set<Text>>, marked: Text, declared: Text) -> Bool {
+  resembled.get(marked) is some(spellings) and spellings.has(declared)
+}
+
 fn undeclared_spellings(marks: [Mark], names: Names) -> List<Text> {
+  claim every spelling: Text {
+    result.has(spelling) == (is_marked(marks, spelling) and not is_listed(names.declared, spelling))
+  }
+
   var spellings = Set<Text>()
-  for mark in marks {
+  for at, mark in marks {
+    invariant every spelling in spellings {
+      is_marked(marks, spelling) and not is_listed(names.declared, spelling)
+    }
+
+    invariant every done in 0..at {
+      every level in marks[done].term {
+        is_blank(level) or is_listed(names.declared, level) or spellings.has(level)
+      }
+    }
+
     for level in mark.term {
       if not is_blank(level) and not names.lists(level) { spellings.add(level) }
     }
@@ -192,6 +260,10 @@ fn undeclared_spellings(marks: [Mark], names: Names) -> List<Text> {
 
 // For each heading, the positions of the problems that name an entry with that heading.
 fn mentions_in(problems: [Problem]) -> Map<Text, Set<Size>> {
+  claim every heading, positions in result {
+    every at in positions { at < problems.size and names_entry(problems[at], heading) }
+  }
+
   var mentions = Map<Text, Set<Size>>()
   for at, problem in problems {
     if problem is :look_alikes(entries) | :spaced_differently(entries) {
