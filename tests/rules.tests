@@ -99,6 +99,7 @@ test "the author's references are printed or reported, and no others are made up
   draft: Draft,
   house: House?,
 ) {
+  set_time_limit(120s)
   book = draft.book()
   indexes = build_indexes(book, rules_of(house))
   var expected = Set<(List<Text>, List<Text>)>()
