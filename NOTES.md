@@ -40,7 +40,7 @@ Near misses:
 - A marked spelling, at any level, that no declaration lists is reported if it sorts the same as a declared spelling, or differs from one only in spacing. That one needn't be printed. Declaring the marked spelling on its own ends the report.
 - Each such spelling is one problem, however often it's marked, which names the declared spellings that it resembles, in the order that they were declared. It leaves out any that a problem about entries names beside it, anywhere in the book, and isn't listed if none is left.
 - A spelling that two names share counts as declared. It belongs to neither, so its entry is reported if it's like either's.
-- A cross-reference's spellings aren't compared with the declared ones, unless they're printed side by side.
+- A spelling that's only in a cross-reference isn't marked, so it's reported only if its entry is like another.
 
 Cross-references:
 - An entry that has pages, of its own or in its subentries, says "see also". One that has none says "see".

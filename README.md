@@ -58,11 +58,12 @@ fn main() -> Result<(), stet::CallError> {
   but is like a declared one in either of those ways, is a problem too. If you mean a different name,
   declare it on its own.
 
-[NOTES.md](NOTES.md) has the finer rules. A book with 20,000 names and 300,000 marks takes under
-three seconds. An entry can be at most 128 levels deep. If a mark, or the source of a printed
-cross-reference, has more, the call returns an error (`AnswerLost`) and no indexes. Time grows with
-the square of a term's depth, and of the length of a chain of references: 4,000 of either take
-about two seconds.
+[NOTES.md](NOTES.md) has the finer rules. A book with 20,000 names and 300,000 marks takes about
+four seconds, and so do 20,000 names that are all mistyped. An entry can be at most 128 levels deep.
+If a mark, or the source of a printed cross-reference, has more, the call returns an error
+(`AnswerLost`) and no indexes. Time grows with the square of a term's depth, and of the length of a
+chain of references: 4,000 of either take about two seconds. It also grows with the number of pairs
+of a marked and a declared spelling that are alike: four million take about a second.
 
 ## What's proved
 
@@ -82,6 +83,9 @@ For any book and any house rules, if the call returns its indexes:
 - No entry, and no target of a reference, has a blank heading at any level.
 - At every level, no heading is printed twice, and the entries are in the order of what their
   headings sort as. Those that sort the same are in the order of their code points.
+- If a marked spelling is undeclared, and sorts the same as a declared one or differs from it only
+  in spacing, a problem names them both. Blank spellings don't count. The rules above hold whatever
+  is reported, so a report never merges, moves or respells an entry.
 
 ## What's only tested
 
@@ -89,13 +93,14 @@ The proofs stop at three jobs, whose answers they take as given:
 
 - Telling which script a spelling is in.
 - Telling whether a heading is blank.
-- Working out what a heading sorts as. Generated headings test that an article or a vowel mark
-  doesn't move one, and that an apostrophe sorts as ʿ does.
+- Working out what a heading sorts as, with its spacing and without. Generated headings test that an
+  article, a vowel mark or a thousands separator doesn't move one, that an apostrophe sorts as ʿ
+  does, and that two ways of spacing a name are always reported.
 
 [tests/characters.tests](tests/characters.tests) tries the last two on whole ranges of characters.
 
 [tests/rules.tests](tests/rules.tests) compares generated books with [a plain model](tests/model.tests).
-They're made from some thirty words in both scripts, with blank levels and varied house rules. That covers:
+They're made from some forty words in both scripts, with blank levels and varied house rules. That covers:
 
 - Which of a name's spellings is its heading, which script a subheading is printed in, and how much
   of a term appears in the other index.
@@ -103,11 +108,12 @@ They're made from some thirty words in both scripts, with blank levels and varie
   heading, of the right kind, with the right target and in order. One from a name's heading to
   another of its spellings is neither, since the reader is already at its entry.
 - That the counterparts and the variants' "see" entries are all there, and that nothing else is.
-- Which problems are listed.
+- Which problems are listed, including that entries which sort the same or differ in spacing are
+  reported, and that no slip is reported twice or without cause.
 - That neither a blank spelling nor the order of the input changes the indexes.
 
 That the call ends without a panic is only tested too. [test/hosts.sh](test/hosts.sh) tests the Rust
-caller, a large book and the limit of 128 levels.
+caller, a large book, a long list of mistyped names and the limit of 128 levels.
 
 ## What's checked at run time
 
