@@ -1,23 +1,25 @@
 # Notes
 
 ## Open questions
-- Should a space or a hyphen between digits count as spacing? It does, so "10 000" beside "10000" is reported, but so is "1-2" beside "12".
-- Should a macron also stop a house's article "al " (with a space)? Only "al-" is stopped, so such a house files "Āl Saʿūd" under S unless it lists that name as an exception.
+- Does the section go inside a main discussion's asterisks? The small caller puts it before them, as in "1:*14–15*".
+- Is ح doubled for a range of notes, as "n" is? The small caller prints it once, as in "٤٥ح٣–٥".
 
 ## Rules that always hold
-1. **No page is lost.** Every marked page appears under its heading.
-2. **No page is invented.** A range never includes a page that wasn't marked for that heading.
+1. **No page is lost.** Every page of every mark is listed under its heading as that kind, with its note number, except that main stands in for ordinary.
+2. **No page is invented.** A range never includes a page, or a note number, that wasn't marked as that kind for that heading.
 3. **Spellings are kept.** Ignoring an article or a vowel mark for sorting never changes the printed spelling.
 4. **Only declared variants merge.** Two names share an entry only if one declaration lists them both.
 5. **No reference dangles.** Every printed cross-reference leads to a real entry.
 6. **An apostrophe sorts as an ayn.** Under the standard rules, typing ʿ or ʾ as an apostrophe (U+0027, U+2018, U+2019 or U+0060) never changes what a heading sorts as, and it's still printed as it was typed.
 7. **No heading is blank.** No entry, and no target of a reference, ever has a blank heading.
 8. **Entries are in order.** Every level follows the house's rules, and has no heading twice.
-9. **Runs are joined.** An entry's ranges are in order, and as long as they can be.
+9. **Runs are joined.** An entry's ranges are in order, and those of each kind are as long as the rules for joining allow.
 10. **Declared variants do merge,** unless a spelling is blank or another name shares it.
 11. **Reports change nothing.** Reporting a near miss never merges, moves or respells an entry.
 12. **No slip goes unreported.** Every marked spelling that's undeclared, and sorts the same as a declared one, is named in a problem.
-13. **A long list of names is fast.** A house's list of 20,000 names takes seconds, with all the reports.
+13. **A long list of names is fast.** A house's list of 20,000 names takes seconds, with all the reports, and with 300,000 marks of mixed kinds.
+14. **A long passage costs no more.** Time and memory don't grow with a passage's length.
+15. **Plain books are unaffected.** A book with only ordinary marks on single pages, under a house that joins neighbours, gets the indexes and problems that it got before there were kinds and passages.
 
 ## Other rules
 Headings:
@@ -32,10 +34,22 @@ Headings:
 - A blank spelling is left out of its declaration, so it's never shared, and doesn't stop a repeat from being exact. Each declaration that has any is reported once, by its position.
 - A mark's blank levels are left out. A mark with nothing else has no heading, so its page isn't printed. Both are reported.
 - A term of more than 128 levels fails the call.
-- Two consecutive pages already make a range.
+
+Pages:
+- A mark is ordinary, a main discussion, a figure, a table or a note. A note has a number, or none if it's shown by an asterisk.
+- A mark of any kind that gives a last page is a passage, and marks every page from its first to its last.
+- If the last page comes before the first, or is in another section, the mark counts as two marks of its kind, on just those two pages. It's reported once, by its position. If its term is blank too, that's a problem of its own.
+- Only marks of one kind, in one section, join. Notes also need the same number, or both to have none.
+- Marks that share a page always join.
+- Marks on neighbouring pages join, so two pages already make a range, unless the house turns off `joins_neighbours`. Notes on neighbouring pages never join.
+- After that, notes with consecutive numbers that each lie on just the same one page become one range of notes, whatever the house rule.
+- A page that's both main and ordinary under one entry is listed only as main, which may split an ordinary range. Nothing else hides a page, and an entry and its subentries don't affect each other's pages.
+- An entry's ranges are ordered by section, then by first page, then by kind as listed above, and then by first note number, with an unnumbered note first.
+- A mark keeps its kind when variants merge, and in the other index. These rules apply to all the marks that reach an entry, including those whose terms are cut short there.
 
 Near misses:
 - Two headings differ only in spacing if they'd sort the same with spaces and hyphens ignored, and with no article or leading word ignored. A slash counts as a space here too, unless it's between digits. A comma doesn't.
+- A space or a hyphen between digits counts as spacing, so "10 000" beside "10000" is reported, and so is "1-2" beside "12".
 - Each group of such entries under one parent, or among one index's main entries, is one problem. There's none if they're all spellings of one declared name, or if they all sort the same, which is reported already.
 - A marked spelling, at any level, that no declaration lists is reported if it sorts the same as a declared spelling, or differs from one only in spacing. That one needn't be printed. Declaring the marked spelling on its own ends the report.
 - Each such spelling is one problem, however often it's marked, which names the declared spellings that it resembles, in the order that they were declared. It leaves out any that a problem about entries names beside it, anywhere in the book, and isn't listed if none is left.
@@ -43,6 +57,7 @@ Near misses:
 - A spelling that's only in a cross-reference isn't marked, so it's reported only if its entry is like another.
 
 Cross-references:
+- Pages of any kind count as pages, for cross-references and for counterparts.
 - An entry that has pages, of its own or in its subentries, says "see also". One that has none says "see".
 - A reference to an entry that has no pages, and only refers on, is printed as a reference to where that leads.
 - A reference is printed in both indexes if all of its source is spelled in both. It points into the other index only if its own has no such entry.
@@ -55,6 +70,7 @@ Sorting:
 - A comma of either script, or the Arabic thousands separator (U+066C), is ignored if it has a digit just before it and exactly three digits just after it.
 - An article is ignored on every word of a heading, so "Ibn al-Haytham" sorts as "Ibn Haytham". An alif with a hamza or a madda doesn't begin "ال".
 - An A with a macron, in either case and either Unicode form, doesn't begin "al-", so "Āl-i Aḥmad" is under A. A house that wants it ignored lists "āl-" as an article. In its other words, an ignored macron makes no difference.
+- A macron stops only "al-". A house that adds the article "al " (with a space) files "Āl Saʿūd" under S, unless it lists that name as an exception.
 - An article is ignored before a quotation mark or a bracket, as in "الـ«يونسكو»". One that stands apart counts: before a space, a comma, a dash or a slash, or at the end, as in "ال التعريف", "الـ «يونسكو»" and "Farabi, al-".
 - The word after an article is never a leading word, so a house that ignores "ابن" still files "الابن الضال" under ا.
 - Punctuation in a house's article or leading word has to be in the heading too, even if the house ignores it, and so does a mark such as ʼ that ends an article. So "l'" leaves "Luxor" under L, and "al-" leaves "Aleppo" under A.
