@@ -1,7 +1,7 @@
 // Builds a book's Arabic and English indexes from its marked terms.
 
 import ./src/blanks { none_blank }
-import ./src/book { Book, Mark, is_marked }
+import ./src/book { Book, Mark, is_marked, is_on, passages_of }
 import ./src/entries {
   Entry, Location, Posting, Reference, has_entry, is_within, nest, precedes, runs_are_joined, shows,
 }
@@ -9,8 +9,8 @@ import ./src/names { Names, are_variants, is_declared, is_listed }
 import ./src/pages { Page }
 import ./src/placing { levels_of, path_of, spells }
 import ./src/problems {
-  Problem, ambiguous_spellings, are_compared, blank_marks, blank_spellings, near_misses,
-  similar_entries,
+  Problem, ambiguous_spellings, are_compared, blank_marks, blank_spellings, broken_passages,
+  near_misses, similar_entries,
 }
 import ./src/references { Link, counterparts, no_blank_source, real_entries }
 import ./src/resolver { Resolver }
@@ -55,7 +55,7 @@ export fn build_indexes(book: Book, rules: HouseRules) -> Indexes {
   claim every script: Script, path: List<Text>, page: Page {
     shows(result.entries(script), path, :page(page))
       == (path.size > 0 and any mark in book.marks {
-        mark.page == page and path_of(mark.term, script, Names(book.variants)) == path
+        is_on(mark, page) and path_of(mark.term, script, Names(book.variants)) == path
       })
   }
 
@@ -142,6 +142,7 @@ export fn build_indexes(book: Book, rules: HouseRules) -> Indexes {
   similar = similar_entries(arabic, :arabic, names, collator, unspaced)
     + similar_entries(english, :english, names, collator, unspaced)
   problems = blank_marks(book.marks)
+    + broken_passages(book.marks)
     + blank_spellings(book.variants)
     + ambiguous_spellings(names)
     + broken_references
@@ -171,7 +172,7 @@ fn build_index(
   claim every path: List<Text>, page: Page {
     shows(result, path, :page(page))
       == (path.size > 0 and any mark in marks {
-        mark.page == page and path_of(mark.term, script, names) == path
+        is_on(mark, page) and path_of(mark.term, script, names) == path
       })
   }
 
@@ -194,8 +195,11 @@ fn build_index(
 
   claim runs_are_joined(result)
 
-  pages =
-    marks.map(mark => Posting { path: path_of(mark.term, script, names), item: :page(mark.page) })
+  pages = marks.flat_map(mark => {
+    path = path_of(mark.term, script, names)
+    passages_of(mark).map(passage => Posting { path, item: :passage(passage) })
+  })
+
   references = links
     .filter(link => link.source.script == script)
     .map(link => Posting { path: link.source.path, item: :reference(link.reference) })

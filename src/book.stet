@@ -2,7 +2,7 @@
 
 import ./blanks { is_blank }
 import ./names { Variants }
-import ./pages { Page }
+import ./pages { Page, Passage }
 
 // All that the indexes are built from.
 pub data Book {
@@ -11,11 +11,45 @@ pub data Book {
   cross_references: List<CrossReference> = [],
 }
 
-// A term that's marked on one page. For a passage of several pages, mark each.
+// A term that's marked on one page, or on a passage of several.
 pub data Mark {
   // The main heading, followed by any subheadings.
   term: List<Text>,
   page: Page,
+  // For a passage, which marks every page from `page` to this one. If this comes before `page`, or
+  // is in another section, just those two are marked, and that's reported.
+  last_page: Page? = none,
+}
+
+// Whether `mark` marks `page`.
+pub spec fn is_on(mark: Mark, page: Page) -> Bool {
+  page == mark.page or page == mark.last_page or is_in_passage(mark, page)
+}
+
+pub spec fn is_in_passage(mark: Mark, page: Page) -> Bool {
+  mark.last_page is some(last)
+    and mark.page.section == page.section
+    and page.section == last.section
+    and mark.page.number <= page.number <= last.number
+}
+
+pub fn has_broken_passage(mark: Mark) -> Bool {
+  mark.last_page is some(last)
+    and (last.section != mark.page.section or last.number < mark.page.number)
+}
+
+// Returns one passage, or a lone page for each end of one that's broken.
+pub fn passages_of(mark: Mark) -> List<Passage> {
+  (first, last) = (mark.page, mark.last_page else mark.page)
+  if has_broken_passage(mark) {
+    [passage(first, first), passage(last, last)]
+  } else {
+    [passage(first, last)]
+  }
+}
+
+fn passage(first: Page, last: Page) -> Passage {
+  Passage { section: first.section, first: first.number, last: last.number }
 }
 
 // Whether `spelling` is a level of a marked term, and isn't blank.

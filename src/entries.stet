@@ -1,6 +1,6 @@
 // Nests the contents of one index under its headings.
 
-import ./pages { Page, PageRange, all_apart, covers, join_runs }
+import ./pages { Page, PageRange, Passage, all_apart, covers, join_runs, spans }
 import ./script { Script }
 import ./sorting { Collator }
 
@@ -31,25 +31,28 @@ pub type ReferenceKind =
   // From a main entry to the same name in the other index.
   | counterpart
 
-pub type Item = page(Page) | reference(Reference)
+pub type Item = passage(Passage) | reference(Reference)
 
 // An item to print under the entry at `path`, which is a main heading followed by any subheadings.
 pub data Posting { path: List<Text>, item: Item }
 
-// Whether a reader who follows `path` down from `entries` finds `item`.
-pub spec fn shows(entries: [Entry], path: [Text], item: Item) -> Bool {
+// Something that a reader may find under an entry. Only claims use this.
+pub type Listing = page(Page) | reference(Reference)
+
+// Whether a reader who follows `path` down from `entries` finds `listing`.
+pub spec fn shows(entries: [Entry], path: [Text], listing: Listing) -> Bool {
   decreases 2 * path.size
 
   path.size > 0 and any entry in entries {
-    entry.heading == path[0] and shows_below(entry, path[1..], item)
+    entry.heading == path[0] and shows_below(entry, path[1..], listing)
   }
 }
 
-spec fn shows_below(entry: Entry, path: [Text], item: Item) -> Bool {
+spec fn shows_below(entry: Entry, path: [Text], listing: Listing) -> Bool {
   decreases 2 * path.size + 1
 
-  if path.size > 0 { return shows(entry.subentries, path, item) }
-  match item {
+  if path.size > 0 { return shows(entry.subentries, path, listing) }
+  match listing {
     :page(page) => covers(entry.pages, page)
     :reference(reference) => entry.references.has(reference)
   }
@@ -85,8 +88,15 @@ pub spec fn runs_are_joined(entries: [Entry]) -> Bool {
   every entry in entries { all_apart(entry.pages) and runs_are_joined(entry.subentries) }
 }
 
-pub spec fn is_posted(postings: [Posting], path: [Text], item: Item) -> Bool {
-  any posting in postings { posting.path == path and posting.item == item }
+pub spec fn is_posted(postings: [Posting], path: [Text], listing: Listing) -> Bool {
+  any posting in postings { posting.path == path and gives(posting.item, listing) }
+}
+
+spec fn gives(item: Item, listing: Listing) -> Bool {
+  match listing {
+    :page(page) => item is :passage(passage) and spans(passage, page)
+    :reference(reference) => item == :reference(reference)
+  }
 }
 
 // Whether `path` is the entry at `parent`, or a subentry of it at any depth.
@@ -100,8 +110,8 @@ pub spec fn is_posted_within(postings: [Posting], parent: [Text]) -> Bool {
 
 // Returns an entry for each heading that begins a path.
 pub fn nest(postings: [Posting], collator: Collator) -> List<Entry> {
-  claim every path: List<Text>, item: Item {
-    shows(result, path, item) == (path.size > 0 and is_posted(postings, path, item))
+  claim every path: List<Text>, listing: Listing {
+    shows(result, path, listing) == (path.size > 0 and is_posted(postings, path, listing))
   }
 
   claim every path: List<Text> {
@@ -146,8 +156,8 @@ pub fn nest(postings: [Posting], collator: Collator) -> List<Entry> {
 }
 
 spec fn holds_exactly(entry: Entry, postings: [Posting]) -> Bool {
-  every path: List<Text>, item: Item {
-    shows_below(entry, path, item) == is_posted(postings, path, item)
+  every path: List<Text>, listing: Listing {
+    shows_below(entry, path, listing) == is_posted(postings, path, listing)
   }
 }
 
@@ -161,7 +171,7 @@ fn own_pages(postings: [Posting]) -> List<PageRange> {
   claim every page: Page { covers(result, page) == is_posted(postings, [], :page(page)) }
 
   join_runs(postings.filter_map(posting => {
-    if posting.path.is_empty() and posting.item is :page(page) { page } else { none }
+    if posting.path.is_empty() and posting.item is :passage(passage) { passage } else { none }
   }))
 }
 
@@ -180,8 +190,8 @@ fn own_references(postings: [Posting], collator: Collator) -> List<Reference> {
 }
 
 fn in_house_order(take entries: List<Entry>, collator: Collator) -> List<Entry> {
-  claim every path: List<Text>, item: Item {
-    shows(result, path, item) == shows(old entries, path, item)
+  claim every path: List<Text>, listing: Listing {
+    shows(result, path, listing) == shows(old entries, path, listing)
   }
 
   claim every entry in result { (old entries).has(entry) }
@@ -194,10 +204,10 @@ fn in_house_order(take entries: List<Entry>, collator: Collator) -> List<Entry> 
 
 // Groups postings by their first heading, which it takes off their paths.
 fn split_by_heading(postings: [Posting]) -> Map<Text, List<Posting>> {
-  claim every path: List<Text>, item: Item {
+  claim every path: List<Text>, listing: Listing {
     if path.size > 0 {
-      is_posted(postings, path, item)
-        == (result.get(path[0]) is some(below) and is_posted(below, path[1..], item))
+      is_posted(postings, path, listing)
+        == (result.get(path[0]) is some(below) and is_posted(below, path[1..], listing))
     }
   }
 

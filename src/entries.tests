@@ -1,7 +1,8 @@
 import ./rules { HouseRules }
 
 fn nested(paths: [List<Text>]) -> List<Entry> {
-  postings = paths.map(path => Posting { path, item: :page(Page { section: 1, number: 7 }) })
+  passage = Passage { section: 1, first: 7, last: 7 }
+  postings = paths.map(path => Posting { path, item: :passage(passage) })
   nest(postings, Collator(HouseRules.standard()))
 }
 

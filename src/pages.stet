@@ -8,8 +8,15 @@ pub data Page {
   number: u32,
 }
 
+// The consecutive pages that one mark is on, including both ends.
+pub data Passage { section: u32, first: u32, last: u32 } where first <= last
+
 // Consecutive pages of one section, including both ends. A lone page has `first == last`.
 pub data PageRange { section: u32, first: u32, last: u32 } where first <= last
+
+pub spec fn spans(passage: Passage, page: Page) -> Bool {
+  passage.section == page.section and passage.first <= page.number <= passage.last
+}
 
 pub spec fn includes(range: PageRange, page: Page) -> Bool {
   range.section == page.section and range.first <= page.number <= range.last
@@ -28,27 +35,24 @@ pub spec fn all_apart(ranges: [PageRange]) -> Bool {
   every at in 1..ranges.size { is_apart(ranges[at - 1], ranges[at]) }
 }
 
-// Returns the longest runs in `pages`, which may be in any order and may repeat.
-pub fn join_runs(pages: [Page]) -> List<PageRange> {
-  claim every page: Page { covers(result, page) == pages.has(page) }
+// Returns the longest runs in `passages`, which may be in any order and may overlap.
+pub fn join_runs(passages: [Passage]) -> List<PageRange> {
+  claim every page: Page {
+    covers(result, page) == any passage in passages { spans(passage, page) }
+  }
+
   claim all_apart(result)
 
-  in_order = pages.sorted_by(page => (page.section, page.number))
-  var ranges = List<PageRange>()
-  for at, page in in_order {
-    invariant every other: Page { covers(ranges, other) == in_order[..at].has(other) }
-    invariant if ranges.last() is some(run) {
-      at > 0 and run.section == in_order[at - 1].section and run.last == in_order[at - 1].number
-    }
-
-    if edit ranges.last() is some(run)
-        and run.section == page.section
-        and page.number - run.last <= 1 {
-      run.last = page.number
+  var runs = List<PageRange>()
+  for next in passages.sorted_by(passage => (passage.section, passage.first)) {
+    if edit runs.last() is some(run)
+        and run.section == next.section
+        and next.first <= Int(run.last) + 1 {
+      run.last = max(run.last, next.last)
     } else {
-      ranges.push(PageRange { section: page.section, first: page.number, last: page.number })
+      runs.push(PageRange { section: next.section, first: next.first, last: next.last })
     }
   }
 
-  ranges
+  runs
 }

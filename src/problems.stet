@@ -1,7 +1,7 @@
 // What an editor should look at before the indexes are printed.
 
 import ./blanks { is_blank }
-import ./book { CrossReference, Mark, is_marked }
+import ./book { CrossReference, Mark, has_broken_passage, is_marked }
 import ./entries { Entry, Location }
 import ./names { Names, Variants, is_listed }
 import ./placing { has_blank }
@@ -13,6 +13,9 @@ import ./sorting { Collator }
 pub type Problem =
   // This mark's term is empty or has a blank level. Its page is listed under any other levels.
   | blank_mark(Size)
+  // This mark's last page comes before its first, or is in another section. Just those two pages
+  // are marked.
+  | broken_passage(Size)
   // This declaration of variants has one or more blank spellings, which are left out.
   | blank_spelling(Size)
   // Two different names were declared with this spelling, so it's merged with neither.
@@ -46,6 +49,7 @@ pub Problem is Shown {
   fn text(self) -> Text {
     match self {
       :blank_mark(at) => "mark {at} has a blank heading"
+      :broken_passage(at) => "mark {at} ends before it begins, or in another section"
       :blank_spelling(at) => "declaration {at} has a blank spelling"
       :ambiguous_spelling(spelling) => "\"{spelling}\" is declared for more than one name"
       :broken_reference(_, reference, fault) => {
@@ -87,6 +91,15 @@ pub fn blank_marks(marks: [Mark]) -> List<Problem> {
   var problems = List<Problem>()
   for at, mark in marks {
     if has_blank(mark.term) { problems.push(:blank_mark(at)) }
+  }
+
+  problems
+}
+
+pub fn broken_passages(marks: [Mark]) -> List<Problem> {
+  var problems = List<Problem>()
+  for at, mark in marks {
+    if has_broken_passage(mark) { problems.push(:broken_passage(at)) }
   }
 
   problems

@@ -35,7 +35,7 @@ pub const ENGLISH: Style = Style {
 
 /// This caller uses a section for each volume.
 pub fn mark(term: &[&str], volume: u32, number: u32) -> Mark {
-    Mark { term: strings(term), page: Page { section: volume, number } }
+    Mark::with_defaults(strings(term), Page { section: volume, number })
 }
 
 pub fn refer(source: &[&str], target: &[&str]) -> CrossReference {

@@ -1,0 +1,59 @@
+// Examples of how marks become an entry's ranges.
+
+import /fihris { Indexes, build_indexes }
+import /src/book { Book, Mark }
+import /src/entries { Entry }
+import /src/pages { Page, PageRange }
+import /src/rules { HouseRules }
+
+fn page(number: u32) -> Page { Page { section: 1, number } }
+
+fn on(number: u32) -> Mark { Mark { term: ["Cairo"], page: page(number) } }
+
+fn over(first: u32, last: u32) -> Mark { Mark { ..on(first), last_page: page(last) } }
+
+fn build(marks: [Mark]) -> Indexes { build_indexes(Book { marks }, HouseRules.standard()) }
+
+// The ranges of a book's only entry. The book must have no problems.
+fn ranges(marks: [Mark]) -> Text {
+  indexes = build(marks)
+  expect indexes.english.size == 1 and indexes.problems.is_empty()
+  printed(indexes.english[0])
+}
+
+fn printed(entry: Entry) -> Text { entry.pages.map(range_text).join(", ") }
+
+// The section is left out if it's 1.
+fn range_text(range: PageRange) -> Text {
+  pages = if range.first == range.last { "{range.first}" } else { "{range.first}–{range.last}" }
+  if range.section == 1 { pages } else { "{range.section}:{pages}" }
+}
+
+test "a passage joins the marks that it overlaps, holds or is next to" {
+  expect ranges([over(10, 20), on(21), over(12, 13), over(5, 10), on(23)]) == "5–21, 23"
+}
+
+test "a passage that runs backward or leaves its section marks its two ends, and is reported" {
+  indexes =
+    build([over(20, 18), Mark { ..over(9, 2), page: Page { section: 0, number: 9 } }, over(7, 7)])
+
+  expect printed(indexes.english[0]) == "0:9, 2, 7, 18, 20"
+  expect indexes.problems == [:broken_passage(0), :broken_passage(1)]
+  expect indexes.problems[1].text() == "mark 1 ends before it begins, or in another section"
+}
+
+test "a passage into another section is broken even if its numbers rise" {
+  indexes = build([Mark { ..on(3), last_page: Page { section: 2, number: 8 } }])
+  expect printed(indexes.english[0]) == "3, 2:8"
+  expect indexes.problems == [:broken_passage(0)]
+}
+
+test "a broken passage is reported even if its term is blank" {
+  indexes = build([Mark { ..over(20, 18), term: each([], [" "]) }])
+  expect indexes.english.is_empty()
+  expect indexes.problems == [:blank_mark(0), :broken_passage(0)]
+}
+
+test "the longest passage is never taken a page at a time" {
+  expect ranges([over(0, 4294967295), on(4294967295), on(0)]) == "0–4294967295"
+}
