@@ -1,12 +1,12 @@
 // Builds a book's Arabic and English indexes from its marked terms.
 
 import ./src/blanks { none_blank }
-import ./src/book { Book, Mark, is_marked, is_on, passages_of }
+import ./src/book { Book, Mark, is_in_passage, is_marked, is_on, passages_of }
 import ./src/entries {
   Entry, Location, Posting, Reference, has_entry, is_within, nest, precedes, runs_are_joined, shows,
 }
 import ./src/names { Names, are_variants, is_declared, is_listed }
-import ./src/pages { Page }
+import ./src/pages { Page, are_neighbours }
 import ./src/placing { levels_of, path_of, spells }
 import ./src/problems {
   Problem, ambiguous_spellings, are_compared, blank_marks, blank_spellings, broken_passages,
@@ -92,7 +92,19 @@ export fn build_indexes(book: Book, rules: HouseRules) -> Indexes {
     if precedes(result.entries(script), parent, a, b) { Collator(rules).puts_before(a, b) }
   }
 
-  // **Runs are joined.**
+  // **Runs are joined,** just where the house or a passage joins them.
+  claim every script: Script, path: List<Text>, a: Page, b: Page {
+    shows(result.entries(script), path, :neighbours(a, b))
+      == (are_neighbours(a, b)
+        and shows(result.entries(script), path, :page(a))
+        and shows(result.entries(script), path, :page(b))
+        and (rules.joins_neighbours or any mark in book.marks {
+          is_in_passage(mark, a)
+            and is_in_passage(mark, b)
+            and path_of(mark.term, script, Names(book.variants)) == path
+        }))
+  }
+
   claim runs_are_joined(result.arabic) and runs_are_joined(result.english)
 
   // **No slip goes unreported.**
@@ -136,8 +148,8 @@ export fn build_indexes(book: Book, rules: HouseRules) -> Indexes {
     parent_is_spelled_in(book, link.source.path)
   }
 
-  arabic = build_index(:arabic, book.marks, links, names, collator)
-  english = build_index(:english, book.marks, links, names, collator)
+  arabic = build_index(:arabic, book.marks, links, names, collator, rules.joins_neighbours)
+  english = build_index(:english, book.marks, links, names, collator, rules.joins_neighbours)
   unspaced = Collator.without_spacing(rules)
   similar = similar_entries(arabic, :arabic, names, collator, unspaced)
     + similar_entries(english, :english, names, collator, unspaced)
@@ -168,6 +180,7 @@ fn build_index(
   links: [Link],
   names: Names,
   collator: Collator,
+  joins_neighbours: Bool,
 ) -> List<Entry> {
   claim every path: List<Text>, page: Page {
     shows(result, path, :page(page))
@@ -203,5 +216,5 @@ fn build_index(
   references = links
     .filter(link => link.source.script == script)
     .map(link => Posting { path: link.source.path, item: :reference(link.reference) })
-  nest(pages + references, collator)
+  nest(pages + references, collator, joins_neighbours)
 }

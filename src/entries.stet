@@ -1,6 +1,8 @@
 // Nests the contents of one index under its headings.
 
-import ./pages { Page, PageRange, Passage, all_apart, covers, join_runs, spans }
+import ./pages {
+  Page, PageRange, Passage, all_apart, are_neighbours, covers, covers_both, join_runs, spans,
+}
 import ./script { Script }
 import ./sorting { Collator }
 
@@ -37,7 +39,11 @@ pub type Item = passage(Passage) | reference(Reference)
 pub data Posting { path: List<Text>, item: Item }
 
 // Something that a reader may find under an entry. Only claims use this.
-pub type Listing = page(Page) | reference(Reference)
+pub type Listing =
+  | page(Page)
+  // A page and the next one, in one range.
+  | neighbours(Page, Page)
+  | reference(Reference)
 
 // Whether a reader who follows `path` down from `entries` finds `listing`.
 pub spec fn shows(entries: [Entry], path: [Text], listing: Listing) -> Bool {
@@ -54,6 +60,7 @@ spec fn shows_below(entry: Entry, path: [Text], listing: Listing) -> Bool {
   if path.size > 0 { return shows(entry.subentries, path, listing) }
   match listing {
     :page(page) => covers(entry.pages, page)
+    :neighbours(a, b) => are_neighbours(a, b) and covers_both(entry.pages, a, b)
     :reference(reference) => entry.references.has(reference)
   }
 }
@@ -83,7 +90,7 @@ pub spec fn precedes(entries: [Entry], parent: [Text], a: Text, b: Text) -> Bool
   }
 }
 
-// Whether the ranges of each entry and subentry are in order, and as long as they can be.
+// Whether the ranges of each entry and subentry are in order, and don't overlap.
 pub spec fn runs_are_joined(entries: [Entry]) -> Bool {
   every entry in entries { all_apart(entry.pages) and runs_are_joined(entry.subentries) }
 }
@@ -95,7 +102,24 @@ pub spec fn is_posted(postings: [Posting], path: [Text], listing: Listing) -> Bo
 spec fn gives(item: Item, listing: Listing) -> Bool {
   match listing {
     :page(page) => item is :passage(passage) and spans(passage, page)
+    :neighbours(a, b) => item is :passage(passage) and spans(passage, a) and spans(passage, b)
     :reference(reference) => item == :reference(reference)
+  }
+}
+
+// Whether the entry at `path` should show `listing`.
+pub spec fn is_due(
+  postings: [Posting],
+  path: [Text],
+  listing: Listing,
+  joins_neighbours: Bool,
+) -> Bool {
+  match listing {
+    :page(_) | :reference(_) => is_posted(postings, path, listing)
+    :neighbours(a, b) => are_neighbours(a, b)
+      and is_posted(postings, path, :page(a))
+      and is_posted(postings, path, :page(b))
+      and (joins_neighbours or is_posted(postings, path, listing))
   }
 }
 
@@ -109,9 +133,10 @@ pub spec fn is_posted_within(postings: [Posting], parent: [Text]) -> Bool {
 }
 
 // Returns an entry for each heading that begins a path.
-pub fn nest(postings: [Posting], collator: Collator) -> List<Entry> {
+pub fn nest(postings: [Posting], collator: Collator, joins_neighbours: Bool) -> List<Entry> {
   claim every path: List<Text>, listing: Listing {
-    shows(result, path, listing) == (path.size > 0 and is_posted(postings, path, listing))
+    shows(result, path, listing)
+      == (path.size > 0 and is_due(postings, path, listing, joins_neighbours))
   }
 
   claim every path: List<Text> {
@@ -133,7 +158,7 @@ pub fn nest(postings: [Posting], collator: Collator) -> List<Entry> {
     }
 
     invariant every entry in entries {
-      groups.has(entry.heading) and holds_exactly(entry, groups[entry.heading])
+      groups.has(entry.heading) and holds_exactly(entry, groups[entry.heading], joins_neighbours)
     }
 
     invariant every entry in entries { not _rest.has(entry.heading) }
@@ -144,20 +169,20 @@ pub fn nest(postings: [Posting], collator: Collator) -> List<Entry> {
       }
     }
 
-    pages = own_pages(below)
+    pages = own_pages(below, joins_neighbours)
     references = own_references(below, collator)
 
     // allow(may-not-terminate): Each level takes a heading off every path.
-    subentries = nest(below, collator)
+    subentries = nest(below, collator, joins_neighbours)
     entries.push(Entry { heading, pages, references, subentries })
   }
 
   in_house_order(entries, collator)
 }
 
-spec fn holds_exactly(entry: Entry, postings: [Posting]) -> Bool {
+spec fn holds_exactly(entry: Entry, postings: [Posting], joins_neighbours: Bool) -> Bool {
   every path: List<Text>, listing: Listing {
-    shows_below(entry, path, listing) == is_posted(postings, path, listing)
+    shows_below(entry, path, listing) == is_due(postings, path, listing, joins_neighbours)
   }
 }
 
@@ -167,12 +192,14 @@ spec fn headings_differ(entries: [Entry]) -> Bool {
   }
 }
 
-fn own_pages(postings: [Posting]) -> List<PageRange> {
+fn own_pages(postings: [Posting], joins_neighbours: Bool) -> List<PageRange> {
   claim every page: Page { covers(result, page) == is_posted(postings, [], :page(page)) }
 
-  join_runs(postings.filter_map(posting => {
+  passages = postings.filter_map(posting => {
     if posting.path.is_empty() and posting.item is :passage(passage) { passage } else { none }
-  }))
+  })
+
+  join_runs(passages, joins_neighbours)
 }
 
 fn own_references(postings: [Posting], collator: Collator) -> List<Reference> {

@@ -26,9 +26,19 @@ pub spec fn covers(ranges: [PageRange], page: Page) -> Bool {
   any range in ranges { includes(range, page) }
 }
 
-// Whether `a` comes before `b`, and the two couldn't be printed as one range.
+// Whether `b` is the page after `a`.
+pub spec fn are_neighbours(a: Page, b: Page) -> Bool {
+  a.section == b.section and a.number + 1 == b.number
+}
+
+// Whether one range has both pages.
+pub spec fn covers_both(ranges: [PageRange], a: Page, b: Page) -> Bool {
+  any range in ranges { includes(range, a) and includes(range, b) }
+}
+
+// Whether `a` comes before `b`, and the two share no page.
 spec fn is_apart(a: PageRange, b: PageRange) -> Bool {
-  a.section < b.section or (a.section == b.section and a.last + 1 < b.first)
+  a.section < b.section or (a.section == b.section and a.last < b.first)
 }
 
 pub spec fn all_apart(ranges: [PageRange]) -> Bool {
@@ -36,18 +46,19 @@ pub spec fn all_apart(ranges: [PageRange]) -> Bool {
 }
 
 // Returns the longest runs in `passages`, which may be in any order and may overlap.
-pub fn join_runs(passages: [Passage]) -> List<PageRange> {
+pub fn join_runs(passages: [Passage], joins_neighbours: Bool) -> List<PageRange> {
   claim every page: Page {
     covers(result, page) == any passage in passages { spans(passage, page) }
   }
 
   claim all_apart(result)
 
+  reach = if joins_neighbours { 1 } else { 0 }
   var runs = List<PageRange>()
   for next in passages.sorted_by(passage => (passage.section, passage.first)) {
     if edit runs.last() is some(run)
         and run.section == next.section
-        and next.first <= Int(run.last) + 1 {
+        and next.first <= Int(run.last) + reach {
       run.last = max(run.last, next.last)
     } else {
       runs.push(PageRange { section: next.section, first: next.first, last: next.last })

@@ -20,6 +20,9 @@ pub data HouseRules {
   order: Order = :word_by_word,
   // Whether each variant gets an entry that points to its heading, as in "Avicenna, see Ibn Sina".
   lists_variants: Bool = true,
+  // Whether marks on neighbouring pages make a range. If not, mentions on 12 and 13 are "12, 13",
+  // and only a passage gives "12–13".
+  joins_neighbours: Bool = true,
 }
 
 pub type Order =

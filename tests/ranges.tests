@@ -12,11 +12,13 @@ fn on(number: u32) -> Mark { Mark { term: ["Cairo"], page: page(number) } }
 
 fn over(first: u32, last: u32) -> Mark { Mark { ..on(first), last_page: page(last) } }
 
-fn build(marks: [Mark]) -> Indexes { build_indexes(Book { marks }, HouseRules.standard()) }
+fn build(marks: [Mark], joins_neighbours: Bool = true) -> Indexes {
+  build_indexes(Book { marks }, HouseRules { ..HouseRules.standard(), joins_neighbours })
+}
 
 // The ranges of a book's only entry. The book must have no problems.
-fn ranges(marks: [Mark]) -> Text {
-  indexes = build(marks)
+fn ranges(marks: [Mark], joins_neighbours: Bool = true) -> Text {
+  indexes = build(marks, joins_neighbours)
   expect indexes.english.size == 1 and indexes.problems.is_empty()
   printed(indexes.english[0])
 }
@@ -56,4 +58,17 @@ test "a broken passage is reported even if its term is blank" {
 
 test "the longest passage is never taken a page at a time" {
   expect ranges([over(0, 4294967295), on(4294967295), on(0)]) == "0–4294967295"
+}
+
+test "a house may keep neighbouring pages apart, but marks that share a page always join" {
+  expect HouseRules.standard().joins_neighbours
+
+  marks: List<Mark> = [on(12), on(13), on(31), over(30, 32), over(32, 34), over(35, 36)]
+  expect ranges(marks) == "12–13, 30–36"
+  expect ranges(marks, joins_neighbours: false) == "12, 13, 30–34, 35–36"
+}
+
+test "the two ends of a broken passage join as any two marks do" {
+  expect printed(build([over(20, 19)]).english[0]) == "19–20"
+  expect printed(build([over(20, 19)], joins_neighbours: false).english[0]) == "19, 20"
 }
