@@ -6,7 +6,7 @@ import ./src/entries {
   Entry, Location, Posting, Reference, has_entry, is_within, nest, precedes, runs_are_joined, shows,
 }
 import ./src/names { Names, are_variants, is_declared, is_listed }
-import ./src/pages { Page, are_neighbours }
+import ./src/pages { Kind, Page, are_neighbours }
 import ./src/placing { levels_of, path_of, spells }
 import ./src/problems {
   Problem, ambiguous_spellings, are_compared, blank_marks, blank_spellings, broken_passages,
@@ -30,8 +30,8 @@ spec fn Indexes.entries(self, script: Script) -> [Entry] {
 
 // Whether there's an entry at `location`, with a page of its own or below it.
 spec fn Indexes.has_pages_at(self, location: Location) -> Bool {
-  any path: List<Text>, page: Page {
-    is_within(path, location.path) and shows(@entries(location.script), path, :page(page))
+  any path: List<Text>, page: Page, kind: Kind {
+    is_within(path, location.path) and shows(@entries(location.script), path, :page(page, kind))
   }
 }
 
@@ -52,16 +52,18 @@ proof fn parent_is_spelled_in(book: Book, path: [Text]) {
 // Builds both indexes. Whatever is wrong with the book is listed in the result's `problems`.
 export fn build_indexes(book: Book, rules: HouseRules) -> Indexes {
   // **No page is lost. No page is invented.** The rules have no say in either.
-  claim every script: Script, path: List<Text>, page: Page {
-    shows(result.entries(script), path, :page(page))
+  claim every script: Script, path: List<Text>, page: Page, kind: Kind {
+    shows(result.entries(script), path, :page(page, kind))
       == (path.size > 0 and any mark in book.marks {
-        is_on(mark, page) and path_of(mark.term, script, Names(book.variants)) == path
+        mark.kind == kind
+          and is_on(mark, page)
+          and path_of(mark.term, script, Names(book.variants)) == path
       })
   }
 
   // **Each index keeps to its script.**
-  claim every script: Script, path: List<Text>, page: Page {
-    if shows(result.entries(script), path, :page(page)) { script_of(path[0]) == script }
+  claim every script: Script, path: List<Text>, page: Page, kind: Kind {
+    if shows(result.entries(script), path, :page(page, kind)) { script_of(path[0]) == script }
   }
 
   // **No reference dangles.**
@@ -93,13 +95,14 @@ export fn build_indexes(book: Book, rules: HouseRules) -> Indexes {
   }
 
   // **Runs are joined,** just where the house or a passage joins them.
-  claim every script: Script, path: List<Text>, a: Page, b: Page {
-    shows(result.entries(script), path, :neighbours(a, b))
+  claim every script: Script, path: List<Text>, a: Page, b: Page, kind: Kind {
+    shows(result.entries(script), path, :neighbours(a, b, kind))
       == (are_neighbours(a, b)
-        and shows(result.entries(script), path, :page(a))
-        and shows(result.entries(script), path, :page(b))
+        and shows(result.entries(script), path, :page(a, kind))
+        and shows(result.entries(script), path, :page(b, kind))
         and (rules.joins_neighbours or any mark in book.marks {
-          is_in_passage(mark, a)
+          mark.kind == kind
+            and is_in_passage(mark, a)
             and is_in_passage(mark, b)
             and path_of(mark.term, script, Names(book.variants)) == path
         }))
@@ -167,7 +170,11 @@ export fn build_indexes(book: Book, rules: HouseRules) -> Indexes {
     Location { script, path } = location
     found = book.marks.first_where(mark => is_within(path_of(mark.term, script, names), path))
     if found is some(mark) {
-      prove shows(indexes.entries(script), path_of(mark.term, script, names), :page(mark.page))
+      prove shows(
+        indexes.entries(script),
+        path_of(mark.term, script, names),
+        :page(mark.page, mark.kind),
+      )
     }
   }
 
@@ -182,10 +189,10 @@ fn build_index(
   collator: Collator,
   joins_neighbours: Bool,
 ) -> List<Entry> {
-  claim every path: List<Text>, page: Page {
-    shows(result, path, :page(page))
+  claim every path: List<Text>, page: Page, kind: Kind {
+    shows(result, path, :page(page, kind))
       == (path.size > 0 and any mark in marks {
-        is_on(mark, page) and path_of(mark.term, script, names) == path
+        mark.kind == kind and is_on(mark, page) and path_of(mark.term, script, names) == path
       })
   }
 

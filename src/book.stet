@@ -2,7 +2,7 @@
 
 import ./blanks { is_blank }
 import ./names { Variants }
-import ./pages { Page, Passage }
+import ./pages { Kind, Page, Passage }
 
 // All that the indexes are built from.
 pub data Book {
@@ -19,6 +19,7 @@ pub data Mark {
   // For a passage, which marks every page from `page` to this one. If this comes before `page`, or
   // is in another section, just those two are marked, and that's reported.
   last_page: Page? = none,
+  kind: Kind = :ordinary,
 }
 
 // Whether `mark` marks `page`.
@@ -42,14 +43,14 @@ pub fn has_broken_passage(mark: Mark) -> Bool {
 pub fn passages_of(mark: Mark) -> List<Passage> {
   (first, last) = (mark.page, mark.last_page else mark.page)
   if has_broken_passage(mark) {
-    [passage(first, first), passage(last, last)]
+    [passage(first, first, mark.kind), passage(last, last, mark.kind)]
   } else {
-    [passage(first, last)]
+    [passage(first, last, mark.kind)]
   }
 }
 
-fn passage(first: Page, last: Page) -> Passage {
-  Passage { section: first.section, first: first.number, last: last.number }
+fn passage(first: Page, last: Page, kind: Kind) -> Passage {
+  Passage { section: first.section, first: first.number, last: last.number, kind }
 }
 
 // Whether `spelling` is a level of a marked term, and isn't blank.

@@ -1,7 +1,7 @@
 // Nests the contents of one index under its headings.
 
 import ./pages {
-  Page, PageRange, Passage, all_apart, are_neighbours, covers, covers_both, join_runs, spans,
+  Kind, Page, PageRange, Passage, all_apart, are_neighbours, covers, covers_both, ranges_of, spans,
 }
 import ./script { Script }
 import ./sorting { Collator }
@@ -10,7 +10,7 @@ import ./sorting { Collator }
 pub data Entry {
   // Exactly as the caller spelled it.
   heading: Text,
-  // In order. These don't include the pages of its subentries.
+  // By section, first page and kind. These don't include the pages of its subentries.
   pages: List<PageRange>,
   // By kind, and then in the house's order.
   references: List<Reference>,
@@ -40,9 +40,9 @@ pub data Posting { path: List<Text>, item: Item }
 
 // Something that a reader may find under an entry. Only claims use this.
 pub type Listing =
-  | page(Page)
+  | page(Page, Kind)
   // A page and the next one, in one range.
-  | neighbours(Page, Page)
+  | neighbours(Page, Page, Kind)
   | reference(Reference)
 
 // Whether a reader who follows `path` down from `entries` finds `listing`.
@@ -59,8 +59,8 @@ spec fn shows_below(entry: Entry, path: [Text], listing: Listing) -> Bool {
 
   if path.size > 0 { return shows(entry.subentries, path, listing) }
   match listing {
-    :page(page) => covers(entry.pages, page)
-    :neighbours(a, b) => are_neighbours(a, b) and covers_both(entry.pages, a, b)
+    :page(page, kind) => covers(entry.pages, page, kind)
+    :neighbours(a, b, kind) => are_neighbours(a, b) and covers_both(entry.pages, a, b, kind)
     :reference(reference) => entry.references.has(reference)
   }
 }
@@ -101,8 +101,9 @@ pub spec fn is_posted(postings: [Posting], path: [Text], listing: Listing) -> Bo
 
 spec fn gives(item: Item, listing: Listing) -> Bool {
   match listing {
-    :page(page) => item is :passage(passage) and spans(passage, page)
-    :neighbours(a, b) => item is :passage(passage) and spans(passage, a) and spans(passage, b)
+    :page(page, kind) => item is :passage(passage) and spans(passage, page, kind)
+    :neighbours(a, b, kind) =>
+      item is :passage(passage) and spans(passage, a, kind) and spans(passage, b, kind)
     :reference(reference) => item == :reference(reference)
   }
 }
@@ -115,10 +116,10 @@ pub spec fn is_due(
   joins_neighbours: Bool,
 ) -> Bool {
   match listing {
-    :page(_) | :reference(_) => is_posted(postings, path, listing)
-    :neighbours(a, b) => are_neighbours(a, b)
-      and is_posted(postings, path, :page(a))
-      and is_posted(postings, path, :page(b))
+    :page(_, _) | :reference(_) => is_posted(postings, path, listing)
+    :neighbours(a, b, kind) => are_neighbours(a, b)
+      and is_posted(postings, path, :page(a, kind))
+      and is_posted(postings, path, :page(b, kind))
       and (joins_neighbours or is_posted(postings, path, listing))
   }
 }
@@ -193,13 +194,15 @@ spec fn headings_differ(entries: [Entry]) -> Bool {
 }
 
 fn own_pages(postings: [Posting], joins_neighbours: Bool) -> List<PageRange> {
-  claim every page: Page { covers(result, page) == is_posted(postings, [], :page(page)) }
+  claim every page: Page, kind: Kind {
+    covers(result, page, kind) == is_posted(postings, [], :page(page, kind))
+  }
 
   passages = postings.filter_map(posting => {
     if posting.path.is_empty() and posting.item is :passage(passage) { passage } else { none }
   })
 
-  join_runs(passages, joins_neighbours)
+  ranges_of(passages, joins_neighbours)
 }
 
 fn own_references(postings: [Posting], collator: Collator) -> List<Reference> {

@@ -1,7 +1,7 @@
 import ./rules { HouseRules }
 
 fn nested(paths: [List<Text>]) -> List<Entry> {
-  passage = Passage { section: 1, first: 7, last: 7 }
+  passage = Passage { section: 1, first: 7, last: 7, kind: :ordinary }
   postings = paths.map(path => Posting { path, item: :passage(passage) })
   nest(postings, Collator(HouseRules.standard()), joins_neighbours: true)
 }

@@ -8,22 +8,27 @@ pub data Page {
   number: u32,
 }
 
-// The consecutive pages that one mark is on, including both ends.
-pub data Passage { section: u32, first: u32, last: u32 } where first <= last
+// How a page treats a term.
+pub type Kind = ordinary | figure | table
+
+// Consecutive pages that are marked as one kind, including both ends.
+pub data Passage { section: u32, first: u32, last: u32, kind: Kind } where first <= last
 
 // Consecutive pages of one section, including both ends. A lone page has `first == last`.
-pub data PageRange { section: u32, first: u32, last: u32 } where first <= last
+pub data PageRange { section: u32, first: u32, last: u32, kind: Kind } where first <= last
 
-pub spec fn spans(passage: Passage, page: Page) -> Bool {
-  passage.section == page.section and passage.first <= page.number <= passage.last
+pub spec fn spans(passage: Passage, page: Page, kind: Kind) -> Bool {
+  passage.kind == kind
+    and passage.section == page.section
+    and passage.first <= page.number <= passage.last
 }
 
-pub spec fn includes(range: PageRange, page: Page) -> Bool {
-  range.section == page.section and range.first <= page.number <= range.last
+pub spec fn includes(range: PageRange, page: Page, kind: Kind) -> Bool {
+  range.kind == kind and range.section == page.section and range.first <= page.number <= range.last
 }
 
-pub spec fn covers(ranges: [PageRange], page: Page) -> Bool {
-  any range in ranges { includes(range, page) }
+pub spec fn covers(ranges: [PageRange], page: Page, kind: Kind) -> Bool {
+  any range in ranges { includes(range, page, kind) }
 }
 
 // Whether `b` is the page after `a`.
@@ -32,36 +37,66 @@ pub spec fn are_neighbours(a: Page, b: Page) -> Bool {
 }
 
 // Whether one range has both pages.
-pub spec fn covers_both(ranges: [PageRange], a: Page, b: Page) -> Bool {
-  any range in ranges { includes(range, a) and includes(range, b) }
+pub spec fn covers_both(ranges: [PageRange], a: Page, b: Page, kind: Kind) -> Bool {
+  any range in ranges { includes(range, a, kind) and includes(range, b, kind) }
 }
 
-// Whether `a` comes before `b`, and the two share no page.
+spec fn comes_before(a: PageRange, b: PageRange) -> Bool {
+  (a.section, a.first, Int(a.kind)) < (b.section, b.first, Int(b.kind))
+}
+
+// Whether `a` comes before `b`, and no page is in both as one kind.
 spec fn is_apart(a: PageRange, b: PageRange) -> Bool {
-  a.section < b.section or (a.section == b.section and a.last < b.first)
+  comes_before(a, b)
+    and every page: Page, kind: Kind { not (includes(a, page, kind) and includes(b, page, kind)) }
 }
 
 pub spec fn all_apart(ranges: [PageRange]) -> Bool {
-  every at in 1..ranges.size { is_apart(ranges[at - 1], ranges[at]) }
+  every later in 0..ranges.size {
+    every earlier in 0..later { is_apart(ranges[earlier], ranges[later]) }
+  }
 }
 
-// Returns the longest runs in `passages`, which may be in any order and may overlap.
-pub fn join_runs(passages: [Passage], joins_neighbours: Bool) -> List<PageRange> {
-  claim every page: Page {
-    covers(result, page) == any passage in passages { spans(passage, page) }
+// Returns the ranges to print for one entry's `passages`, which may be in any order and may
+// overlap.
+pub fn ranges_of(passages: [Passage], joins_neighbours: Bool) -> List<PageRange> {
+  claim every page: Page, kind: Kind {
+    covers(result, page, kind) == any passage in passages { spans(passage, page, kind) }
   }
 
   claim all_apart(result)
 
+  join_runs(passages, joins_neighbours)
+    .sorted_by(run => (run.section, run.first, rank(run.kind)))
+    .map(run => PageRange {
+      section: run.section,
+      first: run.first,
+      last: run.last,
+      kind: run.kind,
+    })
+}
+
+// Orders the ranges that begin on one page.
+fn rank(kind: Kind) -> Int {
+  match kind {
+    :ordinary => 0
+    :figure => 1
+    :table => 2
+  }
+}
+
+// Returns the longest runs of each kind, in order of their kinds and then of their pages.
+fn join_runs(passages: [Passage], joins_neighbours: Bool) -> List<Passage> {
   reach = if joins_neighbours { 1 } else { 0 }
-  var runs = List<PageRange>()
-  for next in passages.sorted_by(passage => (passage.section, passage.first)) {
+  var runs = List<Passage>()
+  for next in passages.sorted_by(passage => (rank(passage.kind), passage.section, passage.first)) {
     if edit runs.last() is some(run)
+        and run.kind == next.kind
         and run.section == next.section
         and next.first <= Int(run.last) + reach {
       run.last = max(run.last, next.last)
     } else {
-      runs.push(PageRange { section: next.section, first: next.first, last: next.last })
+      runs.push(next)
     }
   }
 

@@ -1,9 +1,9 @@
 fn lone_page(section: u32, number: u32) -> Passage {
-  Passage { section, first: number, last: number }
+  Passage { section, first: number, last: number, kind: :ordinary }
 }
 
 fn runs(numbers: [u32]) -> List<(u32, u32)> {
-  join_runs(numbers.map(number => lone_page(1, number)), true).map(run => (run.first, run.last))
+  ranges_of(numbers.map(number => lone_page(1, number)), true).map(run => (run.first, run.last))
 }
 
 test "consecutive pages are joined, and a gap of one page is kept" {
@@ -21,6 +21,8 @@ test "the highest page number doesn't run on to the lowest" {
 }
 
 test "a range doesn't run from the front matter into the text" {
-  expect join_runs([lone_page(1, 5), lone_page(0, 4)], true)
-    == [PageRange { section: 0, first: 4, last: 4 }, PageRange { section: 1, first: 5, last: 5 }]
+  expect ranges_of([lone_page(1, 5), lone_page(0, 4)], true) == [
+    PageRange { section: 0, first: 4, last: 4, kind: :ordinary },
+    PageRange { section: 1, first: 5, last: 5, kind: :ordinary },
+  ]
 }

@@ -3,14 +3,18 @@
 import /fihris { Indexes, build_indexes }
 import /src/book { Book, Mark }
 import /src/entries { Entry }
-import /src/pages { Page, PageRange }
+import /src/pages { Kind, Page, PageRange }
 import /src/rules { HouseRules }
 
 fn page(number: u32) -> Page { Page { section: 1, number } }
 
-fn on(number: u32) -> Mark { Mark { term: ["Cairo"], page: page(number) } }
+fn on(number: u32, kind: Kind = :ordinary) -> Mark {
+  Mark { term: ["Cairo"], page: page(number), kind }
+}
 
-fn over(first: u32, last: u32) -> Mark { Mark { ..on(first), last_page: page(last) } }
+fn over(first: u32, last: u32, kind: Kind = :ordinary) -> Mark {
+  Mark { ..on(first, kind), last_page: page(last) }
+}
 
 fn build(marks: [Mark], joins_neighbours: Bool = true) -> Indexes {
   build_indexes(Book { marks }, HouseRules { ..HouseRules.standard(), joins_neighbours })
@@ -28,7 +32,13 @@ fn printed(entry: Entry) -> Text { entry.pages.map(range_text).join(", ") }
 // The section is left out if it's 1.
 fn range_text(range: PageRange) -> Text {
   pages = if range.first == range.last { "{range.first}" } else { "{range.first}–{range.last}" }
-  if range.section == 1 { pages } else { "{range.section}:{pages}" }
+  text = match range.kind {
+    :ordinary => pages
+    :figure => "{pages}f"
+    :table => "{pages}t"
+  }
+
+  if range.section == 1 { text } else { "{range.section}:{text}" }
 }
 
 test "a passage joins the marks that it overlaps, holds or is next to" {
@@ -63,12 +73,38 @@ test "the longest passage is never taken a page at a time" {
 test "a house may keep neighbouring pages apart, but marks that share a page always join" {
   expect HouseRules.standard().joins_neighbours
 
-  marks: List<Mark> = [on(12), on(13), on(31), over(30, 32), over(32, 34), over(35, 36)]
-  expect ranges(marks) == "12–13, 30–36"
-  expect ranges(marks, joins_neighbours: false) == "12, 13, 30–34, 35–36"
+  marks: List<Mark> = [
+    on(12),
+    on(13),
+    on(31),
+    over(30, 32),
+    over(32, 34),
+    over(35, 36),
+    on(88, :figure),
+    on(89, :figure),
+  ]
+  expect ranges(marks) == "12–13, 30–36, 88–89f"
+  expect ranges(marks, joins_neighbours: false) == "12, 13, 30–34, 35–36, 88f, 89f"
 }
 
 test "the two ends of a broken passage join as any two marks do" {
   expect printed(build([over(20, 19)]).english[0]) == "19–20"
   expect printed(build([over(20, 19)], joins_neighbours: false).english[0]) == "19, 20"
+}
+
+test "only marks of one kind join, even with another kind between them" {
+  marks: List<Mark> = [
+    on(5, :table),
+    on(5, :figure),
+    on(4),
+    on(5),
+    on(6),
+    on(7, :figure),
+    on(6, :table),
+  ]
+  expect ranges(marks) == "4–6, 5f, 5–6t, 7f"
+}
+
+test "ranges that begin on one page are ordered by kind, and not by their last pages" {
+  expect ranges([on(3, :table), over(3, 5, :figure), over(3, 9)]) == "3–9, 3–5f, 3t"
 }
