@@ -49,16 +49,28 @@ proof fn parent_is_spelled_in(book: Book, path: [Text]) {
   }
 }
 
+// Whether a mark of this kind on `page` goes under the entry at `path`.
+spec fn is_marked_at(
+  marks: [Mark],
+  names: Names,
+  script: Script,
+  path: [Text],
+  page: Page,
+  kind: Kind,
+) -> Bool {
+  path.size > 0 and any mark in marks {
+    mark.kind == kind and is_on(mark, page) and path_of(mark.term, script, names) == path
+  }
+}
+
 // Builds both indexes. Whatever is wrong with the book is listed in the result's `problems`.
 export fn build_indexes(book: Book, rules: HouseRules) -> Indexes {
-  // **No page is lost. No page is invented.** The rules have no say in either.
+  // **No page is lost. No page is invented.** Main stands in for ordinary. The rules have no say.
   claim every script: Script, path: List<Text>, page: Page, kind: Kind {
     shows(result.entries(script), path, :page(page, kind))
-      == (path.size > 0 and any mark in book.marks {
-        mark.kind == kind
-          and is_on(mark, page)
-          and path_of(mark.term, script, Names(book.variants)) == path
-      })
+      == (is_marked_at(book.marks, Names(book.variants), script, path, page, kind)
+        and not (kind is :ordinary
+          and is_marked_at(book.marks, Names(book.variants), script, path, page, :main)))
   }
 
   // **Each index keeps to its script.**
@@ -191,9 +203,8 @@ fn build_index(
 ) -> List<Entry> {
   claim every path: List<Text>, page: Page, kind: Kind {
     shows(result, path, :page(page, kind))
-      == (path.size > 0 and any mark in marks {
-        mark.kind == kind and is_on(mark, page) and path_of(mark.term, script, names) == path
-      })
+      == (is_marked_at(marks, names, script, path, page, kind)
+        and not (kind is :ordinary and is_marked_at(marks, names, script, path, page, :main)))
   }
 
   claim every path: List<Text>, reference: Reference {

@@ -116,12 +116,18 @@ pub spec fn is_due(
   joins_neighbours: Bool,
 ) -> Bool {
   match listing {
-    :page(_, _) | :reference(_) => is_posted(postings, path, listing)
+    :page(page, kind) => is_page_due(postings, path, page, kind)
     :neighbours(a, b, kind) => are_neighbours(a, b)
-      and is_posted(postings, path, :page(a, kind))
-      and is_posted(postings, path, :page(b, kind))
+      and is_page_due(postings, path, a, kind)
+      and is_page_due(postings, path, b, kind)
       and (joins_neighbours or is_posted(postings, path, listing))
+    :reference(_) => is_posted(postings, path, listing)
   }
+}
+
+spec fn is_page_due(postings: [Posting], path: [Text], page: Page, kind: Kind) -> Bool {
+  is_posted(postings, path, :page(page, kind))
+    and not (kind is :ordinary and is_posted(postings, path, :page(page, :main)))
 }
 
 // Whether `path` is the entry at `parent`, or a subentry of it at any depth.
@@ -195,7 +201,7 @@ spec fn headings_differ(entries: [Entry]) -> Bool {
 
 fn own_pages(postings: [Posting], joins_neighbours: Bool) -> List<PageRange> {
   claim every page: Page, kind: Kind {
-    covers(result, page, kind) == is_posted(postings, [], :page(page, kind))
+    covers(result, page, kind) == is_page_due(postings, [], page, kind)
   }
 
   passages = postings.filter_map(posting => {

@@ -9,7 +9,12 @@ pub data Page {
 }
 
 // How a page treats a term.
-pub type Kind = ordinary | figure | table
+pub type Kind =
+  | ordinary
+  // A main discussion. A page that's both this and ordinary under one entry is listed only as main.
+  | main
+  | figure
+  | table
 
 // Consecutive pages that are marked as one kind, including both ends.
 pub data Passage { section: u32, first: u32, last: u32, kind: Kind } where first <= last
@@ -21,6 +26,10 @@ pub spec fn spans(passage: Passage, page: Page, kind: Kind) -> Bool {
   passage.kind == kind
     and passage.section == page.section
     and passage.first <= page.number <= passage.last
+}
+
+pub spec fn any_spans(passages: [Passage], page: Page, kind: Kind) -> Bool {
+  any passage in passages { spans(passage, page, kind) }
 }
 
 pub spec fn includes(range: PageRange, page: Page, kind: Kind) -> Bool {
@@ -61,12 +70,14 @@ pub spec fn all_apart(ranges: [PageRange]) -> Bool {
 // overlap.
 pub fn ranges_of(passages: [Passage], joins_neighbours: Bool) -> List<PageRange> {
   claim every page: Page, kind: Kind {
-    covers(result, page, kind) == any passage in passages { spans(passage, page, kind) }
+    covers(result, page, kind)
+      == (any_spans(passages, page, kind)
+        and not (kind is :ordinary and any_spans(passages, page, :main)))
   }
 
   claim all_apart(result)
 
-  join_runs(passages, joins_neighbours)
+  without_outranked(join_runs(passages, joins_neighbours))
     .sorted_by(run => (run.section, run.first, rank(run.kind)))
     .map(run => PageRange {
       section: run.section,
@@ -80,8 +91,9 @@ pub fn ranges_of(passages: [Passage], joins_neighbours: Bool) -> List<PageRange>
 fn rank(kind: Kind) -> Int {
   match kind {
     :ordinary => 0
-    :figure => 1
-    :table => 2
+    :main => 1
+    :figure => 2
+    :table => 3
   }
 }
 
@@ -101,4 +113,30 @@ fn join_runs(passages: [Passage], joins_neighbours: Bool) -> List<Passage> {
   }
 
   runs
+}
+
+// Takes the main discussions' pages out of the ordinary runs. `runs` is from `join_runs`.
+fn without_outranked(runs: [Passage]) -> List<Passage> {
+  mains = runs.filter(run => run.kind is :main)
+  var kept = List<Passage>()
+  for run in runs {
+    if run.kind is :ordinary { kept.append(parts_outside(run, mains)) } else { kept.push(run) }
+  }
+
+  kept
+}
+
+// Returns what's left of `run` without the pages of `mains`, which are in order and don't overlap.
+fn parts_outside(run: Passage, mains: [Passage]) -> List<Passage> {
+  start = mains.partition_point(main => (main.section, main.last) < (run.section, run.first))
+  var parts = List<Passage>(), first = run.first
+  for main in mains[start..] {
+    if main.section != run.section or main.first > run.last { break }
+    if first < main.first { parts.push(Passage { ..run, first, last: main.first - 1 }) }
+    if main.last >= run.last { return parts }
+    first = main.last + 1
+  }
+
+  parts.push(Passage { ..run, first })
+  parts
 }

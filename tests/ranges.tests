@@ -34,6 +34,7 @@ fn range_text(range: PageRange) -> Text {
   pages = if range.first == range.last { "{range.first}" } else { "{range.first}–{range.last}" }
   text = match range.kind {
     :ordinary => pages
+    :main => "*{pages}*"
     :figure => "{pages}f"
     :table => "{pages}t"
   }
@@ -46,10 +47,13 @@ test "a passage joins the marks that it overlaps, holds or is next to" {
 }
 
 test "a passage that runs backward or leaves its section marks its two ends, and is reported" {
-  indexes =
-    build([over(20, 18), Mark { ..over(9, 2), page: Page { section: 0, number: 9 } }, over(7, 7)])
+  indexes = build([
+    over(20, 18, :main),
+    Mark { ..over(9, 2), page: Page { section: 0, number: 9 } },
+    over(7, 7),
+  ])
 
-  expect printed(indexes.english[0]) == "0:9, 2, 7, 18, 20"
+  expect printed(indexes.english[0]) == "0:9, 2, 7, *18*, *20*"
   expect indexes.problems == [:broken_passage(0), :broken_passage(1)]
   expect indexes.problems[1].text() == "mark 1 ends before it begins, or in another section"
 }
@@ -107,4 +111,30 @@ test "only marks of one kind join, even with another kind between them" {
 
 test "ranges that begin on one page are ordered by kind, and not by their last pages" {
   expect ranges([on(3, :table), over(3, 5, :figure), over(3, 9)]) == "3–9, 3–5f, 3t"
+}
+
+test "a main discussion splits an ordinary range, but not a subentry's" {
+  marks: List<Mark> = [over(10, 20), on(21), over(14, 15, :main), on(16, :main)]
+  expect ranges(marks) == "10–13, *14–16*, 17–21"
+
+  cairo = build(marks + [Mark { ..on(15), term: ["Cairo", "gates"] }]).english[0]
+  expect printed(cairo) == "10–13, *14–16*, 17–21"
+  expect cairo.subentries.map(printed) == ["15"]
+}
+
+test "a subentry's main discussion doesn't hide its parent's page" {
+  cairo = build([on(15), Mark { ..on(15, :main), term: ["Cairo", "gates"] }]).english[0]
+  expect printed(cairo) == "15" and cairo.subentries.map(printed) == ["*15*"]
+}
+
+test "a main discussion may hide several ordinary ranges, or their ends" {
+  expect ranges([over(1, 4), on(6), over(8, 12), over(3, 9, :main)]) == "1–2, *3–9*, 10–12"
+  expect ranges([over(1, 4), over(1, 4, :main)]) == "*1–4*"
+  expect ranges([over(1, 4), on(2, :main), on(3, :main)], joins_neighbours: false)
+    == "1, *2*, *3*, 4"
+}
+
+test "a main discussion hides no other kind, and nothing in another section" {
+  front = Mark { ..on(5), page: Page { section: 0, number: 5 } }
+  expect ranges([on(5, :table), on(5, :figure), on(5, :main), front]) == "0:5, *5*, 5f, 5t"
 }
