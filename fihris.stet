@@ -112,7 +112,7 @@ export fn build_indexes(book: Book, rules: HouseRules) -> Indexes {
       == (are_neighbours(a, b)
         and shows(result.entries(script), path, :page(a, kind))
         and shows(result.entries(script), path, :page(b, kind))
-        and (rules.joins_neighbours or any mark in book.marks {
+        and ((rules.joins_neighbours and kind is not :note(_)) or any mark in book.marks {
           mark.kind == kind
             and is_in_passage(mark, a)
             and is_in_passage(mark, b)

@@ -10,7 +10,8 @@ import ./sorting { Collator }
 pub data Entry {
   // Exactly as the caller spelled it.
   heading: Text,
-  // By section, first page and kind. These don't include the pages of its subentries.
+  // By section, first page, kind and first note number. These don't include the pages of its
+  // subentries.
   pages: List<PageRange>,
   // By kind, and then in the house's order.
   references: List<Reference>,
@@ -120,7 +121,7 @@ pub spec fn is_due(
     :neighbours(a, b, kind) => are_neighbours(a, b)
       and is_page_due(postings, path, a, kind)
       and is_page_due(postings, path, b, kind)
-      and (joins_neighbours or is_posted(postings, path, listing))
+      and ((joins_neighbours and kind is not :note(_)) or is_posted(postings, path, listing))
     :reference(_) => is_posted(postings, path, listing)
   }
 }

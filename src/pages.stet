@@ -15,12 +15,24 @@ pub type Kind =
   | main
   | figure
   | table
+  // With its number, or none if it's shown by an asterisk.
+  | note(u32?)
 
 // Consecutive pages that are marked as one kind, including both ends.
 pub data Passage { section: u32, first: u32, last: u32, kind: Kind } where first <= last
 
 // Consecutive pages of one section, including both ends. A lone page has `first == last`.
-pub data PageRange { section: u32, first: u32, last: u32, kind: Kind } where first <= last
+pub data PageRange { section: u32, first: u32, last: u32, kind: RangeKind } where first <= last
+
+// The kind of the marks that a range is made from.
+pub type RangeKind =
+  | ordinary
+  | main
+  | figure
+  | table
+  | unnumbered_note
+  // Consecutive note numbers, including both ends. If there are several, they're on one page.
+  | notes(first: u32, last: u32)
 
 pub spec fn spans(passage: Passage, page: Page, kind: Kind) -> Bool {
   passage.kind == kind
@@ -33,7 +45,20 @@ pub spec fn any_spans(passages: [Passage], page: Page, kind: Kind) -> Bool {
 }
 
 pub spec fn includes(range: PageRange, page: Page, kind: Kind) -> Bool {
-  range.kind == kind and range.section == page.section and range.first <= page.number <= range.last
+  stands_for(range.kind, kind)
+    and range.section == page.section
+    and range.first <= page.number <= range.last
+}
+
+spec fn stands_for(listed: RangeKind, marked: Kind) -> Bool {
+  match listed {
+    :ordinary => marked is :ordinary
+    :main => marked is :main
+    :figure => marked is :figure
+    :table => marked is :table
+    :unnumbered_note => marked is :note(none)
+    :notes(first, last) => marked is :note(some(number)) and first <= number <= last
+  }
 }
 
 pub spec fn covers(ranges: [PageRange], page: Page, kind: Kind) -> Bool {
@@ -51,7 +76,18 @@ pub spec fn covers_both(ranges: [PageRange], a: Page, b: Page, kind: Kind) -> Bo
 }
 
 spec fn comes_before(a: PageRange, b: PageRange) -> Bool {
-  (a.section, a.first, Int(a.kind)) < (b.section, b.first, Int(b.kind))
+  (a.section, a.first, place_of(a.kind)) < (b.section, b.first, place_of(b.kind))
+}
+
+spec fn place_of(kind: RangeKind) -> (Int, Int) {
+  match kind {
+    :ordinary => (0, 0)
+    :main => (1, 0)
+    :figure => (2, 0)
+    :table => (3, 0)
+    :unnumbered_note => (4, 0)
+    :notes(first, _) => (5, first)
+  }
 }
 
 // Whether `a` comes before `b`, and no page is in both as one kind.
@@ -77,14 +113,8 @@ pub fn ranges_of(passages: [Passage], joins_neighbours: Bool) -> List<PageRange>
 
   claim all_apart(result)
 
-  without_outranked(join_runs(passages, joins_neighbours))
-    .sorted_by(run => (run.section, run.first, rank(run.kind)))
-    .map(run => PageRange {
-      section: run.section,
-      first: run.first,
-      last: run.last,
-      kind: run.kind,
-    })
+  runs = without_outranked(join_runs(passages, joins_neighbours))
+  join_notes(runs.sorted_by(run => (run.section, run.first, rank(run.kind))))
 }
 
 // Orders the ranges that begin on one page.
@@ -94,14 +124,17 @@ fn rank(kind: Kind) -> Int {
     :main => 1
     :figure => 2
     :table => 3
+    :note(none) => 4
+    :note(some(number)) => 5 + Int(number)
   }
 }
 
 // Returns the longest runs of each kind, in order of their kinds and then of their pages.
 fn join_runs(passages: [Passage], joins_neighbours: Bool) -> List<Passage> {
-  reach = if joins_neighbours { 1 } else { 0 }
   var runs = List<Passage>()
   for next in passages.sorted_by(passage => (rank(passage.kind), passage.section, passage.first)) {
+    // Many books number their notes afresh on each page.
+    reach = if joins_neighbours and next.kind is not :note(_) { 1 } else { 0 }
     if edit runs.last() is some(run)
         and run.kind == next.kind
         and run.section == next.section
@@ -139,4 +172,42 @@ fn parts_outside(run: Passage, mains: [Passage]) -> List<Passage> {
 
   parts.push(Passage { ..run, first })
   parts
+}
+
+// Makes a range of each run, except that consecutive notes on just one page share a range. `runs`
+// are in the order that they're printed, which puts such notes side by side.
+fn join_notes(runs: [Passage]) -> List<PageRange> {
+  var ranges = List<PageRange>()
+  for run in runs {
+    if edit ranges.last() is some(range) and with_note(range, run) is some(kind) {
+      range.kind = kind
+    } else {
+      Passage { section, first, last, kind } = run
+      ranges.push(PageRange { section, first, last, kind: range_kind(kind) })
+    }
+  }
+
+  ranges
+}
+
+// Returns the notes of `range` with `next` added, or none if `next` can't join them.
+fn with_note(range: PageRange, next: Passage) -> RangeKind? {
+  :notes(first, last) = range.kind else return none
+  :note(some(number)) = next.kind else return none
+  is_one_page = range.section == next.section
+    and range.first == range.last
+    and next.first == range.first
+    and next.last == range.last
+  if is_one_page and number == Int(last) + 1 { :notes(first, number) } else { none }
+}
+
+fn range_kind(kind: Kind) -> RangeKind {
+  match kind {
+    :ordinary => :ordinary
+    :main => :main
+    :figure => :figure
+    :table => :table
+    :note(none) => :unnumbered_note
+    :note(some(number)) => :notes(number, number)
+  }
 }

@@ -21,7 +21,7 @@ pub data HouseRules {
   // Whether each variant gets an entry that points to its heading, as in "Avicenna, see Ibn Sina".
   lists_variants: Bool = true,
   // Whether marks on neighbouring pages make a range. If not, mentions on 12 and 13 are "12, 13",
-  // and only a passage gives "12–13".
+  // and only a passage gives "12–13". Notes on neighbouring pages never join.
   joins_neighbours: Bool = true,
 }
 

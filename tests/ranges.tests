@@ -1,8 +1,9 @@
 // Examples of how marks become an entry's ranges.
 
 import /fihris { Indexes, build_indexes }
-import /src/book { Book, Mark }
+import /src/book { Book, CrossReference, Mark }
 import /src/entries { Entry }
+import /src/names { Variants }
 import /src/pages { Kind, Page, PageRange }
 import /src/rules { HouseRules }
 
@@ -29,6 +30,11 @@ fn ranges(marks: [Mark], joins_neighbours: Bool = true) -> Text {
 
 fn printed(entry: Entry) -> Text { entry.pages.map(range_text).join(", ") }
 
+fn line(entry: Entry) -> Text {
+  references = entry.references.map(to => "{to.kind} {to.target.path.join(": ")}")
+  ([entry.heading] + entry.pages.map(range_text) + references).join(", ")
+}
+
 // The section is left out if it's 1.
 fn range_text(range: PageRange) -> Text {
   pages = if range.first == range.last { "{range.first}" } else { "{range.first}–{range.last}" }
@@ -37,6 +43,8 @@ fn range_text(range: PageRange) -> Text {
     :main => "*{pages}*"
     :figure => "{pages}f"
     :table => "{pages}t"
+    :unnumbered_note => "{pages}n"
+    :notes(first, last) => if first == last { "{pages}n{first}" } else { "{pages}nn{first}–{last}" }
   }
 
   if range.section == 1 { text } else { "{range.section}:{text}" }
@@ -137,4 +145,81 @@ test "a main discussion may hide several ordinary ranges, or their ends" {
 test "a main discussion hides no other kind, and nothing in another section" {
   front = Mark { ..on(5), page: Page { section: 0, number: 5 } }
   expect ranges([on(5, :table), on(5, :figure), on(5, :main), front]) == "0:5, *5*, 5f, 5t"
+}
+
+test "one page may have every kind, and its consecutive notes make one range" {
+  marks = [5, 3, 4, 7, 3].map(number => on(45, :note(u32(number))))
+    + [on(45, :note(none)), on(45, :table), on(45, :figure), on(45), on(44)]
+  expect ranges(marks) == "44–45, 45f, 45t, 45n, 45nn3–5, 45n7"
+  expect ranges(marks, joins_neighbours: false) == "44, 45, 45f, 45t, 45n, 45nn3–5, 45n7"
+}
+
+test "notes on neighbouring pages don't join, and one that runs over joins no other number" {
+  marks: List<Mark> = [
+    on(50, :note(1)),
+    on(51, :note(1)),
+    over(60, 61, :note(3)),
+    on(61, :note(3)),
+    on(60, :note(2)),
+    on(61, :note(4)),
+  ]
+  expect ranges(marks) == "50n1, 51n1, 60n2, 60–61n3, 61n4"
+  expect ranges([on(50, :note(none)), on(51, :note(none))]) == "50n, 51n"
+  expect ranges([over(60, 61, :note(3)), over(60, 61, :note(4))]) == "60–61n3, 60–61n4"
+}
+
+test "notes are joined by their pages before they're joined by their numbers" {
+  marks: List<Mark> = [on(61, :note(2)), on(61, :note(3)), on(61, :note(4)), over(60, 61, :note(3))]
+  expect ranges(marks) == "60–61n3, 61n2, 61n4"
+}
+
+test "an unnumbered note isn't note 0, and a main discussion doesn't hide a note" {
+  expect ranges([on(5, :note(1)), on(5, :note(0)), on(5, :note(none)), on(5, :main)])
+    == "*5*, 5n, 5nn0–1"
+}
+
+test "a mark keeps its kind when variants merge, and when its term is cut short" {
+  book = Book {
+    marks: [
+      Mark { ..over(10, 14), term: ["Avicenna"] },
+      Mark { ..over(12, 13, :main), term: ["Ibn Sīnā", "logic"] },
+      Mark { ..on(40, :note(1)), term: ["Ibn Sīnā"] },
+      Mark { ..on(40, :note(2)), term: ["ابن سينا"] },
+    ],
+    variants: [Variants { spellings: ["Ibn Sīnā", "Avicenna", "ابن سينا"] }],
+  }
+
+  indexes = build_indexes(book, HouseRules.standard())
+  expect indexes.english.map(line)
+    == ["Avicenna, see Ibn Sīnā", "Ibn Sīnā, 10–14, 40nn1–2, counterpart ابن سينا"]
+  expect indexes.english[1].subentries.map(line) == ["logic, *12–13*"]
+  expect indexes.arabic.map(line) == ["ابن سينا, 10–11, *12–13*, 14, 40nn1–2, counterpart Ibn Sīnā"]
+  expect indexes.arabic[0].subentries.is_empty() and indexes.problems.is_empty()
+}
+
+test "pages of any kind count as pages for cross-references" {
+  book = Book {
+    marks: [Mark { ..on(5, :note(2)), term: ["Fustat"] }, on(6, :figure)],
+    cross_references: [
+      CrossReference { source: ["Cairo"], target: ["Fustat"] },
+      CrossReference { source: ["Misr"], target: ["Cairo"] },
+    ],
+  }
+
+  indexes = build_indexes(book, HouseRules.standard())
+  expect indexes.english.map(line)
+    == ["Cairo, 6f, see_also Fustat", "Fustat, 5n2", "Misr, see Cairo"]
+  expect indexes.problems.is_empty()
+}
+
+test "the lowest and highest page and note numbers are like any others" {
+  top = u32.max_value()
+  marks: List<Mark> = [
+    over(0, top),
+    on(0, :main),
+    on(top, :main),
+    on(1, :note(top - 1)),
+    on(1, :note(top)),
+  ]
+  expect ranges(marks) == "*0*, 1–4294967294, 1nn4294967294–4294967295, *4294967295*"
 }
