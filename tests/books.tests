@@ -3,7 +3,7 @@
 import random
 import /src/book { Book, CrossReference, Mark }
 import /src/names { Variants }
-import /src/pages { Page }
+import /src/pages { Kind, Page }
 import /src/rules { HouseRules, Order }
 
 // Each house rule changes the order of some of these, or makes two of them sort the same.
@@ -52,9 +52,28 @@ pub type Small = u32 where it < 6
 
 pub data Term { main: Pick, second: Pick?, third: Pick? }
 
+// The notes' numbers are so few that they often follow each other.
+const kinds: List<Kind> = [
+  :ordinary,
+  :ordinary,
+  :main,
+  :figure,
+  :table,
+  :note(none),
+  :note(0),
+  :note(1),
+  :note(2),
+  :note(3),
+]
+
+type KindPick = Int where 0 <= it < kinds.size
+
+// What a mark may say beyond its page. Its last page may be in either section.
+pub data Extra { kind: KindPick, last_page: (Bool, Small)? }
+
 pub data Draft {
   vocabulary: Vocabulary,
-  marks: List<(Term, Bool, Small)>,
+  marks: List<(Term, Bool, Small, Extra?)>,
   names: List<(Pick, Pick, Pick?)>,
   references: List<(Term, Term)>,
   // Without this, most spellings would be shared, and few would merge.
@@ -75,8 +94,11 @@ pub fn Draft.shortened(self) -> Draft {
 
 pub fn Draft.book(self) -> Book {
   Book {
-    marks: @marks.map(((term, is_text, number)) => {
-      Mark { term: @levels(term), page: Page { section: if is_text { 1 } else { 0 }, number } }
+    marks: @marks.map(((term, is_text, number, extra)) => Mark {
+      term: @levels(term),
+      page: page_in(is_text, number),
+      last_page: extra?.last_page.map(((ends_in_text, last)) => page_in(ends_in_text, last)),
+      kind: extra.map(given => kinds[given.kind]) else :ordinary,
     }),
     variants: @variants(),
     cross_references: @references.map(((a, b)) => CrossReference {
@@ -84,6 +106,10 @@ pub fn Draft.book(self) -> Book {
       target: @levels(b),
     }),
   }
+}
+
+fn page_in(is_text: Bool, number: u32) -> Page {
+  Page { section: if is_text { 1 } else { 0 }, number }
 }
 
 fn Draft.variants(self) -> List<Variants> {
@@ -118,6 +144,7 @@ pub data House {
   merges_letters: Bool,
   order: Order,
   lists_variants: Bool,
+  joins_neighbours: Bool,
 }
 
 // With no house, these are the standard rules.
@@ -130,7 +157,12 @@ pub fn rules_of(choices: House?) -> HouseRules {
   if house.ignores_ibn { rules.leading_words += ["ibn", "ابن"] }
   if not house.ignores_marks { rules.ignored_marks = "‘" }
   if not house.merges_letters { rules.sorts_as = Map() }
-  HouseRules { ..rules, order: house.order, lists_variants: house.lists_variants }
+  HouseRules {
+    ..rules,
+    order: house.order,
+    lists_variants: house.lists_variants,
+    joins_neighbours: house.joins_neighbours,
+  }
 }
 
 // A test's parameters make a few hundred books, mostly so full that every term has pages. These
@@ -142,7 +174,10 @@ pub fn small_draft(edit rng: random.Rng) -> Draft {
 
   Draft {
     vocabulary,
-    marks: List.filled_by(1 + rng.below(5), _ => (any_term(edit rng), true, u32(rng.below(6)))),
+    marks: List.filled_by(
+      1 + rng.below(5),
+      _ => (any_term(edit rng), true, u32(rng.below(6)), any_extra(edit rng)),
+    ),
     names: List.filled_by(rng.below(3), _ => (rng.below(7), rng.below(7), rng.below(7))),
     references: List.filled_by(rng.below(6), _ => (any_term(edit rng), any_term(edit rng))),
     keeps_names_apart: toss(edit rng),
@@ -152,6 +187,28 @@ pub fn small_draft(edit rng: random.Rng) -> Draft {
 
 fn any_term(edit rng: random.Rng) -> Term {
   Term { main: rng.below(7), second: Pick.of(rng.below(14)), third: Pick.of(rng.below(21)) }
+}
+
+fn any_extra(edit rng: random.Rng) -> Extra? {
+  if toss(edit rng) { return none }
+  last_page = (rng.below(4) > 0, u32(rng.below(6)))
+  Extra { kind: rng.below(kinds.size), last_page: if toss(edit rng) { last_page } else { none } }
+}
+
+// Marks of one term, in just a few kinds, so that they often meet. Their pages begin at `lowest`,
+// and there are twelve.
+pub fn crowded_marks(edit rng: random.Rng, lowest: u32) -> List<Mark> {
+  start = rng.below(kinds.size)
+  List.filled_by(1 + rng.below(16), _ => {
+    page = page_in(rng.below(8) > 0, lowest + u32(rng.below(12)))
+    last_page = page_in(rng.below(8) > 0, lowest + u32(rng.below(12)))
+    Mark {
+      term: ["Razi"],
+      page,
+      last_page: if rng.below(3) == 0 { last_page } else { none },
+      kind: kinds[(start + rng.below(4)) % kinds.size],
+    }
+  })
 }
 
 pub fn any_house(edit rng: random.Rng) -> House {
@@ -164,6 +221,7 @@ pub fn any_house(edit rng: random.Rng) -> House {
     merges_letters: toss(edit rng),
     order: if toss(edit rng) { :word_by_word } else { :letter_by_letter },
     lists_variants: toss(edit rng),
+    joins_neighbours: toss(edit rng),
   }
 }
 

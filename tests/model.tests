@@ -1,8 +1,9 @@
 // A slow, plain version of the rules in NOTES.md, which calls none of the library. It only knows
 // the words in books.tests.
 
-import /src/book { Book, CrossReference }
+import /src/book { Book, CrossReference, Mark }
 import /src/entries { Location, Reference }
+import /src/pages { Kind, PageRange, RangeKind }
 import /src/problems { Fault, Problem }
 import /src/rules { HouseRules }
 import /src/script { Script }
@@ -45,6 +46,94 @@ pub fn expected_path(book: Book, term: [Text], script: Script) -> List<Text> {
   }
 
   path
+}
+
+// Pages.
+
+fn is_broken(mark: Mark) -> Bool {
+  last = mark.last_page else return false
+  last.number < mark.page.number or last.section != mark.page.section
+}
+
+// Every page of a mark, or of marks that have joined.
+data Run { kind: Kind, section: u32, numbers: Set<Int> }
+
+fn runs_of(mark: Mark) -> List<Run> {
+  last = mark.last_page else mark.page
+  if is_broken(mark) {
+    return [mark.page, last].flat_map(page => runs_of(Mark { ..mark, page, last_page: none }))
+  }
+
+  var numbers = Set<Int>()
+  for number in mark.page.number..=last.number { numbers.add(number) }
+  [Run { kind: mark.kind, section: last.section, numbers }]
+}
+
+fn do_join(a: Run, b: Run, rules: HouseRules) -> Bool {
+  if a.kind != b.kind or a.section != b.section { return false }
+  if a.numbers.has_any(b.numbers) { return true }
+  if a.kind is :note(_) or not rules.joins_neighbours { return false }
+  a.numbers.any(number => b.numbers.has(number - 1) or b.numbers.has(number + 1))
+}
+
+fn joined_runs(marks: [Mark], rules: HouseRules) -> List<Run> {
+  var runs = List<Run>()
+  for next in marks.flat_map(runs_of) {
+    var numbers = next.numbers
+    for run in runs {
+      if do_join(run, next, rules) { numbers.add_all(run.numbers) }
+    }
+
+    runs.retain(run => not do_join(run, next, rules))
+    runs.push(Run { ..next, numbers })
+  }
+
+  runs
+}
+
+// `marks` are all those that reach one entry.
+pub fn expected_ranges(marks: [Mark], rules: HouseRules) -> List<PageRange> {
+  runs = joined_runs(marks, rules)
+  var placed = List<((u32, Int, Int, Int), PageRange)>()
+  for run in runs {
+    mains = runs.filter(
+      other => run.kind is :ordinary and other.kind is :main and other.section == run.section
+    )
+    shown = run.numbers.filter(number => not mains.any(main => main.numbers.has(number)))
+    for first in shown.filter(number => not shown.has(number - 1)) {
+      var last = first
+      while shown.has(last + 1) { last += 1 }
+      (position, note, kind) = listed_as(run, runs) else continue
+      range = PageRange { section: run.section, first: u32(first), last: u32(last), kind }
+      placed.push(((run.section, first, position, note), range))
+    }
+  }
+
+  placed.sorted_by(pair => pair.0).map(pair => pair.1)
+}
+
+// Returns the position of a run's kind, its first note number or else -1, and its range's kind. A
+// note that's in an earlier one's range has none.
+fn listed_as(run: Run, runs: [Run]) -> (Int, Int, RangeKind)? {
+  match run.kind {
+    :ordinary => (0, -1, :ordinary)
+    :main => (1, -1, :main)
+    :figure => (2, -1, :figure)
+    :table => (3, -1, :table)
+    :note(none) => (4, -1, :unnumbered_note)
+    :note(some(first)) => {
+      if has_note_beside(run, Int(first) - 1, runs) { return none }
+      var last = first
+      while has_note_beside(run, Int(last) + 1, runs) { last += 1 }
+      (4, Int(first), :notes(first, last))
+    }
+  }
+}
+
+// Whether `run` and the note with this number each lie on just the same one page.
+fn has_note_beside(run: Run, number: Int, runs: [Run]) -> Bool {
+  note = u32.of(number) else return false
+  run.numbers.size == 1 and runs.has(Run { ..run, kind: :note(note) })
 }
 
 // Sorting.
@@ -218,6 +307,7 @@ pub fn expected_problems(book: Book, rules: HouseRules, printed: [Location]) -> 
   var problems = List<Problem>()
   for at, mark in book.marks {
     if has_blank(mark.term) { problems.push(:blank_mark(at)) }
+    if is_broken(mark) { problems.push(:broken_passage(at)) }
   }
 
   for at, name in book.variants {

@@ -5,27 +5,23 @@ import /fihris { Indexes, build_indexes }
 import /src/book { Book, CrossReference, Mark }
 import /src/entries { Entry, Location, Reference }
 import /src/names { Variants }
-import /src/pages { Page }
+import /src/pages { Page, PageRange }
 import /src/rules { HouseRules }
 import /src/script { Script }
-import ./books { Draft, House, Small, any_house, rules_of, small_draft }
+import ./books { Draft, House, Small, any_house, crowded_marks, rules_of, small_draft }
 import ./model {
-  destinations, expected_links, expected_path, expected_problems, filed_as, is_blank, is_discussed,
-  meaning, without_blanks,
+  destinations, expected_links, expected_path, expected_problems, expected_ranges, filed_as,
+  is_blank, is_discussed, meaning, without_blanks,
 }
 
 // Reading the result.
 
-data Row { location: Location, pages: List<Page>, references: List<Reference> }
+data Row { location: Location, pages: List<PageRange>, references: List<Reference> }
 
 fn rows_below(entries: [Entry], script: Script, parent: [Text]) -> List<Row> {
   var rows = List<Row>()
   for entry in entries {
-    var pages = List<Page>()
-    for run in entry.pages {
-      for number in run.first..=run.last { pages.push(Page { section: run.section, number }) }
-    }
-
+    pages = entry.pages
     expect not (pages.is_empty() and entry.references.is_empty() and entry.subentries.is_empty())
     path = parent + [entry.heading]
     rows.push(Row { location: Location { script, path }, pages, references: entry.references })
@@ -44,18 +40,31 @@ test "each heading is printed once, with exactly its marked pages" (draft: Draft
 }
 
 fn expect_pages(book: Book, rules: HouseRules) {
-  var expected = Set<(Location, Page)>()
+  var reaching = Map<Location, List<Mark>>()
   for mark in book.marks {
     for script in Script.all {
       path = expected_path(book, mark.term, script)
-      if not path.is_empty() { expected.add((Location { script, path }, mark.page)) }
+      if not path.is_empty() {
+        reaching.get_or_insert(Location { script, path }, []).push(mark)
+      }
     }
   }
 
   rows = rows_of(build_indexes(book, rules))
-  printed = rows.flat_map(row => row.pages.map(page => (row.location, page)))
-  expect Set.of(printed) == expected and printed.size == expected.size
-  expect Set.of(rows.map(row => row.location)).size == rows.size
+  locations = Set.of(rows.map(row => row.location))
+  expect locations.size == rows.size and locations.has_all(Set.of(reaching.keys()))
+  for row in rows {
+    expect row.pages == expected_ranges(reaching.get(row.location) else [], rules)
+  }
+}
+
+test "the ranges of a crowded entry agree with the model, up to the highest page" {
+  var rng = random.new(each(0..10))
+  rules = HouseRules { joins_neighbours: each(true, false) }
+  lowest = each(0, u32.max_value() - 11)
+  for _ in 0..200 {
+    expect_pages(Book { marks: crowded_marks(edit rng, lowest) }, rules)
+  }
 }
 
 test "entries and their references are in the house's order" (draft: Draft, house: House?) {
@@ -262,9 +271,9 @@ test "blank spellings change nothing, but each declaration that has any is repor
 
   reports = positions.sorted().map(at => "declaration {at} has a blank spelling")
   others = without.problems.map(problem => problem.text())
-  blank_marks = without.problems.count(problem => problem is :blank_mark(_))
+  about_marks = without.problems.count(problem => problem is :blank_mark(_) | :broken_passage(_))
   expect indexes.problems.map(problem => problem.text())
-    == others[..blank_marks] + reports + others[blank_marks..]
+    == others[..about_marks] + reports + others[about_marks..]
 }
 
 test "any book can be indexed under any rules" (book: Book, rules: HouseRules) {
