@@ -1,6 +1,8 @@
 //! The caller's half of the job: it numbers the pages, and lays an index out as plain text.
 
-use stet_fihris::{CrossReference, Entry, Mark, Page, PageRange, Reference, ReferenceKind, Script};
+use stet_fihris::{
+    CrossReference, Entry, Kind, Mark, Page, PageRange, RangeKind, Reference, ReferenceKind, Script,
+};
 
 /// The digits, punctuation and words of one index.
 pub struct Style {
@@ -8,6 +10,10 @@ pub struct Style {
     zero: char,
     comma: &'static str,
     semicolon: &'static str,
+    figure: &'static str,
+    table: &'static str,
+    note: &'static str,
+    notes: &'static str,
     see: &'static str,
     see_also: &'static str,
     in_other_index: &'static str,
@@ -18,6 +24,10 @@ pub const ARABIC: Style = Style {
     zero: '٠',
     comma: "، ",
     semicolon: "؛ ",
+    figure: "ش",
+    table: "ج",
+    note: "ح",
+    notes: "ح",
     see: "انظر",
     see_also: "انظر أيضًا",
     in_other_index: "في الفهرس الإنجليزي",
@@ -28,6 +38,10 @@ pub const ENGLISH: Style = Style {
     zero: '0',
     comma: ", ",
     semicolon: "; ",
+    figure: "f",
+    table: "t",
+    note: "n",
+    notes: "nn",
     see: "See",
     see_also: "See also",
     in_other_index: "in the Arabic index",
@@ -36,6 +50,12 @@ pub const ENGLISH: Style = Style {
 /// This caller uses a section for each volume.
 pub fn mark(term: &[&str], volume: u32, number: u32) -> Mark {
     Mark::with_defaults(strings(term), Page { section: volume, number })
+}
+
+/// Marks a term as one kind, on every page from `first` to `last`.
+pub fn passage(term: &[&str], kind: Kind, volume: u32, first: u32, last: u32) -> Mark {
+    let last_page = Some(Page { section: volume, number: last });
+    Mark { kind, last_page, ..mark(term, volume, first) }
 }
 
 pub fn refer(source: &[&str], target: &[&str]) -> CrossReference {
@@ -87,11 +107,26 @@ impl Style {
     }
 
     fn range(&self, range: &PageRange) -> String {
-        let start = format!("{}:{}", self.number(range.section), self.number(range.first));
-        if range.first == range.last {
-            start
+        let pages = self.span(range.first, range.last);
+        let text = match range.kind {
+            RangeKind::Ordinary => pages,
+            RangeKind::Main => format!("*{pages}*"),
+            RangeKind::Figure => pages + self.figure,
+            RangeKind::Table => pages + self.table,
+            RangeKind::UnnumberedNote => pages + self.note,
+            RangeKind::Notes { first, last } => {
+                let letters = if first == last { self.note } else { self.notes };
+                pages + letters + &self.span(first, last)
+            }
+        };
+        format!("{}:{text}", self.number(range.section))
+    }
+
+    fn span(&self, first: u32, last: u32) -> String {
+        if first == last {
+            self.number(first)
         } else {
-            format!("{start}–{}", self.number(range.last))
+            format!("{}–{}", self.number(first), self.number(last))
         }
     }
 

@@ -1,7 +1,7 @@
 //! Prints the two indexes of a small book in two volumes.
 
-use stet_fihris::{build_indexes, stet, Book, HouseRules, Variants};
-use typesetter::{mark, refer, strings, ARABIC, ENGLISH};
+use stet_fihris::{build_indexes, stet, Book, HouseRules, Kind, Mark, Variants};
+use typesetter::{mark, passage, refer, strings, ARABIC, ENGLISH};
 
 fn sample_book() -> Book {
     let name = |spellings: &[&str]| Variants { spellings: strings(spellings) };
@@ -18,6 +18,11 @@ fn sample_book() -> Book {
             mark(&["Ḥunayn ibn Isḥāq"], 2, 44),
             mark(&["الجاحظ"], 1, 7),
             mark(&["بغداد"], 1, 8),
+            passage(&["al-Ghazālī"], Kind::Main, 1, 28, 35),
+            Mark { kind: Kind::Note(Some(3)), ..mark(&["Avicenna"], 1, 45) },
+            Mark { kind: Kind::Note(Some(4)), ..mark(&["ابن سينا"], 1, 45) },
+            Mark { kind: Kind::Figure, ..mark(&["بغداد"], 1, 9) },
+            Mark { kind: Kind::Table, ..mark(&["Galen"], 2, 43) },
         ],
         variants: vec![
             name(&["Ibn Sīnā", "Ibn Sina", "Avicenna", "ابن سينا"]),

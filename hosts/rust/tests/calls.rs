@@ -1,5 +1,5 @@
-use stet_fihris::{build_indexes, Book, Fault, HouseRules, Indexes, Problem, Variants};
-use typesetter::{mark, refer, strings, ARABIC, ENGLISH};
+use stet_fihris::{build_indexes, Book, Fault, HouseRules, Indexes, Kind, Mark, Problem, Variants};
+use typesetter::{mark, passage, refer, strings, ARABIC, ENGLISH};
 
 fn build(book: &Book) -> Indexes {
     build_indexes(book, &HouseRules::standard().unwrap()).unwrap()
@@ -78,4 +78,45 @@ fn a_reference_crosses_scripts_or_is_reported() {
         indexes.problems[..],
         [Problem::BrokenReference { position: 2, fault: Fault::MissingTarget, .. }]
     ));
+}
+
+#[test]
+fn every_kind_is_printed_in_both_scripts() {
+    let on_45 = |kind| Mark { kind, ..mark(&["Cairo"], 1, 45) };
+    let mut book = Book::with_defaults(vec![
+        passage(&["Cairo"], Kind::Ordinary, 1, 10, 20),
+        passage(&["Cairo"], Kind::Main, 1, 14, 15),
+        on_45(Kind::Table),
+        passage(&["Cairo"], Kind::Note(Some(3)), 2, 60, 61),
+        passage(&["Cairo"], Kind::Figure, 2, 88, 89),
+    ]);
+    book.marks.extend([None, Some(3), Some(4), Some(5), Some(7)].map(|n| on_45(Kind::Note(n))));
+    book.variants.push(Variants { spellings: strings(&["Cairo", "القاهرة"]) });
+
+    let indexes = build(&book);
+    assert_eq!(
+        ENGLISH.lines(&indexes.english),
+        ["Cairo (القاهرة), 1:10–13, 1:*14–15*, 1:16–20, 1:45t, 1:45n, 1:45nn3–5, 1:45n7, \
+          2:60–61n3, 2:88–89f"]
+    );
+    assert_eq!(
+        ARABIC.lines(&indexes.arabic),
+        ["القاهرة (Cairo)، ١:١٠–١٣، ١:*١٤–١٥*، ١:١٦–٢٠، ١:٤٥ج، ١:٤٥ح، ١:٤٥ح٣–٥، ١:٤٥ح٧، \
+          ٢:٦٠–٦١ح٣، ٢:٨٨–٨٩ش"]
+    );
+}
+
+#[test]
+fn a_house_can_keep_neighbouring_pages_apart() {
+    let book = Book::with_defaults(vec![mark(&["Cairo"], 1, 12), mark(&["Cairo"], 1, 13)]);
+    let rules = HouseRules { joins_neighbours: false, ..HouseRules::standard().unwrap() };
+    let indexes = build_indexes(&book, &rules).unwrap();
+    assert_eq!(ENGLISH.lines(&indexes.english), ["Cairo, 1:12, 1:13"]);
+}
+
+#[test]
+fn a_backward_passage_marks_its_ends_and_is_reported() {
+    let indexes = build(&Book::with_defaults(vec![passage(&["Cairo"], Kind::Main, 1, 20, 18)]));
+    assert_eq!(ENGLISH.lines(&indexes.english), ["Cairo, 1:*18*, 1:*20*"]);
+    assert_eq!(indexes.problems, [Problem::BrokenPassage(0)]);
 }
