@@ -1,5 +1,5 @@
-use stet_fihris::{build_indexes, stet, Book, HouseRules, Problem, Variants};
-use typesetter::{mark, refer, strings, ENGLISH};
+use stet_fihris::{build_indexes, stet, Book, HouseRules, Kind, Problem, Variants};
+use typesetter::{mark, passage, refer, strings, ENGLISH};
 
 /// About the size of a biographical dictionary in fifty volumes.
 #[test]
@@ -29,6 +29,65 @@ fn twenty_thousand_names_with_300_000_marks() {
         assert_eq!(runs, [(2, 16)]);
         assert_eq!(entry.references.len(), 2);
     }
+}
+
+/// Taking these passages a page at a time would never end.
+#[test]
+fn twenty_thousand_names_with_300_000_marks_of_mixed_kinds() {
+    const NAMES: u32 = 20_000;
+    let marked = [
+        (Kind::Ordinary, 0, 3_000_000_000),
+        (Kind::Ordinary, 2_000_000_000, u32::MAX),
+        (Kind::Ordinary, 7, 7),
+        (Kind::Main, 10, 1_000_000_000),
+        (Kind::Main, 1_000_000_001, 1_000_000_001),
+        (Kind::Figure, 5, 5),
+        (Kind::Figure, 6, 6),
+        (Kind::Table, 0, u32::MAX),
+        (Kind::Note(None), 5, 5),
+        (Kind::Note(Some(1)), 5, 5),
+        (Kind::Note(Some(2)), 5, 5),
+        (Kind::Note(Some(3)), 5, 5),
+        (Kind::Note(Some(4)), 5, 4_000_000_000),
+        (Kind::Note(Some(4)), 6, 6),
+        (Kind::Note(Some(1)), 6, 6),
+    ];
+    let mut book = Book::with_defaults(vec![]);
+    for n in (0..NAMES).map(|n| n * 7919 % NAMES) {
+        let spellings = vec![format!("al-Rāzī {n}"), format!("Rhazes {n}"), format!("الرَّازي {n}")];
+        for ((kind, first, last), spelling) in marked.iter().cloned().zip(spellings.iter().cycle())
+        {
+            book.marks.push(passage(&[spelling], kind, 1, first, last));
+        }
+        book.variants.push(Variants { spellings });
+    }
+
+    let indexes = build_indexes(&book, &HouseRules::standard().unwrap()).unwrap();
+    assert_eq!(indexes.problems, []);
+    assert_eq!(indexes.arabic.len(), NAMES as usize);
+    for (n, line) in ENGLISH.lines(&indexes.english)[..NAMES as usize].iter().enumerate() {
+        let ranges = "1:0–9, 1:0–4294967295t, 1:5–6f, 1:5n, 1:5nn1–3, 1:5–4000000000n4, 1:6n1, \
+                      1:*10–1000000001*, 1:1000000002–4294967295";
+        assert_eq!(*line, format!("al-Rāzī {n} (الرَّازي {n}), {ranges}"));
+        assert_eq!(indexes.arabic[n].pages, indexes.english[n].pages);
+    }
+}
+
+/// Comparing each ordinary range with each main one, or each note with each other, would be slow.
+#[test]
+fn one_entry_with_300_000_marks() {
+    const EACH: u32 = 100_000;
+    let mut book = Book::with_defaults(vec![]);
+    for n in (0..EACH).map(|n| n * 7919 % EACH) {
+        book.marks.push(passage(&["Cairo"], Kind::Ordinary, 1, 4 * n, 4 * n + 2));
+        book.marks.push(passage(&["Cairo"], Kind::Main, 1, 4 * n + 1, 4 * n + 1));
+        book.marks.push(passage(&["Cairo"], Kind::Note(Some(n)), 0, 1, 1));
+    }
+
+    let indexes = build_indexes(&book, &HouseRules::standard().unwrap()).unwrap();
+    assert_eq!(indexes.english[0].pages.len(), 3 * EACH as usize + 1);
+    assert!(ENGLISH.lines(&indexes.english)[0]
+        .starts_with("Cairo, 0:1nn0–99999, 1:0, 1:*1*, 1:2, 1:4, 1:*5*, 1:6, "));
 }
 
 /// Comparing each marked spelling with each declared one would take minutes.
