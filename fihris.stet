@@ -3,7 +3,8 @@
 import ./src/blanks { none_blank }
 import ./src/book { Book, Mark, is_in_passage, is_marked, is_on, passages_of }
 import ./src/entries {
-  Entry, Location, Posting, Reference, has_entry, is_within, nest, precedes, runs_are_joined, shows,
+  Entry, Location, Posting, Reference, has_entry, is_posted, is_within, nest, precedes,
+  runs_are_joined, shows,
 }
 import ./src/names { Names, are_variants, is_declared, is_listed }
 import ./src/pages { Kind, Page, are_neighbours }
@@ -63,6 +64,24 @@ spec fn is_marked_at(
   }
 }
 
+// Whether one such mark is a passage that has both pages.
+spec fn is_one_passage(
+  marks: [Mark],
+  names: Names,
+  script: Script,
+  path: [Text],
+  a: Page,
+  b: Page,
+  kind: Kind,
+) -> Bool {
+  any mark in marks {
+    mark.kind == kind
+      and is_in_passage(mark, a)
+      and is_in_passage(mark, b)
+      and path_of(mark.term, script, names) == path
+  }
+}
+
 // Builds both indexes. Whatever is wrong with the book is listed in the result's `problems`.
 export fn build_indexes(book: Book, rules: HouseRules) -> Indexes {
   // **No page is lost. No page is invented.** Main stands in for ordinary. The rules have no say.
@@ -112,12 +131,8 @@ export fn build_indexes(book: Book, rules: HouseRules) -> Indexes {
       == (are_neighbours(a, b)
         and shows(result.entries(script), path, :page(a, kind))
         and shows(result.entries(script), path, :page(b, kind))
-        and ((rules.joins_neighbours and kind is not :note(_)) or any mark in book.marks {
-          mark.kind == kind
-            and is_in_passage(mark, a)
-            and is_in_passage(mark, b)
-            and path_of(mark.term, script, Names(book.variants)) == path
-        }))
+        and ((rules.joins_neighbours and kind is not :note(_))
+          or is_one_passage(book.marks, Names(book.variants), script, path, a, b, kind)))
   }
 
   claim runs_are_joined(result.arabic) and runs_are_joined(result.english)
@@ -207,6 +222,15 @@ fn build_index(
         and not (kind is :ordinary and is_marked_at(marks, names, script, path, page, :main)))
   }
 
+  claim every path: List<Text>, a: Page, b: Page, kind: Kind {
+    shows(result, path, :neighbours(a, b, kind))
+      == (are_neighbours(a, b)
+        and shows(result, path, :page(a, kind))
+        and shows(result, path, :page(b, kind))
+        and ((joins_neighbours and kind is not :note(_))
+          or is_one_passage(marks, names, script, path, a, b, kind)))
+  }
+
   claim every path: List<Text>, reference: Reference {
     if shows(result, path, :reference(reference)) {
       any link in links { link.reference == reference }
@@ -226,13 +250,35 @@ fn build_index(
 
   claim runs_are_joined(result)
 
-  pages = marks.flat_map(mark => {
-    path = path_of(mark.term, script, names)
-    passages_of(mark).map(passage => Posting { path, item: :passage(passage) })
-  })
-
+  pages = page_postings(script, marks, names)
   references = links
     .filter(link => link.source.script == script)
     .map(link => Posting { path: link.source.path, item: :reference(link.reference) })
   nest(pages + references, collator, joins_neighbours)
+}
+
+fn page_postings(script: Script, marks: [Mark], names: Names) -> List<Posting> {
+  claim every path: List<Text>, page: Page, kind: Kind {
+    if path.size > 0 {
+      is_posted(result, path, :page(page, kind))
+        == is_marked_at(marks, names, script, path, page, kind)
+    }
+  }
+
+  claim every path: List<Text>, a: Page, b: Page, kind: Kind {
+    if are_neighbours(a, b) {
+      is_posted(result, path, :neighbours(a, b, kind))
+        == is_one_passage(marks, names, script, path, a, b, kind)
+    }
+  }
+
+  claim every posting in result {
+    posting.item is :passage(_)
+      and any mark in marks { path_of(mark.term, script, names) == posting.path }
+  }
+
+  marks.flat_map(mark => {
+    path = path_of(mark.term, script, names)
+    passages_of(mark).map(passage => Posting { path, item: :passage(passage) })
+  })
 }

@@ -2,7 +2,7 @@
 
 import ./blanks { is_blank }
 import ./names { Variants }
-import ./pages { Kind, Page, Passage }
+import ./pages { Kind, Page, Passage, are_neighbours, spans }
 
 // All that the indexes are built from.
 pub data Book {
@@ -41,15 +41,27 @@ pub fn has_broken_passage(mark: Mark) -> Bool {
 
 // Returns one passage, or a lone page for each end of one that's broken.
 pub fn passages_of(mark: Mark) -> List<Passage> {
+  claim every page: Page, kind: Kind {
+    (any passage in result { spans(passage, page, kind) })
+      == (mark.kind == kind and is_on(mark, page))
+  }
+
+  claim every a: Page, b: Page, kind: Kind {
+    if are_neighbours(a, b) {
+      (any passage in result { spans(passage, a, kind) and spans(passage, b, kind) })
+        == (mark.kind == kind and is_in_passage(mark, a) and is_in_passage(mark, b))
+    }
+  }
+
   (first, last) = (mark.page, mark.last_page else mark.page)
   if has_broken_passage(mark) {
-    [passage(first, first, mark.kind), passage(last, last, mark.kind)]
+    [between(first, first, mark.kind), between(last, last, mark.kind)]
   } else {
-    [passage(first, last, mark.kind)]
+    [between(first, last, mark.kind)]
   }
 }
 
-fn passage(first: Page, last: Page, kind: Kind) -> Passage {
+fn between(first: Page, last: Page, kind: Kind) -> Passage {
   Passage { section: first.section, first: first.number, last: last.number, kind }
 }
 

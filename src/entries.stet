@@ -1,7 +1,8 @@
 // Nests the contents of one index under its headings.
 
 import ./pages {
-  Kind, Page, PageRange, Passage, all_apart, are_neighbours, covers, covers_both, ranges_of, spans,
+  Kind, Page, PageRange, Passage, all_apart, are_neighbours, covers, covers_both, notes_are_sound,
+  ranges_of, spans,
 }
 import ./script { Script }
 import ./sorting { Collator }
@@ -91,9 +92,12 @@ pub spec fn precedes(entries: [Entry], parent: [Text], a: Text, b: Text) -> Bool
   }
 }
 
-// Whether the ranges of each entry and subentry are in order, and don't overlap.
+// Whether the ranges of each entry and subentry are in order and don't overlap, and their notes
+// are joined.
 pub spec fn runs_are_joined(entries: [Entry]) -> Bool {
-  every entry in entries { all_apart(entry.pages) and runs_are_joined(entry.subentries) }
+  every entry in entries {
+    all_apart(entry.pages) and notes_are_sound(entry.pages) and runs_are_joined(entry.subentries)
+  }
 }
 
 pub spec fn is_posted(postings: [Posting], path: [Text], listing: Listing) -> Bool {
@@ -203,6 +207,13 @@ spec fn headings_differ(entries: [Entry]) -> Bool {
 fn own_pages(postings: [Posting], joins_neighbours: Bool) -> List<PageRange> {
   claim every page: Page, kind: Kind {
     covers(result, page, kind) == is_page_due(postings, [], page, kind)
+  }
+
+  claim every a: Page, b: Page, kind: Kind {
+    if are_neighbours(a, b) {
+      covers_both(result, a, b, kind)
+        == is_due(postings, [], :neighbours(a, b, kind), joins_neighbours)
+    }
   }
 
   passages = postings.filter_map(posting => {
