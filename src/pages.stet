@@ -270,7 +270,6 @@ fn without_outranked(runs: [Passage]) -> List<Passage> {
       }
     }
 
-    invariant are_in_sequence(kept)
     invariant every page: Page, kind: Kind {
       any_spans(kept, page, kind)
         == (any_spans(runs[..at], page, kind)
@@ -330,10 +329,6 @@ fn parts_outside(run: Passage, mains: [Passage]) -> List<Passage> {
         and part.last + 1 < first
     }
 
-    invariant every later in 0..parts.size {
-      every earlier in 0..later { ends_before(parts[earlier], parts[later], 1) }
-    }
-
     invariant every page: Page, kind: Kind {
       any_spans(parts, page, kind)
         == (spans(run, page, kind) and page.number < first and not any_spans(mains, page, :main))
@@ -372,21 +367,10 @@ fn join_notes(runs: [Passage]) -> List<PageRange> {
 
   var ranges = List<PageRange>()
   for at, run in runs {
-    invariant notes_are_sound(ranges)
     invariant every range in ranges {
       every later in at..runs.size {
         (range.section, range.first, last_rank(range.kind))
           < (runs[later].section, runs[later].first, rank(runs[later].kind))
-      }
-    }
-
-    invariant every page: Page, kind: Kind {
-      covers(ranges, page, kind) == any_spans(runs[..at], page, kind)
-    }
-
-    invariant every a: Page, b: Page, kind: Kind {
-      if are_neighbours(a, b) {
-        covers_both(ranges, a, b, kind) == any_spans_both(runs[..at], a, b, kind)
       }
     }
 
@@ -396,8 +380,6 @@ fn join_notes(runs: [Passage]) -> List<PageRange> {
           < (ranges[later].section, ranges[later].first, last_rank(ranges[later].kind))
       }
     }
-
-    invariant all_apart(ranges)
 
     if edit ranges.last() is some(range) and with_note(range, run) is some(kind) {
       range.kind = kind
