@@ -1,8 +1,9 @@
 // Nests the contents of one index under its headings.
 
+import ./joining { ranges_of }
 import ./pages {
   Kind, Page, PageRange, Passage, all_apart, are_neighbours, covers, covers_both, notes_are_sound,
-  ranges_of, spans,
+  spans,
 }
 import ./script { Script }
 import ./sorting { Collator }
