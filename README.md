@@ -18,7 +18,7 @@ In your own program, add `stet_fihris = { path = "dist/rust" }` to the dependenc
 use stet_fihris::{build_indexes, stet, Book, CrossReference, HouseRules, Mark, Page, Variants};
 
 fn main() -> Result<(), stet::CallError> {
-    let mark = |term: &str, number| Mark { term: vec![term.into()], page: Page { section: 1, number } };
+    let mark = |term: &str, number| Mark::with_defaults(vec![term.into()], Page { section: 1, number });
     let book = Book {
         marks: vec![mark("Avicenna", 12), mark("ابن سينا", 13), mark("الفارابي", 40)],
         // The first spelling in each script is the name's heading there.
@@ -43,36 +43,83 @@ fn main() -> Result<(), stet::CallError> {
 
 - A **term** is a main heading followed by any subheadings.
 - A **page** has a section, such as the front matter or a volume, and a number. No range crosses sections.
+- A **mark** has a term, a page, a kind and, for a passage, a last page. See [below](#kinds-and-passages).
 - An **entry** has a heading, page ranges, references and subentries. A reference is a "see", a "see
   also" or the same name's counterpart in the other index, and says which index its target is in.
 - The **house rules** give the articles, leading words and marks to ignore, the letters that sort
-  alike, and word-by-word or letter-by-letter order. See [src/rules.stet](src/rules.stet).
+  alike, word-by-word or letter-by-letter order, and whether neighbouring pages join. See
+  [src/rules.stet](src/rules.stet).
   The standard rules ignore ʿ and ʾ even when they're typed as apostrophes, so "al-‘Umari" is under U.
   A house's "l'" also matches "l’Égypte", with a word processor's apostrophe.
   "Āl-i Aḥmad" is under A, since its macron shows that it has no article. "Al-i Ahmad", typed
   without the macron, needs an exception in the house's rules, such as "Al-i".
   "1,001 Nights" sorts as 1001, so a list such as "100,101" needs a space after its comma.
-- A **problem** is a blank heading in a mark, a blank spelling in a declaration, a spelling declared
-  for two names, a cross-reference that leads nowhere or in a circle, or headings that sort the same
-  or differ only in spacing, but weren't declared as variants. A marked spelling that's undeclared,
-  but is like a declared one in either of those ways, is a problem too. If you mean a different name,
-  declare it on its own.
+- A **problem** is a blank heading in a mark, a passage that runs backward or leaves its section, a
+  blank spelling in a declaration, a spelling declared for two names, a cross-reference that leads
+  nowhere or in a circle, or headings that sort the same or differ only in spacing, but weren't
+  declared as variants. A marked spelling that's undeclared, but is like a declared one in either of
+  those ways, is a problem too. If you mean a different name, declare it on its own.
 
-[NOTES.md](NOTES.md) has the finer rules. A book with 20,000 names and 300,000 marks takes about
-four seconds, and so do 20,000 names that are all mistyped. An entry can be at most 128 levels deep.
-If a mark, or the source of a printed cross-reference, has more, the call returns an error
-(`AnswerLost`) and no indexes. Time grows with the square of a term's depth, and of the length of a
-chain of references: 4,000 of either take about two seconds. It also grows with the number of pairs
-of a marked and a declared spelling that are alike: four million take about a second.
+[NOTES.md](NOTES.md) has the finer rules. A book with 20,000 names and 300,000 marks, of any kinds,
+takes under four seconds, and so do 20,000 names that are all mistyped. A passage costs the same
+however long it is. An entry can be at most 128 levels deep. If a mark, or the source of a printed
+cross-reference, has more, the call returns an error (`AnswerLost`) and no indexes. Time grows with
+the square of a term's depth, and of the length of a chain of references: 4,000 of either take about
+two seconds. It also grows with the number of pairs of a marked and a declared spelling that are
+alike: four million take about a second.
+
+### Kinds and passages
+
+```rust
+let page = |number| Page { section: 1, number };
+let cairo = |number| Mark::with_defaults(vec!["Cairo".into()], page(number));
+let marks = vec![
+    cairo(7),                                                          // 7
+    Mark { last_page: Some(page(12)), ..cairo(10) },                   // 10–12
+    Mark { kind: Kind::Main, last_page: Some(page(15)), ..cairo(14) }, // *14–15*
+    Mark { kind: Kind::Note(None), ..cairo(45) },                      // 45n, shown by an asterisk
+    Mark { kind: Kind::Note(Some(3)), ..cairo(45) },                   // 45n3
+    Mark { kind: Kind::Figure, ..cairo(88) },                          // 88f
+    Mark { kind: Kind::Table, ..cairo(90) },                           // 90t
+];
+```
+
+A mark of any kind may be a passage, and a note that runs over has to be one, since notes on
+neighbouring pages never join. Other marks of one kind do, unless you set `rules.joins_neighbours` to
+false. A page that's both main and ordinary under one entry is listed only as main.
+
+Each range's `kind` is a `RangeKind`: `Ordinary`, `Main`, `Figure`, `Table`, `UnnumberedNote` or
+`Notes { first, last }`, as in 45nn3–5. The small caller prints its section first, as in `1:*14–15*`.
+In Arabic it uses ح for notes, ش for a figure and ج for a table.
+
+### If your program was written before there were kinds
+
+It gets the same indexes and problems as before, once it compiles:
+
+- Write `Mark::with_defaults(term, page)` in place of `Mark { term, page }`.
+- If you list every field of `HouseRules`, add `joins_neighbours: true`.
+- If you build a `PageRange`, or name all its fields in a pattern, add `kind: RangeKind::Ordinary`.
+- If you match every case of `Problem`, add `BrokenPassage`.
+
+Before you mark other kinds, print each range's `kind`, or they'll all look ordinary. Ranges of
+different kinds may overlap.
 
 ## What's proved
 
 For any book and any house rules, if the call returns its indexes:
 
-- Every marked page appears under its heading, unless its whole term is blank. No range includes a
-  page that wasn't marked for its heading.
+- Every page of every mark is listed under its heading as that kind, with its note number, unless its
+  whole term is blank. The exception is an ordinary page that's also main under that entry, which is
+  listed only as main. A broken passage marks just its two ends.
+- No range includes a page, or a note number, that wasn't marked as that kind for its heading.
 - The main heading above a page is in the script of its index.
-- An entry's ranges are in order, and no two of them overlap or could be printed as one.
+- An entry's ranges are in order of section, first page, kind and first note number. No two of them
+  list a page as the same kind, with the same note number.
+- Two neighbouring pages that are listed as one kind, with the same note number, are in one range if
+  one such passage has them both, or if the house joins neighbours and they aren't notes. Otherwise
+  they never are.
+- Consecutive notes that each lie on just the same one page are one range, and a range of several
+  notes never has more than one page.
 - Every heading above a page is spelled exactly as it was marked, or as a declared variant. Any
   other entry has a spelling that the book gives too, in a mark, a reference's source or a
   declaration. The sorting rules can't change a spelling.
@@ -100,7 +147,8 @@ The proofs stop at three jobs, whose answers they take as given:
 [tests/characters.tests](tests/characters.tests) tries the last two on whole ranges of characters.
 
 [tests/rules.tests](tests/rules.tests) compares generated books with [a plain model](tests/model.tests).
-They're made from some forty words in both scripts, with blank levels and varied house rules. That covers:
+They're made from some forty words in both scripts, with blank levels, marks of every kind and varied
+house rules. That covers:
 
 - Which of a name's spellings is its heading, which script a subheading is printed in, and how much
   of a term appears in the other index.
@@ -108,12 +156,13 @@ They're made from some forty words in both scripts, with blank levels and varied
   heading, of the right kind, with the right target and in order. One from a name's heading to
   another of its spellings is neither, since the reader is already at its entry.
 - That the counterparts and the variants' "see" entries are all there, and that nothing else is.
-- Which problems are listed, including that entries which sort the same or differ in spacing are
-  reported, and that no slip is reported twice or without cause.
+- Which problems are listed, including that each broken passage is reported once, that entries which
+  sort the same or differ in spacing are reported, and that no slip is reported twice or without cause.
 - That neither a blank spelling nor the order of the input changes the indexes.
 
-That the call ends without a panic is only tested too. [test/hosts.sh](test/hosts.sh) tests the Rust
-caller, a large book, a long list of mistyped names and the limit of 128 levels.
+That the call ends without a panic is only tested too, and so is its speed.
+[test/hosts.sh](test/hosts.sh) tests the Rust caller, large books, passages of billions of pages, a
+long list of mistyped names and the limit of 128 levels.
 
 ## What's checked at run time
 
