@@ -1,12 +1,12 @@
 # Notes
 
 ## Open questions
-- Does the section go inside a main discussion's asterisks? The small caller puts it before them, as in "1:*14–15*".
-- Is ح doubled for a range of notes, as "n" is? The small caller prints it once, as in "٤٥ح٣–٥".
+- What does a reference point to if its target is deeper than the limit on levels? Printed as it is with no limit, it would lead to no entry, which rule 5 forbids. So it points to the entry where its target is cut.
+- If that target was only in the other index, should the reference move to its own index once it's cut to an entry that both have? It stays in the other, since references keep "the same indexes". So with a limit of 1, one from "ابن سينا" to "Ibn Sina: logic" is printed as "see also Ibn Sina" in the English index, beside that counterpart.
 
 ## Rules that always hold
-1. **No page is lost.** Every page of every mark is listed under its heading as that kind, with its note number, except that main stands in for ordinary.
-2. **No page is invented.** A range never includes a page, or a note number, that wasn't marked as that kind for that heading.
+1. **No page is lost.** Every page of every mark is listed under its heading, or under the entry where its term is cut short, as that kind, with its note number, except that main stands in for ordinary.
+2. **No page is invented.** A range never includes a page, or a note number, that wasn't marked as that kind for that heading, or for a term that's cut short there.
 3. **Spellings are kept.** Ignoring an article or a vowel mark for sorting never changes the printed spelling.
 4. **Only declared variants merge.** Two names share an entry only if one declaration lists them both.
 5. **No reference dangles.** Every printed cross-reference leads to a real entry.
@@ -19,7 +19,9 @@
 12. **No slip goes unreported.** Every marked spelling that's undeclared, and sorts the same as a declared one, is named in a problem.
 13. **A long list of names is fast.** A house's list of 20,000 names takes seconds, with all the reports, and with 300,000 marks of mixed kinds.
 14. **A long passage costs no more.** Time and memory don't grow with a passage's length.
-15. **Plain books are unaffected.** A book with only ordinary marks on single pages, under a house that joins neighbours, gets the indexes and problems that it got before there were kinds and passages.
+15. **Plain books are unaffected.** A book with only ordinary marks on single pages, under a house that joins neighbours and doesn't limit levels, gets the indexes and problems that it got before there were kinds and passages.
+16. **No entry is too deep.** No entry in either index is deeper than the house's limit on levels.
+17. **No limit, no change.** With no limit on levels, a book gets the indexes and problems that it got before there were limits, and as fast.
 
 ## Other rules
 Headings:
@@ -33,7 +35,15 @@ Headings:
 - A spelling or a level is blank if it has only spaces and invisible characters, or nothing. Control characters count as invisible.
 - A blank spelling is left out of its declaration, so it's never shared, and doesn't stop a repeat from being exact. Each declaration that has any is reported once, by its position.
 - A mark's blank levels are left out. A mark with nothing else has no heading, so its page isn't printed. Both are reported.
-- A term of more than 128 levels fails the call.
+- A term of more than 128 levels fails the call, unless the house's limit cuts it to 128 or fewer.
+
+A limit on levels:
+- `max_levels` is the most levels that an index prints, and a main heading is level 1. By default, and in the standard rules, there's no limit. A limit of 0 counts as 1.
+- A deeper term is cut short at the limit, in each index, after its blank levels are left out. That isn't a problem.
+- Cross-references are resolved and reported on whole terms, as if there were no limit, and that also decides which indexes they're printed in and point into. Then both their ends are cut short.
+- The entry where a reference's source is cut says "see also" if it has pages, and "see" if it has none. It prints each reference once.
+- A reference that's cut so that it leads from an entry to that same entry is left out, and that isn't a problem.
+- Entries that sort the same, or differ only in spacing, are reported as entries only if they're printed. A marked spelling that resembles a declared one is reported even if its level is cut off.
 
 Pages:
 - A mark is ordinary, a main discussion, a figure, a table or a note. A note has a number, or none if it's shown by an asterisk.
@@ -46,6 +56,8 @@ Pages:
 - A page that's both main and ordinary under one entry is listed only as main, which may split an ordinary range. Nothing else hides a page, and an entry and its subentries don't affect each other's pages.
 - An entry's ranges are ordered by section, then by first page, then by kind as listed above, and then by first note number, with an unnumbered note first.
 - A mark keeps its kind when variants merge, and in the other index. These rules apply to all the marks that reach an entry, including those whose terms are cut short there.
+- The small caller puts the section before a main discussion's asterisks, as in "1:*14–15*".
+- It doesn't double ح for a range of notes, as in "٤٥ح٣–٥".
 
 Near misses:
 - Two headings differ only in spacing if they'd sort the same with spaces and hyphens ignored, and with no article or leading word ignored. A slash counts as a space here too, unless it's between digits. A comma doesn't.
