@@ -8,7 +8,7 @@ import ./src/entries {
 }
 import ./src/names { Names, are_variants, is_declared, is_listed }
 import ./src/pages { Kind, Page, are_neighbours }
-import ./src/placing { levels_of, path_of, spells }
+import ./src/placing { cut_short, levels_of, path_of, spells }
 import ./src/problems {
   Problem, ambiguous_spellings, are_compared, blank_marks, blank_spellings, broken_passages,
   near_misses, similar_entries,
@@ -178,8 +178,8 @@ export fn build_indexes(book: Book, rules: HouseRules) -> Indexes {
     parent_is_spelled_in(book, link.source.path)
   }
 
-  arabic = build_index(:arabic, book.marks, links, names, collator, rules.joins_neighbours)
-  english = build_index(:english, book.marks, links, names, collator, rules.joins_neighbours)
+  arabic = build_index(:arabic, book.marks, links, names, collator, rules)
+  english = build_index(:english, book.marks, links, names, collator, rules)
   unspaced = Collator.without_spacing(rules)
   similar = similar_entries(arabic, :arabic, names, collator, unspaced)
     + similar_entries(english, :english, names, collator, unspaced)
@@ -214,7 +214,7 @@ fn build_index(
   links: [Link],
   names: Names,
   collator: Collator,
-  joins_neighbours: Bool,
+  rules: HouseRules,
 ) -> List<Entry> {
   claim every path: List<Text>, page: Page, kind: Kind {
     shows(result, path, :page(page, kind))
@@ -227,7 +227,7 @@ fn build_index(
       == (are_neighbours(a, b)
         and shows(result, path, :page(a, kind))
         and shows(result, path, :page(b, kind))
-        and ((joins_neighbours and kind is not :note(_))
+        and ((rules.joins_neighbours and kind is not :note(_))
           or is_one_passage(marks, names, script, path, a, b, kind)))
   }
 
@@ -250,14 +250,14 @@ fn build_index(
 
   claim runs_are_joined(result)
 
-  pages = page_postings(script, marks, names)
+  pages = page_postings(script, marks, names, rules.max_levels)
   references = links
     .filter(link => link.source.script == script)
     .map(link => Posting { path: link.source.path, item: :reference(link.reference) })
-  nest(pages + references, collator, joins_neighbours)
+  nest(pages + references, collator, rules.joins_neighbours)
 }
 
-fn page_postings(script: Script, marks: [Mark], names: Names) -> List<Posting> {
+fn page_postings(script: Script, marks: [Mark], names: Names, max_levels: u32?) -> List<Posting> {
   claim every path: List<Text>, page: Page, kind: Kind {
     if path.size > 0 {
       is_posted(result, path, :page(page, kind))
@@ -279,6 +279,7 @@ fn page_postings(script: Script, marks: [Mark], names: Names) -> List<Posting> {
 
   marks.flat_map(mark => {
     path = path_of(mark.term, script, names)
-    passages_of(mark).map(passage => Posting { path, item: :passage(passage) })
+    passages_of(mark)
+      .map(passage => Posting { path: cut_short(path, max_levels), item: :passage(passage) })
   })
 }

@@ -58,6 +58,11 @@ pub fn path_of(term: [Text], script: Script, names: Names) -> List<Text> {
   path
 }
 
+// Returns as much of `path` as a house with this limit prints.
+pub fn cut_short(path: [Text], max_levels: u32?) -> [Text] {
+  if max_levels is some(limit) { path.first_items(max(limit, 1)) } else { path }
+}
+
 // **Only declared variants merge.** That holds at every level of two terms.
 pub proof fn only_variants_share_an_entry(
   names: Names,

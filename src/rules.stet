@@ -23,6 +23,9 @@ pub data HouseRules {
   // Whether marks on neighbouring pages make a range. If not, mentions on 12 and 13 are "12, 13",
   // and only a passage gives "12–13". Notes on neighbouring pages never join.
   joins_neighbours: Bool = true,
+  // The most levels that an index may print, or none for no limit. A main heading is level 1, and 0
+  // counts as 1. A deeper term's pages and references go under the entry where it's cut short.
+  max_levels: u32? = none,
 }
 
 pub type Order =

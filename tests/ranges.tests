@@ -2,10 +2,10 @@
 
 import /fihris { Indexes, build_indexes }
 import /src/book { Book, CrossReference, Mark }
-import /src/entries { Entry }
 import /src/names { Variants }
-import /src/pages { Kind, Page, PageRange }
+import /src/pages { Kind, Page }
 import /src/rules { HouseRules }
+import ./printing { line, printed }
 
 fn page(number: u32) -> Page { Page { section: 1, number } }
 
@@ -26,28 +26,6 @@ fn ranges(marks: [Mark], joins_neighbours: Bool = true) -> Text {
   indexes = build(marks, joins_neighbours)
   expect indexes.english.size == 1 and indexes.problems.is_empty()
   printed(indexes.english[0])
-}
-
-fn printed(entry: Entry) -> Text { entry.pages.map(range_text).join(", ") }
-
-fn line(entry: Entry) -> Text {
-  references = entry.references.map(to => "{to.kind} {to.target.path.join(": ")}")
-  ([entry.heading] + entry.pages.map(range_text) + references).join(", ")
-}
-
-// The section is left out if it's 1.
-fn range_text(range: PageRange) -> Text {
-  pages = if range.first == range.last { "{range.first}" } else { "{range.first}–{range.last}" }
-  text = match range.kind {
-    :ordinary => pages
-    :main => "*{pages}*"
-    :figure => "{pages}f"
-    :table => "{pages}t"
-    :unnumbered_note => "{pages}n"
-    :notes(first, last) => if first == last { "{pages}n{first}" } else { "{pages}nn{first}–{last}" }
-  }
-
-  if range.section == 1 { text } else { "{range.section}:{text}" }
 }
 
 test "a passage joins the marks that it overlaps, holds or is next to" {

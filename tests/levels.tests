@@ -1,0 +1,105 @@
+// Examples of a house that limits an index's levels.
+
+import /fihris { Indexes, build_indexes }
+import /src/book { Book, Mark }
+import /src/entries { Entry }
+import /src/names { Variants }
+import /src/pages { Kind, Page }
+import /src/rules { HouseRules }
+import ./printing { line }
+
+fn term(levels: Str) -> List<Text> { levels.split_text(": ").map(level => "{level}") }
+
+fn page(number: u32) -> Page { Page { section: 1, number } }
+
+fn mark(levels: Str, number: u32, kind: Kind = :ordinary) -> Mark {
+  Mark { term: term(levels), page: page(number), kind }
+}
+
+fn build(book: Book, max_levels: u32? = 2) -> Indexes {
+  build_indexes(book, HouseRules { ..HouseRules.standard(), max_levels })
+}
+
+// One line for each entry, with a dash for each level of nesting.
+fn lines(entries: [Entry]) -> List<Text> {
+  entries.flat_map(entry => [line(entry)] + lines(entry.subentries).map(below => "- {below}"))
+}
+
+// The lines of the English index. The book must have no problems.
+fn english(book: Book, max_levels: u32? = 2) -> List<Text> {
+  indexes = build(book, max_levels)
+  expect indexes.problems.is_empty()
+  lines(indexes.english)
+}
+
+fn messages(indexes: Indexes) -> List<Text> { indexes.problems.map(problem => problem.text()) }
+
+const ibn_sina = Variants { spellings: ["Ibn Sīnā", "Avicenna", "ابن سينا"] }
+const works = Variants { spellings: ["works", "مؤلفاته"] }
+
+test "there's no limit by default, or in the standard rules" {
+  expect HouseRules {}.max_levels is none and HouseRules.standard().max_levels is none
+}
+
+test "a deep term's pages join those of the entry where it's cut short" {
+  book = Book {
+    marks: [
+      mark("Cairo: gates", 10),
+      mark("Cairo: gates: Bab Zuwayla", 11),
+      mark("Cairo: gates: Bab al-Nasr", 12),
+      mark("Cairo: gates: Bab al-Nasr", 20),
+      mark("Cairo: mosques: al-Azhar: library", 30),
+    ],
+  }
+
+  expect english(book) == ["Cairo", "- gates, 10–12, 20", "- mosques, 30"]
+
+  apart = HouseRules { ..HouseRules.standard(), max_levels: 2, joins_neighbours: false }
+  expect lines(build_indexes(book, apart).english)
+    == ["Cairo", "- gates, 10, 11, 12, 20", "- mosques, 30"]
+  expect build(book, max_levels: each(4, u32.max_value())) == build(book, max_levels: none)
+}
+
+test "pages keep their kinds when they move up, and a limit of 0 counts as 1" {
+  book = Book {
+    marks: [
+      Mark { ..mark("Cairo", 10), last_page: page(14) },
+      Mark { ..mark("Cairo: gates", 12, :main), last_page: page(13) },
+      mark("Cairo: gates", 40, :note(1)),
+      mark("Cairo: walls", 40, :note(2)),
+    ],
+  }
+
+  expect english(book, max_levels: each(1, 0)) == ["Cairo, 10–11, *12–13*, 14, 40nn1–2"]
+}
+
+test "a term is cut short in each index" {
+  book = Book {
+    marks: [
+      mark("Avicenna: works: Canon", 5),
+      mark("ابن سينا: مؤلفاته: الشفاء", 6),
+      mark("Ibn Sīnā: logic: syllogism", 9),
+    ],
+    variants: [ibn_sina, works],
+  }
+
+  expect english(book)
+    == ["Avicenna, see Ibn Sīnā", "Ibn Sīnā, counterpart ابن سينا", "- logic, 9", "- works, 5–6"]
+  expect lines(build(book).arabic) == ["ابن سينا, 9, counterpart Ibn Sīnā", "- مؤلفاته, 5–6"]
+}
+
+test "a blank level doesn't count toward the limit" {
+  indexes = build(Book { marks: [mark("Cairo:  : gates: Bab Zuwayla", 7)] })
+  expect lines(indexes.english) == ["Cairo", "- gates, 7"]
+  expect indexes.problems == [:blank_mark(0)]
+}
+
+test "a slip in a declared name is reported even if its level is cut off" {
+  book = Book {
+    marks: [mark("Cairo: gates: Bab Zuwayla", 11), mark("Cairo: gates: bab zuwayla", 12)],
+    variants: [Variants { spellings: ["Bab Zuwayla"] }],
+  }
+
+  expect messages(build(book))
+    == [`"bab zuwayla" is marked but not declared, and resembles "Bab Zuwayla"`]
+}
