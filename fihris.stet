@@ -13,7 +13,7 @@ import ./src/problems {
   Problem, ambiguous_spellings, are_compared, blank_marks, blank_spellings, broken_passages,
   near_misses, similar_entries,
 }
-import ./src/references { Link, counterparts, no_blank_source, real_entries }
+import ./src/references { Link, counterparts, cut_links, no_blank_source, real_entries }
 import ./src/resolver { Resolver }
 import ./src/rules { HouseRules }
 import ./src/script { Script, script_of }
@@ -157,6 +157,7 @@ export fn build_indexes(book: Book, rules: HouseRules) -> Indexes {
   (requested, broken_references) = resolver.resolve_all(book.cross_references)
   var links = requested + counterparts(real, names)
   if rules.lists_variants { links += resolver.variant_links(collator) }
+  if rules.max_levels is some(limit) { links = cut_links(links, real, limit) }
 
   // Leaving the blank spellings out makes no new variants.
   prove every levels: List<Text>, path: List<Text> {

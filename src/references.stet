@@ -2,9 +2,9 @@
 
 import ./blanks { none_blank }
 import ./book { Mark }
-import ./entries { Location, Reference, is_within }
+import ./entries { Location, Reference, ReferenceKind, is_within }
 import ./names { Names }
-import ./placing { path_of }
+import ./placing { cut_short, path_of }
 import ./script { Script }
 
 // A reference, and the entry that it's printed under.
@@ -39,6 +39,11 @@ pub fn real_entries(marks: [Mark], names: Names) -> Set<Location> {
   real
 }
 
+// Returns what the entry at `source` says before an entry that it refers to.
+pub fn kind_from(source: Location, real: Set<Location>) -> ReferenceKind {
+  if real.has(source) { :see_also } else { :see }
+}
+
 // Links each main entry to the same name in the other index.
 pub fn counterparts(real: Set<Location>, names: Names) -> List<Link> {
   claim all_lead_into(result, real)
@@ -56,4 +61,20 @@ fn counterpart(source: Location, real: Set<Location>, names: Names) -> Link? {
   } else {
     none
   }
+}
+
+// Moves both ends of each link up to where they're cut short, and leaves out any whose ends meet.
+pub fn cut_links(links: [Link], real: Set<Location>, limit: u32) -> List<Link> {
+  links.filter_map(link => cut_link(link, real, limit))
+}
+
+fn cut_link(link: Link, real: Set<Location>, limit: u32) -> Link? {
+  source = Location { ..link.source, path: cut_short(link.source.path, limit) }
+  Reference { kind, target: whole } = link.reference
+  target = Location { ..whole, path: cut_short(whole.path, limit) }
+  if source == target { return none }
+
+  // The entry where the source is cut may have pages, even if the source had none.
+  reference = Reference { kind: if kind is :see { kind_from(source, real) } else { kind }, target }
+  Link { source, reference }
 }

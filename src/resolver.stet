@@ -3,11 +3,11 @@
 import graph
 import ./blanks { none_blank }
 import ./book { CrossReference }
-import ./entries { Location, Reference, ReferenceKind }
+import ./entries { Location, Reference }
 import ./names { Names, is_declared }
 import ./placing { has_blank, levels_of, path_of, spells }
 import ./problems { Fault, Problem }
-import ./references { Link, all_lead_into, no_blank_source }
+import ./references { Link, all_lead_into, kind_from, no_blank_source }
 import ./script { Script, script_of }
 import ./sorting { Collator }
 
@@ -161,7 +161,7 @@ fn Resolver.links(self, source: Location, topics: [Topic]) -> List<Link> {
   claim all_lead_into(result, @real)
   claim every link in result { link.source == source }
 
-  kind: ReferenceKind = if @real.has(source) { :see_also } else { :see }
+  kind = kind_from(source, @real)
   topics.filter_map(topic => {
     places = topic.filter(place => @real.has(place))
     target = try (places.first_where(place => place.script == source.script) else places.first())

@@ -1,8 +1,8 @@
 // Examples of a house that limits an index's levels.
 
 import /fihris { Indexes, build_indexes }
-import /src/book { Book, Mark }
-import /src/entries { Entry }
+import /src/book { Book, CrossReference, Mark }
+import /src/entries { Entry, Location }
 import /src/names { Variants }
 import /src/pages { Kind, Page }
 import /src/rules { HouseRules }
@@ -14,6 +14,10 @@ fn page(number: u32) -> Page { Page { section: 1, number } }
 
 fn mark(levels: Str, number: u32, kind: Kind = :ordinary) -> Mark {
   Mark { term: term(levels), page: page(number), kind }
+}
+
+fn refer(source: Str, target: Str) -> CrossReference {
+  CrossReference { source: term(source), target: term(target) }
 }
 
 fn build(book: Book, max_levels: u32? = 2) -> Indexes {
@@ -102,4 +106,98 @@ test "a slip in a declared name is reported even if its level is cut off" {
 
   expect messages(build(book))
     == [`"bab zuwayla" is marked but not declared, and resembles "Bab Zuwayla"`]
+}
+
+test "a deep reference stands once under the entry where it's cut, unless it leads there" {
+  book = Book {
+    marks: [mark("Cairo: gates: Bab Zuwayla", 11), mark("Fatimids", 3)],
+    cross_references: [
+      refer("Cairo: gates: Bab Zuwayla", "Fatimids"),
+      refer("Cairo: gates: Bab al-Futuh", "Fatimids"),
+      refer("Egypt: dynasties: Ubaydids", "Fatimids"),
+      refer("Cairo: gates: Bab al-Nasr", "Cairo: gates"),
+    ],
+  }
+
+  expect english(book) == [
+    "Cairo",
+    "- gates, 11, see_also Fatimids",
+    "Egypt",
+    "- dynasties, see Fatimids",
+    "Fatimids, 3",
+  ]
+}
+
+test "a deep reference that's broken is reported, but look-alikes only are if they're printed" {
+  book = Book {
+    marks: [mark("Cairo: gates: Bab Zuwayla", 11), mark("Cairo: gates: bab zuwayla", 12)],
+    cross_references: [refer("Cairo: gates: Bab al-Nasr", "Mamluks")],
+  }
+
+  broken =
+    `the reference from "Cairo: gates: Bab al-Nasr" to "Mamluks" leads to no entry that has pages`
+  expect lines(build(book).english) == ["Cairo", "- gates, 11–12"]
+  expect messages(build(book)) == [broken]
+
+  deeper = build(book, max_levels: 3)
+  pair = `"Cairo: gates: Bab Zuwayla" and "Cairo: gates: bab zuwayla"`
+  expect lines(deeper.english) == ["Cairo", "- gates", "- - Bab Zuwayla, 11", "- - bab zuwayla, 12"]
+  expect messages(deeper) == [broken, "{pair} sort the same, but aren't declared as variants"]
+}
+
+test "a reference to a deep entry leads to where that's cut, so it doesn't dangle" {
+  book = Book {
+    marks: [mark("Cairo: gates: Bab Zuwayla", 11), mark("Cairo: gates: Bab al-Nasr", 12)],
+    cross_references: [
+      refer("walls", "Cairo: gates: Bab Zuwayla"),
+      refer("walls", "Cairo: gates: Bab al-Nasr"),
+      refer("Cairo", "Cairo: gates: Bab Zuwayla"),
+      refer("Cairo: gates", "Cairo: gates: Bab Zuwayla"),
+      refer("Cairo: gates: Bab al-Nasr", "Cairo: gates: Bab Zuwayla"),
+    ],
+  }
+
+  expect english(book)
+    == ["Cairo, see_also Cairo: gates", "- gates, 11–12", "walls, see Cairo: gates"]
+  expect english(book, max_levels: each(1, 0)) == ["Cairo, 11–12", "walls, see Cairo"]
+}
+
+test "references are followed on their whole terms, before they're cut" {
+  book = Book {
+    marks: [mark("Cairo: gates: Bab Zuwayla", 11), mark("Fatimids", 3)],
+    cross_references: [
+      refer("conquest", "Cairo: gates: Bab al-Futuh"),
+      refer("Cairo: gates: Bab al-Futuh", "Fatimids"),
+      refer("victory", "Cairo: gates: Bab al-Nasr"),
+    ],
+  }
+
+  indexes = build(book)
+  expect lines(indexes.english)
+    == ["Cairo", "- gates, 11, see_also Fatimids", "conquest, see Fatimids", "Fatimids, 3"]
+  expect indexes.problems == [:broken_reference(2, book.cross_references[2], :missing_target)]
+}
+
+test "a reference stays in its own indexes, even if both could spell what's left of it" {
+  book = Book {
+    marks: [mark("Ibn Sīnā: logic", 9), mark("Galen", 3)],
+    variants: [ibn_sina],
+    cross_references: [refer("Ibn Sīnā: logic", "Galen"), refer("المنطق", "Ibn Sīnā: logic")],
+  }
+
+  indexes = build(book, max_levels: 1)
+  expect lines(indexes.english)[2] == "Ibn Sīnā, 9, see_also Galen, counterpart ابن سينا"
+  expect lines(indexes.arabic) == ["ابن سينا, 9, counterpart Ibn Sīnā", "المنطق, see Ibn Sīnā"]
+  expect indexes.arabic[1].references[0].target == Location { script: :english, path: ["Ibn Sīnā"] }
+}
+
+test "a reference from a subheading's variant is left out with its level" {
+  book = Book {
+    marks: [mark("logic: Ibn Sīnā", 9)],
+    variants: [ibn_sina],
+    cross_references: [refer("logic: Avicenna", "logic: Ibn Sīnā")],
+  }
+
+  expect english(book) == ["logic", "- Avicenna, see logic: Ibn Sīnā", "- Ibn Sīnā, 9"]
+  expect english(book, max_levels: 1) == ["logic, 9"]
 }
