@@ -134,6 +134,9 @@ fn Draft.spelled(self, picks: [Pick?]) -> List<Text> {
   picks.filter_map(pick => pick.map(at => words[@vocabulary[at]]))
 }
 
+// No generated term has more than three levels.
+type Limit = u32 where it <= 3
+
 // Which of the standard rules a house keeps, and what it adds.
 pub data House {
   has_articles: Bool,
@@ -145,6 +148,7 @@ pub data House {
   order: Order,
   lists_variants: Bool,
   joins_neighbours: Bool,
+  max_levels: Limit?,
 }
 
 // With no house, these are the standard rules.
@@ -162,6 +166,7 @@ pub fn rules_of(choices: House?) -> HouseRules {
     order: house.order,
     lists_variants: house.lists_variants,
     joins_neighbours: house.joins_neighbours,
+    max_levels: house.max_levels,
   }
 }
 
@@ -211,6 +216,7 @@ pub fn crowded_marks(edit rng: random.Rng, lowest: u32) -> List<Mark> {
   })
 }
 
+// It doesn't limit levels.
 pub fn any_house(edit rng: random.Rng) -> House {
   House {
     has_articles: toss(edit rng),
@@ -222,6 +228,7 @@ pub fn any_house(edit rng: random.Rng) -> House {
     order: if toss(edit rng) { :word_by_word } else { :letter_by_letter },
     lists_variants: toss(edit rng),
     joins_neighbours: toss(edit rng),
+    max_levels: none,
   }
 }
 

@@ -48,6 +48,12 @@ pub fn expected_path(book: Book, term: [Text], script: Script) -> List<Text> {
   path
 }
 
+pub fn within_limit(levels: [Text], rules: HouseRules) -> List<Text> {
+  var kept = copy levels
+  while rules.max_levels is some(limit) and kept.size > limit and kept.size > 1 { _ = kept.pop() }
+  kept
+}
+
 // Pages.
 
 fn is_broken(mark: Mark) -> Bool {
@@ -238,7 +244,16 @@ pub fn expected_links(book: Book, rules: HouseRules) -> Set<Link> {
   }
 
   if rules.lists_variants { links += variant_links(book, rules) }
-  Set.of(links)
+  Set.of(links.filter_map(link => moved_up(book, link, rules)))
+}
+
+fn moved_up(book: Book, link: Link, rules: HouseRules) -> Link? {
+  (from, reference) = link
+  source = Location { script: from.script, path: within_limit(from.path, rules) }
+  target = Location { ..reference.target, path: within_limit(reference.target.path, rules) }
+  if source == target { return none }
+  if source == from { return (source, Reference { ..reference, target }) }
+  (source, Reference { kind: if has_pages_at(book, source) { :see_also } else { :see }, target })
 }
 
 fn counterparts(book: Book) -> List<Link> {

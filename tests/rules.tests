@@ -11,7 +11,7 @@ import /src/script { Script }
 import ./books { Draft, House, Small, any_house, crowded_marks, rules_of, small_draft }
 import ./model {
   destinations, expected_links, expected_path, expected_problems, expected_ranges, filed_as,
-  is_blank, is_discussed, meaning, without_blanks,
+  is_blank, is_discussed, meaning, within_limit, without_blanks,
 }
 
 // Reading the result.
@@ -43,7 +43,7 @@ fn expect_pages(book: Book, rules: HouseRules) {
   var reaching = Map<Location, List<Mark>>()
   for mark in book.marks {
     for script in Script.all {
-      path = expected_path(book, mark.term, script)
+      path = within_limit(expected_path(book, mark.term, script), rules)
       if not path.is_empty() {
         reaching.get_or_insert(Location { script, path }, []).push(mark)
       }
@@ -109,8 +109,8 @@ test "the author's references are printed or reported, and no others are made up
   house: House?,
 ) {
   set_time_limit(120s)
-  book = draft.book()
-  indexes = build_indexes(book, rules_of(house))
+  (book, rules) = (draft.book(), rules_of(house))
+  indexes = build_indexes(book, rules)
   var expected = Set<(List<Text>, List<Text>)>()
   for at, reference in book.cross_references {
     source = meaning(book, reference.source)
@@ -121,7 +121,10 @@ test "the author's references are printed or reported, and no others are made up
     }
 
     others = ends.filter(end => end != source)
-    expected.extend(others.map(end => (source, end)))
+    for end in others {
+      (from, to) = (within_limit(source, rules), within_limit(end, rules))
+      if from != to { expected.add((from, to)) }
+    }
 
     restates_variant =
       reference.source != reference.target and source == meaning(book, reference.target)
@@ -167,7 +170,7 @@ test "every reference between a few terms is printed as the model has it" {
   page = Page { section: 1, number: 1 }
   marked: List<Text> = each(["Umari"], ["Razi", "optics"], ["Umari", "بصريات"], ["الرازي", "الله"])
   onward = CrossReference { source: each(["Razi"], ["Razi", "optics"]), target: ["Abulafia"] }
-  rules = HouseRules { lists_variants: false }
+  rules = HouseRules { lists_variants: false, max_levels: each(none, 1) }
   for source in terms {
     for target in terms {
       book = Book {
@@ -222,13 +225,25 @@ test "however a name is spaced, it's never split without a problem that says so"
 
 test "thousands of small books agree with the model" {
   var rng = random.new(each(0..40))
+  max_levels: u32? = each(none, 1, 2)
   for _ in 0..100 {
-    (book, rules) = (small_draft(edit rng).book(), rules_of(any_house(edit rng)))
+    (book, house) = (small_draft(edit rng).book(), any_house(edit rng))
+    rules = HouseRules { ..rules_of(house), max_levels }
     expect_pages(book, rules)
     expect_order(book, rules)
     expect_links(book, rules)
     expect_problems(book, rules)
   }
+}
+
+test "no entry is deeper than the limit, and one that no term passes changes nothing" (
+  draft: Draft,
+  limit: Small,
+) {
+  book = draft.book()
+  indexes = build_indexes(book, HouseRules { ..HouseRules.standard(), max_levels: limit })
+  expect rows_of(indexes).all(row => row.location.path.size <= max(limit, 1))
+  if limit >= draft.depth { expect indexes == build_indexes(book, HouseRules.standard()) }
 }
 
 test "the order of the input makes no difference" (draft: Draft, house: House?) {
