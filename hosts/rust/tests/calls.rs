@@ -120,3 +120,21 @@ fn a_backward_passage_marks_its_ends_and_is_reported() {
     assert_eq!(ENGLISH.lines(&indexes.english), ["Cairo, 1:*18*, 1:*20*"]);
     assert_eq!(indexes.problems, [Problem::BrokenPassage(0)]);
 }
+
+#[test]
+fn a_house_can_limit_the_levels() {
+    let mut book = Book::with_defaults(vec![
+        mark(&["Cairo", "gates"], 1, 10),
+        mark(&["Cairo", "gates", "Bab Zuwayla"], 1, 11),
+    ]);
+    book.cross_references.push(refer(&["walls"], &["Cairo", "gates", "Bab Zuwayla"]));
+
+    let mut rules = HouseRules::standard().unwrap();
+    assert_eq!(rules.max_levels, None);
+    rules.max_levels = Some(2);
+    let indexes = build_indexes(&book, &rules).unwrap();
+    assert_eq!(
+        ENGLISH.lines(&indexes.english),
+        ["Cairo", "  gates, 1:10–11", "walls. See Cairo: gates"]
+    );
+}

@@ -90,6 +90,33 @@ fn one_entry_with_300_000_marks() {
         .starts_with("Cairo, 0:1nn0–99999, 1:0, 1:*1*, 1:2, 1:4, 1:*5*, 1:6, "));
 }
 
+fn limited_to(levels: u32) -> HouseRules {
+    HouseRules { max_levels: Some(levels), ..HouseRules::standard().unwrap() }
+}
+
+/// All the pages and references move up to one entry, where comparing each with each would be slow.
+#[test]
+fn twenty_thousand_names_with_300_000_marks_are_cut_short() {
+    const NAMES: u32 = 20_000;
+    let mut book = Book::with_defaults(vec![mark(&["Baghdad", "schools", "Nizamiyya"], 1, 1)]);
+    for n in (0..NAMES).map(|n| n * 7919 % NAMES) {
+        let (name, next) = (format!("al-Rāzī {n}"), format!("al-Rāzī {}", (n + 1) % NAMES));
+        let term = ["Rayy", "scholars", &name, "works"];
+        book.marks.extend((0..15).map(|page| mark(&term, 1, 15 * n + page)));
+        let arabic = format!("الرَّازي {n}");
+        book.variants.push(Variants { spellings: strings(&[&name, &arabic]) });
+        book.cross_references.push(refer(&term, &["Baghdad", "schools", "Nizamiyya"]));
+        book.cross_references.push(refer(&term, &["Rayy", "scholars", &next]));
+    }
+
+    let indexes = build_indexes(&book, &limited_to(2)).unwrap();
+    assert_eq!(indexes.problems, []);
+    assert_eq!(
+        ENGLISH.lines(&indexes.english),
+        ["Baghdad", "  schools, 1:1", "Rayy", "  scholars, 1:0–299999. See also Baghdad: schools"]
+    );
+}
+
 /// Comparing each marked spelling with each declared one would take minutes.
 #[test]
 fn twenty_thousand_names_that_are_all_mistyped() {
@@ -139,5 +166,15 @@ fn one_more_level_is_an_error() {
     for book in deep_books(MAX_LEVELS + 1) {
         let error = build_indexes(&book, &HouseRules::standard().unwrap()).unwrap_err();
         assert_eq!(error.kind, stet::ErrorKind::AnswerLost);
+    }
+}
+
+#[test]
+fn a_deeper_term_is_no_error_if_the_house_cuts_it_short() {
+    for (too_deep, cut) in deep_books(MAX_LEVELS + 1).iter().zip(deep_books(MAX_LEVELS)) {
+        assert_eq!(
+            build_indexes(too_deep, &limited_to(MAX_LEVELS as u32)).unwrap(),
+            build_indexes(&cut, &HouseRules::standard().unwrap()).unwrap()
+        );
     }
 }
