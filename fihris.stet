@@ -13,7 +13,9 @@ import ./src/problems {
   Problem, ambiguous_spellings, are_compared, blank_marks, blank_spellings, broken_passages,
   near_misses, similar_entries,
 }
-import ./src/references { Link, counterparts, cut_links, no_blank_source, real_entries }
+import ./src/references {
+  Link, counterparts, cut_links, cut_location, no_blank_source, real_entries,
+}
 import ./src/resolver { Resolver }
 import ./src/rules { HouseRules }
 import ./src/script { Script, script_of }
@@ -54,13 +56,16 @@ proof fn parent_is_spelled_in(book: Book, path: [Text]) {
 spec fn is_marked_at(
   marks: [Mark],
   names: Names,
+  max_levels: u32?,
   script: Script,
   path: [Text],
   page: Page,
   kind: Kind,
 ) -> Bool {
   path.size > 0 and any mark in marks {
-    mark.kind == kind and is_on(mark, page) and path_of(mark.term, script, names) == path
+    mark.kind == kind
+      and is_on(mark, page)
+      and cut_short(path_of(mark.term, script, names), max_levels) == path
   }
 }
 
@@ -68,6 +73,7 @@ spec fn is_marked_at(
 spec fn is_one_passage(
   marks: [Mark],
   names: Names,
+  max_levels: u32?,
   script: Script,
   path: [Text],
   a: Page,
@@ -78,18 +84,41 @@ spec fn is_one_passage(
     mark.kind == kind
       and is_in_passage(mark, a)
       and is_in_passage(mark, b)
-      and path_of(mark.term, script, names) == path
+      and cut_short(path_of(mark.term, script, names), max_levels) == path
   }
 }
 
 // Builds both indexes. Whatever is wrong with the book is listed in the result's `problems`.
 export fn build_indexes(book: Book, rules: HouseRules) -> Indexes {
-  // **No page is lost. No page is invented.** Main stands in for ordinary. The rules have no say.
+  // **No page is lost. No page is invented.** Main stands in for ordinary. Of the rules, only the
+  // limit on levels has a say.
   claim every script: Script, path: List<Text>, page: Page, kind: Kind {
     shows(result.entries(script), path, :page(page, kind))
-      == (is_marked_at(book.marks, Names(book.variants), script, path, page, kind)
+      == (is_marked_at(book.marks, Names(book.variants), rules.max_levels, script, path, page, kind)
         and not (kind is :ordinary
-          and is_marked_at(book.marks, Names(book.variants), script, path, page, :main)))
+          and is_marked_at(
+            book.marks,
+            Names(book.variants),
+            rules.max_levels,
+            script,
+            path,
+            page,
+            :main,
+          )))
+  }
+
+  // **No entry is too deep.**
+  claim every script: Script, path: List<Text> {
+    if has_entry(result.entries(script), path) and rules.max_levels is some(limit) {
+      path.size <= max(limit, 1)
+    }
+  }
+
+  // Cutting a reference short never sends the reader to the entry that it stands under.
+  claim every script: Script, path: List<Text>, reference: Reference {
+    if shows(result.entries(script), path, :reference(reference)) and rules.max_levels is not none {
+      reference.target.script != script or reference.target.path != path
+    }
   }
 
   // **Each index keeps to its script.**
@@ -132,7 +161,16 @@ export fn build_indexes(book: Book, rules: HouseRules) -> Indexes {
         and shows(result.entries(script), path, :page(a, kind))
         and shows(result.entries(script), path, :page(b, kind))
         and ((rules.joins_neighbours and kind is not :note(_))
-          or is_one_passage(book.marks, Names(book.variants), script, path, a, b, kind)))
+          or is_one_passage(
+            book.marks,
+            Names(book.variants),
+            rules.max_levels,
+            script,
+            path,
+            a,
+            b,
+            kind,
+          )))
   }
 
   claim runs_are_joined(result.arabic) and runs_are_joined(result.english)
@@ -157,7 +195,6 @@ export fn build_indexes(book: Book, rules: HouseRules) -> Indexes {
   (requested, broken_references) = resolver.resolve_all(book.cross_references)
   var links = requested + counterparts(real, names)
   if rules.lists_variants { links += resolver.variant_links(collator) }
-  if rules.max_levels is some(limit) { links = cut_links(links, real, limit) }
 
   // Leaving the blank spellings out makes no new variants.
   prove every levels: List<Text>, path: List<Text> {
@@ -179,8 +216,28 @@ export fn build_indexes(book: Book, rules: HouseRules) -> Indexes {
     parent_is_spelled_in(book, link.source.path)
   }
 
-  arabic = build_index(:arabic, book.marks, links, names, collator, rules)
-  english = build_index(:english, book.marks, links, names, collator, rules)
+  spec uncut = links
+  printed = cut_links(links, real, rules.max_levels)
+  prove every link in printed {
+    any location in real {
+      link.reference.target == cut_location(location, rules.max_levels)
+    }
+  }
+
+  prove every link in printed {
+    none_blank(link.source.path) and none_blank(link.reference.target.path)
+  }
+
+  prove every link in printed {
+    every path: List<Text> {
+      if is_within(link.source.path, path) {
+        any whole in uncut { is_within(whole.source.path, path) }
+      }
+    }
+  }
+
+  arabic = build_index(:arabic, book.marks, printed, names, collator, rules)
+  english = build_index(:english, book.marks, printed, names, collator, rules)
   unspaced = Collator.without_spacing(rules)
   similar = similar_entries(arabic, :arabic, names, collator, unspaced)
     + similar_entries(english, :english, names, collator, unspaced)
@@ -194,17 +251,23 @@ export fn build_indexes(book: Book, rules: HouseRules) -> Indexes {
   indexes = Indexes { arabic, english, problems }
 
   // The mark that made an entry real has its page printed there.
-  prove every location in real { indexes.has_pages_at(location) } by {
+  prove every location in real {
+    indexes.has_pages_at(cut_location(location, rules.max_levels))
+  } by {
     Location { script, path } = location
     found = book.marks.first_where(mark => is_within(path_of(mark.term, script, names), path))
     if found is some(mark) {
-      prove shows(
-        indexes.entries(script),
-        path_of(mark.term, script, names),
-        :page(mark.page, mark.kind),
+      listed_at = cut_short(path_of(mark.term, script, names), rules.max_levels)
+      prove is_within(listed_at, cut_short(path, rules.max_levels))
+      prove is_marked_at(
+        book.marks, names, rules.max_levels, script, listed_at, mark.page, mark.kind,
       )
+      prove shows(indexes.entries(script), listed_at, :page(mark.page, mark.kind))
+        or shows(indexes.entries(script), listed_at, :page(mark.page, :main))
     }
   }
+
+  prove every link in printed { indexes.has_pages_at(link.reference.target) }
 
   indexes
 }
@@ -219,8 +282,9 @@ fn build_index(
 ) -> List<Entry> {
   claim every path: List<Text>, page: Page, kind: Kind {
     shows(result, path, :page(page, kind))
-      == (is_marked_at(marks, names, script, path, page, kind)
-        and not (kind is :ordinary and is_marked_at(marks, names, script, path, page, :main)))
+      == (is_marked_at(marks, names, rules.max_levels, script, path, page, kind)
+        and not (kind is :ordinary
+          and is_marked_at(marks, names, rules.max_levels, script, path, page, :main)))
   }
 
   claim every path: List<Text>, a: Page, b: Page, kind: Kind {
@@ -229,19 +293,22 @@ fn build_index(
         and shows(result, path, :page(a, kind))
         and shows(result, path, :page(b, kind))
         and ((rules.joins_neighbours and kind is not :note(_))
-          or is_one_passage(marks, names, script, path, a, b, kind)))
+          or is_one_passage(marks, names, rules.max_levels, script, path, a, b, kind)))
   }
 
   claim every path: List<Text>, reference: Reference {
     if shows(result, path, :reference(reference)) {
-      any link in links { link.reference == reference }
+      any link in links {
+        link.source.script == script and link.source.path == path and link.reference == reference
+      }
     }
   }
 
   claim every path: List<Text> {
     if has_entry(result, path) {
-      (any mark in marks { is_within(path_of(mark.term, script, names), path) })
-        or any link in links { is_within(link.source.path, path) }
+      (any mark in marks {
+        is_within(cut_short(path_of(mark.term, script, names), rules.max_levels), path)
+      }) or any link in links { is_within(link.source.path, path) }
     }
   }
 
@@ -262,20 +329,21 @@ fn page_postings(script: Script, marks: [Mark], names: Names, max_levels: u32?) 
   claim every path: List<Text>, page: Page, kind: Kind {
     if path.size > 0 {
       is_posted(result, path, :page(page, kind))
-        == is_marked_at(marks, names, script, path, page, kind)
+        == is_marked_at(marks, names, max_levels, script, path, page, kind)
     }
   }
 
   claim every path: List<Text>, a: Page, b: Page, kind: Kind {
     if are_neighbours(a, b) {
       is_posted(result, path, :neighbours(a, b, kind))
-        == is_one_passage(marks, names, script, path, a, b, kind)
+        == is_one_passage(marks, names, max_levels, script, path, a, b, kind)
     }
   }
 
   claim every posting in result {
-    posting.item is :passage(_)
-      and any mark in marks { path_of(mark.term, script, names) == posting.path }
+    posting.item is :passage(_) and any mark in marks {
+      cut_short(path_of(mark.term, script, names), max_levels) == posting.path
+    }
   }
 
   marks.flat_map(mark => {

@@ -60,6 +60,13 @@ pub fn path_of(term: [Text], script: Script, names: Names) -> List<Text> {
 
 // Returns as much of `path` as a house with this limit prints.
 pub fn cut_short(path: [Text], max_levels: u32?) -> [Text] {
+  claim result.size <= path.size and result == path[..result.size]
+  claim result.size == match max_levels {
+    none => path.size
+    some(0) => min(path.size, 1)
+    some(limit) => min(path.size, limit)
+  }
+
   if max_levels is some(limit) { path.first_items(max(limit, 1)) } else { path }
 }
 

@@ -64,17 +64,32 @@ fn counterpart(source: Location, real: Set<Location>, names: Names) -> Link? {
 }
 
 // Moves both ends of each link up to where they're cut short, and leaves out any whose ends meet.
-pub fn cut_links(links: [Link], real: Set<Location>, limit: u32) -> List<Link> {
-  links.filter_map(link => cut_link(link, real, limit))
+pub fn cut_links(take links: List<Link>, real: Set<Location>, max_levels: u32?) -> List<Link> {
+  claim every link in result {
+    any whole in old links {
+      link.source == cut_location(whole.source, max_levels)
+        and link.reference.target == cut_location(whole.reference.target, max_levels)
+    }
+  }
+
+  claim if max_levels is not none {
+    every link in result { link.source != link.reference.target }
+  }
+
+  if max_levels is none { return links }
+  links.filter_map(link => cut_link(link, real, max_levels))
 }
 
-fn cut_link(link: Link, real: Set<Location>, limit: u32) -> Link? {
-  source = Location { ..link.source, path: cut_short(link.source.path, limit) }
-  Reference { kind, target: whole } = link.reference
-  target = Location { ..whole, path: cut_short(whole.path, limit) }
+fn cut_link(link: Link, real: Set<Location>, max_levels: u32?) -> Link? {
+  source = cut_location(link.source, max_levels)
+  target = cut_location(link.reference.target, max_levels)
   if source == target { return none }
 
   // The entry where the source is cut may have pages, even if the source had none.
-  reference = Reference { kind: if kind is :see { kind_from(source, real) } else { kind }, target }
-  Link { source, reference }
+  kind = if link.reference.kind is :see { kind_from(source, real) } else { link.reference.kind }
+  Link { source, reference: Reference { kind, target } }
+}
+
+pub fn cut_location(location: Location, max_levels: u32?) -> Location {
+  Location { script: location.script, path: cut_short(location.path, max_levels) }
 }
