@@ -46,12 +46,6 @@ spec fn is_spelled_in(book: Book, path: [Text]) -> Bool {
     or is_declared(book.variants, path)
 }
 
-proof fn parent_is_spelled_in(book: Book, path: [Text]) {
-  claim every parent: List<Text> {
-    if is_spelled_in(book, path) and is_within(path, parent) { is_spelled_in(book, parent) }
-  }
-}
-
 // Whether a mark of this kind on `page` goes under the entry at `path`.
 spec fn is_marked_at(
   marks: [Mark],
@@ -212,8 +206,6 @@ export fn build_indexes(book: Book, rules: HouseRules) -> Indexes {
     every path: List<Text> {
       if is_within(link.source.path, path) { is_spelled_in(book, path) }
     }
-  } by {
-    parent_is_spelled_in(book, link.source.path)
   }
 
   spec uncut = links
