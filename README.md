@@ -47,8 +47,8 @@ fn main() -> Result<(), stet::CallError> {
 - An **entry** has a heading, page ranges, references and subentries. A reference is a "see", a "see
   also" or the same name's counterpart in the other index, and says which index its target is in.
 - The **house rules** give the articles, leading words and marks to ignore, the letters that sort
-  alike, word-by-word or letter-by-letter order, and whether neighbouring pages join. See
-  [src/rules.stet](src/rules.stet).
+  alike, word-by-word or letter-by-letter order, whether neighbouring pages join, and any
+  [limit on levels](#a-limit-on-levels). See [src/rules.stet](src/rules.stet).
   The standard rules ignore ʿ and ʾ even when they're typed as apostrophes, so "al-‘Umari" is under U.
   A house's "l'" also matches "l’Égypte", with a word processor's apostrophe.
   "Āl-i Aḥmad" is under A, since its macron shows that it has no article. "Al-i Ahmad", typed
@@ -63,10 +63,10 @@ fn main() -> Result<(), stet::CallError> {
 [NOTES.md](NOTES.md) has the finer rules. A book with 20,000 names and 300,000 marks, of any kinds,
 takes under four seconds, and so do 20,000 names that are all mistyped. A passage costs the same
 however long it is. An entry can be at most 128 levels deep. If a mark, or the source of a printed
-cross-reference, has more, the call returns an error (`AnswerLost`) and no indexes. Time grows with
-the square of a term's depth, and of the length of a chain of references: 4,000 of either take about
-two seconds. It also grows with the number of pairs of a marked and a declared spelling that are
-alike: four million take about a second.
+cross-reference, has more, and the house's limit doesn't cut it to that, the call returns an error
+(`AnswerLost`) and no indexes. Time grows with the square of a term's whole depth, and of the length
+of a chain of references: 4,000 of either take about two seconds. It also grows with the number of
+pairs of a marked and a declared spelling that are alike: four million take about a second.
 
 ### Kinds and passages
 
@@ -92,9 +92,29 @@ Each range's `kind` is a `RangeKind`: `Ordinary`, `Main`, `Figure`, `Table`, `Un
 `Notes { first, last }`, as in 45nn3–5. The small caller prints its section first, as in `1:*14–15*`.
 In Arabic it uses ح for notes, ش for a figure and ج for a table.
 
-### If your program was written before there were kinds
+### A limit on levels
 
-It gets the same indexes and problems as before, once it compiles:
+```rust
+let mut rules = HouseRules::standard()?;
+rules.max_levels = Some(2); // Main headings and one level of subheadings.
+```
+
+The default is `None`, for no limit, and 0 counts as 1. A deeper term is cut short, so with this limit
+"Cairo: gates" on 10 and "Cairo: gates: Bab Zuwayla" on 11 give "gates, 10–11" under Cairo. Pages keep
+their kinds, and join by the usual rules.
+
+Cross-references are resolved and reported on their whole terms, and then both their ends are cut
+short. So one from "Bab Zuwayla" there stands under "gates", and one to it leads to "Cairo: gates".
+One that would then lead to its own entry is left out. None of this is a problem.
+
+### If your program was written before there was a limit
+
+If you list every field of `HouseRules`, add `max_levels: None`, or `..` in a pattern. Nothing else
+changes, and you get the same indexes and problems as before.
+
+### If it was written before there were kinds
+
+It gets the same indexes and problems as before, once you've made these changes too:
 
 - Write `Mark::with_defaults(term, page)` in place of `Mark { term, page }`.
 - If you list every field of `HouseRules`, add `joins_neighbours: true`.
@@ -108,10 +128,13 @@ different kinds may overlap.
 
 For any book and any house rules, if the call returns its indexes:
 
-- Every page of every mark is listed under its heading as that kind, with its note number, unless its
-  whole term is blank. The exception is an ordinary page that's also main under that entry, which is
-  listed only as main. A broken passage marks just its two ends.
-- No range includes a page, or a note number, that wasn't marked as that kind for its heading.
+- Every page of every mark is listed as that kind, with its note number, unless its whole term is
+  blank. It's under its heading, or where that's cut short if it's deeper than the house's limit. The
+  exception is an ordinary page that's also main under that entry, which is listed only as main. A
+  broken passage marks just its two ends.
+- No range includes a page, or a note number, that wasn't marked as that kind for its heading, or for
+  a term that's cut short there.
+- No entry is deeper than the house's limit, where 0 counts as 1.
 - The main heading above a page is in the script of its index.
 - An entry's ranges are in order of section, first page, kind and first note number. No two of them
   list a page as the same kind, with the same note number.
@@ -126,7 +149,7 @@ For any book and any house rules, if the call returns its indexes:
 - Two marked spellings share a heading only if one declaration lists both. Two that it does list
   get the same heading in each script, unless one is blank or another name shares it.
 - Every cross-reference leads to an entry in the index that it names, and that entry has pages of
-  its own or in its subentries.
+  its own or in its subentries. Under a limit, it's never the entry that the reference stands under.
 - No entry, and no target of a reference, has a blank heading at any level.
 - At every level, no heading is printed twice, and the entries are in the order of what their
   headings sort as. Those that sort the same are in the order of their code points.
@@ -148,21 +171,23 @@ The proofs stop at three jobs, whose answers they take as given:
 
 [tests/rules.tests](tests/rules.tests) compares generated books with [a plain model](tests/model.tests).
 They're made from some forty words in both scripts, with blank levels, marks of every kind and varied
-house rules. That covers:
+house rules, with and without a limit on levels. That covers:
 
 - Which of a name's spellings is its heading, which script a subheading is printed in, and how much
   of a term appears in the other index.
 - That each cross-reference is either reported or printed, in the right index, under the right
   heading, of the right kind, with the right target and in order. One from a name's heading to
-  another of its spellings is neither, since the reader is already at its entry.
+  another of its spellings is neither, since the reader is already at its entry, and nor is one whose
+  ends are cut short to the same entry.
 - That the counterparts and the variants' "see" entries are all there, and that nothing else is.
 - Which problems are listed, including that each broken passage is reported once, that entries which
   sort the same or differ in spacing are reported, and that no slip is reported twice or without cause.
-- That neither a blank spelling nor the order of the input changes the indexes.
+- That neither a blank spelling nor the order of the input changes the indexes, and that a limit
+  which no term passes changes nothing.
 
 That the call ends without a panic is only tested too, and so is its speed.
 [test/hosts.sh](test/hosts.sh) tests the Rust caller, large books, passages of billions of pages, a
-long list of mistyped names and the limit of 128 levels.
+long list of mistyped names, a large book that's cut short and the limit of 128 levels.
 
 ## What's checked at run time
 
