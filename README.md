@@ -126,40 +126,48 @@ different kinds may overlap.
 
 ## What's proved
 
+A term's own index is the one for the script that its main heading was marked in. If that heading
+has a declared spelling in the other script, the term's pages are in the other index too. There the
+term is cut short before its first subheading that has no spelling in that script, so a page for
+"Ibn Sina: logic" may be listed under ابن سينا itself. That pages reach the other index, and at what
+level, is only tested.
+
 For any book and any house rules, if the call returns its indexes:
 
-- Every page of every mark is listed as that kind, with its note number, unless its whole term is
-  blank. It's under its heading, or where that's cut short if it's deeper than the house's limit. The
-  exception is an ordinary page that's also main under that entry, which is listed only as main. A
-  broken passage marks just its two ends.
+- Every page of every mark is listed in its term's own index, unless the whole term is blank. It's
+  under its heading, or where the house's limit cuts that short. A broken passage marks just its two
+  ends.
+- Each page keeps its kind and note number, except that a page that's both ordinary and main under
+  one entry is listed only as main.
 - No range includes a page, or a note number, that wasn't marked as that kind for its heading, or for
   a term that's cut short there.
 - No entry is deeper than the house's limit, where 0 counts as 1.
 - The main heading above a page is in the script of its index.
 - An entry's ranges are in order of section, first page, kind and first note number. No two of them
   list a page as the same kind, with the same note number.
-- Two neighbouring pages that are listed as one kind, with the same note number, are in one range if
-  one such passage has them both, or if the house joins neighbours and they aren't notes. Otherwise
-  they never are.
+- Neighbouring pages of one kind and note number share a range in just two cases: one passage of
+  that kind has them both, or the house joins neighbours and they aren't notes.
 - Consecutive notes that each lie on just the same one page are one range, and a range of several
   notes never has more than one page.
 - Every heading above a page is spelled exactly as it was marked, or as a declared variant. Any
   other entry has a spelling that the book gives too, in a mark, a reference's source or a
   declaration. The sorting rules can't change a spelling.
 - Two marked spellings share a heading only if one declaration lists both. Two that it does list
-  get the same heading in each script, unless one is blank or another name shares it.
-- Every cross-reference leads to an entry in the index that it names, and that entry has pages of
-  its own or in its subentries. Under a limit, it's never the entry that the reference stands under.
+  get the same heading wherever they're printed in the same script, unless one is blank or another
+  name shares it.
+- Every printed cross-reference leads to an entry in the index that it names, and that entry has
+  pages of its own or in its subentries. Under a limit, it's never the entry that the reference
+  stands under, though it may be that name's entry in the other index.
 - No entry, and no target of a reference, has a blank heading at any level.
 - At every level, no heading is printed twice, and the entries are in the order of what their
   headings sort as. Those that sort the same are in the order of their code points.
 - If a marked spelling is undeclared, and sorts the same as a declared one or differs from it only
-  in spacing, a problem names them both. Blank spellings don't count. The rules above hold whatever
-  is reported, so a report never merges, moves or respells an entry.
+  in spacing, a problem names them both. Blank spellings don't count.
+- The rules above hold whatever is reported, so a report never merges, moves or respells an entry.
 
 ## What's only tested
 
-The proofs stop at three jobs, whose answers they take as given:
+The proofs take the answers of three jobs as given:
 
 - Telling which script a spelling is in.
 - Telling whether a heading is blank.
@@ -173,8 +181,8 @@ The proofs stop at three jobs, whose answers they take as given:
 They're made from some forty words in both scripts, with blank levels, marks of every kind and varied
 house rules, with and without a limit on levels. That covers:
 
-- Which of a name's spellings is its heading, which script a subheading is printed in, and how much
-  of a term appears in the other index.
+- Which of a name's spellings is its heading, which script a subheading is printed in, and that a
+  term's pages reach the other index, at the right level.
 - That each cross-reference is either reported or printed, in the right index, under the right
   heading, of the right kind, with the right target and in order. One from a name's heading to
   another of its spellings is neither, since the reader is already at its entry, and nor is one whose
