@@ -45,3 +45,58 @@ otherwise, and no problem is listed unless it says so.
    "Galen", and refer to it from "avicenna". It prints "avicenna. See Galen".
 9. **A book's own declaration can't add to the house's.** With ["Ibn Sina", "Avicenna"] and
    ["Ibn Sina", "ابن سينا"], all three spellings get separate entries. That's reported.
+
+## 2027-01-08, a second review, at c451641
+
+**One bug, which is about speed.** No wrong index was found.
+
+### Bug: references among unmarked names take minutes
+- **Input.** The standard rules, no variants, and the names "Scholar 1" to "Scholar 10000". For each n
+  from 2 to 10,000, refer from "Scholar n" to "Scholar n/2", rounded down, and back again, as between
+  a pupil and a teacher. Mark only the last ten names, on page 1. A press could have such a book when
+  it sets a sample, or makes a first pass before there are pages, with the whole work's references.
+- **The right answer** is 10,000 entries that each refer to those ten, in seconds. Asking for those
+  references directly takes 1.3 s, and the same book with every name marked takes 0.5 s. README.md
+  warns of a long chain of references, but no name here is more than 25 references from another.
+- **What it did.** It took **4 min 37 s**. With no marks at all it took 2 min 24 s, to report every
+  reference as a circle. With 2,500 names it took 11 s, and with 5,000 it took 46 s. With 20,000 it was
+  stopped after 21 minutes. At 2,500 names the answer was checked, and was right. That book is slow at
+  9785c56 too, before there were limits on levels.
+
+### What was tried
+All of it was from a Rust caller that isn't committed, built with `--release`.
+- Today's answers against those from before limits (9785c56) and before kinds (4cc3fdb), on 30,000
+  random books each. They were identical, and a book of 300,000 marks took as long as before limits.
+- Nearly 400,000 headings built from a known order, in both scripts and both orders, and then given
+  articles, vowels, accents, capitals and either Unicode form. The order was right, and there was one
+  report for each group of ties.
+- About sixty small books by hand, many with two house rules that meet. They included references
+  through unmarked names, other alphabets, and the largest page, note number and limit.
+- Two million marks (4 s), 20,000 ties, 20,000 references from one entry, a name with 2,000 spellings
+  and headings of a megabyte. Memory stayed level over 5,000 calls, whether they succeeded or failed.
+- Small stacks. A term of 128 levels works on Rust's usual 2 MiB, and returns an error on 512 KiB.
+
+### For the owner to decide
+As above, each was seen and the written rules allow it. The numbers go on from the first review's.
+
+10. **Rulers aren't in the order of their numbers.** "Ramses IX" comes before "Ramses V", "Ptolemy IX"
+    before "Ptolemy VIII", and "رمسيس التاسع" before "رمسيس الثاني". A caller can't give one heading a
+    place of its own.
+11. **An unmarked name passes on its "see also" references.** Mark "Galen" and "Rhazes", and refer both
+    ways between each and "Hippocrates", who isn't marked. It prints "Galen. See also Rhazes", which
+    nobody asked for. With the bug's references among 2,000 names, and every fiftieth name marked,
+    3,998 references become 38,005.
+12. **A house that ignores the hyphen gets dates out of order.** "1914–18 war" sorts as 191418, after
+    "1952 revolution", and "632–661" comes after both. Letter-by-letter order doesn't do this.
+13. **A qualifier in brackets sorts as one more word.** "Cairo (governorate)" is between "Cairo Geniza"
+    and "Cairo University", and not next to "Cairo".
+14. **The standard rules miss some letters of transliteration.** Words that begin with the
+    Egyptologists' ꜣ or ꜥ come after Z, as do "ʽUmar" (U+02BD), "Əliyev" and "Đurđević". "Adʹham" comes
+    after "Adz". The Turkish "Âl-i Osman" is under I, until the house lists the exception "Al-i".
+15. **A year as a subheading reaches only one index.** Declare ["Cairo", "القاهرة"], and mark
+    "Cairo: 1952" on 1 and "القاهرة: ١٩٥٢" on 3. Each index has one page under the year and the other
+    under the city, though the two years sort the same.
+16. **Under a limit, an entry can refer to one name twice.** Declare ["Ibn Sina", "ابن سينا"], mark
+    "Galen" and "ابن سينا: الشفاء", and refer from "Galen" to that term and to "Ibn Sina". With a limit
+    of 1, Galen says "see also" to the name in both indexes, which have the same page. It's close to
+    the second open question in NOTES.md.
