@@ -178,7 +178,7 @@ test "references are followed on their whole terms, before they're cut" {
   expect indexes.problems == [:broken_reference(2, book.cross_references[2], :missing_target)]
 }
 
-test "a reference stays in its own indexes, even if both could spell what's left of it" {
+test "a reference isn't printed in more indexes, even if both could spell what's left of it" {
   book = Book {
     marks: [mark("Ibn Sīnā: logic", 9), mark("Galen", 3)],
     variants: [ibn_sina],
@@ -187,8 +187,57 @@ test "a reference stays in its own indexes, even if both could spell what's left
 
   indexes = build(book, max_levels: 1)
   expect lines(indexes.english)[2] == "Ibn Sīnā, 9, see_also Galen, counterpart ابن سينا"
-  expect lines(indexes.arabic) == ["ابن سينا, 9, counterpart Ibn Sīnā", "المنطق, see Ibn Sīnā"]
-  expect indexes.arabic[1].references[0].target == Location { script: :english, path: ["Ibn Sīnā"] }
+  expect lines(indexes.arabic) == ["ابن سينا, 9, counterpart Ibn Sīnā", "المنطق, see ابن سينا"]
+  expect indexes.arabic[1].references[0].target == Location { script: :arabic, path: ["ابن سينا"] }
+}
+
+test "a cut reference points into its own index if that has the entry, and is printed once" {
+  book = Book {
+    marks: [mark("Ibn Sīnā: logic", 1), mark("al-Fārābī", 4), mark("Galen: anatomy", 7)],
+    variants: [
+      Variants { spellings: ["Ibn Sīnā", "ابن سينا"] },
+      Variants { spellings: ["al-Fārābī", "الفارابي"] },
+    ],
+    cross_references: [
+      refer("al-Fārābī", "Ibn Sīnā: logic"),
+      refer("al-Fārābī", "Ibn Sīnā"),
+      refer("al-Fārābī", "Galen: anatomy"),
+    ],
+  }
+
+  farabi = build(book, max_levels: 1).arabic[1]
+  expect line(farabi) == "الفارابي, 4, see_also Galen, see_also ابن سينا, counterpart al-Fārābī"
+  expect farabi.references.map(to => to.target.script) == [:english, :arabic, :english]
+  expect english(book, max_levels: 1)[0]
+    == "al-Fārābī, 4, see_also Galen, see_also Ibn Sīnā, counterpart الفارابي"
+
+  whole = build(book, max_levels: none)
+  in_english = "see_also Galen: anatomy, see_also Ibn Sīnā: logic"
+  expect line(whole.arabic[1])
+    == "الفارابي, 4, {in_english}, see_also ابن سينا, counterpart al-Fārābī"
+  expect whole.problems.is_empty()
+}
+
+test "a cut reference isn't printed beside a counterpart that leads to the same entry" {
+  book = Book {
+    marks: [mark("Ibn Sīnā: logic", 1), mark("ابن سينا: الشفاء", 3)],
+    variants: [Variants { spellings: ["Ibn Sīnā", "ابن سينا"] }],
+    cross_references: [refer("Ibn Sīnā: logic", "ابن سينا: الشفاء")],
+  }
+
+  expect english(book, max_levels: 1) == ["Ibn Sīnā, 1, 3, counterpart ابن سينا"]
+  expect lines(build(book, max_levels: 1).arabic) == ["ابن سينا, 1, 3, counterpart Ibn Sīnā"]
+}
+
+test "a cut reference still crosses over if its own index has the entry without pages" {
+  book = Book {
+    marks: [mark("Ibn Sīnā: logic: syllogism", 1)],
+    variants: [Variants { spellings: ["Ibn Sīnā", "ابن سينا"] }],
+    cross_references: [refer("ابن سينا: logic: proof", "Ibn Sīnā: logic: syllogism")],
+  }
+
+  expect lines(build(book).arabic)
+    == ["ابن سينا, 1, counterpart Ibn Sīnā", "- logic, see Ibn Sīnā: logic"]
 }
 
 test "a reference from a subheading's variant is left out with its level" {
