@@ -38,6 +38,12 @@ spec fn Indexes.has_pages_at(self, location: Location) -> Bool {
   }
 }
 
+// Whether `path` has the headings that the index for `script` gives the entry at `other`.
+spec fn is_same_entry(names: Names, script: Script, path: [Text], other: [Text]) -> Bool {
+  path.size == other.size
+    and every at in 0..path.size { path[at] == names.nearest_heading(other[at], script) }
+}
+
 // Whether `path` begins a marked term or a reference's source, as that was typed or in declared
 // variants, or else is a declared spelling.
 spec fn is_spelled_in(book: Book, path: [Text]) -> Bool {
@@ -112,6 +118,16 @@ export fn build_indexes(book: Book, rules: HouseRules) -> Indexes {
   claim every script: Script, path: List<Text>, reference: Reference {
     if shows(result.entries(script), path, :reference(reference)) and rules.max_levels is not none {
       reference.target.script != script or reference.target.path != path
+    }
+  }
+
+  // **No reference crosses over needlessly.** The reader's own index has no pages for that entry.
+  claim every script: Script, path: List<Text>, reference: Reference, own: List<Text> {
+    if shows(result.entries(script), path, :reference(reference))
+        and reference.kind is not :counterpart
+        and reference.target.script != script
+        and is_same_entry(Names(book.variants), script, own, reference.target.path) {
+      not result.has_pages_at(Location { script, path: own })
     }
   }
 

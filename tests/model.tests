@@ -250,7 +250,13 @@ pub fn expected_links(book: Book, rules: HouseRules) -> Set<Link> {
 fn moved_up(book: Book, link: Link, rules: HouseRules) -> Link? {
   (from, reference) = link
   source = Location { script: from.script, path: within_limit(from.path, rules) }
-  target = Location { ..reference.target, path: within_limit(reference.target.path, rules) }
+  var target = Location { ..reference.target, path: within_limit(reference.target.path, rules) }
+  if target != reference.target {
+    for choice in entries_about(book, target.path) {
+      if choice.script == source.script { target = choice }
+    }
+  }
+
   if source == target { return none }
   if source == from { return (source, Reference { ..reference, target }) }
   (source, Reference { kind: if has_pages_at(book, source) { :see_also } else { :see }, target })

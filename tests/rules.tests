@@ -96,6 +96,28 @@ test "every reference leads to another entry, which has pages" (draft: Draft, ho
   }
 }
 
+test "only a counterpart leads to the other index for an entry that has pages in its own" (
+  draft: Draft,
+  house: House?,
+) {
+  expect_no_detours(draft.book(), rules_of(house))
+}
+
+fn expect_no_detours(book: Book, rules: HouseRules) {
+  rows = rows_of(build_indexes(book, rules))
+  for row in rows {
+    for to in row.references {
+      if to.kind is :counterpart or to.target.script == row.location.script { continue }
+      meant = meaning(book, to.target.path)
+      expect not rows.any(own => {
+        own.location.script == row.location.script
+          and has_pages(rows, own.location)
+          and meaning(book, own.location.path) == meant
+      })
+    }
+  }
+}
+
 fn has_pages(rows: [Row], at: Location) -> Bool {
   rows.any(row => {
     row.location.script == at.script
@@ -232,6 +254,7 @@ test "thousands of small books agree with the model" {
     expect_pages(book, rules)
     expect_order(book, rules)
     expect_links(book, rules)
+    expect_no_detours(book, rules)
     expect_problems(book, rules)
   }
 }
