@@ -1,8 +1,7 @@
 # Notes
 
 ## Open questions
-- What does a reference point to if its target is deeper than the limit on levels? Printed as it is with no limit, it would lead to no entry, which rule 5 forbids. So it points to the entry where its target is cut.
-- If that target was only in the other index, should the reference move to its own index once it's cut to an entry that both have? It stays in the other, since references keep "the same indexes". So with a limit of 1, one from "ابن سينا" to "Ibn Sina: logic" is printed as "see also Ibn Sina" in the English index, beside that counterpart.
+None.
 
 ## Rules that always hold
 1. **No page is lost.** Every page of every mark is listed under its heading, or under the entry where its term is cut short, as that kind, with its note number, except that main stands in for ordinary.
@@ -22,6 +21,7 @@
 15. **Plain books are unaffected.** A book with only ordinary marks on single pages, under a house that joins neighbours and doesn't limit levels, gets the indexes and problems that it got before there were kinds and passages.
 16. **No entry is too deep.** No entry in either index is deeper than the house's limit on levels.
 17. **No limit, no change.** With no limit on levels, a book gets the indexes and problems that it got before there were limits, and as fast.
+18. **No reference crosses over needlessly.** No reference sends the reader to the other index for an entry that has pages in their own. A counterpart is the one exception.
 
 ## Other rules
 Headings:
@@ -40,7 +40,8 @@ Headings:
 A limit on levels:
 - `max_levels` is the most levels that an index prints, and a main heading is level 1. By default, and in the standard rules, there's no limit. A limit of 0 counts as 1.
 - A deeper term is cut short at the limit, in each index, after its blank levels are left out. That isn't a problem.
-- Cross-references are resolved and reported on whole terms, as if there were no limit, and that also decides which indexes they're printed in and point into. Then both their ends are cut short.
+- Cross-references are resolved and reported on whole terms, as if there were no limit, and that also decides which indexes they're printed in. Then both their ends are cut short.
+- Once its target is cut, a reference points into its own index if that has the cut entry, with pages. Counterparts stay as they are.
 - The entry where a reference's source is cut says "see also" if it has pages, and "see" if it has none. It prints each reference once.
 - A reference that's cut so that it leads from an entry to that same entry is left out, and that isn't a problem.
 - Entries that sort the same, or differ only in spacing, are reported as entries only if they're printed. A marked spelling that resembles a declared one is reported even if its level is cut off.

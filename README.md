@@ -105,7 +105,9 @@ their kinds, and join by the usual rules.
 
 Cross-references are resolved and reported on their whole terms, and then both their ends are cut
 short. So one from "Bab Zuwayla" there stands under "gates", and one to it leads to "Cairo: gates".
-One that would then lead to its own entry is left out. None of this is a problem.
+It points into its own index if that has pages for the cut entry, even if the whole target was only
+in the other. It's printed once, and left out if it would lead to its own entry. None of this is a
+problem.
 
 ### If your program was written before there was a limit
 

@@ -225,7 +225,7 @@ export fn build_indexes(book: Book, rules: HouseRules) -> Indexes {
   }
 
   spec uncut = links
-  printed = cut_links(links, real, rules.max_levels)
+  printed = cut_links(links, real, names, rules.max_levels)
   prove every link in printed {
     any location in real {
       link.reference.target == cut_location(location, rules.max_levels)

@@ -39,6 +39,20 @@ pub fn real_entries(marks: [Mark], names: Names) -> Set<Location> {
   real
 }
 
+// Returns where to send a reader of the index for `script`, for the real entry at `entry`. That's
+// the other index only if their own has no pages for it.
+pub fn nearest_entry(
+  entry: Location,
+  script: Script,
+  real: Set<Location>,
+  names: Names,
+) -> Location {
+  if entry.script == script { return entry }
+
+  own = Location { script, path: entry.path.map(heading => names.nearest_heading(heading, script)) }
+  if real.has(own) { own } else { entry }
+}
+
 // Returns what the entry at `source` says before an entry that it refers to.
 pub fn kind_from(source: Location, real: Set<Location>) -> ReferenceKind {
   if real.has(source) { :see_also } else { :see }
@@ -64,11 +78,19 @@ fn counterpart(source: Location, real: Set<Location>, names: Names) -> Link? {
 }
 
 // Moves both ends of each link up to where they're cut short, and leaves out any whose ends meet.
-pub fn cut_links(take links: List<Link>, real: Set<Location>, max_levels: u32?) -> List<Link> {
+pub fn cut_links(
+  take links: List<Link>,
+  real: Set<Location>,
+  names: Names,
+  max_levels: u32?,
+) -> List<Link> {
   claim every link in result {
-    any whole in old links {
-      link.source == cut_location(whole.source, max_levels)
-        and link.reference.target == cut_location(whole.reference.target, max_levels)
+    any whole in old links { link.source == cut_location(whole.source, max_levels) }
+  }
+
+  claim if all_lead_into(old links, real) {
+    every link in result {
+      any location in real { link.reference.target == cut_location(location, max_levels) }
     }
   }
 
@@ -77,12 +99,14 @@ pub fn cut_links(take links: List<Link>, real: Set<Location>, max_levels: u32?) 
   }
 
   if max_levels is none { return links }
-  links.filter_map(link => cut_link(link, real, max_levels))
+  links.filter_map(link => cut_link(link, real, names, max_levels))
 }
 
-fn cut_link(link: Link, real: Set<Location>, max_levels: u32?) -> Link? {
+fn cut_link(link: Link, real: Set<Location>, names: Names, max_levels: u32?) -> Link? {
   source = cut_location(link.source, max_levels)
-  target = cut_location(link.reference.target, max_levels)
+  cut = cut_location(link.reference.target, max_levels)
+  is_counterpart = link.reference.kind is :counterpart
+  target = if is_counterpart { cut } else { nearest_entry(cut, source.script, real, names) }
   if source == target { return none }
 
   // The entry where the source is cut may have pages, even if the source had none.

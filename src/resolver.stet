@@ -7,7 +7,7 @@ import ./entries { Location, Reference }
 import ./names { Names, is_declared }
 import ./placing { has_blank, levels_of, path_of, spells }
 import ./problems { Fault, Problem }
-import ./references { Link, all_lead_into, kind_from, no_blank_source }
+import ./references { Link, all_lead_into, kind_from, nearest_entry, no_blank_source }
 import ./script { Script, script_of }
 import ./sorting { Collator }
 
@@ -155,16 +155,15 @@ fn Resolver.follow(self, start: Topic) -> List<Topic> {
 
 fn Resolver.has_pages(self, topic: Topic) -> Bool { topic.any(place => @real.has(place)) }
 
-// Links `source` to each of `topics` that has pages. A link goes to the other index only if there's
-// no such entry in its own.
+// Links `source` to each of `topics` that has pages.
 fn Resolver.links(self, source: Location, topics: [Topic]) -> List<Link> {
   claim all_lead_into(result, @real)
   claim every link in result { link.source == source }
 
   kind = kind_from(source, @real)
   topics.filter_map(topic => {
-    places = topic.filter(place => @real.has(place))
-    target = try (places.first_where(place => place.script == source.script) else places.first())
+    entry = try topic.first_where(place => @real.has(place))
+    target = nearest_entry(entry, source.script, @real, @names)
     some(Link { source, reference: Reference { kind, target } })
   })
 }
