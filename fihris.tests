@@ -636,3 +636,29 @@ test "a number with thousands separators sorts by its value" {
 test "a list of three-digit numbers needs a space after its comma" {
   expect_order(["100, 101", "500", "100,101"])
 }
+
+test "rulers and dynasties are in the order of their numbers" {
+  rules = HouseRules { ..HouseRules.standard(), order: each(:word_by_word, :letter_by_letter) }
+  expect_order(
+    [
+      "Dynasty XVIII", "Dynasty XIX", "Dynasty XX", "IX Corps", "Luxor", "Ramses IV", "Ramses V",
+      "Ramses VIII", "Ramses IX", "Ramses X",
+    ],
+    rules: rules,
+  )
+}
+
+test "an epithet doesn't move a ruler, word by word" {
+  expect_order(["Ptolemy VIII Physcon", "Ptolemy IX Soter", "Ptolemy X Alexander"])
+}
+
+test "a slip in the spacing or the case of a ruler's number is reported" {
+  rules = HouseRules { ..HouseRules.standard(), order: each(:word_by_word, :letter_by_letter) }
+  marks: List<Mark> = [mark(["Ramses IX"], 1), mark(["RamsesIX"], 2)]
+  indexes = build_indexes(Book { marks }, rules)
+  expect indexes.english.size == 2
+  expect indexes.problems is [:spaced_differently(both)] and both.size == 2
+
+  same = `"Ramses IX" and "Ramses ix" sort the same, but aren't declared as variants`
+  expect_order(["Ramses IX", "Ramses ix"], problems: [same], rules: rules)
+}
