@@ -306,3 +306,63 @@ test "the word after an article is never a leading word" {
   rules = HouseRules { ..HouseRules.standard(), leading_words: ["ابن"] }
   expect ascends(["الابن الضال", "بغداد", "ابن خلدون"], rules)
 }
+
+fn roman(number: Size) -> Text {
+  units: List<Text> = ["", "I", "II", "III", "IV", "V", "VI", "VII", "VIII", "IX"]
+  "X".repeat(number / 10) + units[number % 10]
+}
+
+test "Roman numerals up to 39 sort by value after any word, in any case" (
+  stem: Stem,
+  gap: Gap,
+  is_lower: Bool,
+  ignores_spacing: Bool,
+  order: Order,
+) {
+  var rules = HouseRules { ..HouseRules.standard(), order }
+  if ignores_spacing { rules.ignored_marks.add(" -") }
+  collator = Collator(rules)
+
+  // Letter by letter, only a comma keeps the next word from running on.
+  has_spaces = order is :word_by_word and not ignores_spacing
+  for after in ["", ")", ", tomb of", if has_spaces { " Soter" } else { "." }] {
+    keys = List.filled_by(39, at => {
+      numeral = if is_lower { roman(at + 1).lower_ascii() } else { roman(at + 1) }
+      collator.key("The {stems[stem]}{gaps[gap]}{numeral}{after}")
+    })
+
+    expect every at in 1..keys.size { keys[at - 1] < keys[at] }
+  }
+}
+
+test "a numeral sorts as its long form would, whatever a house says of its letters" {
+  var rules = HouseRules.standard()
+  rules.sorts_as[each('i', 'v', 'x')] = "w"
+  rules.sorts_as['&'] = "and"
+  tens = "X".repeat(each(0..=3))
+  expect ties("Ramses {tens}IX and {tens}Ix", "Ramses {tens}VIIII and {tens}VIIII", rules)
+  expect ties("& {tens}IX", "& {tens}VIIII", rules)
+  expect ties("Ramses Ⅸ", "Ramses VIIII", rules)
+}
+
+test "a first word, and any word but those four numerals, sorts by its letters" {
+  collator = Collator(HouseRules.standard())
+  for numeral in ["IX", "XIX", "XXIX", "XXXIX"] {
+    for before in ["", "The ", "al-", "“", "(The al-", "ʿ "] {
+      expect collator.key("{before}{numeral} Corps") == letters_of("{numeral} Corps")
+    }
+  }
+
+  for word in ["Felix", "Ixion", "XIXe", "XXXXIX", "LIX", "XLIX", "IXX", "IX2", "2IX"] {
+    expect collator.key("Pope {word}") == letters_of("Pope {word}")
+  }
+}
+
+// Returns the key of a heading of letters, spaces and the digit 2, taken a character at a time.
+fn letters_of(heading: Str) -> SortKey {
+  heading.lower_ascii().char_list().flat_map(c => match c {
+    ' ' => [space_weight]
+    '2' => weigh_number([c])
+    else => [Int(c)]
+  })
+}

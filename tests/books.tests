@@ -28,6 +28,11 @@ const english_words: List<Text> = [
   "Abulafia",
   "al-‘Umari",
   "Umari",
+  "Ramses V",
+  "Ramses IX",
+  "Ramses ix",
+  "RamsesIX",
+  "The IX",
   "9",
   "10",
   "1,001",

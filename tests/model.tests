@@ -145,13 +145,17 @@ fn has_note_beside(run: Run, number: Int, runs: [Run]) -> Bool {
 // Sorting.
 
 // Rewrites a heading so that comparing code points gives the house's order.
-pub fn filed_as(heading: Text, rules: HouseRules) -> Text {
+pub fn filed_as(heading: Text, rules: HouseRules, reads_numerals: Bool = true) -> Text {
   var plain = heading.lower_ascii().replace("ā", "a\u{304}").replace("ī", "i\u{304}")
   plain = plain.replace("a\u{304}l-", "a\u{304}l ")  // It's a word of its own, and no article.
   for mark in rules.ignored_marks.chars { plain = plain.replace("{mark}", "") }
 
   var words = plain.words().list()
   while words.size > 1 and rules.leading_words.has(words[0]) { words.remove(0) }
+
+  for at in 1..words.size {
+    if reads_numerals and words[at] == "ix" { words[at] = "viiii" }
+  }
 
   var filed = words.map(word => word_filed_as(word, rules)).join(" ").replace("-", " ")
   for letter, others in rules.sorts_as { filed = filed.replace("{letter}", others) }
@@ -162,7 +166,8 @@ pub fn filed_as(heading: Text, rules: HouseRules) -> Text {
 
 // What a heading is filed as if its spaces and hyphens don't count, and all its words do.
 fn unspaced(heading: Text, rules: HouseRules) -> Text {
-  filed_as(heading, HouseRules { ..rules, articles: [], leading_words: [] }).replace(" ", "")
+  whole = HouseRules { ..rules, articles: [], leading_words: [] }
+  filed_as(heading, whole, reads_numerals: false).replace(" ", "")
 }
 
 fn word_filed_as(word: Str, rules: HouseRules) -> Text {

@@ -217,9 +217,10 @@ fn expect_problems(book: Book, rules: HouseRules) {
   expect indexes.problems.size == expected.size
 }
 
-// Spacing decides whether most of these are an article, a leading word or a whole number.
+// Spacing decides whether most of these are an article, a leading word, a numeral or a whole
+// number.
 const syllables: List<Text> = [
-  "al", "The", "a", "ibn", "Rāzī", "‘Abd", "ال", "له", "ابن", "19", ".",
+  "al", "The", "a", "ibn", "Rāzī", "‘Abd", "ال", "له", "ابن", "19", "IX", "X", ".",
 ]
 
 const spacings: List<Text> = ["", " ", "-", "\u{a0}", "–", " - "]
