@@ -18,9 +18,9 @@ None.
 12. **No slip goes unreported.** Every marked spelling that's undeclared, and sorts the same as a declared one, is named in a problem.
 13. **A long list of names is fast.** A house's list of 20,000 names takes seconds, with all the reports, and with 300,000 marks of mixed kinds.
 14. **A long passage costs no more.** Time and memory don't grow with a passage's length.
-15. **Plain books are unaffected.** A book with only ordinary marks on single pages, under a house that joins neighbours and doesn't limit levels, gets the indexes and problems that it got before there were kinds and passages.
+15. **Plain books are unaffected.** A book with only ordinary marks on single pages, under a house that joins neighbours and doesn't limit levels, gets the indexes and problems that it would get if there were no kinds or passages.
 16. **No entry is too deep.** No entry in either index is deeper than the house's limit on levels.
-17. **No limit, no change.** With no limit on levels, a book gets the indexes and problems that it got before there were limits, and as fast.
+17. **No limit, no change.** With no limit on levels, a book gets the indexes and problems that it would get if there were no such rule, and as fast.
 18. **No reference crosses over needlessly.** No reference sends the reader to the other index for an entry that has pages in their own. A counterpart is the one exception.
 
 ## Other rules
@@ -61,7 +61,7 @@ Pages:
 - It doesn't double ح for a range of notes, as in "٤٥ح٣–٥".
 
 Near misses:
-- Two headings differ only in spacing if they'd sort the same with spaces and hyphens ignored, and with no article or leading word ignored. A slash counts as a space here too, unless it's between digits. A comma doesn't.
+- Two headings differ only in spacing if they'd sort the same with spaces and hyphens ignored, with no article or leading word ignored, and with Roman numerals taken as plain letters. A slash counts as a space here too, unless it's between digits. A comma doesn't.
 - A space or a hyphen between digits counts as spacing, so "10 000" beside "10000" is reported, and so is "1-2" beside "12".
 - Each group of such entries under one parent, or among one index's main entries, is one problem. There's none if they're all spellings of one declared name, or if they all sort the same, which is reported already.
 - A marked spelling, at any level, that no declaration lists is reported if it sorts the same as a declared spelling, or differs from one only in spacing. That one needn't be printed. Declaring the marked spelling on its own ends the report.
@@ -80,6 +80,7 @@ Cross-references:
 Sorting:
 - Case, invisible characters and most punctuation are ignored. A hyphen or a slash counts as a space, and a comma comes before a space.
 - Numbers come before letters and sort by value, in either script's digits. Latin letters come before Arabic ones, in both indexes.
+- The whole word IX, in any case, sorts as VIIII would, and XIX, XXIX and XXXIX likewise, except as the first word that a heading sorts by. That's the first after any leading words and article, in a subheading too. Spaces and any punctuation that isn't ignored end a word, and so does an ignored space, hyphen, comma or slash.
 - A comma of either script, or the Arabic thousands separator (U+066C), is ignored if it has a digit just before it and exactly three digits just after it.
 - An article is ignored on every word of a heading, so "Ibn al-Haytham" sorts as "Ibn Haytham". An alif with a hamza or a madda doesn't begin "ال".
 - An A with a macron, in either case and either Unicode form, doesn't begin "al-", so "Āl-i Aḥmad" is under A. A house that wants it ignored lists "āl-" as an article. In its other words, an ignored macron makes no difference.

@@ -92,6 +92,21 @@ Each range's `kind` is a `RangeKind`: `Ordinary`, `Main`, `Figure`, `Table`, `Un
 `Notes { first, last }`, as in 45nn3–5. The small caller prints its section first, as in `1:*14–15*`.
 In Arabic it uses ح for notes, ش for a figure and ج for a table.
 
+### Rulers and dynasties
+
+The whole word IX, in any case, sorts as VIIII would, and so do XIX, XXIX and XXXIX. That puts I to
+XXXIX in order, as in "Ramses VIII", "Ramses IX", "Ramses X". They're still sorted as letters, so
+the rule has limits:
+
+- It doesn't apply to the first word that a heading sorts by. "IX Corps" is under I, and a subheading
+  that's just "XIX" comes before "XVIII", so mark it as "Dynasty XIX".
+- Larger numerals are out of order: XL comes between XIV and XV, and L before V.
+- Arabic ordinals sort as words, so "رمسيس التاسع" comes before "رمسيس الثاني". Digits, as in
+  "رمسيس ٩", sort by value.
+- Letter by letter, an epithet runs on from the numeral, so "Ptolemy IX Soter" comes before
+  "Ptolemy VIII Physcon". A comma after each numeral keeps them in order.
+- A numeral with an ending, as in "XIXth" or "Ramses IX's tomb", isn't a whole word.
+
 ### A limit on levels
 
 ```rust

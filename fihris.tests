@@ -662,3 +662,14 @@ test "a slip in the spacing or the case of a ruler's number is reported" {
   same = `"Ramses IX" and "Ramses ix" sort the same, but aren't declared as variants`
   expect_order(["Ramses IX", "Ramses ix"], problems: [same], rules: rules)
 }
+
+test "rulers are out of order just where README.md says so" {
+  expect_order(["XIX", "XVIII"])
+  expect_order(["Psalm L", "Psalm V", "Psalm XIV", "Psalm XL", "Psalm XV"])
+  expect_order(["رمسيس ٢", "رمسيس ٩", "رمسيس التاسع", "رمسيس الثاني"])
+  expect_order(["Ramses IX's tomb", "Ramses V"])
+
+  rules = HouseRules { ..HouseRules.standard(), order: :letter_by_letter }
+  expect_order(["Ptolemy IX Soter", "Ptolemy VIII Physcon"], rules: rules)
+  expect_order(["Ptolemy VIII, Physcon", "Ptolemy IX, Soter"], rules: rules)
+}

@@ -25,6 +25,7 @@ pub type Collator {
   ignored_marks: Set<Char>,
   sorts_as: Map<Char, Text>,
   order: Order,
+  reads_numerals: Bool,
 }
 
 pub fn Collator.new(rules: HouseRules) -> Collator {
@@ -46,13 +47,14 @@ pub fn Collator.new(rules: HouseRules) -> Collator {
     ignored_marks,
     sorts_as,
     order: rules.order,
+    reads_numerals: true,
   }
 }
 
 // Gives two headings the same key if they differ only in spacing. No article or leading word is
-// ignored, since it takes a space to find one.
+// ignored, and no Roman numeral is read, since it takes a space to find one.
 pub fn Collator.without_spacing(rules: HouseRules) -> Collator {
-  Collator(HouseRules {
+  collator = Collator(HouseRules {
     ..rules,
     articles: [],
     leading_words: [],
@@ -60,6 +62,8 @@ pub fn Collator.without_spacing(rules: HouseRules) -> Collator {
     ignored_marks: "{rules.ignored_marks} -",
     order: :letter_by_letter,
   })
+
+  Collator { ..collator, reads_numerals: false }
 }
 
 // Whether `a` has the lower key, or the same key and the lower spelling.
@@ -74,7 +78,8 @@ pub fn Collator.key(self, heading: Str) -> SortKey {
   simple = drop_marks(simplify(heading, @ignored_marks, @sorts_as), @ignored_marks, @elisions)
 
   // Articles go first, or the "أل" of "ألف ليلة" would turn into one.
-  @weigh(@replace_letters(@drop_articles(@drop_leading_words(simple))))
+  words = @drop_articles(@drop_leading_words(simple))
+  @weigh(@replace_letters(@lengthen_nines(words)))
 }
 
 // Removes the differences of case, ligatures, spacing, dashes and vowels that would hide an
@@ -292,6 +297,24 @@ fn prefix_size(text: Str, prefix: Str) -> Int? {
 fn matches(listed: Char, typed: Char) -> Bool {
   unicode.fold_char(typed) == unicode.fold_char(listed)
     or (is_apostrophe(listed) and (is_apostrophe(typed) or typed is 'ʼ' | 'ʾ'))
+}
+
+// Writes IX as VIIII, which makes the order of the letters that of the numbers from I to XXXIX. The
+// first word stays as it is, so that "IX Corps" is under I.
+fn Collator.lengthen_nines(self, take heading: Text) -> Text {
+  if not @reads_numerals or not heading.contains("ix") { return heading }
+
+  var lengthened = "", follows_word = false
+  for run in heading.char_list().chunks_by(is_separator) {
+    word = run.map(c => "{c}").join("")
+    is_nine = follows_word and word is "ix" | "xix" | "xxix" | "xxxix"
+    lengthened.add(if is_nine { word.replace("ix", "viiii") } else { word })
+
+    // A house may sort a symbol as a word, such as "&" as "and".
+    follows_word = follows_word or not @replace_letters(word).chars.all(is_separator)
+  }
+
+  lengthened
 }
 
 // The result is decomposed, so that a letter whose accent isn't ignored stays near the plain one.
