@@ -221,6 +221,25 @@ pub fn crowded_marks(edit rng: random.Rng, lowest: u32) -> List<Mark> {
   })
 }
 
+// Many references among ten terms, which often share their upper levels, and of which few are marked.
+pub fn tangled_book(edit rng: random.Rng) -> Book {
+  mains: List<Text> = ["Razi", "Rhazes", "الرازي", "Umari"]
+  subheadings: List<Text> = ["optics", "بصريات"]
+  terms = List.filled_by(10, _ => {
+    levels: List<Text> = [mains[rng.below(4)], subheadings[rng.below(2)], words[rng.below(3)]]
+    copy levels.first_items(1 + rng.below(5))
+  })
+
+  Book {
+    marks: List.filled_by(rng.below(6), at => Mark { term: terms[at], page: page_in(true, 1) }),
+    variants: [Variants { spellings: mains[..3] }],
+    cross_references: List.filled_by(rng.below(20), _ => CrossReference {
+      source: terms[rng.below(10)],
+      target: terms[rng.below(10)],
+    }),
+  }
+}
+
 // It doesn't limit levels.
 pub fn any_house(edit rng: random.Rng) -> House {
   House {

@@ -8,7 +8,9 @@ import /src/names { Variants }
 import /src/pages { Page, PageRange }
 import /src/rules { HouseRules }
 import /src/script { Script }
-import ./books { Draft, House, Small, any_house, crowded_marks, rules_of, small_draft }
+import ./books {
+  Draft, House, Small, any_house, crowded_marks, rules_of, small_draft, tangled_book,
+}
 import ./model {
   destinations, expected_links, expected_path, expected_problems, expected_ranges, filed_as,
   is_blank, is_discussed, meaning, within_limit, without_blanks,
@@ -203,6 +205,18 @@ test "every reference between a few terms is printed as the model has it" {
 
       expect_links(book, rules)
     }
+  }
+}
+
+// Generated books seldom have long chains, or several ends that are cut to one entry.
+test "tangled references among few marks agree with the model" {
+  var rng = random.new(each(0..10))
+  rules = HouseRules { max_levels: each(none, 1, 2) }
+  for _ in 0..40 {
+    book = tangled_book(edit rng)
+    expect_links(book, rules)
+    expect_no_detours(book, rules)
+    expect_problems(book, rules)
   }
 }
 

@@ -1,8 +1,8 @@
 //! Books that have a whole work's references, but few of its marks.
 
 use std::{sync::mpsc, thread, time::Duration};
-use stet_fihris::{build_indexes, Book, Fault, HouseRules, Indexes, Problem};
-use typesetter::{mark, refer, ENGLISH};
+use stet_fihris::{build_indexes, Book, Fault, HouseRules, Indexes, Problem, Variants};
+use typesetter::{mark, refer, strings, ENGLISH};
 
 /// Fails as soon as the time is up, since a slow call may take hours.
 fn build_within(seconds: u64, book: Book, max_levels: Option<u32>) -> Indexes {
@@ -48,5 +48,67 @@ fn none_of_ten_thousand_names_is_marked() {
     assert_eq!(indexes.problems.len(), 19_998);
     for problem in indexes.problems {
         assert!(matches!(problem, Problem::BrokenReference { fault: Fault::Circular, .. }));
+    }
+}
+
+const NAMES: usize = 20_000;
+
+/// Each gives the names that name `n` refers to, so that all of them lead to the last.
+const SHAPES: [fn(usize) -> Vec<usize>; 5] = [
+    |n| (n + 1..NAMES).take(1).collect(),
+    |n| (n + 1..NAMES).take(3).collect(),
+    |n| vec![(n + 1) % NAMES, (n + NAMES - 1) % NAMES],
+    |n| vec![(n + 1) % NAMES, (n * 7919 + 1) % NAMES, (n * n + 2) % NAMES],
+    |n| if n == 0 { (1..NAMES).collect() } else { vec![0] },
+];
+
+/// The shapes are a chain, a braid, a ring, a tangle and a star.
+#[test]
+fn any_shape_of_references_takes_seconds() {
+    for (shape, is_marked) in SHAPES.iter().flat_map(|shape| [(shape, true), (shape, false)]) {
+        let last = scholar(NAMES - 1);
+        let mut book = Book::with_defaults(vec![]);
+        book.marks.extend(is_marked.then(|| mark(&[&last], 1, 1)));
+        for n in 0..NAMES {
+            let (name, variant) = (scholar(n), format!("Shaykh {n}"));
+            book.variants.push(Variants { spellings: strings(&[&name, &variant]) });
+            book.cross_references.push(refer(&[&variant], &[&name]));
+            for other in shape(n) {
+                book.cross_references.push(refer(&[&name], &[&scholar(other)]));
+            }
+        }
+
+        let reference_count = book.cross_references.len();
+        let indexes = build_within(20, book, None);
+        if is_marked {
+            let lines = ENGLISH.lines(&indexes.english);
+            let ending = format!(". See {last}");
+            assert_eq!(lines.iter().filter(|line| line.ends_with(&ending)).count(), 2 * NAMES - 1);
+        } else {
+            assert_eq!((indexes.english.len(), indexes.problems.len()), (0, reference_count));
+        }
+    }
+}
+
+/// Each unmarked name leads to up to 10,000 marked ones, but a limit leaves few of those references.
+#[test]
+fn references_that_a_limit_cuts_away_take_seconds() {
+    const HALF: usize = NAMES / 2;
+    for (cuts_sources, cuts_targets) in [(true, true), (true, false), (false, true)] {
+        let mut book = Book::with_defaults(vec![]);
+        for n in 0..HALF {
+            let (name, next, work) = (scholar(n), scholar((n + 1) % HALF), format!("Work {n}"));
+            let (source, onward) = (["Scholars", &name], ["Scholars", &next]);
+            let from = usize::from(!cuts_sources);
+            let target = &["Works", &work][usize::from(!cuts_targets)..];
+            book.marks.push(mark(target, 1, 1));
+            book.cross_references.push(refer(&source[from..], &onward[from..]));
+            book.cross_references.push(refer(&source[from..], target));
+        }
+
+        let indexes = build_within(30, book, Some(1));
+        let printed: usize = indexes.english.iter().map(|entry| entry.references.len()).sum();
+        assert_eq!(indexes.problems, []);
+        assert_eq!(printed, if cuts_sources && cuts_targets { 1 } else { HALF });
     }
 }
