@@ -22,6 +22,7 @@ None.
 16. **No entry is too deep.** No entry in either index is deeper than the house's limit on levels.
 17. **No limit, no change.** With no limit on levels, a book gets the indexes and problems that it would get if there were no such rule, and as fast.
 18. **No reference crosses over needlessly.** No reference sends the reader to the other index for an entry that has pages in their own. A counterpart is the one exception.
+19. **A sample is fast.** A book of 20,000 names, with a few references each, takes seconds however few are marked, unless its printed references run to millions.
 
 ## Other rules
 Headings:

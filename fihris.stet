@@ -201,7 +201,7 @@ export fn build_indexes(book: Book, rules: HouseRules) -> Indexes {
   collator = Collator(rules)
   real = real_entries(book.marks, names)
 
-  resolver = Resolver(book.cross_references, real, names)
+  var resolver = Resolver(book.cross_references, real, names, rules.max_levels)
   (requested, broken_references) = resolver.resolve_all(book.cross_references)
   var links = requested + counterparts(real, names)
   if rules.lists_variants { links += resolver.variant_links(collator) }

@@ -1,19 +1,15 @@
 // Follows the author's cross-references to the entries that have the pages.
 
-import graph
 import ./blanks { none_blank }
 import ./book { CrossReference }
+import ./chains { Chains, End, Topic, as_end }
 import ./entries { Location, Reference }
 import ./names { Names, is_declared }
 import ./placing { has_blank, levels_of, path_of, spells }
 import ./problems { Fault, Problem }
-import ./references { Link, all_lead_into, kind_from, nearest_entry, no_blank_source }
+import ./references { Link, all_lead_into, cut_location, kind_from, nearest_entry, no_blank_source }
 import ./script { Script, script_of }
 import ./sorting { Collator }
-
-// What a term means, however it's spelled: the place that it would have in each index where its
-// main heading has a spelling.
-type Topic = List<Location>
 
 fn topic_of(term: [Text], names: Names) -> Topic {
   require not term.is_empty()
@@ -26,25 +22,32 @@ fn topic_of(term: [Text], names: Names) -> Topic {
 pub type Resolver {
   pub readonly names: read Names,
   pub readonly real: read Set<Location>,
-  // The other topics that each one refers to.
-  targets: Map<Topic, Set<Topic>>,
+  max_levels: u32?,
+  chains: Chains,
+  // The links that it has made, with both their ends cut short. Millions of others could be cut to
+  // the same few, so those aren't made.
+  linked: Map<Location, Set<End>> = Map(),
 }
 
-pub fn Resolver.new(references: [CrossReference], real: Set<Location>, names: Names) -> Resolver {
+pub fn Resolver.new(
+  references: [CrossReference],
+  real: Set<Location>,
+  names: Names,
+  max_levels: u32?,
+) -> Resolver {
   claim identical(result.real, real) and identical(result.names, names)
 
-  var targets = Map<Topic, Set<Topic>>()
-  for reference in references {
-    if has_blank(reference.source) or has_blank(reference.target) { continue }
-    (source, target) = (topic_of(reference.source, names), topic_of(reference.target, names))
-    if source != target { targets.get_or_insert(source, Set()).add(target) }
-  }
-
-  Resolver { names, real, targets }
+  steps = references
+    .filter(reference => not has_blank(reference.source) and not has_blank(reference.target))
+    .map(reference => (topic_of(reference.source, names), topic_of(reference.target, names)))
+  Resolver { names, real, max_levels, chains: Chains(steps, real, max_levels) }
 }
 
 // Returns what to print, and a problem for each reference that can't be printed.
-pub fn Resolver.resolve_all(self, references: [CrossReference]) -> (List<Link>, List<Problem>) {
+pub fn Resolver.resolve_all(
+  edit self,
+  references: [CrossReference],
+) -> (List<Link>, List<Problem>) {
   claim all_lead_into(result.0, @real)
   claim no_blank_source(result.0)
   claim every link in result.0 {
@@ -61,7 +64,7 @@ pub fn Resolver.resolve_all(self, references: [CrossReference]) -> (List<Link>, 
   (links, problems)
 }
 
-fn Resolver.resolve(self, reference: CrossReference) -> List<Link> {
+fn Resolver.resolve(edit self, reference: CrossReference) -> List<Link> {
   claim if succeeds { all_lead_into(result, @real) and no_blank_source(result) }
   claim if succeeds {
     every link in result { spells(@names.declared, reference.source, link.source.path) }
@@ -70,20 +73,16 @@ fn Resolver.resolve(self, reference: CrossReference) -> List<Link> {
   if has_blank(reference.source) or has_blank(reference.target) { fail Fault.blank }
 
   (source, target) = (topic_of(reference.source, @names), topic_of(reference.target, @names))
-  visited = @follow(target)
-  if not visited.any(topic => @has_pages(topic)) {
-    fail if visited.all(topic => @targets.has(topic)) {
-      Fault.circular
-    } else {
-      Fault.missing_target
-    }
+  var ends = @follow(target)
+  if ends.is_empty() {
+    fail if @chains.has_dead_end(target) { Fault.missing_target } else { Fault.circular }
   }
 
   if source == target and reference.source != reference.target {
     return @between_spellings(reference)
   }
 
-  ends = visited.filter(topic => topic != source and @has_pages(topic))
+  if as_end(source, @real) is some(own) { ends.retain(end => end != own) }
   if ends.is_empty() { fail Fault.circular }
 
   // It's printed wherever a mark of the same term would keep all its levels.
@@ -94,7 +93,7 @@ fn Resolver.resolve(self, reference: CrossReference) -> List<Link> {
 
 // For a reference between two spellings of one term, gives the source's spelling an entry of its
 // own, at the first level where they differ and it isn't the heading already.
-fn Resolver.between_spellings(self, reference: CrossReference) -> List<Link> {
+fn Resolver.between_spellings(edit self, reference: CrossReference) -> List<Link> {
   claim all_lead_into(result, @real)
   claim if none_blank(reference.source) { no_blank_source(result) }
   claim if none_blank(reference.source) {
@@ -115,7 +114,7 @@ fn Resolver.between_spellings(self, reference: CrossReference) -> List<Link> {
   }
 
   // If the name has pages, the reader is sent there, and finds any deeper levels below it.
-  if @has_pages(topic_of(source[..level + 1], @names)) { path.truncate(level + 1) }
+  if as_end(topic_of(source[..level + 1], @names), @real) is not none { path.truncate(level + 1) }
   ends = @follow(topic_of(source[..path.size], @names))
 
   path[level] = source[level]
@@ -124,7 +123,7 @@ fn Resolver.between_spellings(self, reference: CrossReference) -> List<Link> {
 
 // Sends the reader from each declared variant to its name's entry. A name that isn't in the book
 // gets nothing, so a press can pass one list of names for all its books.
-pub fn Resolver.variant_links(self, collator: Collator) -> List<Link> {
+pub fn Resolver.variant_links(edit self, collator: Collator) -> List<Link> {
   claim all_lead_into(result, @real)
   claim no_blank_source(result)
   claim every link in result { is_declared(@names.declared, link.source.path) }
@@ -142,28 +141,21 @@ pub fn Resolver.variant_links(self, collator: Collator) -> List<Link> {
   links
 }
 
-// Returns every topic that a reader sent to `start` would visit, stopping at those that have pages.
-fn Resolver.follow(self, start: Topic) -> List<Topic> {
-  graph
-    .reachable([start], topic => if @has_pages(topic) {
-      []
-    } else {
-      @targets.get(topic)?.keys() else []
-    })
-    .keys()
-}
+fn Resolver.follow(self, start: Topic) -> List<End> { @chains.ends_of(start, @real) }
 
-fn Resolver.has_pages(self, topic: Topic) -> Bool { topic.any(place => @real.has(place)) }
-
-// Links `source` to each of `topics` that has pages.
-fn Resolver.links(self, source: Location, topics: [Topic]) -> List<Link> {
+// Links `source` to each of `ends`, unless an earlier link would be printed the same.
+fn Resolver.links(edit self, source: Location, ends: [End]) -> List<Link> {
   claim all_lead_into(result, @real)
   claim every link in result { link.source == source }
 
   kind = kind_from(source, @real)
-  topics.filter_map(topic => {
-    entry = try topic.first_where(place => @real.has(place))
-    target = nearest_entry(entry, source.script, @real, @names)
-    some(Link { source, reference: Reference { kind, target } })
-  })
+  edit linked = @linked.get_or_insert(cut_location(source, @max_levels), Set())
+  var links = List<Link>()
+  for end in ends {
+    if not linked.add(@chains.cut(end)) { continue }
+    target = nearest_entry(@real.key_at(end), source.script, @real, @names)
+    links.push(Link { source, reference: Reference { kind, target } })
+  }
+
+  links
 }

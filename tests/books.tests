@@ -221,7 +221,8 @@ pub fn crowded_marks(edit rng: random.Rng, lowest: u32) -> List<Mark> {
   })
 }
 
-// Many references among ten terms, which often share their upper levels, and of which few are marked.
+// Many references among ten terms, which often share their upper levels, and of which few are
+// marked.
 pub fn tangled_book(edit rng: random.Rng) -> Book {
   mains: List<Text> = ["Razi", "Rhazes", "الرازي", "Umari"]
   subheadings: List<Text> = ["optics", "بصريات"]
