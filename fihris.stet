@@ -19,7 +19,7 @@ import ./src/references {
 import ./src/resolver { Resolver }
 import ./src/rules { HouseRules }
 import ./src/script { Script, script_of }
-import ./src/sorting { Collator }
+import ./src/sorting { Collator, SortKey }
 
 // The main entries of each index, in the house's order.
 pub data Indexes { arabic: List<Entry>, english: List<Entry>, problems: List<Problem> }
@@ -330,7 +330,8 @@ fn build_index(
   references = links
     .filter(link => link.source.script == script)
     .map(link => Posting { path: link.source.path, item: :reference(link.reference) })
-  nest(pages + references, collator, rules.joins_neighbours)
+  var target_keys = Map<Text, SortKey>()
+  nest(pages + references, collator, edit target_keys, rules.joins_neighbours)
 }
 
 fn page_postings(script: Script, marks: [Mark], names: Names, max_levels: u32?) -> List<Posting> {

@@ -6,7 +6,7 @@ import ./pages {
   spans,
 }
 import ./script { Script }
-import ./sorting { Collator }
+import ./sorting { Collator, SortKey }
 
 // A heading, with all that's printed under it.
 pub data Entry {
@@ -145,8 +145,14 @@ pub spec fn is_posted_within(postings: [Posting], parent: [Text]) -> Bool {
   any posting in postings { is_within(posting.path, parent) }
 }
 
-// Returns an entry for each heading that begins a path.
-pub fn nest(postings: [Posting], collator: Collator, joins_neighbours: Bool) -> List<Entry> {
+// Returns an entry for each heading that begins a path. `target_keys` remembers what the headings
+// of references' targets sort as, since thousands of references may share one.
+pub fn nest(
+  postings: [Posting],
+  collator: Collator,
+  edit target_keys: Map<Text, SortKey>,
+  joins_neighbours: Bool,
+) -> List<Entry> {
   claim every path: List<Text>, listing: Listing {
     shows(result, path, listing)
       == (path.size > 0 and is_due(postings, path, listing, joins_neighbours))
@@ -183,10 +189,10 @@ pub fn nest(postings: [Posting], collator: Collator, joins_neighbours: Bool) -> 
     }
 
     pages = own_pages(below, joins_neighbours)
-    references = own_references(below, collator)
+    references = own_references(below, collator, edit target_keys)
 
     // allow(may-not-terminate): Each level takes a heading off every path.
-    subentries = nest(below, collator, joins_neighbours)
+    subentries = nest(below, collator, edit target_keys, joins_neighbours)
     entries.push(Entry { heading, pages, references, subentries })
   }
 
@@ -224,7 +230,11 @@ fn own_pages(postings: [Posting], joins_neighbours: Bool) -> List<PageRange> {
   ranges_of(passages, joins_neighbours)
 }
 
-fn own_references(postings: [Posting], collator: Collator) -> List<Reference> {
+fn own_references(
+  postings: [Posting],
+  collator: Collator,
+  edit target_keys: Map<Text, SortKey>,
+) -> List<Reference> {
   claim every reference: Reference {
     result.has(reference) == is_posted(postings, [], :reference(reference))
   }
@@ -233,8 +243,16 @@ fn own_references(postings: [Posting], collator: Collator) -> List<Reference> {
     if posting.path.is_empty() and posting.item is :reference(reference) { reference } else { none }
   })
 
+  if references.size <= 1 { return references }
+
+  for reference in references {
+    for heading in reference.target.path {
+      if not target_keys.has(heading) { target_keys[heading] = collator.key(heading) }
+    }
+  }
+
   Set.of(references).keys().sorted_by(reference => {
-    (Int(reference.kind), reference.target.path.map(heading => collator.rank(heading)))
+    (Int(reference.kind), reference.target.path.map(heading => (target_keys[heading], heading)))
   })
 }
 

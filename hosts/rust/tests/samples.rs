@@ -112,3 +112,17 @@ fn references_that_a_limit_cuts_away_take_seconds() {
         assert_eq!(printed, if cuts_sources && cuts_targets { 1 } else { HALF });
     }
 }
+
+#[test]
+fn nearly_a_million_printed_references_take_seconds() {
+    let name = |n: usize| format!("Abū ʿAbd Allāh Muḥammad al-Rāzī {}", n % NAMES);
+    let mut book = Book::with_defaults((0..49).map(|n| mark(&[&name(n)], 1, 1)).collect());
+    for n in 0..NAMES {
+        book.cross_references.push(refer(&[&name(n)], &["Rayy"]));
+        book.cross_references.push(refer(&["Rayy"], &[&name(n)]));
+    }
+
+    let indexes = build_within(30, book, None);
+    let printed: usize = indexes.english.iter().map(|entry| entry.references.len()).sum();
+    assert_eq!(printed, 49 * NAMES);
+}
