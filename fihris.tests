@@ -673,3 +673,19 @@ test "rulers are out of order just where README.md says so" {
   expect_order(["Ptolemy IX Soter", "Ptolemy VIII Physcon"], rules: rules)
   expect_order(["Ptolemy VIII, Physcon", "Ptolemy IX, Soter"], rules: rules)
 }
+
+test "an exception keeps its leading word" {
+  var rules = HouseRules.standard()
+  rules.article_exceptions.push("An Lushan")
+  expect_order(
+    ["Aleppo", "An Lushan", "The An Lushan rebellion", "Cairo", "An Essay", "Luxor"],
+    rules: rules,
+  )
+}
+
+test "an exception keeps a house's own leading word, in either script" {
+  var rules = HouseRules.standard()
+  rules.leading_words += ["Abu", "أبو"]
+  rules.article_exceptions += ["Abu Simbel", "أبو سمبل"]
+  expect_order(["Abu Simbel", "Cairo", "Abu Zayd", "أبو سمبل", "بغداد", "أبو زيد"], rules: rules)
+}
