@@ -366,3 +366,53 @@ fn letters_of(heading: Str) -> SortKey {
     else => [Int(c)]
   })
 }
+
+// Each is a leading word as a house lists it, and as an author types it.
+const leading_words: List<(Text, Text)> = [
+  ("an", "An"),
+  ("an", "ʿAn"),
+  ("Abū", "ABU"),
+  ("mawlana", "Mawlānā"),
+  ("أبو", "أَبُو"),
+  ("de la", "De  la"),
+  ("'t", "’t"),
+  ("de'", "De’"),
+  ("St.", "st."),
+]
+
+type LeadingWord = Int where 0 <= it < leading_words.size
+
+test "a leading word stays just where an exception begins with it and matches in whole words" (
+  word: LeadingWord,
+  excepted: Stem,
+  other: Stem,
+  after: Gap,
+  order: Order,
+) {
+  (listed, typed) = leading_words[word]
+  plain = HouseRules { ..HouseRules.standard(), leading_words: [], order }
+  name = "{typed} {stems[excepted]}"
+  for exception in [name, "{listed} {stems[excepted]}"] {
+    rules = HouseRules { ..plain, leading_words: ["the", listed], article_exceptions: [exception] }
+    (house, keeping) = (Collator(rules), Collator(plain))
+    for before in ["", "“", "The ", "{typed} "] {
+      for kept in [name, "{name}{gaps[after]}{stems[other]}"] {
+        expect house.key("{before}{kept}") == keeping.key(kept)
+      }
+
+      expect house.key("{before}{name}x") == keeping.key("{stems[excepted]}x")
+      expect house.key("{before}{typed} x {stems[excepted]}") == keeping.key("x {stems[excepted]}")
+    }
+  }
+}
+
+test "an exception has to begin with the whole leading word, and may be just that" {
+  rules = HouseRules {
+    leading_words: ["a", "an", "de", "de la", "the"],
+    article_exceptions: ["", "A", "de", "Lushan", "The The Band"],
+  }
+
+  expect ties("An Lushan", "Lushan", rules)
+  expect ties("de la Mare", "Mare", rules)
+  expect ascends(["A Lushan", "Cairo", "de Gaulle", "Egypt", "The The Band"], rules)
+}

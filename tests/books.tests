@@ -18,6 +18,7 @@ const english_words: List<Text> = [
   "Ra\u{304}zi",
   "The Optics",
   "The",
+  "The Ibn Razi",
   "Ibn Razi",
   "Ibn al-Razi",
   "Ibn Alrazi",
@@ -161,7 +162,12 @@ pub fn rules_of(choices: House?) -> HouseRules {
   var rules = HouseRules.standard()
   house = choices else return rules
   if not house.has_articles { rules.articles = [] }
-  if not house.has_exceptions { rules.article_exceptions = [] }
+  if house.has_exceptions {
+    rules.article_exceptions += ["ibn razi", "ابن الرازي"]
+  } else {
+    rules.article_exceptions = []
+  }
+
   if not house.has_leading_words { rules.leading_words = [] }
   if house.ignores_ibn { rules.leading_words += ["ibn", "ابن"] }
   if not house.ignores_marks { rules.ignored_marks = "‘" }

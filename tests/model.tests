@@ -151,7 +151,13 @@ pub fn filed_as(heading: Text, rules: HouseRules, reads_numerals: Bool = true) -
   for mark in rules.ignored_marks.chars { plain = plain.replace("{mark}", "") }
 
   var words = plain.words().list()
-  while words.size > 1 and rules.leading_words.has(words[0]) { words.remove(0) }
+  while words.size > 1 and rules.leading_words.has(words[0]) {
+    if rules.article_exceptions.any(exception => "{words.join(" ")} ".starts_with("{exception} ")) {
+      break
+    }
+
+    words.remove(0)
+  }
 
   for at in 1..words.size {
     if reads_numerals and words[at] == "ix" { words[at] = "viiii" }
