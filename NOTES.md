@@ -90,7 +90,8 @@ Sorting:
 - The word after an article is never a leading word, so a house that ignores "ابن" still files "الابن الضال" under ا.
 - Punctuation in a house's article or leading word has to be in the heading too, even if the house ignores it, and so does a mark such as ʼ that ends an article. So "l'" leaves "Luxor" under L, and "al-" leaves "Aleppo" under A.
 - In a house's article or leading word, any of the four apostrophes (U+0027, U+2018, U+2019, U+0060) matches any of the four in a heading, and also ʼ (U+02BC) and ʾ (U+02BE). Nothing else is matched more loosely, so a house lists both "أبو" and "ابو".
-- That holds for the article in an exception too, so the exception "L'Aquila" keeps "L’Aquila" under L.
+- That holds for the article or leading word in an exception too, so the exception "L'Aquila" keeps "L’Aquila" under L.
+- A leading word isn't ignored where one of the house's exceptions begins with it and matches the heading from there, in whole words. No later word is ignored as a leading word either, though articles still are. An exception that's just a leading word keeps it everywhere.
 - A character that's both ignored and in `sorts_as` is ignored. In `sorts_as`, "-" stands for every dash and " " for every space.
 - Leading words are found after marks are ignored, so a house that ignores "." files "A. J. Arberry" under J.
 - An ignored space, hyphen, comma or slash has no place in the order, but an article after it is still found.

@@ -92,6 +92,12 @@ Each range's `kind` is a `RangeKind`: `Ordinary`, `Main`, `Figure`, `Table`, `Un
 `Notes { first, last }`, as in 45nn3–5. The small caller prints its section first, as in `1:*14–15*`.
 In Arabic it uses ح for notes, ش for a figure and ج for a table.
 
+### Names that need a house rule
+
+- **A name that begins like an article or a leading word.** List it in `article_exceptions`.
+  "An Lushan" then keeps "An Lushan" and "The An Lushan rebellion" under A, while "An Essay" is still
+  under E.
+
 ### Rulers and dynasties
 
 The whole word IX, in any case, sorts as VIIII would, and so do XIX, XXIX and XXXIX. That puts I to

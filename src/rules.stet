@@ -6,7 +6,8 @@ pub data HouseRules {
   // Prefixes that sorting ignores on any word, such as "al-" and "ال". An apostrophe here or in a
   // leading word matches any of ', ‘, ’, `, ʼ and ʾ in a heading.
   articles: List<Text> = [],
-  // Words that only seem to begin with an article, such as "الله".
+  // Words and names that only seem to begin with an article or a leading word, such as "الله" and
+  // "An Lushan". Each matches in whole words.
   article_exceptions: List<Text> = [],
   // Whole words that sorting ignores at the start of a heading, such as "the" or "ابن".
   leading_words: List<Text> = [],

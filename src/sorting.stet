@@ -217,6 +217,7 @@ fn Collator.drop_leading_words(self, heading: Str) -> Str {
   while rest.chars.first() is some(c) {
     if longest_prefix(rest, @leading_words) is some(size)
         and not rest[size..].chars.all(is_separator) {
+      if @keeps_leading_word(rest, size) { break }
       rest = rest[size..]
       kept = rest
     } else if is_separator(c) {
@@ -227,6 +228,13 @@ fn Collator.drop_leading_words(self, heading: Str) -> Str {
   }
 
   kept
+}
+
+// Whether an exception covers the leading word that's the first `size` bytes of `text`.
+fn Collator.keeps_leading_word(self, text: Str, size: Int) -> Bool {
+  @leading_words.any(word => {
+    prefix_size(text, word) == size and @has_exception_for(text, word.trim_suffix(" "))
+  })
 }
 
 // Drops at most one article from each word. It looks after every separator, since an article may
@@ -259,13 +267,17 @@ fn Collator.article_size(self, text: Str) -> Int {
   if is_gap(next) { 0 } else { size }
 }
 
-// The two may type their article's apostrophe differently, as "L'Aquila" and "L’Aquila" do.
 fn Collator.starts_with_exception(self, text: Str) -> Bool {
-  @article_exceptions.any(word => starts_with_word(text, word)) or @articles.any(article => {
-    size = prefix_size(text, article) else return false
-    @article_exceptions.any(word => {
-      prefix_size(word, article) is some(own) and starts_with_word(text[size..], word[own..])
-    })
+  @article_exceptions.any(word => starts_with_word(text, word))
+    or @articles.any(article => @has_exception_for(text, article))
+}
+
+// Whether `text` starts with an exception that begins with `prefix`, an article or a leading word.
+// The two may type its apostrophe differently, as "L'Aquila" and "L’Aquila" do.
+fn Collator.has_exception_for(self, text: Str, prefix: Str) -> Bool {
+  size = prefix_size(text, prefix) else return false
+  @article_exceptions.any(word => {
+    prefix_size(word, prefix) is some(own) and starts_with_word(text[size..], word[own..])
   })
 }
 
