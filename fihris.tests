@@ -689,3 +689,12 @@ test "an exception keeps a house's own leading word, in either script" {
   rules.article_exceptions += ["Abu Simbel", "أبو سمبل"]
   expect_order(["Abu Simbel", "Cairo", "Abu Zayd", "أبو سمبل", "بغداد", "أبو زيد"], rules: rules)
 }
+
+test "dates are in order for a house that ignores hyphens and slashes" {
+  var rules = HouseRules.standard()
+  rules.ignored_marks.add("-/")
+  expect_order(
+    ["632–661", "1914–18 war", "1919/20 strikes", "1952 revolution", "Abu Zayd", "Abu-Lughod"],
+    rules: rules,
+  )
+}
