@@ -416,3 +416,16 @@ test "an exception has to begin with the whole leading word, and may be just tha
   expect ties("de la Mare", "Mare", rules)
   expect ascends(["A Lushan", "Cairo", "de Gaulle", "Egypt", "The The Band"], rules)
 }
+
+test "spans of years sort by their first year and then their second, whatever a house ignores" (
+  a: (u16, u16),
+  b: (u16, u16),
+  order: Order,
+) {
+  for ignored_marks in ["", "-", "–", "/", " -–/"] {
+    collator = Collator(HouseRules { ignored_marks, order })
+    for c in "-–/".chars {
+      expect (collator.key("{a.0}{c}{a.1} war") < collator.key("{b.0}{c}{b.1} war")) == (a < b)
+    }
+  }
+}

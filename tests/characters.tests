@@ -2,7 +2,7 @@
 
 import unicode
 import /src/blanks { is_blank }
-import /src/rules { HouseRules }
+import /src/rules { HouseRules, Order }
 import /src/sorting { Collator }
 
 // Each range includes both its ends.
@@ -243,4 +243,40 @@ test "an ignored macron leaves no trace, even beside an accent that isn't ignore
   for accent in characters([(0x300, 0x36f)]) {
     expect collator.key("bā{accent}b") == collator.key("ba{accent}b")
   }
+}
+
+test "an ignored character ends a number just if it's a hyphen, a dash or a slash" {
+  (first, second) = each(("1914", "18"), ("١٩١٤", "١٨"))
+  order: Order = each(:word_by_word, :letter_by_letter)
+  for c in characters([
+    (0x20, 0x7e),
+    (0xa0, 0xbf),
+    (0x58a, 0x5be),
+    (0x2010, 0x2027),
+    (0xfe58, 0xfe63),
+    (0xff0c, 0xff0f),
+  ]) {
+    if unicode.is_digit(c) { continue }
+    divides = c is '/' | '\u{ff0f}' or unicode.category(c) is :dash_punctuation
+    collator = Collator(HouseRules { ignored_marks: "{c}’", order })
+
+    // A section sign has no weight, and only ends the number.
+    expected = collator.key(if divides { "{first}§{second}" } else { first + second })
+    for between in ["{c}", "{c}{c}", "{c}’", "’{c}"] {
+      expect collator.key("{first}{between}{second}") == expected
+    }
+
+    expect collator.key("{first}{c}ж{c}{second}{c}") == collator.key("{first}ж{second}")
+  }
+}
+
+test "a hyphen between digits is spacing and a slash isn't, whatever the house ignores" {
+  rules = HouseRules { ignored_marks: each("", "-", "–", "/", " ", " -–/") }
+  unspaced = Collator.without_spacing(rules)
+  for between in ["-", "–", " ", " - "] {
+    expect unspaced.key("1{between}2") == unspaced.key("12")
+    expect unspaced.key("1{between}/{between}2") == unspaced.key("1/2")
+  }
+
+  expect unspaced.key("1/2") != unspaced.key("12")
 }
