@@ -95,6 +95,7 @@ Sorting:
 - A character that's both ignored and in `sorts_as` is ignored. In `sorts_as`, "-" stands for every dash and " " for every space.
 - Leading words are found after marks are ignored, so a house that ignores "." files "A. J. Arberry" under J.
 - An ignored space, hyphen, comma or slash has no place in the order, but an article after it is still found.
+- An ignored hyphen, dash or slash between two digits still ends the first number, even with other ignored characters beside it. No other ignored character does, so a house that ignores spaces sorts "10 000" as 10000.
 - An article only begins a word, so "'l-" matches in "Abu 'l-Fida", and not in "Abu'l-Fida".
 - The standard rules ignore the Qur'an's own marks as well as the usual vowels.
 - The standard rules don't ignore "Ibn", "Abu" or their Arabic forms, or assimilated articles such as "ash-". A house can add them.

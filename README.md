@@ -54,6 +54,7 @@ fn main() -> Result<(), stet::CallError> {
   "Āl-i Aḥmad" is under A, since its macron shows that it has no article. "Al-i Ahmad", typed
   without the macron, needs an exception in the house's rules, such as "Al-i".
   "1,001 Nights" sorts as 1001, so a list such as "100,101" needs a space after its comma.
+  "1914–18" sorts as 1914 and then 18, even if the house ignores hyphens, dashes or slashes.
 - A **problem** is a blank heading in a mark, a passage that runs backward or leaves its section, a
   blank spelling in a declaration, a spelling declared for two names, a cross-reference that leads
   nowhere or in a circle, or headings that sort the same or differ only in spacing, but weren't

@@ -25,7 +25,8 @@ pub type Collator {
   ignored_marks: Set<Char>,
   sorts_as: Map<Char, Text>,
   order: Order,
-  reads_numerals: Bool,
+  // Whether it's from `Collator.without_spacing`.
+  is_unspaced: Bool = false,
 }
 
 pub fn Collator.new(rules: HouseRules) -> Collator {
@@ -47,7 +48,6 @@ pub fn Collator.new(rules: HouseRules) -> Collator {
     ignored_marks,
     sorts_as,
     order: rules.order,
-    reads_numerals: true,
   }
 }
 
@@ -63,7 +63,7 @@ pub fn Collator.without_spacing(rules: HouseRules) -> Collator {
     order: :letter_by_letter,
   })
 
-  Collator { ..collator, reads_numerals: false }
+  Collator { ..collator, is_unspaced: true }
 }
 
 // Whether `a` has the lower key, or the same key and the lower spelling.
@@ -99,7 +99,7 @@ fn simplify(text: Str, ignored_marks: Set<Char>, sorts_as: Map<Char, Text>) -> T
       }
     } else if c.is_space() {
       if not simple.is_empty() and not simple.ends_with(" ") { simple.push(' ') }
-    } else if unicode.category(c) is :dash_punctuation {
+    } else if is_dash(c) {
       simple.push('-')
     } else {
       simple.push_char(c)
@@ -164,6 +164,12 @@ fn is_gap(c: Char) -> Bool { is_comma(c) or c is ' ' | '-' | '/' }
 
 fn is_comma(c: Char) -> Bool { c is ',' | '،' }
 
+// Any hyphen or dash.
+fn is_dash(c: Char) -> Bool { unicode.category(c) is :dash_punctuation }
+
+// The second is the full-width form.
+fn is_slash(c: Char) -> Bool { c is '/' | '\u{ff0f}' }
+
 fn is_apostrophe(c: Char) -> Bool { c is '\'' | '‘' | '’' | '`' }
 
 // An accent, a vowel mark or a tatweel.
@@ -193,16 +199,35 @@ fn forms_of(word: Str, ignored_marks: Set<Char>, elisions: [Text]) -> List<Text>
 // An ignored hyphen or space still divides words, so it's only left out as they're weighed.
 fn is_dropped(c: Char, ignored_marks: Set<Char>) -> Bool { ignored_marks.has(c) and not is_gap(c) }
 
+// Returns the position of an ignored divider between each two digits that have one. It has to stay,
+// or "1914–18" would be one number. Other ignored marks beside it make no difference.
+fn number_ends(text: Str, ignored_marks: Set<Char>, is_divider: fn(Char) -> Bool) -> Set<Int> {
+  var ends = Set<Int>(), follows_digit = false, divider: Int? = none
+  for (at, c) in unicode.char_indices(text) {
+    if not follows_digit and not unicode.is_digit(c) { continue }
+
+    if not ignored_marks.has(c) {
+      follows_digit = unicode.is_digit(c)
+      if divider.take() is some(end) and follows_digit { ends.add(end) }
+    } else if follows_digit and is_divider(c) {
+      divider = at
+    }
+  }
+
+  ends
+}
+
 // Takes out the ignored marks that `simplify` left, so that they don't split words. Where a word
 // begins with one of `elisions`, that's kept whole, which tells "l'Égypte" from "Luxor".
 fn drop_marks(text: Str, ignored_marks: Set<Char>, elisions: [Text]) -> Text {
+  ends = number_ends(text, ignored_marks, c => is_dash(c) or is_slash(c))
   var kept = "", starts_word = true, elision_end = 0
   for (at, c) in unicode.char_indices(text) {
     if starts_word and longest_prefix(text[at..], elisions) is some(size) {
       elision_end = max(elision_end, at + size)
     }
 
-    if at >= elision_end and is_dropped(c, ignored_marks) { continue }
+    if at >= elision_end and is_dropped(c, ignored_marks) and not ends.has(at) { continue }
     kept.push_char(c)
     starts_word = is_separator(c)
   }
@@ -314,7 +339,7 @@ fn matches(listed: Char, typed: Char) -> Bool {
 // Writes IX as VIIII, which makes the order of the letters that of the numbers from I to XXXIX. The
 // first word stays as it is, so that "IX Corps" is under I.
 fn Collator.lengthen_nines(self, take heading: Text) -> Text {
-  if not @reads_numerals or not heading.contains("ix") { return heading }
+  if @is_unspaced or not heading.contains("ix") { return heading }
 
   var lengthened = "", follows_word = false
   for run in heading.char_list().chunks_by(is_separator) {
@@ -341,7 +366,13 @@ fn Collator.replace_letters(self, heading: Str) -> Text {
 
 // Separators at either end have no weight.
 fn Collator.weigh(self, heading: Str) -> SortKey {
-  counted = heading.char_list().filter(c => not @ignored_marks.has(c))
+  // A dash is spacing, even between digits.
+  ends = number_ends(heading, @ignored_marks, c => is_slash(c) or (is_dash(c) and not @is_unspaced))
+  var counted = List<Char>()
+  for (at, c) in unicode.char_indices(heading) {
+    if not @ignored_marks.has(c) or ends.has(at) { counted.push(c) }
+  }
+
   first = counted.find_where(c => not is_separator(c)) else return []
   last = counted.find_last_where(c => not is_separator(c)) else panic("a first but no last")
 
@@ -370,8 +401,10 @@ fn weigh_number(digits: [Char]) -> SortKey {
   [number_weight, values.size - start] + values[start..]
 }
 
-// Other punctuation, such as the apostrophe in "Qur'an", has no weight.
+// Other punctuation, such as the apostrophe in "Qur'an", has no weight. Nor has an ignored divider
+// that was kept to end a number.
 fn Collator.weigh_gap(self, gap: [Char]) -> Int? {
+  if gap.all(c => @ignored_marks.has(c)) { return none }
   if gap.any(is_comma) { return comma_weight }
   if @order is :word_by_word and gap.any(is_gap) { space_weight } else { none }
 }
