@@ -98,6 +98,13 @@ In Arabic it uses ح for notes, ش for a figure and ج for a table.
 - **A name that begins like an article or a leading word.** List it in `article_exceptions`.
   "An Lushan" then keeps "An Lushan" and "The An Lushan rebellion" under A, while "An Essay" is still
   under E.
+- **The possessive of an exception.** An exception matches whole words, and an ignored apostrophe
+  doesn't end one. So list "El-Alamein's" beside "El-Alamein", and "An Lushan's" beside "An Lushan".
+- **"Abu-Lughod".** A leading word is only ignored before a space, so a house that ignores "Abu" has
+  this under A. To file it under L, add "Abu-" to `articles`, which ignores it on any word.
+- **Letters such as ꜣ, ꜥ and ʽ (U+02BD).** The standard rules don't know these, so they come after Z.
+  Add one to `ignored_marks` to pass over it, as with ʿ, or to `sorts_as` to file it with a letter, as
+  in `rules.sorts_as.insert('ꜣ', "a".into())`.
 
 ### Rulers and dynasties
 

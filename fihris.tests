@@ -698,3 +698,30 @@ test "dates are in order for a house that ignores hyphens and slashes" {
     rules: rules,
   )
 }
+
+test "the possessive of an exception is listed on its own" {
+  var rules = HouseRules.standard()
+  rules.article_exceptions += ["El-Alamein", "An Lushan"]
+  expect_order(["El-Alamein's defences", "Cairo", "An Lushan’s army"], rules: rules)
+
+  rules.article_exceptions += ["El-Alamein's", "An Lushan's"]
+  expect_order(["An Lushan’s army", "Cairo", "El-Alamein's defences"], rules: rules)
+}
+
+test "a leading word before a hyphen is ignored only as an article" {
+  var rules = HouseRules.standard()
+  rules.leading_words.push("Abu")
+  expect_order(["Abu-Lughod", "Cairo", "Abu Zayd"], rules: rules)
+
+  rules.articles.push("Abu-")
+  expect_order(["Cairo", "Abu-Lughod", "Abu Zayd"], rules: rules)
+}
+
+test "a letter that the standard rules don't know comes after Z, until the house places it" {
+  expect_order(["Zagazig", "ʽUmar", "ꜣbḏw", "ꜥnḫ"])
+
+  var rules = HouseRules.standard()
+  rules.ignored_marks.add("ʽꜥ")
+  rules.sorts_as['ꜣ'] = "a"
+  expect_order(["ꜣbḏw", "Cairo", "ꜥnḫ", "ʽUmar", "Zagazig"], rules: rules)
+}
