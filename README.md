@@ -188,7 +188,9 @@ For any book and any house rules, if the call returns its indexes:
   name shares it.
 - Every printed cross-reference leads to an entry in the index that it names, and that entry has
   pages of its own or in its subentries. Under a limit, it's never the entry that the reference
-  stands under, though it may be that name's entry in the other index.
+  stands under.
+- A reference that isn't a counterpart leads to the other index only if its own has no pages for
+  that entry, with each name given its heading there. Which spelling that is, is only tested.
 - No entry, and no target of a reference, has a blank heading at any level.
 - At every level, no heading is printed twice, and the entries are in the order of what their
   headings sort as. Those that sort the same are in the order of their code points.

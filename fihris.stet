@@ -14,7 +14,8 @@ import ./src/problems {
   near_misses, similar_entries,
 }
 import ./src/references {
-  Link, counterparts, cut_links, cut_location, no_blank_source, real_entries,
+  Link, counterparts, cut_links, cut_location, is_same_entry, no_detours, no_blank_source,
+  real_entries,
 }
 import ./src/resolver { Resolver }
 import ./src/rules { HouseRules }
@@ -36,12 +37,6 @@ spec fn Indexes.has_pages_at(self, location: Location) -> Bool {
   any path: List<Text>, page: Page, kind: Kind {
     is_within(path, location.path) and shows(@entries(location.script), path, :page(page, kind))
   }
-}
-
-// Whether `path` has the headings that the index for `script` gives the entry at `other`.
-spec fn is_same_entry(names: Names, script: Script, path: [Text], other: [Text]) -> Bool {
-  path.size == other.size
-    and every at in 0..path.size { path[at] == names.nearest_heading(other[at], script) }
 }
 
 // Whether `path` begins a marked term or a reference's source, as that was typed or in declared
@@ -226,6 +221,7 @@ export fn build_indexes(book: Book, rules: HouseRules) -> Indexes {
 
   spec uncut = links
   printed = cut_links(links, real, names, rules.max_levels)
+  prove no_detours(printed, real, names)
   prove every link in printed {
     any location in real {
       link.reference.target == cut_location(location, rules.max_levels)
@@ -276,6 +272,11 @@ export fn build_indexes(book: Book, rules: HouseRules) -> Indexes {
   }
 
   prove every link in printed { indexes.has_pages_at(link.reference.target) }
+
+  // Any entry that has pages is a real one.
+  prove every location: Location {
+    if indexes.has_pages_at(location) { real.has(location) }
+  }
 
   indexes
 }

@@ -18,6 +18,26 @@ pub spec fn no_blank_source(links: [Link]) -> Bool {
   every link in links { none_blank(link.source.path) }
 }
 
+// Whether `path` has the headings that the index for `script` gives the entry at `other`.
+pub spec fn is_same_entry(names: Names, script: Script, path: [Text], other: [Text]) -> Bool {
+  path.size == other.size
+    and every at in 0..path.size { path[at] == names.nearest_heading(other[at], script) }
+}
+
+// Whether `target` is in the index for `script`, or else that index has no pages for it.
+spec fn is_nearest(target: Location, script: Script, real: Set<Location>, names: Names) -> Bool {
+  target.script == script or every path: List<Text> {
+    if is_same_entry(names, script, path, target.path) { not real.has(Location { script, path }) }
+  }
+}
+
+pub spec fn no_detours(links: [Link], real: Set<Location>, names: Names) -> Bool {
+  every link in links {
+    link.reference.kind is :counterpart
+      or is_nearest(link.reference.target, link.source.script, real, names)
+  }
+}
+
 // Returns the entries that a reference may lead to, which have pages of their own or below them.
 pub fn real_entries(marks: [Mark], names: Names) -> Set<Location> {
   claim every location in result {
@@ -26,17 +46,53 @@ pub fn real_entries(marks: [Mark], names: Names) -> Set<Location> {
     }
   }
 
-  claim every location in result { none_blank(location.path) }
-
-  var real = Set<Location>()
-  for mark in marks {
-    for script in Script.all {
-      path = path_of(mark.term, script, names)
-      for depth in 1..=path.size { real.add(Location { script, path: copy path[..depth] }) }
+  claim every mark in marks {
+    every script: Script {
+      has_each_level(result, script, path_of(mark.term, script, names))
     }
   }
 
+  claim every location in result { none_blank(location.path) }
+
+  var real = Set<Location>()
+  for at, mark in marks {
+    invariant every done in 0..at {
+      every script: Script {
+        has_each_level(real, script, path_of(marks[done].term, script, names))
+      }
+    }
+
+    add_levels(edit real, :arabic, path_of(mark.term, :arabic, names))
+    add_levels(edit real, :english, path_of(mark.term, :english, names))
+  }
+
   real
+}
+
+spec fn has_each_level(real: Set<Location>, script: Script, path: [Text]) -> Bool {
+  every parent: List<Text> {
+    if is_within(path, parent) { real.has(Location { script, path: parent }) }
+  }
+}
+
+fn add_levels(edit real: Set<Location>, script: Script, path: [Text]) {
+  claim every location: Location {
+    real.has(location)
+      == ((old real).has(location)
+        or (location.script == script and is_within(path, location.path)))
+  }
+
+  for at in 0..path.size {
+    invariant every location: Location {
+      real.has(location)
+        == ((old real).has(location)
+          or (location.script == script
+            and location.path.size <= at
+            and is_within(path, location.path)))
+    }
+
+    real.add(Location { script, path: copy path[..at + 1] })
+  }
 }
 
 // Returns where to send a reader of the index for `script`, for the real entry at `entry`. That's
@@ -47,6 +103,9 @@ pub fn nearest_entry(
   real: Set<Location>,
   names: Names,
 ) -> Location {
+  claim result == entry or (real.has(result) and result.path.size == entry.path.size)
+  claim is_nearest(result, script, real, names)
+
   if entry.script == script { return entry }
 
   own = Location { script, path: entry.path.map(heading => names.nearest_heading(heading, script)) }
@@ -61,7 +120,9 @@ pub fn kind_from(source: Location, real: Set<Location>) -> ReferenceKind {
 // Links each main entry to the same name in the other index.
 pub fn counterparts(real: Set<Location>, names: Names) -> List<Link> {
   claim all_lead_into(result, real)
-  claim every link in result { real.has(link.source) }
+  claim every link in result {
+    real.has(link.source) and link.reference.kind is :counterpart
+  }
 
   real.keys().filter_map(source => counterpart(source, real, names))
 }
@@ -94,6 +155,7 @@ pub fn cut_links(
     }
   }
 
+  claim if no_detours(old links, real, names) { no_detours(result, real, names) }
   claim if max_levels is not none {
     every link in result { link.source != link.reference.target }
   }

@@ -7,7 +7,9 @@ import ./entries { Location, Reference }
 import ./names { Names, is_declared }
 import ./placing { has_blank, levels_of, path_of, spells }
 import ./problems { Fault, Problem }
-import ./references { Link, all_lead_into, cut_location, kind_from, nearest_entry, no_blank_source }
+import ./references {
+  Link, all_lead_into, cut_location, kind_from, nearest_entry, no_blank_source, no_detours,
+}
 import ./script { Script, script_of }
 import ./sorting { Collator }
 
@@ -48,7 +50,7 @@ pub fn Resolver.resolve_all(
   edit self,
   references: [CrossReference],
 ) -> (List<Link>, List<Problem>) {
-  claim all_lead_into(result.0, @real)
+  claim all_lead_into(result.0, @real) and no_detours(result.0, @real, @names)
   claim no_blank_source(result.0)
   claim every link in result.0 {
     any reference in references { spells(@names.declared, reference.source, link.source.path) }
@@ -66,6 +68,7 @@ pub fn Resolver.resolve_all(
 
 fn Resolver.resolve(edit self, reference: CrossReference) -> List<Link> {
   claim if succeeds { all_lead_into(result, @real) and no_blank_source(result) }
+  claim if succeeds { no_detours(result, @real, @names) }
   claim if succeeds {
     every link in result { spells(@names.declared, reference.source, link.source.path) }
   }
@@ -94,7 +97,7 @@ fn Resolver.resolve(edit self, reference: CrossReference) -> List<Link> {
 // For a reference between two spellings of one term, gives the source's spelling an entry of its
 // own, at the first level where they differ and it isn't the heading already.
 fn Resolver.between_spellings(edit self, reference: CrossReference) -> List<Link> {
-  claim all_lead_into(result, @real)
+  claim all_lead_into(result, @real) and no_detours(result, @real, @names)
   claim if none_blank(reference.source) { no_blank_source(result) }
   claim if none_blank(reference.source) {
     every link in result { spells(@names.declared, reference.source, link.source.path) }
@@ -124,7 +127,7 @@ fn Resolver.between_spellings(edit self, reference: CrossReference) -> List<Link
 // Sends the reader from each declared variant to its name's entry. A name that isn't in the book
 // gets nothing, so a press can pass one list of names for all its books.
 pub fn Resolver.variant_links(edit self, collator: Collator) -> List<Link> {
-  claim all_lead_into(result, @real)
+  claim all_lead_into(result, @real) and no_detours(result, @real, @names)
   claim no_blank_source(result)
   claim every link in result { is_declared(@names.declared, link.source.path) }
 
@@ -145,7 +148,7 @@ fn Resolver.follow(self, start: Topic) -> List<End> { @chains.ends_of(start, @re
 
 // Links `source` to each of `ends`, unless an earlier link would be printed the same.
 fn Resolver.links(edit self, source: Location, ends: [End]) -> List<Link> {
-  claim all_lead_into(result, @real)
+  claim all_lead_into(result, @real) and no_detours(result, @real, @names)
   claim every link in result { link.source == source }
 
   kind = kind_from(source, @real)
