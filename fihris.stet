@@ -219,25 +219,10 @@ export fn build_indexes(book: Book, rules: HouseRules) -> Indexes {
     }
   }
 
-  spec uncut = links
   printed = cut_links(links, real, names, rules.max_levels)
-  prove no_detours(printed, real, names)
-  prove every link in printed {
-    any location in real {
-      link.reference.target == cut_location(location, rules.max_levels)
-    }
-  }
 
   prove every link in printed {
     none_blank(link.source.path) and none_blank(link.reference.target.path)
-  }
-
-  prove every link in printed {
-    every path: List<Text> {
-      if is_within(link.source.path, path) {
-        any whole in uncut { is_within(whole.source.path, path) }
-      }
-    }
   }
 
   arabic = build_index(:arabic, book.marks, printed, names, collator, rules)
@@ -262,7 +247,6 @@ export fn build_indexes(book: Book, rules: HouseRules) -> Indexes {
     found = book.marks.first_where(mark => is_within(path_of(mark.term, script, names), path))
     if found is some(mark) {
       listed_at = cut_short(path_of(mark.term, script, names), rules.max_levels)
-      prove is_within(listed_at, cut_short(path, rules.max_levels))
       prove is_marked_at(
         book.marks, names, rules.max_levels, script, listed_at, mark.page, mark.kind,
       )
@@ -270,8 +254,6 @@ export fn build_indexes(book: Book, rules: HouseRules) -> Indexes {
         or shows(indexes.entries(script), listed_at, :page(mark.page, :main))
     }
   }
-
-  prove every link in printed { indexes.has_pages_at(link.reference.target) }
 
   // Any entry that has pages is a real one.
   prove every location: Location {

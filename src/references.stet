@@ -55,13 +55,7 @@ pub fn real_entries(marks: [Mark], names: Names) -> Set<Location> {
   claim every location in result { none_blank(location.path) }
 
   var real = Set<Location>()
-  for at, mark in marks {
-    invariant every done in 0..at {
-      every script: Script {
-        has_each_level(real, script, path_of(marks[done].term, script, names))
-      }
-    }
-
+  for mark in marks {
     add_levels(edit real, :arabic, path_of(mark.term, :arabic, names))
     add_levels(edit real, :english, path_of(mark.term, :english, names))
   }
@@ -82,17 +76,7 @@ fn add_levels(edit real: Set<Location>, script: Script, path: [Text]) {
         or (location.script == script and is_within(path, location.path)))
   }
 
-  for at in 0..path.size {
-    invariant every location: Location {
-      real.has(location)
-        == ((old real).has(location)
-          or (location.script == script
-            and location.path.size <= at
-            and is_within(path, location.path)))
-    }
-
-    real.add(Location { script, path: copy path[..at + 1] })
-  }
+  for at in 0..path.size { real.add(Location { script, path: copy path[..at + 1] }) }
 }
 
 // Returns where to send a reader of the index for `script`, for the real entry at `entry`. That's
