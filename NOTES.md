@@ -73,13 +73,15 @@ Near misses:
 Cross-references:
 - Pages of any kind count as pages, for cross-references and for counterparts.
 - An entry that has pages, of its own or in its subentries, says "see also". One that has none says "see".
-- A reference to an entry that has no pages, and only refers on, is printed as a reference to where that leads.
+- A reference to an entry that has no pages, and only refers on, is printed as a reference to where that leads. So two marked names that each refer both ways to an unmarked one say "see also" each other.
 - A reference is printed in both indexes if all of its source is spelled in both. It points into the other index only if its own has no such entry.
 - A variant gets a "see" entry only if its name is a main entry in this book, and the two don't sort the same. `lists_variants` turns these off, apart from those that the author asks for.
 - A reference between two spellings of one name isn't a circle. It's printed as a "see" from the variant, at the first level where the source is spelled as neither the target nor the heading is, and adds nothing if there's no such level. Its deeper levels are kept only if the name has no pages there.
 
 Sorting:
 - Case, invisible characters and most punctuation are ignored. A hyphen or a slash counts as a space, and a comma comes before a space.
+- A qualifier in brackets sorts as one more word, so "Cairo (governorate)" comes after "Cairo Geniza".
+- A decimal sorts as two whole numbers, so "7.7 mm" comes before "7.62 mm".
 - Numbers come before letters and sort by value, in either script's digits. Latin letters come before Arabic ones, in both indexes.
 - The whole word IX, in any case, sorts as VIIII would, and XIX, XXIX and XXXIX likewise, except as the first word that a heading sorts by. That's the first after any leading words and article, in a subheading too. Spaces and any punctuation that isn't ignored end a word, and so does an ignored space, hyphen, comma or slash.
 - A comma of either script, or the Arabic thousands separator (U+066C), is ignored if it has a digit just before it and exactly three digits just after it.

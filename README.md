@@ -61,13 +61,23 @@ fn main() -> Result<(), stet::CallError> {
   declared as variants. A marked spelling that's undeclared, but is like a declared one in either of
   those ways, is a problem too. If you mean a different name, declare it on its own.
 
-[NOTES.md](NOTES.md) has the finer rules. A book with 20,000 names and 300,000 marks, of any kinds,
-takes under four seconds, and so do 20,000 names that are all mistyped. A passage costs the same
-however long it is. An entry can be at most 128 levels deep. If a mark, or the source of a printed
-cross-reference, has more, and the house's limit doesn't cut it to that, the call returns an error
-(`AnswerLost`) and no indexes. Time grows with the square of a term's whole depth, and of the length
-of a chain of references: 4,000 of either take about two seconds. It also grows with the number of
-pairs of a marked and a declared spelling that are alike: four million take about a second.
+[NOTES.md](NOTES.md) has the finer rules. An entry can be at most 128 levels deep. If a mark, or the
+source of a printed cross-reference, has more, and the house's limit doesn't cut it to that, the call
+returns an error (`AnswerLost`) and no indexes.
+
+### How long it takes
+
+- A book of 20,000 names and 300,000 marks, of any kinds, takes under four seconds if each name has
+  at most one subheading, and the house has few exceptions. So do 20,000 names that are all
+  mistyped. A passage costs the same however long it is.
+- Time goes with the number of different headings. With a different subheading on each of those
+  marks, it takes ten to fifteen seconds. With 500 exceptions, it takes about ten.
+- 20,000 names with a few references each take seconds, however few are marked. An unmarked name
+  refers to every marked one that it leads to, and a million printed references take about three
+  seconds. A limit that merges 100 million into 10,000 can take ten seconds, and 700 MB.
+- Time grows with the square of a term's whole depth: 4,000 levels take about two seconds. It also
+  grows with the number of pairs of a marked and a declared spelling that are alike: four million
+  take about a second.
 
 ### Kinds and passages
 
@@ -140,12 +150,12 @@ problem.
 
 ### If your program was written before there was a limit
 
-If you list every field of `HouseRules`, add `max_levels: None`, or `..` in a pattern. Nothing else
-changes, and you get the same indexes and problems as before.
+If you list every field of `HouseRules`, add `max_levels: None`, or `..` in a pattern. With no limit,
+nothing is cut short.
 
 ### If it was written before there were kinds
 
-It gets the same indexes and problems as before, once you've made these changes too:
+Its marks are all ordinary, and join as before, once you've made these changes too:
 
 - Write `Mark::with_defaults(term, page)` in place of `Mark { term, page }`.
 - If you list every field of `HouseRules`, add `joins_neighbours: true`.
@@ -206,12 +216,13 @@ The proofs take the answers of three jobs as given:
 - Telling whether a heading is blank.
 - Working out what a heading sorts as, with its spacing and without. Generated headings test that an
   article, a vowel mark or a thousands separator doesn't move one, that an apostrophe sorts as ʿ
-  does, and that two ways of spacing a name are always reported.
+  does, and that two ways of spacing a name are always reported. They also test the order of Roman
+  numerals and of spans of years, and where an exception keeps a leading word.
 
 [tests/characters.tests](tests/characters.tests) tries the last two on whole ranges of characters.
 
 [tests/rules.tests](tests/rules.tests) compares generated books with [a plain model](tests/model.tests).
-They're made from some forty words in both scripts, with blank levels, marks of every kind and varied
+They're made from over forty words in both scripts, with blank levels, marks of every kind and varied
 house rules, with and without a limit on levels. That covers:
 
 - Which of a name's spellings is its heading, which script a subheading is printed in, and that a
@@ -228,7 +239,8 @@ house rules, with and without a limit on levels. That covers:
 
 That the call ends without a panic is only tested too, and so is its speed.
 [test/hosts.sh](test/hosts.sh) tests the Rust caller, large books, passages of billions of pages, a
-long list of mistyped names, a large book that's cut short and the limit of 128 levels.
+long list of mistyped names, a large book that's cut short and the limit of 128 levels. It also times
+books of 20,000 names with few marks, whose references have several shapes.
 
 ## What's checked at run time
 

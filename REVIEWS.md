@@ -1,5 +1,8 @@
 # Reviews
 
+The owner has settled all sixteen questions below. Those numbered 1, 3, 10, 12 and 16 changed a rule,
+and the rest stay as built. The bug about speed is fixed. README.md and NOTES.md say what holds today.
+
 ## 2027-01-08, at ee37479
 
 **No bug found.**
