@@ -169,7 +169,7 @@ different kinds may overlap.
 
 A term's own index is the one for the script that its main heading was marked in. If that heading
 has a declared spelling in the other script, the term's pages are in the other index too. There the
-term is cut short before its first subheading that has no spelling in that script, so a page for
+term stops early, before its first subheading that has no spelling in that script, so a page for
 "Ibn Sina: logic" may be listed under ابن سينا itself. That pages reach the other index, and at what
 level, is only tested.
 
@@ -181,7 +181,7 @@ For any book and any house rules, if the call returns its indexes:
 - Each page keeps its kind and note number, except that a page that's both ordinary and main under
   one entry is listed only as main.
 - No range includes a page, or a note number, that wasn't marked as that kind for its heading, or for
-  a term that's cut short there.
+  a term that's cut short or stops early there.
 - No entry is deeper than the house's limit, where 0 counts as 1.
 - The main heading above a page is in the script of its index.
 - An entry's ranges are in order of section, first page, kind and first note number. No two of them

@@ -156,7 +156,7 @@ test "an unnumbered note isn't note 0, and a main discussion doesn't hide a note
     == "*5*, 5n, 5nn0–1"
 }
 
-test "a mark keeps its kind when variants merge, and when its term is cut short" {
+test "a mark keeps its kind when variants merge, and when its term stops early in the other index" {
   book = Book {
     marks: [
       Mark { ..over(10, 14), term: ["Avicenna"] },
