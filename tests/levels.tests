@@ -1,42 +1,17 @@
 // Examples of a house that limits an index's levels.
 
-import /fihris { Indexes, build_indexes }
-import /src/book { Book, CrossReference, Mark }
-import /src/entries { Entry, Location }
+import /src/book { Book, Mark }
+import /src/entries { Location }
 import /src/names { Variants }
-import /src/pages { Kind, Page }
 import /src/rules { HouseRules }
-import ./printing { line }
-
-fn term(levels: Str) -> List<Text> { levels.split_text(": ").map(level => "{level}") }
-
-fn page(number: u32) -> Page { Page { section: 1, number } }
-
-fn mark(levels: Str, number: u32, kind: Kind = :ordinary) -> Mark {
-  Mark { term: term(levels), page: page(number), kind }
-}
-
-fn refer(source: Str, target: Str) -> CrossReference {
-  CrossReference { source: term(source), target: term(target) }
-}
-
-fn build(book: Book, max_levels: u32? = 2) -> Indexes {
-  build_indexes(book, HouseRules { ..HouseRules.standard(), max_levels })
-}
-
-// One line for each entry, with a dash for each level of nesting.
-fn lines(entries: [Entry]) -> List<Text> {
-  entries.flat_map(entry => [line(entry)] + lines(entry.subentries).map(below => "- {below}"))
-}
+import ./helpers { build, line, lines, mark, messages, page, refer }
 
 // The lines of the English index. The book must have no problems.
-fn english(book: Book, max_levels: u32? = 2) -> List<Text> {
-  indexes = build(book, max_levels)
+fn english(book: Book, max_levels: u32?) -> List<Text> {
+  indexes = build(book, max_levels: max_levels)
   expect indexes.problems.is_empty()
   lines(indexes.english)
 }
-
-fn messages(indexes: Indexes) -> List<Text> { indexes.problems.map(problem => problem.text()) }
 
 const ibn_sina = Variants { spellings: ["Ibn Sīnā", "Avicenna", "ابن سينا"] }
 const works = Variants { spellings: ["works", "مؤلفاته"] }
@@ -56,10 +31,9 @@ test "a deep term's pages join those of the entry where it's cut short" {
     ],
   }
 
-  expect english(book) == ["Cairo", "- gates, 10–12, 20", "- mosques, 30"]
+  expect english(book, max_levels: 2) == ["Cairo", "- gates, 10–12, 20", "- mosques, 30"]
 
-  apart = HouseRules { ..HouseRules.standard(), max_levels: 2, joins_neighbours: false }
-  expect lines(build_indexes(book, apart).english)
+  expect lines(build(book, joins_neighbours: false, max_levels: 2).english)
     == ["Cairo", "- gates, 10, 11, 12, 20", "- mosques, 30"]
   expect build(book, max_levels: each(4, u32.max_value())) == build(book, max_levels: none)
 }
@@ -87,13 +61,14 @@ test "a term is cut short in each index" {
     variants: [ibn_sina, works],
   }
 
-  expect english(book)
+  expect english(book, max_levels: 2)
     == ["Avicenna, see Ibn Sīnā", "Ibn Sīnā, counterpart ابن سينا", "- logic, 9", "- works, 5–6"]
-  expect lines(build(book).arabic) == ["ابن سينا, 9, counterpart Ibn Sīnā", "- مؤلفاته, 5–6"]
+  expect lines(build(book, max_levels: 2).arabic)
+    == ["ابن سينا, 9, counterpart Ibn Sīnā", "- مؤلفاته, 5–6"]
 }
 
 test "a blank level doesn't count toward the limit" {
-  indexes = build(Book { marks: [mark("Cairo:  : gates: Bab Zuwayla", 7)] })
+  indexes = build(Book { marks: [mark("Cairo:  : gates: Bab Zuwayla", 7)] }, max_levels: 2)
   expect lines(indexes.english) == ["Cairo", "- gates, 7"]
   expect indexes.problems == [:blank_mark(0)]
 }
@@ -104,7 +79,7 @@ test "a slip in a declared name is reported even if its level is cut off" {
     variants: [Variants { spellings: ["Bab Zuwayla"] }],
   }
 
-  expect messages(build(book))
+  expect messages(build(book, max_levels: 2))
     == [`"bab zuwayla" is marked but not declared, and resembles "Bab Zuwayla"`]
 }
 
@@ -119,7 +94,7 @@ test "a deep reference stands once under the entry where it's cut, unless it lea
     ],
   }
 
-  expect english(book) == [
+  expect english(book, max_levels: 2) == [
     "Cairo",
     "- gates, 11, see_also Fatimids",
     "Egypt",
@@ -136,8 +111,8 @@ test "a deep reference that's broken is reported, but look-alikes only are if th
 
   broken =
     `the reference from "Cairo: gates: Bab al-Nasr" to "Mamluks" leads to no entry that has pages`
-  expect lines(build(book).english) == ["Cairo", "- gates, 11–12"]
-  expect messages(build(book)) == [broken]
+  expect lines(build(book, max_levels: 2).english) == ["Cairo", "- gates, 11–12"]
+  expect messages(build(book, max_levels: 2)) == [broken]
 
   deeper = build(book, max_levels: 3)
   pair = `"Cairo: gates: Bab Zuwayla" and "Cairo: gates: bab zuwayla"`
@@ -157,7 +132,7 @@ test "a reference to a deep entry leads to where that's cut, so it doesn't dangl
     ],
   }
 
-  expect english(book)
+  expect english(book, max_levels: 2)
     == ["Cairo, see_also Cairo: gates", "- gates, 11–12", "walls, see Cairo: gates"]
   expect english(book, max_levels: each(1, 0)) == ["Cairo, 11–12", "walls, see Cairo"]
 }
@@ -172,7 +147,7 @@ test "references are followed on their whole terms, before they're cut" {
     ],
   }
 
-  indexes = build(book)
+  indexes = build(book, max_levels: 2)
   expect lines(indexes.english)
     == ["Cairo", "- gates, 11, see_also Fatimids", "conquest, see Fatimids", "Fatimids, 3"]
   expect indexes.problems == [:broken_reference(2, book.cross_references[2], :missing_target)]
@@ -236,7 +211,7 @@ test "a cut reference still crosses over if its own index has the entry without 
     cross_references: [refer("ابن سينا: logic: proof", "Ibn Sīnā: logic: syllogism")],
   }
 
-  expect lines(build(book).arabic)
+  expect lines(build(book, max_levels: 2).arabic)
     == ["ابن سينا, 1, counterpart Ibn Sīnā", "- logic, see Ibn Sīnā: logic"]
 }
 
@@ -247,6 +222,7 @@ test "a reference from a subheading's variant is left out with its level" {
     cross_references: [refer("logic: Avicenna", "logic: Ibn Sīnā")],
   }
 
-  expect english(book) == ["logic", "- Avicenna, see logic: Ibn Sīnā", "- Ibn Sīnā, 9"]
+  expect english(book, max_levels: 2)
+    == ["logic", "- Avicenna, see logic: Ibn Sīnā", "- Ibn Sīnā, 9"]
   expect english(book, max_levels: 1) == ["logic, 9"]
 }

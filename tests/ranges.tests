@@ -1,31 +1,22 @@
 // Examples of how marks become an entry's ranges.
 
-import /fihris { Indexes, build_indexes }
-import /src/book { Book, CrossReference, Mark }
+import /src/book { Book, Mark }
 import /src/names { Variants }
 import /src/pages { Kind, Page }
 import /src/rules { HouseRules }
-import ./printing { line, printed }
+import ./helpers { build, line, mark, page, pages_of, refer }
 
-fn page(number: u32) -> Page { Page { section: 1, number } }
-
-fn on(number: u32, kind: Kind = :ordinary) -> Mark {
-  Mark { term: ["Cairo"], page: page(number), kind }
-}
+fn on(number: u32, kind: Kind = :ordinary) -> Mark { mark("Cairo", number, kind) }
 
 fn over(first: u32, last: u32, kind: Kind = :ordinary) -> Mark {
   Mark { ..on(first, kind), last_page: page(last) }
 }
 
-fn build(marks: [Mark], joins_neighbours: Bool = true) -> Indexes {
-  build_indexes(Book { marks }, HouseRules { ..HouseRules.standard(), joins_neighbours })
-}
-
 // The ranges of a book's only entry. The book must have no problems.
 fn ranges(marks: [Mark], joins_neighbours: Bool = true) -> Text {
-  indexes = build(marks, joins_neighbours)
+  indexes = build(Book { marks }, joins_neighbours: joins_neighbours)
   expect indexes.english.size == 1 and indexes.problems.is_empty()
-  printed(indexes.english[0])
+  pages_of(indexes.english[0])
 }
 
 test "a passage joins the marks that it overlaps, holds or is next to" {
@@ -33,25 +24,27 @@ test "a passage joins the marks that it overlaps, holds or is next to" {
 }
 
 test "a passage that runs backward or leaves its section marks its two ends, and is reported" {
-  indexes = build([
-    over(20, 18, :main),
-    Mark { ..over(9, 2), page: Page { section: 0, number: 9 } },
-    over(7, 7),
-  ])
+  indexes = build(Book {
+    marks: [
+      over(20, 18, :main),
+      Mark { ..over(9, 2), page: Page { section: 0, number: 9 } },
+      over(7, 7),
+    ],
+  })
 
-  expect printed(indexes.english[0]) == "0:9, 2, 7, *18*, *20*"
+  expect pages_of(indexes.english[0]) == "0:9, 2, 7, *18*, *20*"
   expect indexes.problems == [:broken_passage(0), :broken_passage(1)]
   expect indexes.problems[1].text() == "mark 1 ends before it begins, or in another section"
 }
 
 test "a passage into another section is broken even if its numbers rise" {
-  indexes = build([Mark { ..on(3), last_page: Page { section: 2, number: 8 } }])
-  expect printed(indexes.english[0]) == "3, 2:8"
+  indexes = build(Book { marks: [Mark { ..on(3), last_page: Page { section: 2, number: 8 } }] })
+  expect pages_of(indexes.english[0]) == "3, 2:8"
   expect indexes.problems == [:broken_passage(0)]
 }
 
 test "a broken passage is reported even if its term is blank" {
-  indexes = build([Mark { ..over(20, 18), term: each([], [" "]) }])
+  indexes = build(Book { marks: [Mark { ..over(20, 18), term: each([], [" "]) }] })
   expect indexes.english.is_empty()
   expect indexes.problems == [:blank_mark(0), :broken_passage(0)]
 }
@@ -78,8 +71,9 @@ test "a house may keep neighbouring pages apart, but marks that share a page alw
 }
 
 test "the two ends of a broken passage join as any two marks do" {
-  expect printed(build([over(20, 19)]).english[0]) == "19–20"
-  expect printed(build([over(20, 19)], joins_neighbours: false).english[0]) == "19, 20"
+  book = Book { marks: [over(20, 19)] }
+  expect pages_of(build(book).english[0]) == "19–20"
+  expect pages_of(build(book, joins_neighbours: false).english[0]) == "19, 20"
 }
 
 test "only marks of one kind join, even with another kind between them" {
@@ -103,14 +97,14 @@ test "a main discussion splits an ordinary range, but not a subentry's" {
   marks: List<Mark> = [over(10, 20), on(21), over(14, 15, :main), on(16, :main)]
   expect ranges(marks) == "10–13, *14–16*, 17–21"
 
-  cairo = build(marks + [Mark { ..on(15), term: ["Cairo", "gates"] }]).english[0]
-  expect printed(cairo) == "10–13, *14–16*, 17–21"
-  expect cairo.subentries.map(printed) == ["15"]
+  cairo = build(Book { marks: marks + [mark("Cairo: gates", 15)] }).english[0]
+  expect pages_of(cairo) == "10–13, *14–16*, 17–21"
+  expect cairo.subentries.map(pages_of) == ["15"]
 }
 
 test "a subentry's main discussion doesn't hide its parent's page" {
-  cairo = build([on(15), Mark { ..on(15, :main), term: ["Cairo", "gates"] }]).english[0]
-  expect printed(cairo) == "15" and cairo.subentries.map(printed) == ["*15*"]
+  cairo = build(Book { marks: [on(15), mark("Cairo: gates", 15, :main)] }).english[0]
+  expect pages_of(cairo) == "15" and cairo.subentries.map(pages_of) == ["*15*"]
 }
 
 test "a main discussion may hide several ordinary ranges, or their ends" {
@@ -161,13 +155,13 @@ test "a mark keeps its kind when variants merge, and when its term stops early i
     marks: [
       Mark { ..over(10, 14), term: ["Avicenna"] },
       Mark { ..over(12, 13, :main), term: ["Ibn Sīnā", "logic"] },
-      Mark { ..on(40, :note(1)), term: ["Ibn Sīnā"] },
-      Mark { ..on(40, :note(2)), term: ["ابن سينا"] },
+      mark("Ibn Sīnā", 40, :note(1)),
+      mark("ابن سينا", 40, :note(2)),
     ],
     variants: [Variants { spellings: ["Ibn Sīnā", "Avicenna", "ابن سينا"] }],
   }
 
-  indexes = build_indexes(book, HouseRules.standard())
+  indexes = build(book)
   expect indexes.english.map(line)
     == ["Avicenna, see Ibn Sīnā", "Ibn Sīnā, 10–14, 40nn1–2, counterpart ابن سينا"]
   expect indexes.english[1].subentries.map(line) == ["logic, *12–13*"]
@@ -177,14 +171,11 @@ test "a mark keeps its kind when variants merge, and when its term stops early i
 
 test "pages of any kind count as pages for cross-references" {
   book = Book {
-    marks: [Mark { ..on(5, :note(2)), term: ["Fustat"] }, on(6, :figure)],
-    cross_references: [
-      CrossReference { source: ["Cairo"], target: ["Fustat"] },
-      CrossReference { source: ["Misr"], target: ["Cairo"] },
-    ],
+    marks: [mark("Fustat", 5, :note(2)), on(6, :figure)],
+    cross_references: [refer("Cairo", "Fustat"), refer("Misr", "Cairo")],
   }
 
-  indexes = build_indexes(book, HouseRules.standard())
+  indexes = build(book)
   expect indexes.english.map(line)
     == ["Cairo, 6f, see_also Fustat", "Fustat, 5n2", "Misr, see Cairo"]
   expect indexes.problems.is_empty()

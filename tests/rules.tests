@@ -9,7 +9,7 @@ import /src/pages { Page, PageRange }
 import /src/rules { HouseRules }
 import /src/script { Script }
 import ./books {
-  Draft, House, Small, any_house, crowded_marks, rules_of, small_draft, tangled_book,
+  Draft, House, Small, any_house, blank_words, crowded_marks, rules_of, small_draft, tangled_book,
 }
 import ./model {
   destinations, expected_links, expected_path, expected_problems, expected_ranges, filed_as,
@@ -70,10 +70,10 @@ test "the ranges of a crowded entry agree with the model, up to the highest page
 }
 
 test "entries and their references are in the house's order" (draft: Draft, house: House?) {
-  expect_order(draft.book(), rules_of(house))
+  expect_sorted(draft.book(), rules_of(house))
 }
 
-fn expect_order(book: Book, rules: HouseRules) {
+fn expect_sorted(book: Book, rules: HouseRules) {
   rows = rows_of(build_indexes(book, rules))
   expect rows.map(row => (Int(row.location.script), place(row.location, rules))).is_sorted()
   for row in rows {
@@ -267,7 +267,7 @@ test "thousands of small books agree with the model" {
     (book, house) = (small_draft(edit rng).book(), any_house(edit rng))
     rules = HouseRules { ..rules_of(house), max_levels }
     expect_pages(book, rules)
-    expect_order(book, rules)
+    expect_sorted(book, rules)
     expect_links(book, rules)
     expect_no_detours(book, rules)
     expect_problems(book, rules)
@@ -296,16 +296,12 @@ test "the order of the input makes no difference" (draft: Draft, house: House?) 
   expect a.arabic == b.arabic and a.english == b.english
 }
 
-table Blank | typed: Str {
-  empty     | ""
-  spaces    | " \t\u{a0}"
-  invisible | "\u{200f}"
-}
+type BlankWord = Int where 0 <= it < blank_words.size
 
 test "blank spellings change nothing, but each declaration that has any is reported" (
   draft: Draft,
   house: House?,
-  blanks: List<(Small, Small, Blank)>,
+  blanks: List<(Small, Small, BlankWord)>,
 ) {
   var book = draft.book(), positions = List<Int>()
   for edit name in book.variants { name.spellings = without_blanks(name.spellings) }
@@ -315,7 +311,7 @@ test "blank spellings change nothing, but each declaration that has any is repor
   for (name, place, blank) in blanks {
     at = Int(name) % book.variants.size
     edit spellings = book.variants[at].spellings
-    spellings.insert(Int(place) % (spellings.size + 1), blank.typed)
+    spellings.insert(Int(place) % (spellings.size + 1), blank_words[blank])
     positions.push_unique(at)
   }
 
