@@ -1,38 +1,7 @@
 import ./src/book { CrossReference }
 import ./src/names { Variants }
 import ./src/problems { Fault }
-
-fn mark(term: [Text], number: u32) -> Mark { Mark { term, page: Page { section: 1, number } } }
-
-fn refer(source: [Text], target: [Text]) -> CrossReference { CrossReference { source, target } }
-
-fn build(book: Book, lists_variants: Bool = false) -> Indexes {
-  build_indexes(book, HouseRules { ..HouseRules.standard(), lists_variants })
-}
-
-// One line for each entry, with a dash for each level of nesting.
-fn lines(entries: [Entry]) -> List<Text> {
-  entries.flat_map(entry => [line(entry)] + lines(entry.subentries).map(below => "- {below}"))
-}
-
-fn line(entry: Entry) -> Text {
-  var text = entry.heading
-  for run in entry.pages {
-    text.add(if run.first == run.last { " {run.first}" } else { " {run.first}-{run.last}" })
-  }
-
-  text
-}
-
-// One line for each reference, with the whole path of both its ends.
-fn links(entries: [Entry]) -> List<Text> {
-  entries.flat_map(entry => {
-    own = entry.references.map(
-      to => "{entry.heading} {to.kind} {to.target.script}:{to.target.path.join("/")}"
-    )
-    own + links(entry.subentries).map(below => "{entry.heading}/{below}")
-  })
-}
+import ./tests/helpers { build, expect_order, lines, links, mark, messages, page, refer }
 
 fn faults(indexes: Indexes) -> List<(Size, Fault)> {
   indexes.problems.filter_map(problem => if problem is :broken_reference(position, _, fault) {
@@ -42,95 +11,97 @@ fn faults(indexes: Indexes) -> List<(Size, Fault)> {
   })
 }
 
-fn messages(indexes: Indexes) -> List<Text> { indexes.problems.map(problem => problem.text()) }
-
 const ibn_sina = Variants { spellings: ["Ibn Sina", "Avicenna", "ابن سينا"] }
 const medicine = Variants { spellings: ["medicine", "الطب"] }
 
 test "an empty book has empty indexes, whatever names are declared" {
-  expect build(Book { marks: [], variants: [ibn_sina] })
+  expect build(Book { marks: [], variants: [ibn_sina] }, lists_variants: false)
     == Indexes { arabic: [], english: [], problems: [] }
 }
 
 test "each index has its own script's terms, spelled as they were marked" {
   indexes = build(Book {
-    marks: [mark(["al-Fārābī"], 1), mark(["الجَاحِظ"], 2), mark(["Egypt"], 3), mark(["بغداد"], 4)],
+    marks: [mark("al-Fārābī", 1), mark("الجَاحِظ", 2), mark("Egypt", 3), mark("بغداد", 4)],
   })
 
-  expect lines(indexes.english) == ["Egypt 3", "al-Fārābī 1"]
-  expect lines(indexes.arabic) == ["بغداد 4", "الجَاحِظ 2"]
+  expect lines(indexes.english) == ["Egypt, 3", "al-Fārābī, 1"]
+  expect lines(indexes.arabic) == ["بغداد, 4", "الجَاحِظ, 2"]
   expect indexes.problems.is_empty()
 }
 
 test "the pages of all a name's spellings are joined, in both indexes" {
   marks: List<Mark> = [
-    mark(["Avicenna"], 11),
-    mark(["ابن سينا"], 12),
-    mark(["Ibn Sina"], 10),
-    mark(["Avicenna"], 14),
+    mark("Avicenna", 11),
+    mark("ابن سينا", 12),
+    mark("Ibn Sina", 10),
+    mark("Avicenna", 14),
   ]
-  indexes = build(Book { marks, variants: [ibn_sina] })
-  expect lines(indexes.english) == ["Ibn Sina 10-12 14"]
-  expect lines(indexes.arabic) == ["ابن سينا 10-12 14"]
+  indexes = build(Book { marks, variants: [ibn_sina] }, lists_variants: false)
+  expect lines(indexes.english) == ["Ibn Sina, 10–12, 14, counterpart ابن سينا"]
+  expect lines(indexes.arabic) == ["ابن سينا, 10–12, 14, counterpart Ibn Sina"]
 }
 
 test "a subheading with no spelling in the other script leaves its page to its parent there" {
-  marks: List<Mark> = [
-    mark(["Ibn Sina", "medicine"], 1),
-    mark(["Ibn Sina", "logic", "medicine"], 5),
-  ]
-  indexes = build(Book { marks, variants: [ibn_sina, medicine] })
-  expect lines(indexes.arabic) == ["ابن سينا 5", "- الطب 1"]
+  marks: List<Mark> = [mark("Ibn Sina: medicine", 1), mark("Ibn Sina: logic: medicine", 5)]
+  indexes = build(Book { marks, variants: [ibn_sina, medicine] }, lists_variants: false)
+  expect lines(indexes.arabic) == ["ابن سينا, 5, counterpart Ibn Sina", "- الطب, 1"]
 }
 
 test "a subheading in the other script is translated if it can be, and otherwise kept" {
-  marks: List<Mark> = [mark(["Galen", "الطب"], 1), mark(["Galen", "التشريح"], 2)]
-  indexes = build(Book { marks, variants: [medicine] })
-  expect lines(indexes.english) == ["Galen", "- medicine 1", "- التشريح 2"]
+  marks: List<Mark> = [mark("Galen: الطب", 1), mark("Galen: التشريح", 2)]
+  indexes = build(Book { marks, variants: [medicine] }, lists_variants: false)
+  expect lines(indexes.english) == ["Galen", "- medicine, 1", "- التشريح, 2"]
   expect indexes.arabic.is_empty()
 }
 
 test "a blank heading is reported, and the rest of its term keeps the page" {
   indexes = build(Book {
-    marks: [mark([], 1), mark(["Cairo"], 2), mark(["Cairo", " \u{200f}"], 3), mark([""], 4)],
+    marks: [
+      Mark { term: [], page: page(1) },
+      mark("Cairo", 2),
+      mark("Cairo:  \u{200f}", 3),
+      mark("", 4),
+    ],
   })
 
-  expect lines(indexes.english) == ["Cairo 2-3"]
+  expect lines(indexes.english) == ["Cairo, 2–3"]
   expect indexes.problems == [:blank_mark(0), :blank_mark(2), :blank_mark(3)]
 }
 
 test "a spelling that two people share is reported, and its pages go to neither" {
-  indexes = build(Book {
-    marks: [mark(["Averroes"], 1), mark(["ابن رشد"], 2), mark(["Ibn Rushd al-Jadd"], 3)],
+  book = Book {
+    marks: [mark("Averroes", 1), mark("ابن رشد", 2), mark("Ibn Rushd al-Jadd", 3)],
     variants: [
       Variants { spellings: ["Averroes", "ابن رشد"] },
       Variants { spellings: ["Ibn Rushd al-Jadd", "ابن رشد"] },
     ],
-  })
+  }
 
-  expect lines(indexes.english) == ["Averroes 1", "Ibn Rushd al-Jadd 3"]
-  expect lines(indexes.arabic) == ["ابن رشد 2"]
+  indexes = build(book, lists_variants: false)
+  expect lines(indexes.english) == ["Averroes, 1", "Ibn Rushd al-Jadd, 3"]
+  expect lines(indexes.arabic) == ["ابن رشد, 2"]
   expect indexes.problems == [:ambiguous_spelling("ابن رشد")]
 }
 
 test "a name's two main entries point to each other, even if only a subentry has pages" {
-  indexes = build(Book {
-    marks: [mark(["Avicenna", "medicine"], 1), mark(["Galen"], 2)],
+  book = Book {
+    marks: [mark("Avicenna: medicine", 1), mark("Galen", 2)],
     variants: [ibn_sina, medicine],
-  })
+  }
 
+  indexes = build(book, lists_variants: false)
   expect links(indexes.english) == ["Ibn Sina counterpart arabic:ابن سينا"]
   expect links(indexes.arabic) == ["ابن سينا counterpart english:Ibn Sina"]
 }
 
 test "an entry with pages says see also, one without says see, and neither repeats itself" {
   indexes = build(Book {
-    marks: [mark(["Cairo", "gates"], 1), mark(["al-Fustat"], 2), mark(["Giza"], 3)],
+    marks: [mark("Cairo: gates", 1), mark("al-Fustat", 2), mark("Giza", 3)],
     cross_references: [
-      refer(["Cairo"], ["Giza"]),
-      refer(["Cairo"], ["al-Fustat"]),
-      refer(["Cairo"], ["Giza"]),
-      refer(["walls", "Fatimid"], ["Cairo", "gates"]),
+      refer("Cairo", "Giza"),
+      refer("Cairo", "al-Fustat"),
+      refer("Cairo", "Giza"),
+      refer("walls: Fatimid", "Cairo: gates"),
     ],
   })
 
@@ -143,12 +114,13 @@ test "an entry with pages says see also, one without says see, and neither repea
 }
 
 test "a reference stays in its own index if it can, and otherwise crosses to the other" {
-  indexes = build(Book {
-    marks: [mark(["الطب"], 1), mark(["التشريح"], 2)],
+  book = Book {
+    marks: [mark("الطب", 1), mark("التشريح", 2)],
     variants: [medicine, Variants { spellings: ["healing", "العلاج"] }],
-    cross_references: [refer(["healing"], ["الطب"]), refer(["healing"], ["التشريح"])],
-  })
+    cross_references: [refer("healing", "الطب"), refer("healing", "التشريح")],
+  }
 
+  indexes = build(book, lists_variants: false)
   expect links(indexes.english) == [
     "healing see english:medicine",
     "healing see arabic:التشريح",
@@ -159,24 +131,20 @@ test "a reference stays in its own index if it can, and otherwise crosses to the
 }
 
 test "a subentry that's only in the other index is found there" {
-  indexes = build(Book {
-    marks: [mark(["medicine", "Greek"], 1)],
+  book = Book {
+    marks: [mark("medicine: Greek", 1)],
     variants: [medicine],
-    cross_references: [refer(["جالينوس"], ["الطب", "Greek"])],
-  })
+    cross_references: [refer("جالينوس", "الطب: Greek")],
+  }
 
+  indexes = build(book, lists_variants: false)
   expect links(indexes.arabic)[0] == "جالينوس see english:medicine/Greek"
 }
 
 test "a chain of references is followed to the first entry that has pages, even past a circle" {
   indexes = build(Book {
-    marks: [mark(["c"], 1), mark(["d"], 2)],
-    cross_references: [
-      refer(["a"], ["b"]),
-      refer(["b"], ["a"]),
-      refer(["b"], ["c"]),
-      refer(["c"], ["d"]),
-    ],
+    marks: [mark("c", 1), mark("d", 2)],
+    cross_references: [refer("a", "b"), refer("b", "a"), refer("b", "c"), refer("c", "d")],
   })
 
   expect links(indexes.english) == ["a see english:c", "b see english:c", "c see_also english:d"]
@@ -184,19 +152,19 @@ test "a chain of references is followed to the first entry that has pages, even 
 
 test "a reference that leads nowhere is reported, and leaves nothing in the index" {
   indexes = build(Book {
-    marks: [mark(["Cairo"], 1)],
+    marks: [mark("Cairo", 1)],
     cross_references: [
-      refer(["Misr"], ["cairo"]),
-      refer(["Misr"], ["Cairo", "gates"]),
-      refer(["a"], ["ب"]),
-      refer(["ب"], ["a"]),
-      refer(["Cairo"], ["Cairo"]),
-      refer([], ["Cairo"]),
-      refer(["Misr"], ["Cairo", ""]),
+      refer("Misr", "cairo"),
+      refer("Misr", "Cairo: gates"),
+      refer("a", "ب"),
+      refer("ب", "a"),
+      refer("Cairo", "Cairo"),
+      CrossReference { source: [], target: ["Cairo"] },
+      refer("Misr", "Cairo: "),
     ],
   })
 
-  expect lines(indexes.english) == ["Cairo 1"]
+  expect lines(indexes.english) == ["Cairo, 1"]
   expect links(indexes.english).is_empty() and indexes.arabic.is_empty()
   expect faults(indexes) == [
     (0, :missing_target),
@@ -214,8 +182,8 @@ test "a reference that leads nowhere is reported, and leaves nothing in the inde
 
 test "an entry isn't sent back to itself by way of another" {
   indexes = build(Book {
-    marks: [mark(["Cairo"], 1)],
-    cross_references: [refer(["Cairo"], ["Misr"]), refer(["Misr"], ["Cairo"])],
+    marks: [mark("Cairo", 1)],
+    cross_references: [refer("Cairo", "Misr"), refer("Misr", "Cairo")],
   })
 
   expect links(indexes.english) == ["Misr see english:Cairo"]
@@ -225,12 +193,12 @@ test "an entry isn't sent back to itself by way of another" {
 test "a variant points to its heading, unless it sorts the same or the name isn't in the book" {
   spellings: List<Text> = ["Ibn Sīnā", "Ibn Sina", "Avicenna", "ابن سينا", "الشيخ الرئيس"]
   book = Book {
-    marks: [mark(["Ibn Sina"], 1)],
+    marks: [mark("Ibn Sina", 1)],
     variants: [Variants { spellings }, Variants { spellings: ["Ibn Rushd", "Averroes"] }],
   }
 
-  indexes = build(book, lists_variants: true)
-  expect lines(indexes.english) == ["Avicenna", "Ibn Sīnā 1"]
+  indexes = build(book)
+  expect lines(indexes.english) == ["Avicenna, see Ibn Sīnā", "Ibn Sīnā, 1, counterpart ابن سينا"]
   expect links(indexes.english)[0] == "Avicenna see english:Ibn Sīnā"
   expect links(indexes.arabic)[1] == "الشيخ الرئيس see arabic:ابن سينا"
   expect indexes.problems.is_empty()
@@ -238,9 +206,9 @@ test "a variant points to its heading, unless it sorts the same or the name isn'
 
 test "an author's own reference from a variant is printed once, whatever the house lists" {
   book = Book {
-    marks: [mark(["Ibn Sina"], 1)],
+    marks: [mark("Ibn Sina", 1)],
     variants: [ibn_sina],
-    cross_references: [refer(["Avicenna"], ["Ibn Sina"]), refer(["Ibn Sina"], ["ابن سينا"])],
+    cross_references: [refer("Avicenna", "Ibn Sina"), refer("Ibn Sina", "ابن سينا")],
   }
 
   indexes = build(book, lists_variants: each(true, false))
@@ -250,38 +218,41 @@ test "an author's own reference from a variant is printed once, whatever the hou
 }
 
 test "an author's reference from a variant of a subheading is printed beside it" {
-  indexes = build(Book {
-    marks: [mark(["logic", "Ibn Sina"], 1)],
+  book = Book {
+    marks: [mark("logic: Ibn Sina", 1)],
     variants: [ibn_sina],
-    cross_references: [refer(["logic", "Avicenna"], ["logic", "Ibn Sina"])],
-  })
+    cross_references: [refer("logic: Avicenna", "logic: Ibn Sina")],
+  }
 
+  indexes = build(book, lists_variants: false)
   expect links(indexes.english) == ["logic/Avicenna see english:logic/Ibn Sina"]
   expect indexes.problems.is_empty()
 }
 
 test "a reference from a subheading's variant is printed, however the target spells its parent" {
-  indexes = build(Book {
-    marks: [mark(["medicine", "Ibn Sina"], 1)],
+  book = Book {
+    marks: [mark("medicine: Ibn Sina", 1)],
     variants: [ibn_sina, medicine],
-    cross_references: [refer(["medicine", "Avicenna"], ["الطب", "ابن سينا"])],
-  })
+    cross_references: [refer("medicine: Avicenna", "الطب: ابن سينا")],
+  }
 
+  indexes = build(book, lists_variants: false)
   expect links(indexes.english)
     == ["medicine counterpart arabic:الطب", "medicine/Avicenna see english:medicine/Ibn Sina"]
   expect indexes.problems.is_empty()
 }
 
 test "a reference from a variant keeps its subheadings if the name has no pages to point to" {
-  indexes = build(Book {
-    marks: [mark(["Canon"], 1)],
+  book = Book {
+    marks: [mark("Canon", 1)],
     variants: [ibn_sina],
     cross_references: [
-      refer(["Avicenna", "works"], ["Ibn Sina", "works"]),
-      refer(["Ibn Sina", "works"], ["Canon"]),
+      refer("Avicenna: works", "Ibn Sina: works"),
+      refer("Ibn Sina: works", "Canon"),
     ],
-  })
+  }
 
+  indexes = build(book, lists_variants: false)
   expect links(indexes.english)
     == ["Avicenna/works see english:Canon", "Ibn Sina/works see english:Canon"]
   expect indexes.problems.is_empty()
@@ -290,15 +261,15 @@ test "a reference from a variant keeps its subheadings if the name has no pages 
 test "undeclared spellings that sort the same are reported, and not merged" {
   indexes = build(Book {
     marks: [
-      mark(["عمر"], 1),
-      mark(["عُمَر"], 2),
-      mark(["Cairo", "al-Azhar"], 3),
-      mark(["Cairo", "Azhar"], 4),
-      mark(["Azhar"], 5),
+      mark("عمر", 1),
+      mark("عُمَر", 2),
+      mark("Cairo: al-Azhar", 3),
+      mark("Cairo: Azhar", 4),
+      mark("Azhar", 5),
     ],
   })
 
-  expect lines(indexes.arabic) == ["عمر 1", "عُمَر 2"]
+  expect lines(indexes.arabic) == ["عمر, 1", "عُمَر, 2"]
   expect messages(indexes) == [
     `"عمر" and "عُمَر" sort the same, but aren't declared as variants`,
     `"Cairo: Azhar" and "Cairo: al-Azhar" sort the same, but aren't declared as variants`,
@@ -307,34 +278,21 @@ test "undeclared spellings that sort the same are reported, and not merged" {
 
 test "declared variants that sort the same aren't reported" {
   variants: List<Variants> = [Variants { spellings: ["al-Razi", "Rhazes", "Rhazès"] }]
-  indexes = build(Book { marks: [mark(["Rhazes"], 1)], variants }, lists_variants: true)
-  expect lines(indexes.english) == ["al-Razi 1", "Rhazes", "Rhazès"]
+  indexes = build(Book { marks: [mark("Rhazes", 1)], variants })
+  expect lines(indexes.english) == ["al-Razi, 1", "Rhazes, see al-Razi", "Rhazès, see al-Razi"]
   expect indexes.problems.is_empty()
 }
 
 test "declared variants in two scripts aren't look-alikes under one heading" {
-  indexes = build(Book {
-    marks: [mark(["revolution", "1919"], 1)],
+  book = Book {
+    marks: [mark("revolution: 1919", 1)],
     variants: [Variants { spellings: ["1919", "١٩١٩"] }],
-    cross_references: [refer(["revolution", "١٩١٩"], ["revolution", "1919"])],
-  })
+    cross_references: [refer("revolution: ١٩١٩", "revolution: 1919")],
+  }
 
-  expect lines(indexes.english) == ["revolution", "- 1919 1", "- ١٩١٩"]
+  indexes = build(book, lists_variants: false)
+  expect lines(indexes.english) == ["revolution", "- 1919, 1", "- ١٩١٩, see revolution: 1919"]
   expect messages(indexes) == []
-}
-
-// Marks each heading on a page of its own, and expects them in this order, as they were typed. The
-// English index comes first.
-fn expect_order(
-  headings: [Text],
-  problems: [Text] = [],
-  rules: HouseRules = HouseRules.standard(),
-) {
-  marks = List.filled_by(headings.size, at => mark([headings[at]], u32(at + 1)))
-  indexes = build_indexes(Book { marks: marks.reversed() }, rules)
-  expect lines(indexes.english + indexes.arabic)
-    == marks.map(marked => "{marked.term[0]} {marked.page.number}")
-  expect messages(indexes) == problems
 }
 
 test "an apostrophe for an ayn or a hamza doesn't hide the article before it" {
@@ -357,12 +315,12 @@ test "an ayn and an apostrophe make look-alikes, unless they're declared as vari
   ])
 
   book = Book {
-    marks: [mark(["al-ʿAqqād"], 1), mark(["al-‘Aqqad"], 2)],
+    marks: [mark("al-ʿAqqād", 1), mark("al-‘Aqqad", 2)],
     variants: [Variants { spellings: ["al-‘Aqqad", "al-ʿAqqād"] }],
   }
 
-  indexes = build(book, lists_variants: true)
-  expect lines(indexes.english) == ["al-‘Aqqad 1-2"]
+  indexes = build(book)
+  expect lines(indexes.english) == ["al-‘Aqqad, 1–2"]
   expect indexes.problems.is_empty()
 }
 
@@ -385,13 +343,13 @@ test "a blank spelling is neither a heading nor a variant, and is reported" {
   var spellings: List<Text> = ["Ibn Sina", "ابن سينا"]
   spellings.insert(each(0..=2), each("", " ", "\u{a0}\u{200f}"))
   book = Book {
-    marks: [mark(["Ibn Sina"], 1), mark(["ابن سينا"], 2)],
+    marks: [mark("Ibn Sina", 1), mark("ابن سينا", 2)],
     variants: [Variants { spellings }],
   }
 
-  indexes = build(book, lists_variants: true)
-  expect lines(indexes.english) == ["Ibn Sina 1-2"]
-  expect lines(indexes.arabic) == ["ابن سينا 1-2"]
+  indexes = build(book)
+  expect lines(indexes.english) == ["Ibn Sina, 1–2, counterpart ابن سينا"]
+  expect lines(indexes.arabic) == ["ابن سينا, 1–2, counterpart Ibn Sina"]
   expect links(indexes.english) == ["Ibn Sina counterpart arabic:ابن سينا"]
   expect links(indexes.arabic) == ["ابن سينا counterpart english:Ibn Sina"]
   expect messages(indexes) == ["declaration 0 has a blank spelling"]
@@ -399,13 +357,13 @@ test "a blank spelling is neither a heading nor a variant, and is reported" {
 
 test "two names don't share a blank spelling, and each is reported once" {
   book = Book {
-    marks: [mark(["الجاحظ"], 2), mark(["الطبري"], 3)],
+    marks: [mark("الجاحظ", 2), mark("الطبري", 3)],
     variants: [Variants { spellings: ["الجاحظ", ""] }, Variants { spellings: ["الطبري", "", " "] }],
   }
 
-  indexes = build(book, lists_variants: true)
+  indexes = build(book)
   expect indexes.english.is_empty()
-  expect lines(indexes.arabic) == ["الجاحظ 2", "الطبري 3"]
+  expect lines(indexes.arabic) == ["الجاحظ, 2", "الطبري, 3"]
   expect links(indexes.arabic).is_empty()
   expect messages(indexes)
     == ["declaration 0 has a blank spelling", "declaration 1 has a blank spelling"]
@@ -414,13 +372,13 @@ test "two names don't share a blank spelling, and each is reported once" {
 test "a declaration that differs from another only by a blank spelling is a repeat" {
   spellings: List<Text> = ["Ibn Sina", "ابن سينا"]
   book = Book {
-    marks: [mark(["Ibn Sina"], 1)],
+    marks: [mark("Ibn Sina", 1)],
     variants: [Variants { spellings }, Variants { spellings: spellings + [""] }],
   }
 
-  indexes = build(book, lists_variants: true)
-  expect lines(indexes.english) == ["Ibn Sina 1"]
-  expect lines(indexes.arabic) == ["ابن سينا 1"]
+  indexes = build(book)
+  expect lines(indexes.english) == ["Ibn Sina, 1, counterpart ابن سينا"]
+  expect lines(indexes.arabic) == ["ابن سينا, 1, counterpart Ibn Sina"]
   expect links(indexes.english) == ["Ibn Sina counterpart arabic:ابن سينا"]
   expect links(indexes.arabic) == ["ابن سينا counterpart english:Ibn Sina"]
   expect messages(indexes) == ["declaration 1 has a blank spelling"]
@@ -428,12 +386,13 @@ test "a declaration that differs from another only by a blank spelling is a repe
 
 test "a spelling or a term of control characters is blank" {
   empty_cell = "\r\u{7}"  // This is how Word gives an empty cell of a table.
-  indexes = build(Book {
-    marks: [mark(["Ibn Sina"], 1), mark(["\u{0}"], 2)],
+  book = Book {
+    marks: [mark("Ibn Sina", 1), mark("\u{0}", 2)],
     variants: [Variants { spellings: [empty_cell, "Ibn Sina"] }],
-  })
+  }
 
-  expect lines(indexes.english) == ["Ibn Sina 1"]
+  indexes = build(book, lists_variants: false)
+  expect lines(indexes.english) == ["Ibn Sina, 1"]
   expect indexes.problems == [:blank_mark(1), :blank_spelling(0)]
 }
 
@@ -507,21 +466,21 @@ test "an ignored hyphen has no place in the order, even if it would sort as a sp
 }
 
 test "a reference may be passed again for every page that it's on" {
-  once: List<CrossReference> = [refer(["Misr"], ["al-Qahira"]), refer(["al-Qahira"], ["Cairo"])]
+  once: List<CrossReference> = [refer("Misr", "al-Qahira"), refer("al-Qahira", "Cairo")]
   cross_references = List.filled_by(40_000, at => once[at % 2])
-  indexes = build(Book { marks: [mark(["Cairo"], 1)], cross_references })
+  indexes = build(Book { marks: [mark("Cairo", 1)], cross_references })
   expect links(indexes.english) == ["Misr see english:Cairo", "al-Qahira see english:Cairo"]
 }
 
 test "names that differ by a space are reported, unless they're declared as variants" {
   rules = HouseRules { ..HouseRules.standard(), order: each(:word_by_word, :letter_by_letter) }
-  marks: List<Mark> = [mark(["عبد الرحمن"], 1), mark(["عبدالرحمن"], 2), mark(["عبد الناصر"], 3)]
+  marks: List<Mark> = [mark("عبد الرحمن", 1), mark("عبدالرحمن", 2), mark("عبد الناصر", 3)]
   indexes = build_indexes(Book { marks }, rules)
   expect lines(indexes.arabic)
     == if rules.order is :word_by_word {
-      ["عبد الرحمن 1", "عبد الناصر 3", "عبدالرحمن 2"]
+      ["عبد الرحمن, 1", "عبد الناصر, 3", "عبدالرحمن, 2"]
     } else {
-      ["عبدالرحمن 2", "عبد الرحمن 1", "عبد الناصر 3"]
+      ["عبدالرحمن, 2", "عبد الرحمن, 1", "عبد الناصر, 3"]
     }
 
   both = indexes.arabic.map(entry => "\"{entry.heading}\"").filter(name => name.contains("رحمن"))
@@ -548,12 +507,12 @@ test "entries that differ in spacing aren't reported twice if they sort the same
 test "a group that differs in spacing is one problem, and has one parent" {
   indexes = build(Book {
     marks: [
-      mark(["Cairo", "Abuzayd"], 1),
-      mark(["Cairo", "Abu-Zayd"], 2),
-      mark(["Cairo", "Abu Zayd"], 3),
-      mark(["Cairo", "Abu, Zayd"], 4),
-      mark(["Giza", "Abuzayd"], 5),
-      mark(["Abu Zayd"], 6),
+      mark("Cairo: Abuzayd", 1),
+      mark("Cairo: Abu-Zayd", 2),
+      mark("Cairo: Abu Zayd", 3),
+      mark("Cairo: Abu, Zayd", 4),
+      mark("Giza: Abuzayd", 5),
+      mark("Abu Zayd", 6),
     ],
   })
 
@@ -572,54 +531,55 @@ test "a slash is spacing, unless it's between digits" {
 
 test "a slip in a declared name is reported once, until it's declared on its own" {
   var book = Book {
-    marks: [mark(["احمد شوقي"], 1), mark(["احمد شوقي"], 2)],
+    marks: [mark("احمد شوقي", 1), mark("احمد شوقي", 2)],
     variants: [Variants { spellings: ["Shawqi, Ahmad", "أحمد شوقي"] }],
   }
 
-  indexes = build(book, lists_variants: true)
-  expect lines(indexes.arabic) == ["احمد شوقي 1-2"] and indexes.english.is_empty()
+  indexes = build(book)
+  expect lines(indexes.arabic) == ["احمد شوقي, 1–2"] and indexes.english.is_empty()
   expect messages(indexes) == [`"احمد شوقي" is marked but not declared, and resembles "أحمد شوقي"`]
 
   book.variants.push(Variants { spellings: ["احمد شوقي"] })
-  expect build(book, lists_variants: true) == Indexes { ..indexes, problems: [] }
+  expect build(book) == Indexes { ..indexes, problems: [] }
 }
 
 test "a slip isn't reported again if its entry is reported beside the declared spelling's" {
   var book = Book {
-    marks: [mark(["avicenna"], 1)],
+    marks: [mark("avicenna", 1)],
     variants: [Variants { spellings: ["Ibn Sīnā", "Avicenna", "ابن سينا"] }],
   }
 
-  expect messages(build(book, lists_variants: true))
+  expect messages(build(book))
     == [`"avicenna" is marked but not declared, and resembles "Avicenna"`]
 
-  book.marks.push(mark(["Ibn Sīnā"], 2))
-  expect messages(build(book, lists_variants: true))
+  book.marks.push(mark("Ibn Sīnā", 2))
+  expect messages(build(book))
     == [`"Avicenna" and "avicenna" sort the same, but aren't declared as variants`]
 }
 
 test "a slip in a subheading's spacing is reported, and printed as it was marked" {
   book = Book {
-    marks: [mark(["Umayyads", "Abdalrahman"], 7)],
+    marks: [mark("Umayyads: Abdalrahman", 7)],
     variants: [Variants { spellings: ["ʿAbd al-Raḥmān", "عبد الرحمن"] }],
   }
 
-  indexes = build(book, lists_variants: true)
-  expect lines(indexes.english) == ["Umayyads", "- Abdalrahman 7"] and indexes.arabic.is_empty()
+  indexes = build(book)
+  expect lines(indexes.english) == ["Umayyads", "- Abdalrahman, 7"] and indexes.arabic.is_empty()
   expect messages(indexes)
     == [`"Abdalrahman" is marked but not declared, and resembles "ʿAbd al-Raḥmān"`]
 }
 
 test "a slip's problem names each spelling that it resembles, apart from those beside it" {
   decomposed = "Ibn Si\u{304}na\u{304}"
-  indexes = build(Book {
-    marks: [mark([decomposed], 1), mark(["IbnSina"], 2), mark(["logic", "Ibn Sīnā"], 3)],
+  book = Book {
+    marks: [mark(decomposed, 1), mark("IbnSina", 2), mark("logic: Ibn Sīnā", 3)],
     variants: [
       Variants { spellings: ["Ibn Sīnā", "Ibn Sina"] },
       Variants { spellings: ["IbnSina"] },
     ],
-  })
+  }
 
+  indexes = build(book, lists_variants: false)
   expect messages(indexes) == [
     "\"{decomposed}\" and \"IbnSina\" differ only in spacing, but aren't declared as variants",
     "\"{decomposed}\" is marked but not declared, and resembles \"Ibn Sīnā\" and \"Ibn Sina\"",
@@ -654,7 +614,7 @@ test "an epithet doesn't move a ruler, word by word" {
 
 test "a slip in the spacing or the case of a ruler's number is reported" {
   rules = HouseRules { ..HouseRules.standard(), order: each(:word_by_word, :letter_by_letter) }
-  marks: List<Mark> = [mark(["Ramses IX"], 1), mark(["RamsesIX"], 2)]
+  marks: List<Mark> = [mark("Ramses IX", 1), mark("RamsesIX", 2)]
   indexes = build_indexes(Book { marks }, rules)
   expect indexes.english.size == 2
   expect indexes.problems is [:spaced_differently(both)] and both.size == 2

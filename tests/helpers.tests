@@ -68,3 +68,17 @@ fn range_text(range: PageRange) -> Text {
 
   if range.section == 1 { text } else { "{range.section}:{text}" }
 }
+
+// Marks each heading on a page of its own, and expects them in this order, as they were typed. The
+// English index comes first.
+pub fn expect_order(
+  headings: [Text],
+  problems: [Text] = [],
+  rules: HouseRules = HouseRules.standard(),
+) {
+  marks = List.filled_by(headings.size, at => mark(headings[at], u32(at + 1)))
+  indexes = build_indexes(Book { marks: marks.reversed() }, rules)
+  expect lines(indexes.english + indexes.arabic)
+    == List.filled_by(headings.size, at => "{headings[at]}, {at + 1}")
+  expect messages(indexes) == problems
+}
