@@ -41,6 +41,17 @@ test "a subheading with no spelling in the other script leaves its page to its p
   expect lines(indexes.arabic) == ["ابن سينا, 5, counterpart Ibn Sina", "- الطب, 1"]
 }
 
+test "a subentry in the other index has only the pages that were marked in its script" {
+  indexes = build(Book {
+    marks: [mark("Ibn Sina: logic", 1), mark("ابن سينا: logic", 5)],
+    variants: [Variants { spellings: ["Ibn Sina", "ابن سينا"] }],
+  })
+
+  expect lines(indexes.english) == ["Ibn Sina, counterpart ابن سينا", "- logic, 1, 5"]
+  expect lines(indexes.arabic) == ["ابن سينا, 1, counterpart Ibn Sina", "- logic, 5"]
+  expect indexes.problems.is_empty()
+}
+
 test "a subheading in the other script is translated if it can be, and otherwise kept" {
   marks: List<Mark> = [mark("Galen: الطب", 1), mark("Galen: التشريح", 2)]
   indexes = build(Book { marks, variants: [medicine] }, lists_variants: false)
@@ -61,6 +72,22 @@ test "a spelling that two people share is reported, and its pages go to neither"
   expect lines(indexes.english) == ["Averroes, 1", "Ibn Rushd al-Jadd, 3"]
   expect lines(indexes.arabic) == ["ابن رشد, 2"]
   expect indexes.problems == [:ambiguous_spelling("ابن رشد")]
+}
+
+test "the same spellings in another order are a second name" {
+  indexes = build(Book {
+    marks: [mark("Ibn Sina", 1), mark("Avicenna", 2)],
+    variants: [
+      Variants { spellings: ["Ibn Sina", "Avicenna"] },
+      Variants { spellings: ["Avicenna", "Ibn Sina"] },
+    ],
+  })
+
+  expect lines(indexes.english) == ["Avicenna, 2", "Ibn Sina, 1"] and indexes.arabic.is_empty()
+  expect messages(indexes) == [
+    `"Avicenna" is declared for more than one name`,
+    `"Ibn Sina" is declared for more than one name`,
+  ]
 }
 
 // Blanks.

@@ -1,5 +1,6 @@
 // Examples of a house that limits an index's levels.
 
+import /fihris { Indexes }
 import /src/book { Book, Mark }
 import /src/entries { Location }
 import /src/names { Variants }
@@ -151,6 +152,20 @@ test "references are followed on their whole terms, before they're cut" {
   expect lines(indexes.english)
     == ["Cairo", "- gates, 11, see_also Fatimids", "conquest, see Fatimids", "Fatimids, 3"]
   expect indexes.problems == [:broken_reference(2, book.cross_references[2], :missing_target)]
+}
+
+test "a reference is a circle only if its whole source is all that it leads to" {
+  var book = Book {
+    marks: [mark("Cairo: gates", 1), mark("Cairo: walls", 2)],
+    cross_references: [refer("Cairo: gates", "defences"), refer("defences", "Cairo: gates")],
+  }
+
+  indexes = build(book, max_levels: 1)
+  expect lines(indexes.english) == ["Cairo, 1–2", "defences, see Cairo"]
+  expect messages(indexes) == [`the reference from "Cairo: gates" to "defences" goes in a circle`]
+
+  book.cross_references.push(refer("defences", "Cairo: walls"))
+  expect build(book, max_levels: 1) == Indexes { ..indexes, problems: [] }
 }
 
 test "a reference isn't printed in more indexes, even if both could spell what's left of it" {

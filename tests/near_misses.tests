@@ -119,6 +119,21 @@ test "a slash is spacing, unless it's between digits" {
   ])
 }
 
+test "a space between digits is spacing, and ends a number unless the house ignores it" {
+  both = `"10 000 Martyrs" and "10000 Martyrs"`
+  expect_order(["10 000 Martyrs", "500", "10000 Martyrs"], problems: [
+    "{both} differ only in spacing, but aren't declared as variants",
+  ])
+
+  var rules = HouseRules.standard()
+  rules.ignored_marks.add(" ")
+  expect_order(
+    ["500", "10 000 Martyrs", "10000 Martyrs"],
+    problems: ["{both} sort the same, but aren't declared as variants"],
+    rules: rules,
+  )
+}
+
 test "a slip in the spacing or the case of a ruler's number is reported" {
   rules = HouseRules { ..HouseRules.standard(), order: each(:word_by_word, :letter_by_letter) }
   marks: List<Mark> = [mark("Ramses IX", 1), mark("RamsesIX", 2)]
@@ -187,4 +202,15 @@ test "a slip's problem names each spelling that it resembles, apart from those b
     "\"{decomposed}\" and \"IbnSina\" differ only in spacing, but aren't declared as variants",
     "\"{decomposed}\" is marked but not declared, and resembles \"Ibn Sīnā\" and \"Ibn Sina\"",
   ]
+}
+
+test "a slip that's only in a reference's source isn't reported" {
+  indexes = build(Book {
+    marks: [mark("Galen", 1)],
+    variants: [Variants { spellings: ["Ibn Sina", "Avicenna"] }],
+    cross_references: [refer("avicenna", "Galen")],
+  })
+
+  expect lines(indexes.english) == ["avicenna, see Galen", "Galen, 1"] and indexes.arabic.is_empty()
+  expect indexes.problems.is_empty()
 }

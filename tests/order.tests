@@ -45,6 +45,17 @@ test "a letter that the standard rules don't know comes after Z, until the house
   expect_order(["ꜣbḏw", "Cairo", "ꜥnḫ", "ʽUmar", "Zagazig"], rules: rules)
 }
 
+test "a qualifier in brackets is one more word, and a decimal is two whole numbers" {
+  expect_order([
+    "7.7 mm",
+    "7.62 mm",
+    "Cairo",
+    "Cairo Geniza",
+    "Cairo (governorate)",
+    "Cairo University",
+  ])
+}
+
 // Articles and leading words.
 
 test "an apostrophe for an ayn or a hamza doesn't hide the article before it" {
@@ -115,6 +126,19 @@ test "a leading word before a hyphen is ignored only as an article" {
   expect_order(["Cairo", "Abu-Lughod", "Abu Zayd"], rules: rules)
 }
 
+test "a leading word is found after marks are ignored" {
+  var rules = HouseRules.standard()
+  rules.ignored_marks.add(".")
+  expect_order(["Cairo", "A. J. Arberry", "Luxor"], rules: rules)
+}
+
+test "an article only begins a word" {
+  var rules = HouseRules.standard()
+  rules.articles.push("'l-")
+  spacing = `"Abu 'l-Fida" and "Abu'l-Fida" differ only in spacing, but aren't declared as variants`
+  expect_order(["Abu Bakr", "Abu 'l-Fida", "Abu Hanifa", "Abu'l-Fida"], [spacing], rules)
+}
+
 // Exceptions.
 
 test "Āl without its macron needs an exception" {
@@ -123,6 +147,15 @@ test "Āl without its macron needs an exception" {
   var rules = HouseRules.standard()
   rules.article_exceptions.push(each("Al-i", "Āl-i"))
   expect_order(["Āl-i Aḥmad", "Al-i Buya", "Basra"], rules: rules)
+}
+
+test "Āl needs an exception if a house's article is al with a space" {
+  var rules = HouseRules.standard()
+  rules.articles.push("al ")
+  expect_order(["Cairo", "Āl Saʿūd", "Tunis"], rules: rules)
+
+  rules.article_exceptions.push("Āl Saʿūd")
+  expect_order(["Āl Saʿūd", "Cairo", "Tunis"], rules: rules)
 }
 
 test "an exception keeps its leading word" {
