@@ -1,9 +1,8 @@
-use stet_fihris::{build_indexes, Book, Fault, HouseRules, Indexes, Kind, Mark, Problem, Variants};
-use typesetter::{mark, passage, refer, strings, ARABIC, ENGLISH};
+mod common;
 
-fn build(book: &Book) -> Indexes {
-    build_indexes(book, &HouseRules::standard().unwrap()).unwrap()
-}
+use common::{build, build_with, standard};
+use stet_fihris::{Book, Fault, HouseRules, Kind, Mark, Problem, Variants};
+use typesetter::{mark, passage, refer, strings, ARABIC, ENGLISH};
 
 #[test]
 fn a_name_has_all_its_pages_in_both_indexes() {
@@ -24,9 +23,9 @@ fn a_house_can_change_the_standard_rules() {
     let book = Book::with_defaults(vec![mark(&["ابن خلدون"], 1, 1), mark(&["البيروني"], 1, 2)]);
     assert_eq!(build(&book).arabic[0].heading, "ابن خلدون");
 
-    let mut rules = HouseRules::standard().unwrap();
+    let mut rules = standard();
     rules.leading_words.push("ابن".into());
-    let indexes = build_indexes(&book, &rules).unwrap();
+    let indexes = build_with(&book, &rules);
     assert_eq!(ARABIC.lines(&indexes.arabic), ["البيروني، ١:٢", "ابن خلدون، ١:١"]);
 }
 
@@ -109,8 +108,8 @@ fn every_kind_is_printed_in_both_scripts() {
 #[test]
 fn a_house_can_keep_neighbouring_pages_apart() {
     let book = Book::with_defaults(vec![mark(&["Cairo"], 1, 12), mark(&["Cairo"], 1, 13)]);
-    let rules = HouseRules { joins_neighbours: false, ..HouseRules::standard().unwrap() };
-    let indexes = build_indexes(&book, &rules).unwrap();
+    let rules = HouseRules { joins_neighbours: false, ..standard() };
+    let indexes = build_with(&book, &rules);
     assert_eq!(ENGLISH.lines(&indexes.english), ["Cairo, 1:12, 1:13"]);
 }
 
@@ -129,10 +128,10 @@ fn a_house_can_limit_the_levels() {
     ]);
     book.cross_references.push(refer(&["walls"], &["Cairo", "gates", "Bab Zuwayla"]));
 
-    let mut rules = HouseRules::standard().unwrap();
+    let mut rules = standard();
     assert_eq!(rules.max_levels, None);
     rules.max_levels = Some(2);
-    let indexes = build_indexes(&book, &rules).unwrap();
+    let indexes = build_with(&book, &rules);
     assert_eq!(
         ENGLISH.lines(&indexes.english),
         ["Cairo", "  gates, 1:10–11", "walls. See Cairo: gates"]

@@ -1,16 +1,10 @@
 //! Books that have a whole work's references, but few of its marks.
 
-use std::{sync::mpsc, thread, time::Duration};
-use stet_fihris::{build_indexes, Book, Fault, HouseRules, Indexes, Problem, Variants};
-use typesetter::{mark, refer, strings, ENGLISH};
+mod common;
 
-/// Fails as soon as the time is up, since a slow call may take hours.
-fn build_within(seconds: u64, book: Book, max_levels: Option<u32>) -> Indexes {
-    let rules = HouseRules { max_levels, ..HouseRules::standard().unwrap() };
-    let (sender, receiver) = mpsc::channel();
-    thread::spawn(move || sender.send(build_indexes(&book, &rules).unwrap()));
-    receiver.recv_timeout(Duration::from_secs(seconds)).expect("no indexes in time")
-}
+use common::{build_within, limited_to, standard};
+use stet_fihris::{Book, Fault, Problem, Variants};
+use typesetter::{mark, refer, strings, ENGLISH};
 
 fn scholar(n: usize) -> String {
     format!("Scholar {n}")
@@ -31,7 +25,7 @@ fn ten_of_ten_thousand_names_are_marked() {
     let mut book = pupils_and_teachers();
     book.marks.extend(marked.clone().map(|n| mark(&[&scholar(n)], 1, 1)));
 
-    let indexes = build_within(10, book, None);
+    let indexes = build_within(10, book, standard());
     assert_eq!(indexes.problems, []);
     assert_eq!((indexes.english.len(), indexes.arabic.len()), (10_000, 0));
     for (n, line) in (1..).zip(ENGLISH.lines(&indexes.english)) {
@@ -43,7 +37,7 @@ fn ten_of_ten_thousand_names_are_marked() {
 
 #[test]
 fn none_of_ten_thousand_names_is_marked() {
-    let indexes = build_within(10, pupils_and_teachers(), None);
+    let indexes = build_within(10, pupils_and_teachers(), standard());
     assert!(indexes.english.is_empty() && indexes.arabic.is_empty());
     assert_eq!(indexes.problems.len(), 19_998);
     for problem in indexes.problems {
@@ -79,7 +73,7 @@ fn any_shape_of_references_takes_seconds() {
         }
 
         let reference_count = book.cross_references.len();
-        let indexes = build_within(20, book, None);
+        let indexes = build_within(20, book, standard());
         if is_marked {
             let lines = ENGLISH.lines(&indexes.english);
             let ending = format!(". See {last}");
@@ -106,7 +100,7 @@ fn references_that_a_limit_cuts_away_take_seconds() {
             book.cross_references.push(refer(&source[from..], target));
         }
 
-        let indexes = build_within(30, book, Some(1));
+        let indexes = build_within(30, book, limited_to(1));
         let printed: usize = indexes.english.iter().map(|entry| entry.references.len()).sum();
         assert_eq!(indexes.problems, []);
         assert_eq!(printed, if cuts_sources && cuts_targets { 1 } else { HALF });
@@ -122,7 +116,7 @@ fn nearly_a_million_printed_references_take_seconds() {
         book.cross_references.push(refer(&["Rayy"], &[&name(n)]));
     }
 
-    let indexes = build_within(30, book, None);
+    let indexes = build_within(30, book, standard());
     let printed: usize = indexes.english.iter().map(|entry| entry.references.len()).sum();
     assert_eq!(printed, 49 * NAMES);
 }

@@ -1,4 +1,7 @@
-use stet_fihris::{build_indexes, stet, Book, HouseRules, Kind, Problem, Variants};
+mod common;
+
+use common::{build, build_with, error_of, limited_to};
+use stet_fihris::{stet, Book, Kind, Problem, Variants};
 use typesetter::{mark, passage, refer, strings, ENGLISH};
 
 /// About the size of a biographical dictionary in fifty volumes.
@@ -19,7 +22,7 @@ fn twenty_thousand_names_with_300_000_marks() {
         book.cross_references.push(refer(&[&arabic], &[&format!("Rhazes {}", (n + 1) % NAMES)]));
     }
 
-    let indexes = build_indexes(&book, &HouseRules::standard().unwrap()).unwrap();
+    let indexes = build(&book);
     assert_eq!(indexes.problems, []);
     assert_eq!(indexes.english.len(), 2 * NAMES as usize);
     assert_eq!(indexes.arabic.len(), NAMES as usize);
@@ -62,7 +65,7 @@ fn twenty_thousand_names_with_300_000_marks_of_mixed_kinds() {
         book.variants.push(Variants { spellings });
     }
 
-    let indexes = build_indexes(&book, &HouseRules::standard().unwrap()).unwrap();
+    let indexes = build(&book);
     assert_eq!(indexes.problems, []);
     assert_eq!(indexes.arabic.len(), NAMES as usize);
     for (n, line) in ENGLISH.lines(&indexes.english)[..NAMES as usize].iter().enumerate() {
@@ -84,14 +87,10 @@ fn one_entry_with_300_000_marks() {
         book.marks.push(passage(&["Cairo"], Kind::Note(Some(n)), 0, 1, 1));
     }
 
-    let indexes = build_indexes(&book, &HouseRules::standard().unwrap()).unwrap();
+    let indexes = build(&book);
     assert_eq!(indexes.english[0].pages.len(), 3 * EACH as usize + 1);
     assert!(ENGLISH.lines(&indexes.english)[0]
         .starts_with("Cairo, 0:1nn0–99999, 1:0, 1:*1*, 1:2, 1:4, 1:*5*, 1:6, "));
-}
-
-fn limited_to(levels: u32) -> HouseRules {
-    HouseRules { max_levels: Some(levels), ..HouseRules::standard().unwrap() }
 }
 
 /// All the pages and references move up to one entry, where comparing each with each would be slow.
@@ -109,7 +108,7 @@ fn twenty_thousand_names_with_300_000_marks_are_cut_short() {
         book.cross_references.push(refer(&term, &["Rayy", "scholars", &next]));
     }
 
-    let indexes = build_indexes(&book, &limited_to(2)).unwrap();
+    let indexes = build_with(&book, &limited_to(2));
     assert_eq!(indexes.problems, []);
     assert_eq!(
         ENGLISH.lines(&indexes.english),
@@ -130,7 +129,7 @@ fn twenty_thousand_names_that_are_all_mistyped() {
         book.marks.push(mark(&[&format!("Abd Alrahman {n}"), "Muhammad"], 1, 3));
     }
 
-    let problems = build_indexes(&book, &HouseRules::standard().unwrap()).unwrap().problems;
+    let problems = build(&book).problems;
     let count = |is_kind: fn(&Problem) -> bool| problems.iter().filter(|p| is_kind(p)).count();
     assert_eq!(count(|p| matches!(p, Problem::AmbiguousSpelling(_))), 1);
     assert_eq!(count(|p| matches!(p, Problem::SpacedDifferently(two) if two.len() == 2)), NAMES);
@@ -155,7 +154,7 @@ fn deep_books(levels: usize) -> [Book; 2] {
 #[test]
 fn a_term_may_have_128_levels() {
     for (book, ending) in deep_books(MAX_LEVELS).iter().zip([", 1:1", ". See Cairo"]) {
-        let indexes = build_indexes(book, &HouseRules::standard().unwrap()).unwrap();
+        let indexes = build(book);
         let deepest = format!("{}gates{ending}", "  ".repeat(MAX_LEVELS - 1));
         assert_eq!(ENGLISH.lines(&indexes.english).last(), Some(&deepest));
     }
@@ -164,17 +163,13 @@ fn a_term_may_have_128_levels() {
 #[test]
 fn one_more_level_is_an_error() {
     for book in deep_books(MAX_LEVELS + 1) {
-        let error = build_indexes(&book, &HouseRules::standard().unwrap()).unwrap_err();
-        assert_eq!(error.kind, stet::ErrorKind::AnswerLost);
+        assert_eq!(error_of(&book).kind, stet::ErrorKind::AnswerLost);
     }
 }
 
 #[test]
 fn a_deeper_term_is_no_error_if_the_house_cuts_it_short() {
     for (too_deep, cut) in deep_books(MAX_LEVELS + 1).iter().zip(deep_books(MAX_LEVELS)) {
-        assert_eq!(
-            build_indexes(too_deep, &limited_to(MAX_LEVELS as u32)).unwrap(),
-            build_indexes(&cut, &HouseRules::standard().unwrap()).unwrap()
-        );
+        assert_eq!(build_with(too_deep, &limited_to(MAX_LEVELS as u32)), build(&cut));
     }
 }
