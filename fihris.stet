@@ -186,8 +186,7 @@ export fn build_indexes(book: Book, rules: HouseRules) -> Indexes {
         and not is_listed(book.variants, marked)
         and is_listed(book.variants, declared)
         and (Collator(rules).key(marked) == Collator(rules).key(declared)
-          or Collator.without_spacing(rules).key(marked)
-            == Collator.without_spacing(rules).key(declared)) {
+          or Collator(rules).unspaced_key(marked) == Collator(rules).unspaced_key(declared)) {
       are_compared(result.problems, marked, declared)
     }
   }
@@ -227,16 +226,15 @@ export fn build_indexes(book: Book, rules: HouseRules) -> Indexes {
 
   arabic = build_index(:arabic, book.marks, printed, names, collator, rules)
   english = build_index(:english, book.marks, printed, names, collator, rules)
-  unspaced = Collator.without_spacing(rules)
-  similar = similar_entries(arabic, :arabic, names, collator, unspaced)
-    + similar_entries(english, :english, names, collator, unspaced)
+  similar = similar_entries(arabic, :arabic, names, collator)
+    + similar_entries(english, :english, names, collator)
   problems = blank_marks(book.marks)
     + broken_passages(book.marks)
     + blank_spellings(book.variants)
     + ambiguous_spellings(names)
     + broken_references
     + similar
-    + near_misses(book.marks, names, collator, unspaced, similar)
+    + near_misses(book.marks, names, collator, similar)
   indexes = Indexes { arabic, english, problems }
 
   // The mark that made an entry real has its page printed there.

@@ -118,14 +118,12 @@ pub fn ambiguous_spellings(names: Names) -> List<Problem> {
   names.ambiguous.map(spelling => Problem.ambiguous_spelling(spelling))
 }
 
-// `entries` are the sorted subentries of `parent`, or an index's main entries. `unspaced` is from
-// `Collator.without_spacing`.
+// `entries` are the sorted subentries of `parent`, or an index's main entries.
 pub fn similar_entries(
   entries: [Entry],
   script: Script,
   names: Names,
   collator: Collator,
-  unspaced: Collator,
   parent: [Text] = [],
 ) -> List<Problem> {
   headings = entries.map(entry => entry.heading)
@@ -136,7 +134,7 @@ pub fn similar_entries(
     }
   }
 
-  for _, group in headings.group_by(heading => unspaced.key(heading)) {
+  for _, group in headings.group_by(heading => collator.unspaced_key(heading)) {
     if not is_one_name(group, script, names) and not sort_the_same(group, collator) {
       problems.push(:spaced_differently(locate(group, script, parent)))
     }
@@ -144,7 +142,7 @@ pub fn similar_entries(
 
   for entry in entries {
     path = parent + [entry.heading]
-    problems.append(similar_entries(entry.subentries, script, names, collator, unspaced, path))
+    problems.append(similar_entries(entry.subentries, script, names, collator, path))
   }
 
   problems
@@ -169,7 +167,6 @@ pub fn near_misses(
   marks: [Mark],
   names: Names,
   collator: Collator,
-  unspaced: Collator,
   reported: [Problem],
 ) -> List<Problem> {
   claim every marked: Text, declared: Text {
@@ -177,7 +174,7 @@ pub fn near_misses(
         and not is_listed(names.declared, marked)
         and is_listed(names.declared, declared)
         and (collator.key(marked) == collator.key(declared)
-          or unspaced.key(marked) == unspaced.key(declared)) {
+          or collator.unspaced_key(marked) == collator.unspaced_key(declared)) {
       are_compared(reported, marked, declared) or are_compared(result, marked, declared)
     }
   }
@@ -186,7 +183,7 @@ pub fn near_misses(
   if undeclared.is_empty() { return [] }
 
   by_key = undeclared.group_by(marked => collator.key(marked))
-  by_letters = undeclared.group_by(marked => unspaced.key(marked))
+  by_letters = undeclared.group_by(marked => collator.unspaced_key(marked))
   mentions = mentions_in(reported)
 
   var resembled = Map<Text, Set<Text>>()
@@ -195,7 +192,7 @@ pub fn near_misses(
     invariant every done in 0..at {
       every marked in undeclared {
         if collator.key(marked) == collator.key(spellings[done])
-            or unspaced.key(marked) == unspaced.key(spellings[done]) {
+            or collator.unspaced_key(marked) == collator.unspaced_key(spellings[done]) {
           are_compared(reported, marked, spellings[done])
             or is_paired(resembled, marked, spellings[done])
         }
@@ -203,10 +200,10 @@ pub fn near_misses(
     }
 
     alike = (by_key.get(collator.key(declared)) else [])
-      + (by_letters.get(unspaced.key(declared)) else [])
+      + (by_letters.get(collator.unspaced_key(declared)) else [])
     prove every marked in undeclared {
       if collator.key(marked) == collator.key(declared)
-          or unspaced.key(marked) == unspaced.key(declared) {
+          or collator.unspaced_key(marked) == collator.unspaced_key(declared) {
         alike.has(marked)
       }
     }

@@ -3,16 +3,12 @@
 import unicode
 import ./rules { HouseRules, Order }
 import ./sorting/alphabet { Alphabet, long_al }
-import ./sorting/characters { is_apostrophe, is_comma, is_dash, is_gap, is_separator, is_slash }
+import ./sorting/characters { is_apostrophe, is_dash_or_slash, is_gap, is_separator, is_slash }
 import ./sorting/matching { longest_prefix, prefix_size, starts_with_word }
+import ./sorting/numerals { lengthen_nines }
+import ./sorting/weights { weigh }
 
 pub type SortKey = List<Int>
-
-// A letter's weight is its code point, which gives both alphabets their usual order. These weigh
-// less, so that "Hasan, Zaki" comes before "Hasan Fathy", and numbers come before letters.
-const comma_weight = -3
-const space_weight = -2
-const number_weight = -1
 
 // House rules, in the simplified form that headings are matched in.
 pub type Collator {
@@ -23,9 +19,9 @@ pub type Collator {
   // The articles and leading words that keep their ignored marks, such as "l'".
   elisions: List<Text>,
   alphabet: Alphabet,
+  // The same, but it also ignores spaces and hyphens.
+  unspaced: Alphabet,
   order: Order,
-  // Whether it's from `Collator.without_spacing`.
-  is_unspaced: Bool = false,
 }
 
 pub fn Collator.new(rules: HouseRules) -> Collator {
@@ -40,23 +36,9 @@ pub fn Collator.new(rules: HouseRules) -> Collator {
     leading_words: leading_words.flat_map(word => forms_of(word, alphabet, elisions)),
     elisions,
     alphabet,
+    unspaced: Alphabet("{rules.ignored_marks} -", rules.sorts_as),
     order: rules.order,
   }
-}
-
-// Gives two headings the same key if they differ only in spacing. No article or leading word is
-// ignored, and no Roman numeral is read, since it takes a space to find one.
-pub fn Collator.without_spacing(rules: HouseRules) -> Collator {
-  collator = Collator(HouseRules {
-    ..rules,
-    articles: [],
-    leading_words: [],
-    // The order alone would leave "10 000" as two numbers.
-    ignored_marks: "{rules.ignored_marks} -",
-    order: :letter_by_letter,
-  })
-
-  Collator { ..collator, is_unspaced: true }
 }
 
 // Whether `a` has the lower key, or the same key and the lower spelling.
@@ -72,7 +54,18 @@ pub fn Collator.key(self, heading: Str) -> SortKey {
 
   // Articles go first, or the "أل" of "ألف ليلة" would turn into one.
   words = @drop_articles(@drop_leading_words(simple))
-  @weigh(@alphabet.replace_letters(@lengthen_nines(words)))
+  letters = @alphabet.replace_letters(lengthen_nines(words, @alphabet))
+  weigh(@alphabet.drop_gaps(letters, is_dash_or_slash), @alphabet, @order)
+}
+
+// Gives two headings the same key if they differ only in spacing. No article or leading word is
+// ignored, and no Roman numeral is read, since it takes a space to find one.
+pub fn Collator.unspaced_key(self, heading: Str) -> SortKey {
+  simple = @unspaced.drop_marks(@unspaced.simplify(heading), [])
+  letters = @unspaced.replace_letters(unicode.fold_simple(simple))
+
+  // A space or a dash is spacing even between digits, so only a slash still ends a number.
+  weigh(@unspaced.drop_gaps(letters, is_slash), @unspaced, :letter_by_letter)
 }
 
 // Returns an article or a leading word if it would match other words without its ignored marks.
@@ -165,63 +158,4 @@ fn Collator.has_exception_for(self, text: Str, prefix: Str) -> Bool {
   @article_exceptions.any(word => {
     prefix_size(word, prefix) is some(own) and starts_with_word(text[size..], word[own..])
   })
-}
-
-// Writes IX as VIIII, which makes the order of the letters that of the numbers from I to XXXIX. The
-// first word stays as it is, so that "IX Corps" is under I.
-fn Collator.lengthen_nines(self, take heading: Text) -> Text {
-  if @is_unspaced or not heading.contains("ix") { return heading }
-
-  var lengthened = "", follows_word = false
-  for run in heading.char_list().chunks_by(is_separator) {
-    word = run.map(c => "{c}").join("")
-    is_nine = follows_word and word is "ix" | "xix" | "xxix" | "xxxix"
-    lengthened.add(if is_nine { word.replace("ix", "viiii") } else { word })
-
-    // A house may sort a symbol as a word, such as "&" as "and".
-    follows_word = follows_word or not @alphabet.replace_letters(word).chars.all(is_separator)
-  }
-
-  lengthened
-}
-
-// Separators at either end have no weight.
-fn Collator.weigh(self, heading: Str) -> SortKey {
-  // A dash is spacing, even between digits.
-  counted = @alphabet.drop_gaps(heading, c => is_slash(c) or (is_dash(c) and not @is_unspaced))
-
-  first = counted.find_where(c => not is_separator(c)) else return []
-  last = counted.find_last_where(c => not is_separator(c)) else panic("a first but no last")
-
-  var key = List<Int>()
-  for run in counted[first..last + 1].chunks_by(kind_of) {
-    match kind_of(run[0]) {
-      :letter => key.append(run.map(c => Int(c)))
-      :digit => key.append(weigh_number(run))
-      :separator => if @weigh_gap(run) is some(weight) { key.push(weight) }
-    }
-  }
-
-  key
-}
-
-type CharKind = letter | digit | separator
-
-fn kind_of(c: Char) -> CharKind {
-  if is_separator(c) { :separator } else if unicode.is_digit(c) { :digit } else { :letter }
-}
-
-// The count of digits comes first, which puts 9 before 10 for numbers of any length.
-fn weigh_number(digits: [Char]) -> SortKey {
-  values = digits.filter_map(c => unicode.digit_value(c))
-  start = values.find_where(value => value != 0) else values.size
-  [number_weight, values.size - start] + values[start..]
-}
-
-// Other punctuation, such as the apostrophe in "Qur'an", has no weight. Nor has an ignored divider
-// that was kept to end a number.
-fn Collator.weigh_gap(self, gap: [Char]) -> Int? {
-  if gap.all(c => @alphabet.ignores(c)) { return none }
-  if gap.any(is_comma) { return comma_weight }
-  if @order is :word_by_word and gap.any(is_gap) { space_weight } else { none }
 }

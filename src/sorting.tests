@@ -1,3 +1,5 @@
+import ./sorting/weights { space_weight, weigh_number }
+
 fn ties(a: Str, b: Str, rules: HouseRules = HouseRules.standard()) -> Bool {
   collator = Collator(rules)
   collator.key(a) == collator.key(b)

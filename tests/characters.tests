@@ -272,11 +272,11 @@ test "an ignored character ends a number just if it's a hyphen, a dash or a slas
 
 test "a hyphen between digits is spacing and a slash isn't, whatever the house ignores" {
   rules = HouseRules { ignored_marks: each("", "-", "–", "/", " ", " -–/") }
-  unspaced = Collator.without_spacing(rules)
+  collator = Collator(rules)
   for between in ["-", "–", " ", " - "] {
-    expect unspaced.key("1{between}2") == unspaced.key("12")
-    expect unspaced.key("1{between}/{between}2") == unspaced.key("1/2")
+    expect collator.unspaced_key("1{between}2") == collator.unspaced_key("12")
+    expect collator.unspaced_key("1{between}/{between}2") == collator.unspaced_key("1/2")
   }
 
-  expect unspaced.key("1/2") != unspaced.key("12")
+  expect collator.unspaced_key("1/2") != collator.unspaced_key("12")
 }
