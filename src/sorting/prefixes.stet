@@ -1,0 +1,122 @@
+// Finds the articles and leading words that a house ignores.
+
+import unicode
+import /src/rules { HouseRules }
+import ./alphabet { Alphabet, long_al }
+import ./characters { is_apostrophe, is_gap, is_separator }
+import ./matching { longest_prefix, prefix_size, starts_with_word }
+
+// A house's articles and leading words, in the simplified form that headings are matched in.
+pub type Prefixes {
+  articles: List<Text>,
+  article_exceptions: List<Text>,
+  // Each ends with a space.
+  leading_words: List<Text>,
+  // The articles and leading words that keep their ignored marks, such as "l'".
+  pub readonly elisions: List<Text>,
+}
+
+pub fn Prefixes.new(rules: HouseRules, alphabet: Alphabet) -> Prefixes {
+  articles = rules.articles.map(article => alphabet.simplify(article))
+  exceptions = rules.article_exceptions.map(word => alphabet.simplify(word))
+  leading_words = rules.leading_words.map(word => alphabet.simplify("{word} "))
+  elisions = (articles + leading_words).filter_map(prefix => as_elision(prefix, alphabet))
+  Prefixes {
+    articles: articles.flat_map(article => forms_of(article, alphabet, elisions)),
+    article_exceptions: exceptions.flat_map(word => forms_of(word, alphabet, elisions)),
+    leading_words: leading_words.flat_map(word => forms_of(word, alphabet, elisions)),
+    elisions,
+  }
+}
+
+// Returns an article or a leading word if it would match other words without its ignored marks.
+// That's so if one is punctuation or ends it, but "ʿAbd" needs no ayn.
+fn as_elision(prefix: Str, alphabet: Alphabet) -> Text? {
+  if prefix.chars.any(c => is_separator(c) and alphabet.drops_early(c))
+      or (prefix.chars.last() is some(last) and alphabet.drops_early(last)) {
+    return prefix
+  }
+
+  // The house may ignore the apostrophe that a heading has, even though it doesn't ignore this one.
+  if prefix.chars.any(is_apostrophe) { alphabet.drop_marks(prefix, []) } else { none }
+}
+
+// Returns what a house's word is matched as. Beside "'l-", the article "ʾl-" has two forms: a
+// heading keeps that hamza, but still doesn't need one.
+fn forms_of(word: Str, alphabet: Alphabet, elisions: [Text]) -> List<Text> {
+  exact = elisions.filter(elision => word.contains(elision))
+  var forms: List<Text> = [alphabet.drop_marks(word, exact)]
+  forms.push_unique(alphabet.drop_marks(word, elisions))
+  forms
+}
+
+// A heading's last word always stays. Punctuation is passed a character at a time, since a leading
+// word may begin with some, as "'t" does.
+pub fn Prefixes.drop_leading_words(self, heading: Str) -> Str {
+  var kept = heading, rest = heading
+  while rest.chars.first() is some(c) {
+    if longest_prefix(rest, @leading_words) is some(size)
+        and not rest[size..].chars.all(is_separator) {
+      if @keeps_leading_word(rest, size) { break }
+      rest = rest[size..]
+      kept = rest
+    } else if is_separator(c) {
+      rest = rest[c.utf8_size()..]
+    } else {
+      break
+    }
+  }
+
+  kept
+}
+
+// Whether an exception covers the leading word that's the first `size` bytes of `text`.
+fn Prefixes.keeps_leading_word(self, text: Str, size: Int) -> Bool {
+  @leading_words.any(word => {
+    prefix_size(text, word) == size and @has_exception_for(text, word.trim_suffix(" "))
+  })
+}
+
+// Drops at most one article from each word. It looks after every separator, since an article may
+// begin with another, as "'l-" does. The result is all in lower case.
+pub fn Prefixes.drop_articles(self, heading: Str) -> Text {
+  var kept = "", starts_word = true, article_end = 0
+  for (at, c) in unicode.char_indices(heading) {
+    if starts_word { article_end = at + @article_size(heading[at..]) }
+    if at >= article_end { kept.push_char(unicode.fold_char(c)) }
+    starts_word = at >= article_end and is_separator(c)
+  }
+
+  kept
+}
+
+// Returns the size of the article that `text` starts with, or 0 if there's none or it stands alone.
+// Quotation marks or brackets may come between an article and its word.
+fn Prefixes.article_size(self, text: Str) -> Int {
+  // "Āl" means "family", so it isn't "al-" unless the house lists it with its macron.
+  longest = if text.starts_with(long_al) {
+    longest_prefix(text, @articles.filter(article => not article.starts_with("al-")))
+  } else {
+    longest_prefix(text, @articles)
+  }
+
+  size = longest else return 0
+  if @starts_with_exception(text) { return 0 }
+
+  next = text[size..].chars.first_where(c => is_gap(c) or not is_separator(c)) else return 0
+  if is_gap(next) { 0 } else { size }
+}
+
+fn Prefixes.starts_with_exception(self, text: Str) -> Bool {
+  @article_exceptions.any(word => starts_with_word(text, word))
+    or @articles.any(article => @has_exception_for(text, article))
+}
+
+// Whether `text` starts with an exception that begins with `prefix`, an article or a leading word.
+// The two may type its apostrophe differently, as "L'Aquila" and "L’Aquila" do.
+fn Prefixes.has_exception_for(self, text: Str, prefix: Str) -> Bool {
+  size = prefix_size(text, prefix) else return false
+  @article_exceptions.any(word => {
+    prefix_size(word, prefix) is some(own) and starts_with_word(text[size..], word[own..])
+  })
+}
