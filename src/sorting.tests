@@ -30,6 +30,11 @@ test "an exception is a whole word, which may have a hyphen" {
   expect ascends(["Cairo", "El-Alamein, battle of"], rules)
 }
 
+test "an exception may end before its article does" {
+  rules = HouseRules { articles: ["al-"], article_exceptions: ["Al"] }
+  expect ascends(["Al-Jazeera", "Basra"], rules)
+}
+
 test "vowel marks are ignored, even inside an article" {
   expect ties("اَلْغَزَالِيّ", "غزالي")
   expect ties("ٱلرَّحْمٰن", "رحمن")
@@ -417,6 +422,13 @@ test "an exception has to begin with the whole leading word, and may be just tha
   expect ties("An Lushan", "Lushan", rules)
   expect ties("de la Mare", "Mare", rules)
   expect ascends(["A Lushan", "Cairo", "de Gaulle", "Egypt", "The The Band"], rules)
+}
+
+test "an exception keeps a leading word that the house lists in two ways" {
+  words: List<Text> = ["de'", "deʼ"]
+  listed = each(words, words.reversed())
+  rules = HouseRules { leading_words: listed, article_exceptions: ["de' Medici"] }
+  expect ascends(["deʼ Medici", "Egypt", "deʼ Rossi"], rules)
 }
 
 test "spans of years sort by their first year and then their second, whatever a house ignores" (

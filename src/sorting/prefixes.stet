@@ -9,22 +9,38 @@ import ./matching { longest_prefix, prefix_size, starts_with_word }
 // A house's articles and leading words, in the simplified form that headings are matched in.
 pub type Prefixes {
   articles: List<Text>,
-  article_exceptions: List<Text>,
-  // Each ends with a space.
-  leading_words: List<Text>,
+  article_exceptions: List<Exception>,
+  leading_words: List<LeadingWord>,
   // The articles and leading words that keep their ignored marks, such as "l'".
   pub readonly elisions: List<Text>,
 }
 
+// Its spelling ends with a space.
+type LeadingWord { spelling: Text, exceptions: List<Exception> }
+
+// An exception, split after the house's article or leading word, if any. That part is matched as
+// the house's word is, so the exception "L'Aquila" also covers "L’Aquila".
+type Exception { prefix: Text?, rest: Text }
+
 pub fn Prefixes.new(rules: HouseRules, alphabet: Alphabet) -> Prefixes {
-  articles = rules.articles.map(article => alphabet.simplify(article))
-  exceptions = rules.article_exceptions.map(word => alphabet.simplify(word))
-  leading_words = rules.leading_words.map(word => alphabet.simplify("{word} "))
-  elisions = (articles + leading_words).filter_map(prefix => as_elision(prefix, alphabet))
+  simple_articles = rules.articles.map(article => alphabet.simplify(article))
+  simple_words = rules.leading_words.map(word => alphabet.simplify("{word} "))
+  elisions = (simple_articles + simple_words).filter_map(prefix => as_elision(prefix, alphabet))
+
+  articles = simple_articles.flat_map(article => forms_of(article, alphabet, elisions))
+  words = simple_words.flat_map(word => forms_of(word, alphabet, elisions))
+  exceptions =
+    rules.article_exceptions.flat_map(word => forms_of(alphabet.simplify(word), alphabet, elisions))
+
+  // An exception needn't have all of an article to keep it, as "Al" keeps "al-".
+  unsplit = exceptions.map(rest => Exception { prefix: none, rest })
   Prefixes {
-    articles: articles.flat_map(article => forms_of(article, alphabet, elisions)),
-    article_exceptions: exceptions.flat_map(word => forms_of(word, alphabet, elisions)),
-    leading_words: leading_words.flat_map(word => forms_of(word, alphabet, elisions)),
+    articles,
+    article_exceptions: unsplit + articles.flat_map(article => split_after(article, exceptions)),
+    leading_words: words.map(spelling => LeadingWord {
+      spelling,
+      exceptions: split_after(spelling.trim_suffix(" "), exceptions),
+    }),
     elisions,
   }
 }
@@ -50,14 +66,28 @@ fn forms_of(word: Str, alphabet: Alphabet, elisions: [Text]) -> List<Text> {
   forms
 }
 
+// Returns those of `exceptions` that begin with `prefix`.
+fn split_after(prefix: Str, exceptions: [Text]) -> List<Exception> {
+  exceptions.filter_map(word => {
+    size = try prefix_size(word, prefix)
+    Exception { prefix: copy prefix, rest: word[size..] }
+  })
+}
+
+// Whether `text` starts with this exception, in whole words.
+fn Exception.covers(self, text: Str) -> Bool {
+  size = if @prefix is some(prefix) { prefix_size(text, prefix) else return false } else { 0 }
+  starts_with_word(text[size..], @rest)
+}
+
 // A heading's last word always stays. Punctuation is passed a character at a time, since a leading
 // word may begin with some, as "'t" does.
 pub fn Prefixes.drop_leading_words(self, heading: Str) -> Str {
   var kept = heading, rest = heading
   while rest.chars.first() is some(c) {
-    if longest_prefix(rest, @leading_words) is some(size)
+    if @leading_word_of(rest) is some((size, is_excepted))
         and not rest[size..].chars.all(is_separator) {
-      if @keeps_leading_word(rest, size) { break }
+      if is_excepted { break }
       rest = rest[size..]
       kept = rest
     } else if is_separator(c) {
@@ -70,11 +100,15 @@ pub fn Prefixes.drop_leading_words(self, heading: Str) -> Str {
   kept
 }
 
-// Whether an exception covers the leading word that's the first `size` bytes of `text`.
-fn Prefixes.keeps_leading_word(self, text: Str, size: Int) -> Bool {
-  @leading_words.any(word => {
-    prefix_size(text, word) == size and @has_exception_for(text, word.trim_suffix(" "))
+// Returns the size of the longest leading word that `text` starts with, and whether an exception
+// covers it there. If several are as long, an exception to any of them counts.
+fn Prefixes.leading_word_of(self, text: Str) -> (Int, Bool)? {
+  found = @leading_words.filter_map(word => {
+    size = try prefix_size(text, word.spelling)
+    (size, word.exceptions.any(exception => exception.covers(text)))
   })
+
+  found.max()
 }
 
 // Drops at most one article from each word. It looks after every separator, since an article may
@@ -101,22 +135,8 @@ fn Prefixes.article_size(self, text: Str) -> Int {
   }
 
   size = longest else return 0
-  if @starts_with_exception(text) { return 0 }
+  if @article_exceptions.any(exception => exception.covers(text)) { return 0 }
 
   next = text[size..].chars.first_where(c => is_gap(c) or not is_separator(c)) else return 0
   if is_gap(next) { 0 } else { size }
-}
-
-fn Prefixes.starts_with_exception(self, text: Str) -> Bool {
-  @article_exceptions.any(word => starts_with_word(text, word))
-    or @articles.any(article => @has_exception_for(text, article))
-}
-
-// Whether `text` starts with an exception that begins with `prefix`, an article or a leading word.
-// The two may type its apostrophe differently, as "L'Aquila" and "L’Aquila" do.
-fn Prefixes.has_exception_for(self, text: Str, prefix: Str) -> Bool {
-  size = prefix_size(text, prefix) else return false
-  @article_exceptions.any(word => {
-    prefix_size(word, prefix) is some(own) and starts_with_word(text[size..], word[own..])
-  })
 }
