@@ -4,9 +4,9 @@ import ./src/blanks { none_blank }
 import ./src/book { Book, Mark, is_in_passage, is_marked, is_on, passages_of }
 import ./src/entries {
   Entry, Location, Posting, Reference, has_entry, is_posted, is_within, nest, precedes,
-  runs_are_joined, shows,
+  ranges_are_ordered_and_apart, shows,
 }
-import ./src/names { Names, are_variants, is_declared, is_listed }
+import ./src/names { Names, is_declared }
 import ./src/pages { Kind, Page, are_neighbours }
 import ./src/placing { cut_short, levels_of, path_of, spells }
 import ./src/problems {
@@ -14,8 +14,7 @@ import ./src/problems {
   near_misses, similar_entries,
 }
 import ./src/references {
-  Link, counterparts, cut_links, cut_location, is_same_entry, no_detours, no_blank_source,
-  real_entries,
+  Link, counterparts, cut_links, cut_location, is_same_entry, entries_with_pages,
 }
 import ./src/resolver { Resolver }
 import ./src/rules { HouseRules }
@@ -44,7 +43,7 @@ spec fn Indexes.has_pages_at(self, location: Location) -> Bool {
 spec fn is_spelled_in(book: Book, path: [Text]) -> Bool {
   book.marks.any(mark => spells(book.variants, levels_of(mark.term), path))
     or book.cross_references.any(reference => spells(book.variants, reference.source, path))
-    or is_declared(book.variants, path)
+    or (path is [spelling] and is_declared(book.variants, spelling))
 }
 
 // Whether a mark of this kind on `page` goes under the entry at `path`.
@@ -178,13 +177,13 @@ export fn build_indexes(book: Book, rules: HouseRules) -> Indexes {
           )))
   }
 
-  claim runs_are_joined(result.arabic) and runs_are_joined(result.english)
+  claim ranges_are_ordered_and_apart(result.arabic) and ranges_are_ordered_and_apart(result.english)
 
   // **No slip goes unreported.**
   claim every marked: Text, declared: Text {
     if is_marked(book.marks, marked)
-        and not is_listed(book.variants, marked)
-        and is_listed(book.variants, declared)
+        and not is_declared(book.variants, marked)
+        and is_declared(book.variants, declared)
         and (Collator(rules).key(marked) == Collator(rules).key(declared)
           or Collator(rules).unspaced_key(marked) == Collator(rules).unspaced_key(declared)) {
       are_compared(result.problems, marked, declared)
@@ -193,11 +192,11 @@ export fn build_indexes(book: Book, rules: HouseRules) -> Indexes {
 
   names = Names(book.variants)
   collator = Collator(rules)
-  real = real_entries(book.marks, names)
+  with_pages = entries_with_pages(book.marks, names)
 
-  var resolver = Resolver(book.cross_references, real, names, rules.max_levels)
+  var resolver = Resolver(book.cross_references, with_pages, names, rules.max_levels)
   (requested, broken_references) = resolver.resolve_all(book.cross_references)
-  var links = requested + counterparts(real, names)
+  var links = requested + counterparts(with_pages, names)
   if rules.lists_variants { links += resolver.variant_links(collator) }
 
   // Leaving the blank spellings out makes no new variants.
@@ -218,7 +217,7 @@ export fn build_indexes(book: Book, rules: HouseRules) -> Indexes {
     }
   }
 
-  printed = cut_links(links, real, names, rules.max_levels)
+  printed = cut_links(links, with_pages, names, rules.max_levels)
 
   prove every link in printed {
     none_blank(link.source.path) and none_blank(link.reference.target.path)
@@ -237,8 +236,8 @@ export fn build_indexes(book: Book, rules: HouseRules) -> Indexes {
     + near_misses(book.marks, names, collator, similar)
   indexes = Indexes { arabic, english, problems }
 
-  // The mark that made an entry real has its page printed there.
-  prove every location in real {
+  // The mark that gave an entry its pages has one printed there.
+  prove every location in with_pages {
     indexes.has_pages_at(cut_location(location, rules.max_levels))
   } by {
     Location { script, path } = location
@@ -253,9 +252,9 @@ export fn build_indexes(book: Book, rules: HouseRules) -> Indexes {
     }
   }
 
-  // Any entry that has pages is a real one.
+  // Any entry that has pages is among those.
   prove every location: Location {
-    if indexes.has_pages_at(location) { real.has(location) }
+    if indexes.has_pages_at(location) { with_pages.has(location) }
   }
 
   indexes
@@ -305,7 +304,7 @@ fn build_index(
     if precedes(result, parent, a, b) { collator.puts_before(a, b) }
   }
 
-  claim runs_are_joined(result)
+  claim ranges_are_ordered_and_apart(result)
 
   pages = page_postings(script, marks, names, rules.max_levels)
   references = links

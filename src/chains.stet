@@ -8,12 +8,12 @@ import ./references { cut_location }
 // main heading has a spelling.
 pub type Topic = List<Location>
 
-// A topic that has pages, as the position of its first entry among the real ones.
+// A topic that has pages, as the position of its first entry among those that do.
 pub type End = u32
 
-pub fn as_end(topic: Topic, real: Set<Location>) -> End? {
-  place = try topic.first_where(place => real.has(place))
-  End(try real.position(place))
+pub fn as_end(topic: Topic, with_pages: Set<Location>) -> End? {
+  place = try topic.first_where(place => with_pages.has(place))
+  End(try with_pages.position(place))
 }
 
 pub type Chains {
@@ -22,19 +22,19 @@ pub type Chains {
   topics: Map<Topic, Bool>,
   ends: List<List<End>>,
   reaches_dead_end: List<Bool>,
-  // For each real entry, the one where it's cut short.
+  // For each entry with pages, the one where it's cut short.
   cut_to: List<End>,
 }
 
 // Each of `steps` is the source and the target of a reference.
-pub fn Chains.new(steps: [(Topic, Topic)], real: Set<Location>, max_levels: u32?) -> Chains {
+pub fn Chains.new(steps: [(Topic, Topic)], with_pages: Set<Location>, max_levels: u32?) -> Chains {
   var topics = Map<Topic, Bool>(), backward = List<(Int, Int)>(), last_steps = List<(End, Int)>()
   for (source, target) in steps {
-    if source == target or as_end(source, real) is not none { continue }
+    if source == target or as_end(source, with_pages) is not none { continue }
 
     from = topics.position_or_insert(source, true)
     topics.value_at(from) = true
-    if as_end(target, real) is some(end) {
+    if as_end(target, with_pages) is some(end) {
       last_steps.push((end, from))
     } else {
       backward.push((topics.position_or_insert(target, false), from))
@@ -43,8 +43,8 @@ pub fn Chains.new(steps: [(Topic, Topic)], real: Set<Location>, max_levels: u32?
 
   referrers = Graph.from_edges(topics.size, backward) else panic("too many references")
   reaches_dead_end = referrers.descendants(topics.map((_, refers_on) => not refers_on))
-  cut_to = real.map(entry => {
-    End(real.position(cut_location(entry, max_levels)) else panic("a real entry has no parent"))
+  cut_to = with_pages.map(entry => {
+    End(with_pages.position(cut_location(entry, max_levels)) else panic("an entry has no parent"))
   })
 
   Chains { topics, ends: spread_ends(last_steps, referrers, cut_to), reaches_dead_end, cut_to }
@@ -73,8 +73,8 @@ fn spread_ends(last_steps: [(End, Int)], referrers: Graph, cut_to: [End]) -> Lis
 
 // Returns where a reader who is sent to `topic` first finds pages. Of the ends that are cut short
 // to one entry it has only two, which leaves one if the other is the reference's own source.
-pub fn Chains.ends_of(self, topic: Topic, real: Set<Location>) -> List<End> {
-  if as_end(topic, real) is some(end) { return [end] }
+pub fn Chains.ends_of(self, topic: Topic, with_pages: Set<Location>) -> List<End> {
+  if as_end(topic, with_pages) is some(end) { return [end] }
   if @topics.position(topic) is some(at) { @ends[at] } else { [] }
 }
 

@@ -95,9 +95,11 @@ pub spec fn precedes(entries: [Entry], parent: [Text], a: Text, b: Text) -> Bool
 
 // Whether the ranges of each entry and subentry are in order and don't overlap, and their notes
 // are joined.
-pub spec fn runs_are_joined(entries: [Entry]) -> Bool {
+pub spec fn ranges_are_ordered_and_apart(entries: [Entry]) -> Bool {
   every entry in entries {
-    all_apart(entry.pages) and notes_are_sound(entry.pages) and runs_are_joined(entry.subentries)
+    all_apart(entry.pages)
+      and notes_are_sound(entry.pages)
+      and ranges_are_ordered_and_apart(entry.subentries)
   }
 }
 
@@ -166,7 +168,7 @@ pub fn nest(
     if precedes(result, parent, a, b) { collator.puts_before(a, b) }
   }
 
-  claim runs_are_joined(result)
+  claim ranges_are_ordered_and_apart(result)
 
   groups = split_by_heading(postings)
   var entries = List<Entry>()

@@ -14,13 +14,8 @@ pub spec fn are_variants(declared: [Variants], a: Text, b: Text) -> Bool {
 }
 
 // Whether any declaration lists `spelling`, and it isn't blank.
-pub spec fn is_listed(declared: [Variants], spelling: Text) -> Bool {
+pub spec fn is_declared(declared: [Variants], spelling: Text) -> Bool {
   not is_blank(spelling) and any name in declared { name.spellings.has(spelling) }
-}
-
-// Whether `path` is just a main heading, which is one of the declared spellings.
-pub spec fn is_declared(declared: [Variants], path: [Text]) -> Bool {
-  path.size == 1 and any name in declared { name.spellings.has(path[0]) }
 }
 
 // Whether two different declarations list `spelling`.
@@ -95,8 +90,8 @@ pub fn Names.new(variants: [Variants]) -> Names {
   Names { declared, owners, ambiguous }
 }
 
-pub fn Names.lists(self, spelling: Text) -> Bool {
-  claim result == is_listed(@declared, spelling)
+pub fn Names.declares(self, spelling: Text) -> Bool {
+  claim result == is_declared(@declared, spelling)
 
   @owners.has(spelling)
 }

@@ -3,7 +3,7 @@
 import ./blanks { is_blank }
 import ./book { CrossReference, Mark, has_broken_passage, is_marked }
 import ./entries { Entry, Location }
-import ./names { Names, Variants, is_listed }
+import ./names { Names, Variants, is_declared }
 import ./placing { has_blank }
 import ./script { Script }
 import ./sorting { Collator }
@@ -171,8 +171,8 @@ pub fn near_misses(
 ) -> List<Problem> {
   claim every marked: Text, declared: Text {
     if is_marked(marks, marked)
-        and not is_listed(names.declared, marked)
-        and is_listed(names.declared, declared)
+        and not is_declared(names.declared, marked)
+        and is_declared(names.declared, declared)
         and (collator.key(marked) == collator.key(declared)
           or collator.unspaced_key(marked) == collator.unspaced_key(declared)) {
       are_compared(reported, marked, declared) or are_compared(result, marked, declared)
@@ -225,7 +225,7 @@ pub fn near_misses(
   }
 
   prove every declared: Text {
-    if is_listed(names.declared, declared) { spellings.has(declared) }
+    if is_declared(names.declared, declared) { spellings.has(declared) }
   }
 
   as_problems(resembled)
@@ -245,23 +245,24 @@ spec fn is_paired(resembled: Map<Text, Set<Text>>, marked: Text, declared: Text)
 
 fn undeclared_spellings(marks: [Mark], names: Names) -> List<Text> {
   claim every spelling: Text {
-    result.has(spelling) == (is_marked(marks, spelling) and not is_listed(names.declared, spelling))
+    result.has(spelling)
+      == (is_marked(marks, spelling) and not is_declared(names.declared, spelling))
   }
 
   var spellings = Set<Text>()
   for at, mark in marks {
     invariant every spelling in spellings {
-      is_marked(marks, spelling) and not is_listed(names.declared, spelling)
+      is_marked(marks, spelling) and not is_declared(names.declared, spelling)
     }
 
     invariant every done in 0..at {
       every level in marks[done].term {
-        is_blank(level) or is_listed(names.declared, level) or spellings.has(level)
+        is_blank(level) or is_declared(names.declared, level) or spellings.has(level)
       }
     }
 
     for level in mark.term {
-      if not is_blank(level) and not names.lists(level) { spellings.add(level) }
+      if not is_blank(level) and not names.declares(level) { spellings.add(level) }
     }
   }
 

@@ -10,8 +10,8 @@ import ./script { Script }
 // A reference, and the entry that it's printed under.
 pub data Link { source: Location, reference: Reference }
 
-pub spec fn all_lead_into(links: [Link], real: Set<Location>) -> Bool {
-  every link in links { real.has(link.reference.target) }
+pub spec fn all_lead_into(links: [Link], with_pages: Set<Location>) -> Bool {
+  every link in links { with_pages.has(link.reference.target) }
 }
 
 pub spec fn no_blank_source(links: [Link]) -> Bool {
@@ -25,21 +25,28 @@ pub spec fn is_same_entry(names: Names, script: Script, path: [Text], other: [Te
 }
 
 // Whether `target` is in the index for `script`, or else that index has no pages for it.
-spec fn is_nearest(target: Location, script: Script, real: Set<Location>, names: Names) -> Bool {
+spec fn is_nearest(
+  target: Location,
+  script: Script,
+  with_pages: Set<Location>,
+  names: Names,
+) -> Bool {
   target.script == script or every path: List<Text> {
-    if is_same_entry(names, script, path, target.path) { not real.has(Location { script, path }) }
+    if is_same_entry(names, script, path, target.path) {
+      not with_pages.has(Location { script, path })
+    }
   }
 }
 
-pub spec fn no_detours(links: [Link], real: Set<Location>, names: Names) -> Bool {
+pub spec fn no_detours(links: [Link], with_pages: Set<Location>, names: Names) -> Bool {
   every link in links {
     link.reference.kind is :counterpart
-      or is_nearest(link.reference.target, link.source.script, real, names)
+      or is_nearest(link.reference.target, link.source.script, with_pages, names)
   }
 }
 
 // Returns the entries that a reference may lead to, which have pages of their own or below them.
-pub fn real_entries(marks: [Mark], names: Names) -> Set<Location> {
+pub fn entries_with_pages(marks: [Mark], names: Names) -> Set<Location> {
   claim every location in result {
     any mark in marks {
       is_within(path_of(mark.term, location.script, names), location.path)
@@ -54,68 +61,70 @@ pub fn real_entries(marks: [Mark], names: Names) -> Set<Location> {
 
   claim every location in result { none_blank(location.path) }
 
-  var real = Set<Location>()
+  var with_pages = Set<Location>()
   for mark in marks {
-    add_levels(edit real, :arabic, path_of(mark.term, :arabic, names))
-    add_levels(edit real, :english, path_of(mark.term, :english, names))
+    add_levels(edit with_pages, :arabic, path_of(mark.term, :arabic, names))
+    add_levels(edit with_pages, :english, path_of(mark.term, :english, names))
   }
 
-  real
+  with_pages
 }
 
-spec fn has_each_level(real: Set<Location>, script: Script, path: [Text]) -> Bool {
+spec fn has_each_level(with_pages: Set<Location>, script: Script, path: [Text]) -> Bool {
   every parent: List<Text> {
-    if is_within(path, parent) { real.has(Location { script, path: parent }) }
+    if is_within(path, parent) { with_pages.has(Location { script, path: parent }) }
   }
 }
 
-fn add_levels(edit real: Set<Location>, script: Script, path: [Text]) {
+fn add_levels(edit with_pages: Set<Location>, script: Script, path: [Text]) {
   claim every location: Location {
-    real.has(location)
-      == ((old real).has(location)
+    with_pages.has(location)
+      == ((old with_pages).has(location)
         or (location.script == script and is_within(path, location.path)))
   }
 
-  for at in 0..path.size { real.add(Location { script, path: copy path[..at + 1] }) }
+  for at in 0..path.size {
+    with_pages.add(Location { script, path: copy path[..at + 1] })
+  }
 }
 
-// Returns where to send a reader of the index for `script`, for the real entry at `entry`. That's
+// Returns where to send a reader of the index for `script`, for `entry`, which has pages. That's
 // the other index only if their own has no pages for it.
 pub fn nearest_entry(
   entry: Location,
   script: Script,
-  real: Set<Location>,
+  with_pages: Set<Location>,
   names: Names,
 ) -> Location {
-  claim result == entry or (real.has(result) and result.path.size == entry.path.size)
-  claim is_nearest(result, script, real, names)
+  claim result == entry or (with_pages.has(result) and result.path.size == entry.path.size)
+  claim is_nearest(result, script, with_pages, names)
 
   if entry.script == script { return entry }
 
   own = Location { script, path: entry.path.map(heading => names.nearest_heading(heading, script)) }
-  if real.has(own) { own } else { entry }
+  if with_pages.has(own) { own } else { entry }
 }
 
 // Returns what the entry at `source` says before an entry that it refers to.
-pub fn kind_from(source: Location, real: Set<Location>) -> ReferenceKind {
-  if real.has(source) { :see_also } else { :see }
+pub fn kind_from(source: Location, with_pages: Set<Location>) -> ReferenceKind {
+  if with_pages.has(source) { :see_also } else { :see }
 }
 
 // Links each main entry to the same name in the other index.
-pub fn counterparts(real: Set<Location>, names: Names) -> List<Link> {
-  claim all_lead_into(result, real)
+pub fn counterparts(with_pages: Set<Location>, names: Names) -> List<Link> {
+  claim all_lead_into(result, with_pages)
   claim every link in result {
-    real.has(link.source) and link.reference.kind is :counterpart
+    with_pages.has(link.source) and link.reference.kind is :counterpart
   }
 
-  real.keys().filter_map(source => counterpart(source, real, names))
+  with_pages.keys().filter_map(source => counterpart(source, with_pages, names))
 }
 
-fn counterpart(source: Location, real: Set<Location>, names: Names) -> Link? {
+fn counterpart(source: Location, with_pages: Set<Location>, names: Names) -> Link? {
   [heading] = source.path else return none
   script = source.script.other()
   target = Location { script, path: [try names.heading(heading, script)] }
-  if real.has(target) {
+  if with_pages.has(target) {
     Link { source, reference: Reference { kind: :counterpart, target } }
   } else {
     none
@@ -125,7 +134,7 @@ fn counterpart(source: Location, real: Set<Location>, names: Names) -> Link? {
 // Moves both ends of each link up to where they're cut short, and leaves out any whose ends meet.
 pub fn cut_links(
   take links: List<Link>,
-  real: Set<Location>,
+  with_pages: Set<Location>,
   names: Names,
   max_levels: u32?,
 ) -> List<Link> {
@@ -133,30 +142,35 @@ pub fn cut_links(
     any whole in old links { link.source == cut_location(whole.source, max_levels) }
   }
 
-  claim if all_lead_into(old links, real) {
+  claim if all_lead_into(old links, with_pages) {
     every link in result {
-      any location in real { link.reference.target == cut_location(location, max_levels) }
+      any location in with_pages { link.reference.target == cut_location(location, max_levels) }
     }
   }
 
-  claim if no_detours(old links, real, names) { no_detours(result, real, names) }
+  claim if no_detours(old links, with_pages, names) { no_detours(result, with_pages, names) }
   claim if max_levels is not none {
     every link in result { link.source != link.reference.target }
   }
 
   if max_levels is none { return links }
-  links.filter_map(link => cut_link(link, real, names, max_levels))
+  links.filter_map(link => cut_link(link, with_pages, names, max_levels))
 }
 
-fn cut_link(link: Link, real: Set<Location>, names: Names, max_levels: u32?) -> Link? {
+fn cut_link(link: Link, with_pages: Set<Location>, names: Names, max_levels: u32?) -> Link? {
   source = cut_location(link.source, max_levels)
   cut = cut_location(link.reference.target, max_levels)
   is_counterpart = link.reference.kind is :counterpart
-  target = if is_counterpart { cut } else { nearest_entry(cut, source.script, real, names) }
+  target = if is_counterpart { cut } else { nearest_entry(cut, source.script, with_pages, names) }
   if source == target { return none }
 
   // The entry where the source is cut may have pages, even if the source had none.
-  kind = if link.reference.kind is :see { kind_from(source, real) } else { link.reference.kind }
+  kind = if link.reference.kind is :see {
+    kind_from(source, with_pages)
+  } else {
+    link.reference.kind
+  }
+
   Link { source, reference: Reference { kind, target } }
 }
 

@@ -23,7 +23,7 @@ fn topic_of(term: [Text], names: Names) -> Topic {
 
 pub type Resolver {
   pub readonly names: read Names,
-  pub readonly real: read Set<Location>,
+  pub readonly with_pages: read Set<Location>,
   max_levels: u32?,
   chains: Chains,
   // The links that it has made, with both their ends cut short. Millions of others could be cut to
@@ -33,16 +33,16 @@ pub type Resolver {
 
 pub fn Resolver.new(
   references: [CrossReference],
-  real: Set<Location>,
+  with_pages: Set<Location>,
   names: Names,
   max_levels: u32?,
 ) -> Resolver {
-  claim identical(result.real, real) and identical(result.names, names)
+  claim identical(result.with_pages, with_pages) and identical(result.names, names)
 
   steps = references
     .filter(reference => not has_blank(reference.source) and not has_blank(reference.target))
     .map(reference => (topic_of(reference.source, names), topic_of(reference.target, names)))
-  Resolver { names, real, max_levels, chains: Chains(steps, real, max_levels) }
+  Resolver { names, with_pages, max_levels, chains: Chains(steps, with_pages, max_levels) }
 }
 
 // Returns what to print, and a problem for each reference that can't be printed.
@@ -50,7 +50,7 @@ pub fn Resolver.resolve_all(
   edit self,
   references: [CrossReference],
 ) -> (List<Link>, List<Problem>) {
-  claim all_lead_into(result.0, @real) and no_detours(result.0, @real, @names)
+  claim all_lead_into(result.0, @with_pages) and no_detours(result.0, @with_pages, @names)
   claim no_blank_source(result.0)
   claim every link in result.0 {
     any reference in references { spells(@names.declared, reference.source, link.source.path) }
@@ -67,8 +67,11 @@ pub fn Resolver.resolve_all(
 }
 
 fn Resolver.resolve(edit self, reference: CrossReference) -> List<Link> {
-  claim if succeeds { all_lead_into(result, @real) and no_blank_source(result) }
-  claim if succeeds { no_detours(result, @real, @names) }
+  claim if succeeds {
+    all_lead_into(result, @with_pages) and no_blank_source(result)
+  }
+
+  claim if succeeds { no_detours(result, @with_pages, @names) }
   claim if succeeds {
     every link in result { spells(@names.declared, reference.source, link.source.path) }
   }
@@ -85,7 +88,7 @@ fn Resolver.resolve(edit self, reference: CrossReference) -> List<Link> {
     return @between_spellings(reference)
   }
 
-  if as_end(source, @real) is some(own) { ends.retain(end => end != own) }
+  if as_end(source, @with_pages) is some(own) { ends.retain(end => end != own) }
   if ends.is_empty() { fail Fault.circular }
 
   // It's printed wherever a mark of the same term would keep all its levels.
@@ -97,7 +100,7 @@ fn Resolver.resolve(edit self, reference: CrossReference) -> List<Link> {
 // For a reference between two spellings of one term, gives the source's spelling an entry of its
 // own, at the first level where they differ and it isn't the heading already.
 fn Resolver.between_spellings(edit self, reference: CrossReference) -> List<Link> {
-  claim all_lead_into(result, @real) and no_detours(result, @real, @names)
+  claim all_lead_into(result, @with_pages) and no_detours(result, @with_pages, @names)
   claim if none_blank(reference.source) { no_blank_source(result) }
   claim if none_blank(reference.source) {
     every link in result { spells(@names.declared, reference.source, link.source.path) }
@@ -117,7 +120,10 @@ fn Resolver.between_spellings(edit self, reference: CrossReference) -> List<Link
   }
 
   // If the name has pages, the reader is sent there, and finds any deeper levels below it.
-  if as_end(topic_of(source[..level + 1], @names), @real) is not none { path.truncate(level + 1) }
+  if as_end(topic_of(source[..level + 1], @names), @with_pages) is not none {
+    path.truncate(level + 1)
+  }
+
   ends = @follow(topic_of(source[..path.size], @names))
 
   path[level] = source[level]
@@ -127,9 +133,11 @@ fn Resolver.between_spellings(edit self, reference: CrossReference) -> List<Link
 // Sends the reader from each declared variant to its name's entry. A name that isn't in the book
 // gets nothing, so a press can pass one list of names for all its books.
 pub fn Resolver.variant_links(edit self, collator: Collator) -> List<Link> {
-  claim all_lead_into(result, @real) and no_detours(result, @real, @names)
+  claim all_lead_into(result, @with_pages) and no_detours(result, @with_pages, @names)
   claim no_blank_source(result)
-  claim every link in result { is_declared(@names.declared, link.source.path) }
+  claim every link in result {
+    link.source.path is [spelling] and is_declared(@names.declared, spelling)
+  }
 
   var links = List<Link>()
   for spelling in @names.declared.flat_map(name => name.spellings) {
@@ -144,19 +152,19 @@ pub fn Resolver.variant_links(edit self, collator: Collator) -> List<Link> {
   links
 }
 
-fn Resolver.follow(self, start: Topic) -> List<End> { @chains.ends_of(start, @real) }
+fn Resolver.follow(self, start: Topic) -> List<End> { @chains.ends_of(start, @with_pages) }
 
 // Links `source` to each of `ends`, unless an earlier link would be printed the same.
 fn Resolver.links(edit self, source: Location, ends: [End]) -> List<Link> {
-  claim all_lead_into(result, @real) and no_detours(result, @real, @names)
+  claim all_lead_into(result, @with_pages) and no_detours(result, @with_pages, @names)
   claim every link in result { link.source == source }
 
-  kind = kind_from(source, @real)
+  kind = kind_from(source, @with_pages)
   edit linked = @linked.get_or_insert(cut_location(source, @max_levels), Set())
   var links = List<Link>()
   for end in ends {
     if not linked.add(@chains.cut(end)) { continue }
-    target = nearest_entry(@real.key_at(end), source.script, @real, @names)
+    target = nearest_entry(@with_pages.key_at(end), source.script, @with_pages, @names)
     links.push(Link { source, reference: Reference { kind, target } })
   }
 
