@@ -19,7 +19,7 @@ import ./src/references {
 import ./src/resolver { Resolver }
 import ./src/rules { HouseRules }
 import ./src/script { Script, script_of }
-import ./src/sorting { Collator, SortKey }
+import ./src/sorting { Collator }
 
 // The main entries of each index, in the house's order.
 pub data Indexes { arabic: List<Entry>, english: List<Entry>, problems: List<Problem> }
@@ -310,8 +310,7 @@ fn build_index(
   references = links
     .filter(link => link.source.script == script)
     .map(link => Posting { path: link.source.path, item: :reference(link.reference) })
-  var target_keys = Map<Text, SortKey>()
-  nest(pages + references, collator, edit target_keys, rules.joins_neighbours)
+  nest(pages + references, collator, rules.joins_neighbours)
 }
 
 fn page_postings(script: Script, marks: [Mark], names: Names, max_levels: u32?) -> List<Posting> {

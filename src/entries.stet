@@ -147,9 +147,15 @@ pub spec fn is_posted_within(postings: [Posting], parent: [Text]) -> Bool {
   any posting in postings { is_within(posting.path, parent) }
 }
 
-// Returns an entry for each heading that begins a path. `target_keys` remembers what the headings
-// of references' targets sort as, since thousands of references may share one.
-pub fn nest(
+// Returns an entry for each heading that begins a path.
+pub fn nest(postings: [Posting], collator: Collator, joins_neighbours: Bool) -> List<Entry> {
+  var target_keys = Map<Text, SortKey>()
+  nest_level(postings, collator, edit target_keys, joins_neighbours)
+}
+
+// `target_keys` remembers what the headings of references' targets sort as, since thousands of
+// references may share one.
+fn nest_level(
   postings: [Posting],
   collator: Collator,
   edit target_keys: Map<Text, SortKey>,
@@ -194,7 +200,7 @@ pub fn nest(
     references = own_references(below, collator, edit target_keys)
 
     // allow(may-not-terminate): Each level takes a heading off every path.
-    subentries = nest(below, collator, edit target_keys, joins_neighbours)
+    subentries = nest_level(below, collator, edit target_keys, joins_neighbours)
     entries.push(Entry { heading, pages, references, subentries })
   }
 

@@ -3,8 +3,7 @@ import ./rules { HouseRules }
 fn nested(paths: [List<Text>]) -> List<Entry> {
   passage = Passage { section: 1, first: 7, last: 7, kind: :ordinary }
   postings = paths.map(path => Posting { path, item: :passage(passage) })
-  var target_keys = Map<Text, SortKey>()
-  nest(postings, Collator(HouseRules.standard()), edit target_keys, joins_neighbours: true)
+  nest(postings, Collator(HouseRules.standard()), joins_neighbours: true)
 }
 
 // A star stands for each range of pages.
