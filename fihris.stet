@@ -1,21 +1,20 @@
 // Builds a book's Arabic and English indexes from its marked terms.
 
 import ./src/blanks { none_blank }
-import ./src/book { Book, Mark, is_in_passage, is_marked, is_on, passages_of }
+import ./src/book { Book, is_marked, passages_of }
 import ./src/entries {
-  Entry, Location, Posting, Reference, has_entry, is_posted, is_within, nest, precedes,
+  Entry, Listing, Location, Posting, Reference, has_entry, is_posted, is_within, nest, precedes,
   ranges_are_ordered_and_apart, shows,
 }
-import ./src/names { Names, is_declared }
+import ./src/names { is_declared }
 import ./src/pages { Kind, Page, are_neighbours }
+import ./src/placement { Placement }
 import ./src/placing { cut_short, levels_of, path_of, spells }
 import ./src/problems {
   Problem, ambiguous_spellings, are_compared, blank_marks, blank_spellings, broken_passages,
   near_misses, similar_entries,
 }
-import ./src/references {
-  Link, counterparts, cut_links, cut_location, is_same_entry, entries_with_pages,
-}
+import ./src/references { Link, counterparts, cut_links, cut_location, is_same_entry }
 import ./src/resolver { Resolver }
 import ./src/rules { HouseRules }
 import ./src/script { Script, script_of }
@@ -29,6 +28,14 @@ spec fn Indexes.entries(self, script: Script) -> [Entry] {
     :arabic => @arabic
     :english => @english
   }
+}
+
+spec fn Indexes.shows(self, entry: Location, listing: Listing) -> Bool {
+  shows(@entries(entry.script), entry.path, listing)
+}
+
+spec fn Indexes.has_entry(self, entry: Location) -> Bool {
+  has_entry(@entries(entry.script), entry.path)
 }
 
 // Whether there's an entry at `location`, with a page of its own or below it.
@@ -46,111 +53,63 @@ spec fn is_spelled_in(book: Book, path: [Text]) -> Bool {
     or (path is [spelling] and is_declared(book.variants, spelling))
 }
 
-// Whether a mark of this kind on `page` goes under the entry at `path`.
-spec fn is_marked_at(
-  marks: [Mark],
-  names: Names,
-  max_levels: u32?,
-  script: Script,
-  path: [Text],
-  page: Page,
-  kind: Kind,
-) -> Bool {
-  path.size > 0 and any mark in marks {
-    mark.kind == kind
-      and is_on(mark, page)
-      and cut_short(path_of(mark.term, script, names), max_levels) == path
-  }
-}
-
-// Whether one such mark is a passage that has both pages.
-spec fn is_one_passage(
-  marks: [Mark],
-  names: Names,
-  max_levels: u32?,
-  script: Script,
-  path: [Text],
-  a: Page,
-  b: Page,
-  kind: Kind,
-) -> Bool {
-  any mark in marks {
-    mark.kind == kind
-      and is_in_passage(mark, a)
-      and is_in_passage(mark, b)
-      and cut_short(path_of(mark.term, script, names), max_levels) == path
-  }
-}
-
 // Builds both indexes. Whatever is wrong with the book is listed in the result's `problems`.
 export fn build_indexes(book: Book, rules: HouseRules) -> Indexes {
-  // **No page is lost. No page is invented.** Main stands in for ordinary. Of the rules, only the
-  // limit on levels has a say.
-  claim every script: Script, path: List<Text>, page: Page, kind: Kind {
-    shows(result.entries(script), path, :page(page, kind))
-      == (is_marked_at(book.marks, Names(book.variants), rules.max_levels, script, path, page, kind)
-        and not (kind is :ordinary
-          and is_marked_at(
-            book.marks,
-            Names(book.variants),
-            rules.max_levels,
-            script,
-            path,
-            page,
-            :main,
-          )))
+  spec placed = Placement(book, rules.max_levels)
+
+  // **No page is lost. No page is invented.** Main stands in for ordinary.
+  claim every entry: Location, page: Page, kind: Kind {
+    result.shows(entry, :page(page, kind))
+      == (placed.has_mark(entry, page, kind)
+        and not (kind is :ordinary and placed.has_mark(entry, page, :main)))
   }
 
   // **No entry is too deep.**
-  claim every script: Script, path: List<Text> {
-    if has_entry(result.entries(script), path) and rules.max_levels is some(limit) {
-      path.size <= max(limit, 1)
+  claim every entry: Location {
+    if result.has_entry(entry) and rules.max_levels is some(limit) {
+      entry.path.size <= max(limit, 1)
     }
   }
 
   // Cutting a reference short never sends the reader to the entry that it stands under.
-  claim every script: Script, path: List<Text>, reference: Reference {
-    if shows(result.entries(script), path, :reference(reference)) and rules.max_levels is not none {
-      reference.target.script != script or reference.target.path != path
+  claim every entry: Location, reference: Reference {
+    if result.shows(entry, :reference(reference)) and rules.max_levels is not none {
+      reference.target != entry
     }
   }
 
   // **No reference crosses over needlessly.** The reader's own index has no pages for that entry.
-  claim every script: Script, path: List<Text>, reference: Reference, own: List<Text> {
-    if shows(result.entries(script), path, :reference(reference))
+  claim every entry: Location, reference: Reference, own: List<Text> {
+    if result.shows(entry, :reference(reference))
         and reference.kind is not :counterpart
-        and reference.target.script != script
-        and is_same_entry(Names(book.variants), script, own, reference.target.path) {
-      not result.has_pages_at(Location { script, path: own })
+        and reference.target.script != entry.script
+        and is_same_entry(placed.names, entry.script, own, reference.target.path) {
+      not result.has_pages_at(Location { script: entry.script, path: own })
     }
   }
 
   // **Each index keeps to its script.**
-  claim every script: Script, path: List<Text>, page: Page, kind: Kind {
-    if shows(result.entries(script), path, :page(page, kind)) { script_of(path[0]) == script }
+  claim every entry: Location, page: Page, kind: Kind {
+    if result.shows(entry, :page(page, kind)) { script_of(entry.path[0]) == entry.script }
   }
 
   // **No reference dangles.**
-  claim every script: Script, path: List<Text>, reference: Reference {
-    if shows(result.entries(script), path, :reference(reference)) {
-      result.has_pages_at(reference.target)
-    }
+  claim every entry: Location, reference: Reference {
+    if result.shows(entry, :reference(reference)) { result.has_pages_at(reference.target) }
   }
 
   // **Spellings are kept,** also in an entry that only refers on. The rules have no say in that.
-  claim every script: Script, path: List<Text> {
-    if has_entry(result.entries(script), path) { is_spelled_in(book, path) }
+  claim every entry: Location {
+    if result.has_entry(entry) { is_spelled_in(book, entry.path) }
   }
 
   // **No heading is blank,** in an entry or in a reference's target.
-  claim every script: Script, path: List<Text> {
-    if has_entry(result.entries(script), path) { none_blank(path) }
+  claim every entry: Location {
+    if result.has_entry(entry) { none_blank(entry.path) }
   }
 
-  claim every script: Script, path: List<Text>, reference: Reference {
-    if shows(result.entries(script), path, :reference(reference)) {
-      none_blank(reference.target.path)
-    }
+  claim every entry: Location, reference: Reference {
+    if result.shows(entry, :reference(reference)) { none_blank(reference.target.path) }
   }
 
   // **Entries are in order,** at every level. It's strict, so no heading is printed twice.
@@ -159,22 +118,13 @@ export fn build_indexes(book: Book, rules: HouseRules) -> Indexes {
   }
 
   // **Runs are joined,** just where the house or a passage joins them.
-  claim every script: Script, path: List<Text>, a: Page, b: Page, kind: Kind {
-    shows(result.entries(script), path, :neighbours(a, b, kind))
+  claim every entry: Location, a: Page, b: Page, kind: Kind {
+    result.shows(entry, :neighbours(a, b, kind))
       == (are_neighbours(a, b)
-        and shows(result.entries(script), path, :page(a, kind))
-        and shows(result.entries(script), path, :page(b, kind))
+        and result.shows(entry, :page(a, kind))
+        and result.shows(entry, :page(b, kind))
         and ((rules.joins_neighbours and kind is not :note(_))
-          or is_one_passage(
-            book.marks,
-            Names(book.variants),
-            rules.max_levels,
-            script,
-            path,
-            a,
-            b,
-            kind,
-          )))
+          or placed.has_passage(entry, a, b, kind)))
   }
 
   claim ranges_are_ordered_and_apart(result.arabic) and ranges_are_ordered_and_apart(result.english)
@@ -190,9 +140,9 @@ export fn build_indexes(book: Book, rules: HouseRules) -> Indexes {
     }
   }
 
-  names = Names(book.variants)
+  placement = Placement(book, rules.max_levels)
+  (names, with_pages) = (placement.names, placement.with_pages)
   collator = Collator(rules)
-  with_pages = entries_with_pages(book.marks, names)
 
   var resolver = Resolver(book.cross_references, with_pages, names, rules.max_levels)
   (requested, broken_references) = resolver.resolve_all(book.cross_references)
@@ -223,8 +173,8 @@ export fn build_indexes(book: Book, rules: HouseRules) -> Indexes {
     none_blank(link.source.path) and none_blank(link.reference.target.path)
   }
 
-  arabic = build_index(:arabic, book.marks, printed, names, collator, rules)
-  english = build_index(:english, book.marks, printed, names, collator, rules)
+  arabic = build_index(:arabic, placement, printed, collator, rules.joins_neighbours)
+  english = build_index(:english, placement, printed, collator, rules.joins_neighbours)
   similar = similar_entries(arabic, :arabic, names, collator)
     + similar_entries(english, :english, names, collator)
   problems = blank_marks(book.marks)
@@ -243,10 +193,8 @@ export fn build_indexes(book: Book, rules: HouseRules) -> Indexes {
     Location { script, path } = location
     found = book.marks.first_where(mark => is_within(path_of(mark.term, script, names), path))
     if found is some(mark) {
-      listed_at = cut_short(path_of(mark.term, script, names), rules.max_levels)
-      prove is_marked_at(
-        book.marks, names, rules.max_levels, script, listed_at, mark.page, mark.kind,
-      )
+      listed_at = placement.path(mark, script)
+      prove placement.has_mark(Location { script, path: listed_at }, mark.page, mark.kind)
       prove shows(indexes.entries(script), listed_at, :page(mark.page, mark.kind))
         or shows(indexes.entries(script), listed_at, :page(mark.page, :main))
     }
@@ -262,17 +210,15 @@ export fn build_indexes(book: Book, rules: HouseRules) -> Indexes {
 
 fn build_index(
   script: Script,
-  marks: [Mark],
+  placement: Placement,
   links: [Link],
-  names: Names,
   collator: Collator,
-  rules: HouseRules,
+  joins_neighbours: Bool,
 ) -> List<Entry> {
   claim every path: List<Text>, page: Page, kind: Kind {
     shows(result, path, :page(page, kind))
-      == (is_marked_at(marks, names, rules.max_levels, script, path, page, kind)
-        and not (kind is :ordinary
-          and is_marked_at(marks, names, rules.max_levels, script, path, page, :main)))
+      == (placement.has_mark(Location { script, path }, page, kind)
+        and not (kind is :ordinary and placement.has_mark(Location { script, path }, page, :main)))
   }
 
   claim every path: List<Text>, a: Page, b: Page, kind: Kind {
@@ -280,8 +226,8 @@ fn build_index(
       == (are_neighbours(a, b)
         and shows(result, path, :page(a, kind))
         and shows(result, path, :page(b, kind))
-        and ((rules.joins_neighbours and kind is not :note(_))
-          or is_one_passage(marks, names, rules.max_levels, script, path, a, b, kind)))
+        and ((joins_neighbours and kind is not :note(_))
+          or placement.has_passage(Location { script, path }, a, b, kind)))
   }
 
   claim every path: List<Text>, reference: Reference {
@@ -294,9 +240,8 @@ fn build_index(
 
   claim every path: List<Text> {
     if has_entry(result, path) {
-      (any mark in marks {
-        is_within(cut_short(path_of(mark.term, script, names), rules.max_levels), path)
-      }) or any link in links { is_within(link.source.path, path) }
+      (any mark in placement.marks { is_within(placement.path(mark, script), path) })
+        or any link in links { is_within(link.source.path, path) }
     }
   }
 
@@ -306,37 +251,36 @@ fn build_index(
 
   claim ranges_are_ordered_and_apart(result)
 
-  pages = page_postings(script, marks, names, rules.max_levels)
+  pages = page_postings(script, placement)
   references = links
     .filter(link => link.source.script == script)
     .map(link => Posting { path: link.source.path, item: :reference(link.reference) })
-  nest(pages + references, collator, rules.joins_neighbours)
+  nest(pages + references, collator, joins_neighbours)
 }
 
-fn page_postings(script: Script, marks: [Mark], names: Names, max_levels: u32?) -> List<Posting> {
+fn page_postings(script: Script, placement: Placement) -> List<Posting> {
   claim every path: List<Text>, page: Page, kind: Kind {
     if path.size > 0 {
       is_posted(result, path, :page(page, kind))
-        == is_marked_at(marks, names, max_levels, script, path, page, kind)
+        == placement.has_mark(Location { script, path }, page, kind)
     }
   }
 
   claim every path: List<Text>, a: Page, b: Page, kind: Kind {
     if are_neighbours(a, b) {
       is_posted(result, path, :neighbours(a, b, kind))
-        == is_one_passage(marks, names, max_levels, script, path, a, b, kind)
+        == placement.has_passage(Location { script, path }, a, b, kind)
     }
   }
 
   claim every posting in result {
-    posting.item is :passage(_) and any mark in marks {
-      cut_short(path_of(mark.term, script, names), max_levels) == posting.path
-    }
+    posting.item is :passage(_)
+      and any mark in placement.marks { placement.path(mark, script) == posting.path }
   }
 
-  marks.flat_map(mark => {
-    path = path_of(mark.term, script, names)
-    passages_of(mark)
-      .map(passage => Posting { path: cut_short(path, max_levels), item: :passage(passage) })
+  placement.marks.flat_map(mark => {
+    whole = path_of(mark.term, script, placement.names)
+    path = cut_short(whole, placement.max_levels)
+    passages_of(mark).map(passage => Posting { path, item: :passage(passage) })
   })
 }

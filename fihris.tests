@@ -1,5 +1,6 @@
 // Examples of the headings that marks go under. Each other subject has a file in tests/.
 
+import ./src/book { Mark }
 import ./src/names { Variants }
 import ./tests/helpers { build, lines, links, mark, messages, page }
 

@@ -1,10 +1,9 @@
 // Works out which cross-references to print.
 
 import ./blanks { none_blank }
-import ./book { Mark }
-import ./entries { Location, Reference, ReferenceKind, is_within }
+import ./entries { Location, Reference, ReferenceKind }
 import ./names { Names }
-import ./placing { cut_short, path_of }
+import ./placing { cut_short }
 import ./script { Script }
 
 // A reference, and the entry that it's printed under.
@@ -42,49 +41,6 @@ pub spec fn no_detours(links: [Link], with_pages: Set<Location>, names: Names) -
   every link in links {
     link.reference.kind is :counterpart
       or is_nearest(link.reference.target, link.source.script, with_pages, names)
-  }
-}
-
-// Returns the entries that a reference may lead to, which have pages of their own or below them.
-pub fn entries_with_pages(marks: [Mark], names: Names) -> Set<Location> {
-  claim every location in result {
-    any mark in marks {
-      is_within(path_of(mark.term, location.script, names), location.path)
-    }
-  }
-
-  claim every mark in marks {
-    every script: Script {
-      has_each_level(result, script, path_of(mark.term, script, names))
-    }
-  }
-
-  claim every location in result { none_blank(location.path) }
-
-  var with_pages = Set<Location>()
-  for mark in marks {
-    add_levels(edit with_pages, :arabic, path_of(mark.term, :arabic, names))
-    add_levels(edit with_pages, :english, path_of(mark.term, :english, names))
-  }
-
-  with_pages
-}
-
-spec fn has_each_level(with_pages: Set<Location>, script: Script, path: [Text]) -> Bool {
-  every parent: List<Text> {
-    if is_within(path, parent) { with_pages.has(Location { script, path: parent }) }
-  }
-}
-
-fn add_levels(edit with_pages: Set<Location>, script: Script, path: [Text]) {
-  claim every location: Location {
-    with_pages.has(location)
-      == ((old with_pages).has(location)
-        or (location.script == script and is_within(path, location.path)))
-  }
-
-  for at in 0..path.size {
-    with_pages.add(Location { script, path: copy path[..at + 1] })
   }
 }
 
