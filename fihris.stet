@@ -14,7 +14,7 @@ import ./src/problems {
   Problem, ambiguous_spellings, are_compared, blank_marks, blank_spellings, broken_passages,
   near_misses, similar_entries,
 }
-import ./src/references { Link, counterparts, cut_links, cut_location, is_same_entry }
+import ./src/references { Link, counterparts, is_same_entry }
 import ./src/resolver { Resolver }
 import ./src/rules { HouseRules }
 import ./src/script { Script, script_of }
@@ -71,11 +71,9 @@ export fn build_indexes(book: Book, rules: HouseRules) -> Indexes {
     }
   }
 
-  // Cutting a reference short never sends the reader to the entry that it stands under.
+  // No reference sends the reader to the entry that it stands under.
   claim every entry: Location, reference: Reference {
-    if result.shows(entry, :reference(reference)) and rules.max_levels is not none {
-      reference.target != entry
-    }
+    if result.shows(entry, :reference(reference)) { reference.target != entry }
   }
 
   // **No reference crosses over needlessly.** The reader's own index has no pages for that entry.
@@ -144,9 +142,9 @@ export fn build_indexes(book: Book, rules: HouseRules) -> Indexes {
   (names, with_pages) = (placement.names, placement.with_pages)
   collator = Collator(rules)
 
-  var resolver = Resolver(book.cross_references, with_pages, names, rules.max_levels)
+  var resolver = Resolver(book.cross_references, placement)
   (requested, broken_references) = resolver.resolve_all(book.cross_references)
-  var links = requested + counterparts(with_pages, names)
+  var links = requested + counterparts(placement)
   if rules.lists_variants { links += resolver.variant_links(collator) }
 
   // Leaving the blank spellings out makes no new variants.
@@ -167,14 +165,12 @@ export fn build_indexes(book: Book, rules: HouseRules) -> Indexes {
     }
   }
 
-  printed = cut_links(links, with_pages, names, rules.max_levels)
-
-  prove every link in printed {
+  prove every link in links {
     none_blank(link.source.path) and none_blank(link.reference.target.path)
   }
 
-  arabic = build_index(:arabic, placement, printed, collator, rules.joins_neighbours)
-  english = build_index(:english, placement, printed, collator, rules.joins_neighbours)
+  arabic = build_index(:arabic, placement, links, collator, rules.joins_neighbours)
+  english = build_index(:english, placement, links, collator, rules.joins_neighbours)
   similar = similar_entries(arabic, :arabic, names, collator)
     + similar_entries(english, :english, names, collator)
   problems = blank_marks(book.marks)
@@ -187,9 +183,7 @@ export fn build_indexes(book: Book, rules: HouseRules) -> Indexes {
   indexes = Indexes { arabic, english, problems }
 
   // The mark that gave an entry its pages has one printed there.
-  prove every location in with_pages {
-    indexes.has_pages_at(cut_location(location, rules.max_levels))
-  } by {
+  prove every location in with_pages { indexes.has_pages_at(placement.cut(location)) } by {
     Location { script, path } = location
     found = book.marks.first_where(mark => is_within(path_of(mark.term, script, names), path))
     if found is some(mark) {

@@ -2,7 +2,6 @@
 
 import graph { Graph }
 import ./entries { Location }
-import ./references { cut_location }
 
 // What a term means, however it's spelled: the place that it would have in each index where its
 // main heading has a spelling.
@@ -17,50 +16,52 @@ pub fn as_end(topic: Topic, with_pages: Set<Location>) -> End? {
 }
 
 pub type Chains {
+  with_pages: read Set<Location>,
   // The topics without pages that are on a chain, and whether each refers on. The next two lists
   // are in the same order.
   topics: Map<Topic, Bool>,
   ends: List<List<End>>,
   reaches_dead_end: List<Bool>,
-  // For each entry with pages, the one where it's cut short.
-  cut_to: List<End>,
 }
 
-// Each of `steps` is the source and the target of a reference.
-pub fn Chains.new(steps: [(Topic, Topic)], with_pages: Set<Location>, max_levels: u32?) -> Chains {
+// Each of `steps` is the source and the target of a reference. Ends with the same `groups[end]` are
+// printed alike.
+pub fn Chains.new(steps: [(Topic, Topic)], with_pages: Set<Location>, groups: [End]) -> Chains {
+  from with_pages
+
   var topics = Map<Topic, Bool>(), backward = List<(Int, Int)>(), last_steps = List<(End, Int)>()
   for (source, target) in steps {
     if source == target or as_end(source, with_pages) is not none { continue }
 
-    from = topics.position_or_insert(source, true)
-    topics.value_at(from) = true
+    at = topics.position_or_insert(source, true)
+    topics.value_at(at) = true
     if as_end(target, with_pages) is some(end) {
-      last_steps.push((end, from))
+      last_steps.push((end, at))
     } else {
-      backward.push((topics.position_or_insert(target, false), from))
+      backward.push((topics.position_or_insert(target, false), at))
     }
   }
 
   referrers = Graph.from_edges(topics.size, backward) else panic("too many references")
   reaches_dead_end = referrers.descendants(topics.map((_, refers_on) => not refers_on))
-  cut_to = with_pages.map(entry => {
-    End(with_pages.position(cut_location(entry, max_levels)) else panic("an entry has no parent"))
-  })
-
-  Chains { topics, ends: spread_ends(last_steps, referrers, cut_to), reaches_dead_end, cut_to }
+  Chains { with_pages, topics, ends: spread_ends(last_steps, referrers, groups), reaches_dead_end }
 }
 
 // Passes each end back to the topics that lead to it. The time goes with the ends that are found,
 // where a search forward from each topic would cross the same chains again and again.
-fn spread_ends(last_steps: [(End, Int)], referrers: Graph, cut_to: [End]) -> List<List<End>> {
+//
+// To save time, a topic keeps just two ends of each group, since the rest would print the same. One
+// isn't enough: it may be a reference's own source, and the reference would then seem to be a
+// circle.
+fn spread_ends(last_steps: [(End, Int)], referrers: Graph, groups: [End]) -> List<List<End>> {
   var ends = List.filled(referrers.node_count, List<End>())
 
-  // In this order, the ends that are cut to one entry are together in each topic's list.
-  for (end, start) in last_steps.sorted_by(((end, _)) => (cut_to[end], end)) {
+  // In this order, the ends of one group are together in each topic's list.
+  for (end, start) in last_steps.sorted_by(((end, _)) => (groups[end], end)) {
     var due: List<u32> = [u32(start)]
     while due.pop() is some(topic) {
       edit found = ends[topic]
-      has_two = found.size >= 2 and cut_to[found[found.size - 2]] == cut_to[end]
+      has_two = found.size >= 2 and groups[found[found.size - 2]] == groups[end]
       if has_two or found.last() == end { continue }
 
       found.push(end)
@@ -71,10 +72,10 @@ fn spread_ends(last_steps: [(End, Int)], referrers: Graph, cut_to: [End]) -> Lis
   ends
 }
 
-// Returns where a reader who is sent to `topic` first finds pages. Of the ends that are cut short
-// to one entry it has only two, which leaves one if the other is the reference's own source.
-pub fn Chains.ends_of(self, topic: Topic, with_pages: Set<Location>) -> List<End> {
-  if as_end(topic, with_pages) is some(end) { return [end] }
+// Returns where a reader who is sent to `topic` first finds pages. That may leave out ends that are
+// printed like others.
+pub fn Chains.ends_of(self, topic: Topic) -> List<End> {
+  if as_end(topic, @with_pages) is some(end) { return [end] }
   if @topics.position(topic) is some(at) { @ends[at] } else { [] }
 }
 
@@ -83,5 +84,3 @@ pub fn Chains.has_dead_end(self, topic: Topic) -> Bool {
   at = @topics.position(topic) else return true
   @reaches_dead_end[at]
 }
-
-pub fn Chains.cut(self, end: End) -> End { @cut_to[end] }

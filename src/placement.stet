@@ -82,3 +82,13 @@ pub spec fn Placement.has_passage(self, entry: Location, a: Page, b: Page, kind:
       and @path(mark, entry.script) == entry.path
   }
 }
+
+// Returns the entry that's printed for `entry`, under the house's limit on levels.
+pub fn Placement.cut(self, entry: Location) -> Location {
+  Location { script: entry.script, path: cut_short(entry.path, @max_levels) }
+}
+
+// Whether the limit leaves `entry` as it is.
+pub spec fn Placement.fits(self, entry: Location) -> Bool {
+  if @max_levels is some(limit) { entry.path.size <= max(limit, 1) }
+}

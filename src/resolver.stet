@@ -2,14 +2,14 @@
 
 import ./blanks { none_blank }
 import ./book { CrossReference }
-import ./chains { Chains, End, Topic, as_end }
-import ./entries { Location, Reference }
+import ./chains { Chains, Topic, as_end }
+import ./cutting { Repeats, cut_links }
+import ./entries { Location }
 import ./names { Names, is_declared }
+import ./placement { Placement }
 import ./placing { has_blank, levels_of, path_of, spells }
 import ./problems { Fault, Problem }
-import ./references {
-  Link, all_lead_into, cut_location, kind_from, nearest_entry, no_blank_source, no_detours,
-}
+import ./references { Link, all_sound, no_blank_source }
 import ./script { Script, script_of }
 import ./sorting { Collator }
 
@@ -21,28 +21,18 @@ fn topic_of(term: [Text], names: Names) -> Topic {
   })
 }
 
-pub type Resolver {
-  pub readonly names: read Names,
-  pub readonly with_pages: read Set<Location>,
-  max_levels: u32?,
-  chains: Chains,
-  // The links that it has made, with both their ends cut short. Millions of others could be cut to
-  // the same few, so those aren't made.
-  linked: Map<Location, Set<End>> = Map(),
-}
+pub type Resolver { pub readonly placement: read Placement, chains: Chains, repeats: Repeats }
 
-pub fn Resolver.new(
-  references: [CrossReference],
-  with_pages: Set<Location>,
-  names: Names,
-  max_levels: u32?,
-) -> Resolver {
-  claim identical(result.with_pages, with_pages) and identical(result.names, names)
+pub fn Resolver.new(references: [CrossReference], placement: Placement) -> Resolver {
+  claim identical(result.placement, placement)
 
+  names = placement.names
   steps = references
     .filter(reference => not has_blank(reference.source) and not has_blank(reference.target))
     .map(reference => (topic_of(reference.source, names), topic_of(reference.target, names)))
-  Resolver { names, with_pages, max_levels, chains: Chains(steps, with_pages, max_levels) }
+  repeats = Repeats(placement)
+  chains = Chains(steps, placement.with_pages, repeats.cut_to)
+  Resolver { placement, chains, repeats }
 }
 
 // Returns what to print, and a problem for each reference that can't be printed.
@@ -50,10 +40,12 @@ pub fn Resolver.resolve_all(
   edit self,
   references: [CrossReference],
 ) -> (List<Link>, List<Problem>) {
-  claim all_lead_into(result.0, @with_pages) and no_detours(result.0, @with_pages, @names)
+  claim all_sound(result.0, @placement)
   claim no_blank_source(result.0)
   claim every link in result.0 {
-    any reference in references { spells(@names.declared, reference.source, link.source.path) }
+    any reference in references {
+      spells(@placement.names.declared, reference.source, link.source.path)
+    }
   }
 
   var links = List<Link>(), problems = List<Problem>()
@@ -67,19 +59,19 @@ pub fn Resolver.resolve_all(
 }
 
 fn Resolver.resolve(edit self, reference: CrossReference) -> List<Link> {
-  claim if succeeds {
-    all_lead_into(result, @with_pages) and no_blank_source(result)
-  }
+  claim if succeeds { all_sound(result, @placement) and no_blank_source(result) }
 
-  claim if succeeds { no_detours(result, @with_pages, @names) }
   claim if succeeds {
-    every link in result { spells(@names.declared, reference.source, link.source.path) }
+    every link in result {
+      spells(@placement.names.declared, reference.source, link.source.path)
+    }
   }
 
   if has_blank(reference.source) or has_blank(reference.target) { fail Fault.blank }
 
-  (source, target) = (topic_of(reference.source, @names), topic_of(reference.target, @names))
-  var ends = @follow(target)
+  source = topic_of(reference.source, @placement.names)
+  target = topic_of(reference.target, @placement.names)
+  var ends = @chains.ends_of(target)
   if ends.is_empty() {
     fail if @chains.has_dead_end(target) { Fault.missing_target } else { Fault.circular }
   }
@@ -88,29 +80,31 @@ fn Resolver.resolve(edit self, reference: CrossReference) -> List<Link> {
     return @between_spellings(reference)
   }
 
-  if as_end(source, @with_pages) is some(own) { ends.retain(end => end != own) }
+  if as_end(source, @placement.with_pages) is some(own) { ends.retain(end => end != own) }
   if ends.is_empty() { fail Fault.circular }
 
   // It's printed wherever a mark of the same term would keep all its levels.
   source
-    .filter(place => path_of(reference.source, place.script, @names) == place.path)
-    .flat_map(place => @links(place, ends))
+    .filter(place => path_of(reference.source, place.script, @placement.names) == place.path)
+    .flat_map(place => cut_links(place, ends, @placement, edit @repeats))
 }
 
 // For a reference between two spellings of one term, gives the source's spelling an entry of its
 // own, at the first level where they differ and it isn't the heading already.
 fn Resolver.between_spellings(edit self, reference: CrossReference) -> List<Link> {
-  claim all_lead_into(result, @with_pages) and no_detours(result, @with_pages, @names)
+  claim all_sound(result, @placement)
   claim if none_blank(reference.source) { no_blank_source(result) }
   claim if none_blank(reference.source) {
-    every link in result { spells(@names.declared, reference.source, link.source.path) }
+    every link in result {
+      spells(@placement.names.declared, reference.source, link.source.path)
+    }
   }
 
   CrossReference { source, target } = reference
   script = script_of(source[0])
-  var path = path_of(source, script, @names)
+  var path = path_of(source, script, @placement.names)
   prove if none_blank(source) {
-    levels_of(source) == source and spells(@names.declared, source, path)
+    levels_of(source) == source and spells(@placement.names.declared, source, path)
   }
 
   var level = 0
@@ -120,52 +114,34 @@ fn Resolver.between_spellings(edit self, reference: CrossReference) -> List<Link
   }
 
   // If the name has pages, the reader is sent there, and finds any deeper levels below it.
-  if as_end(topic_of(source[..level + 1], @names), @with_pages) is not none {
+  if as_end(topic_of(source[..level + 1], @placement.names), @placement.with_pages) is not none {
     path.truncate(level + 1)
   }
 
-  ends = @follow(topic_of(source[..path.size], @names))
+  ends = @chains.ends_of(topic_of(source[..path.size], @placement.names))
 
   path[level] = source[level]
-  @links(Location { script, path }, ends)
+  cut_links(Location { script, path }, ends, @placement, edit @repeats)
 }
 
 // Sends the reader from each declared variant to its name's entry. A name that isn't in the book
 // gets nothing, so a press can pass one list of names for all its books.
 pub fn Resolver.variant_links(edit self, collator: Collator) -> List<Link> {
-  claim all_lead_into(result, @with_pages) and no_detours(result, @with_pages, @names)
+  claim all_sound(result, @placement)
   claim no_blank_source(result)
   claim every link in result {
-    link.source.path is [spelling] and is_declared(@names.declared, spelling)
+    link.source.path is [spelling] and is_declared(@placement.names.declared, spelling)
   }
 
   var links = List<Link>()
-  for spelling in @names.declared.flat_map(name => name.spellings) {
+  for spelling in @placement.names.declared.flat_map(name => name.spellings) {
     // A reader who looks for this spelling is at its heading already.
-    heading = @names.own_heading(spelling)
+    heading = @placement.names.own_heading(spelling)
     if spelling == heading or collator.key(spelling) == collator.key(heading) { continue }
 
     source = Location { script: script_of(spelling), path: [spelling] }
-    links.append(@links(source, @follow(topic_of(source.path, @names))))
-  }
-
-  links
-}
-
-fn Resolver.follow(self, start: Topic) -> List<End> { @chains.ends_of(start, @with_pages) }
-
-// Links `source` to each of `ends`, unless an earlier link would be printed the same.
-fn Resolver.links(edit self, source: Location, ends: [End]) -> List<Link> {
-  claim all_lead_into(result, @with_pages) and no_detours(result, @with_pages, @names)
-  claim every link in result { link.source == source }
-
-  kind = kind_from(source, @with_pages)
-  edit linked = @linked.get_or_insert(cut_location(source, @max_levels), Set())
-  var links = List<Link>()
-  for end in ends {
-    if not linked.add(@chains.cut(end)) { continue }
-    target = nearest_entry(@with_pages.key_at(end), source.script, @with_pages, @names)
-    links.push(Link { source, reference: Reference { kind, target } })
+    ends = @chains.ends_of(topic_of(source.path, @placement.names))
+    links.append(cut_links(source, ends, @placement, edit @repeats))
   }
 
   links
