@@ -22,7 +22,8 @@ pub fn cut_links(
   // Each target is the link's own, cut short, or that same entry in the source's index.
   claim every link in result {
     any end in ends {
-      leads_to(link, placement.cut(placement.with_pages.key_at(end)), placement)
+      end < placement.with_pages.size
+        and leads_to(link, placement.cut(placement.with_pages.key_at(end)), placement)
     }
   }
 

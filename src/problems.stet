@@ -1,7 +1,7 @@
 // What an editor should look at before the indexes are printed.
 
 import ./blanks { is_blank }
-import ./book { CrossReference, Mark, has_broken_passage, is_marked }
+import ./book { Book, CrossReference, Mark, has_broken_passage, is_marked }
 import ./entries { Entry, Location }
 import ./names { Names, Variants, is_declared }
 import ./placing { has_blank }
@@ -87,7 +87,37 @@ spec fn names_entry(problem: Problem, heading: Text) -> Bool {
     and any entry in entries { entry.path.last() == heading }
 }
 
-pub fn blank_marks(marks: [Mark]) -> List<Problem> {
+// Returns all of a book's problems, in the order that the caller gets them.
+pub fn problems_of(
+  book: Book,
+  names: Names,
+  collator: Collator,
+  broken_references: [Problem],
+  arabic: [Entry],
+  english: [Entry],
+) -> List<Problem> {
+  claim every marked: Text, declared: Text {
+    if is_marked(book.marks, marked)
+        and not is_declared(names.declared, marked)
+        and is_declared(names.declared, declared)
+        and (collator.key(marked) == collator.key(declared)
+          or collator.unspaced_key(marked) == collator.unspaced_key(declared)) {
+      are_compared(result, marked, declared)
+    }
+  }
+
+  similar = similar_entries(arabic, :arabic, names, collator)
+    + similar_entries(english, :english, names, collator)
+  blank_marks(book.marks)
+    + broken_passages(book.marks)
+    + blank_spellings(book.variants)
+    + ambiguous_spellings(names)
+    + broken_references
+    + similar
+    + near_misses(book.marks, names, collator, similar)
+}
+
+fn blank_marks(marks: [Mark]) -> List<Problem> {
   var problems = List<Problem>()
   for at, mark in marks {
     if has_blank(mark.term) { problems.push(:blank_mark(at)) }
@@ -96,7 +126,7 @@ pub fn blank_marks(marks: [Mark]) -> List<Problem> {
   problems
 }
 
-pub fn broken_passages(marks: [Mark]) -> List<Problem> {
+fn broken_passages(marks: [Mark]) -> List<Problem> {
   var problems = List<Problem>()
   for at, mark in marks {
     if has_broken_passage(mark) { problems.push(:broken_passage(at)) }
@@ -105,7 +135,7 @@ pub fn broken_passages(marks: [Mark]) -> List<Problem> {
   problems
 }
 
-pub fn blank_spellings(variants: [Variants]) -> List<Problem> {
+fn blank_spellings(variants: [Variants]) -> List<Problem> {
   var problems = List<Problem>()
   for at, name in variants {
     if name.spellings.any(is_blank) { problems.push(:blank_spelling(at)) }
@@ -114,12 +144,12 @@ pub fn blank_spellings(variants: [Variants]) -> List<Problem> {
   problems
 }
 
-pub fn ambiguous_spellings(names: Names) -> List<Problem> {
+fn ambiguous_spellings(names: Names) -> List<Problem> {
   names.ambiguous.map(spelling => Problem.ambiguous_spelling(spelling))
 }
 
 // `entries` are the sorted subentries of `parent`, or an index's main entries.
-pub fn similar_entries(
+fn similar_entries(
   entries: [Entry],
   script: Script,
   names: Names,
@@ -163,7 +193,7 @@ fn locate(headings: [Text], script: Script, parent: [Text]) -> List<Location> {
 
 // Compares each undeclared spelling in `marks` with the declared ones, whether or not those are
 // printed. `reported` has the problems about entries.
-pub fn near_misses(
+fn near_misses(
   marks: [Mark],
   names: Names,
   collator: Collator,

@@ -1,7 +1,7 @@
 // Follows the author's cross-references to the entries that have the pages.
 
 import ./blanks { none_blank }
-import ./book { CrossReference }
+import ./book { Book, CrossReference }
 import ./chains { Chains, Topic, as_end }
 import ./cutting { Repeats, cut_links }
 import ./entries { Location }
@@ -9,21 +9,38 @@ import ./names { Names, is_declared }
 import ./placement { Placement }
 import ./placing { has_blank, levels_of, path_of, spells }
 import ./problems { Fault, Problem }
-import ./references { Link, all_sound, no_blank_source }
+import ./references { Link, all_sound, counterparts, no_blank_source }
 import ./script { Script, script_of }
 import ./sorting { Collator }
 
-fn topic_of(term: [Text], names: Names) -> Topic {
-  require not term.is_empty()
+// Returns the links to print in both indexes, and a problem for each reference that's broken.
+pub fn links_of(
+  book: Book,
+  placement: Placement,
+  collator: Collator,
+  lists_variants: Bool,
+) -> (List<Link>, List<Problem>) {
+  claim all_sound(result.0, placement) and no_blank_source(result.0)
+  claim every link in result.0 { has_source_in(link, book.cross_references, placement) }
 
-  Script.all.filter(script => names.heading(term[0], script) is not none).map(script => {
-    Location { script, path: term.map(level => names.nearest_heading(level, script)) }
-  })
+  var resolver = Resolver(book.cross_references, placement)
+  (requested, problems) = resolver.resolve_all(book.cross_references)
+  var links = requested + counterparts(placement)
+  if lists_variants { links += resolver.variant_links(collator) }
+  (links, problems)
 }
 
-pub type Resolver { pub readonly placement: read Placement, chains: Chains, repeats: Repeats }
+// Whether `link` stands under a reference's source, a marked term or a declared spelling.
+pub spec fn has_source_in(link: Link, references: [CrossReference], placement: Placement) -> Bool {
+  (declared, path) = (placement.names.declared, link.source.path)
+  (any reference in references { spells(declared, reference.source, path) })
+    or placement.with_pages.has(link.source)
+    or (path is [spelling] and is_declared(declared, spelling))
+}
 
-pub fn Resolver.new(references: [CrossReference], placement: Placement) -> Resolver {
+type Resolver { placement: read Placement, chains: Chains, repeats: Repeats }
+
+fn Resolver.new(references: [CrossReference], placement: Placement) -> Resolver {
   claim identical(result.placement, placement)
 
   names = placement.names
@@ -36,10 +53,7 @@ pub fn Resolver.new(references: [CrossReference], placement: Placement) -> Resol
 }
 
 // Returns what to print, and a problem for each reference that can't be printed.
-pub fn Resolver.resolve_all(
-  edit self,
-  references: [CrossReference],
-) -> (List<Link>, List<Problem>) {
+fn Resolver.resolve_all(edit self, references: [CrossReference]) -> (List<Link>, List<Problem>) {
   claim all_sound(result.0, @placement)
   claim no_blank_source(result.0)
   claim every link in result.0 {
@@ -126,7 +140,7 @@ fn Resolver.between_spellings(edit self, reference: CrossReference) -> List<Link
 
 // Sends the reader from each declared variant to its name's entry. A name that isn't in the book
 // gets nothing, so a press can pass one list of names for all its books.
-pub fn Resolver.variant_links(edit self, collator: Collator) -> List<Link> {
+fn Resolver.variant_links(edit self, collator: Collator) -> List<Link> {
   claim all_sound(result, @placement)
   claim no_blank_source(result)
   claim every link in result {
@@ -145,4 +159,12 @@ pub fn Resolver.variant_links(edit self, collator: Collator) -> List<Link> {
   }
 
   links
+}
+
+fn topic_of(term: [Text], names: Names) -> Topic {
+  require not term.is_empty()
+
+  Script.all.filter(script => names.heading(term[0], script) is not none).map(script => {
+    Location { script, path: term.map(level => names.nearest_heading(level, script)) }
+  })
 }
