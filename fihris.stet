@@ -12,7 +12,7 @@ import ./src/index { build_index }
 import ./src/names { Names, is_declared }
 import ./src/pages { Kind, Page, are_neighbours }
 import ./src/placement { Placement }
-import ./src/placing { levels_of, path_of, spells }
+import ./src/terms { levels_of, path_of, spells }
 import ./src/problems { Problem, are_compared, problems_of }
 import ./src/references { Link, is_same_entry }
 import ./src/resolver { has_source_in, links_of }
@@ -56,6 +56,7 @@ spec fn is_spelled_in(book: Book, path: [Text]) -> Bool {
 
 // Builds both indexes. Whatever is wrong with the book is listed in the result's `problems`.
 export fn build_indexes(book: Book, rules: HouseRules) -> Indexes {
+  // Of the rules, only the limit on levels has a say in where a mark goes.
   spec placed = Placement(book, rules.max_levels)
 
   // **No page is lost. No page is invented.** Main stands in for ordinary.

@@ -7,7 +7,7 @@ import ./entries {
 }
 import ./pages { Kind, Page, are_neighbours }
 import ./placement { Placement }
-import ./placing { cut_short, path_of }
+import ./terms { cut_short, path_of }
 import ./references { Link }
 import ./script { Script }
 import ./sorting { Collator }

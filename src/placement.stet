@@ -5,7 +5,7 @@ import ./book { Book, Mark, is_in_passage, is_on }
 import ./entries { Location, is_within }
 import ./names { Names }
 import ./pages { Kind, Page }
-import ./placing { cut_short, path_of }
+import ./terms { cut_short, path_of }
 import ./script { Script }
 
 // A book's marks, with all that decides which entries they go under.

@@ -4,7 +4,7 @@ import ./blanks { is_blank }
 import ./book { Book, CrossReference, Mark, has_broken_passage, is_marked }
 import ./entries { Entry, Location }
 import ./names { Names, Variants, is_declared }
-import ./placing { has_blank }
+import ./terms as placing { has_blank }
 import ./script { Script }
 import ./sorting { Collator }
 

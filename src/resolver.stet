@@ -7,7 +7,7 @@ import ./cutting { Repeats, cut_links }
 import ./entries { Location }
 import ./names { Names, is_declared }
 import ./placement { Placement }
-import ./placing { has_blank, levels_of, path_of, spells }
+import ./terms { has_blank, levels_of, path_of, spells }
 import ./problems { Fault, Problem }
 import ./references { Link, all_sound, counterparts, no_blank_source }
 import ./script { Script, script_of }
@@ -54,8 +54,7 @@ fn Resolver.new(references: [CrossReference], placement: Placement) -> Resolver 
 
 // Returns what to print, and a problem for each reference that can't be printed.
 fn Resolver.resolve_all(edit self, references: [CrossReference]) -> (List<Link>, List<Problem>) {
-  claim all_sound(result.0, @placement)
-  claim no_blank_source(result.0)
+  claim all_sound(result.0, @placement) and no_blank_source(result.0)
   claim every link in result.0 {
     any reference in references {
       spells(@placement.names.declared, reference.source, link.source.path)
@@ -74,7 +73,6 @@ fn Resolver.resolve_all(edit self, references: [CrossReference]) -> (List<Link>,
 
 fn Resolver.resolve(edit self, reference: CrossReference) -> List<Link> {
   claim if succeeds { all_sound(result, @placement) and no_blank_source(result) }
-
   claim if succeeds {
     every link in result {
       spells(@placement.names.declared, reference.source, link.source.path)
@@ -141,8 +139,7 @@ fn Resolver.between_spellings(edit self, reference: CrossReference) -> List<Link
 // Sends the reader from each declared variant to its name's entry. A name that isn't in the book
 // gets nothing, so a press can pass one list of names for all its books.
 fn Resolver.variant_links(edit self, collator: Collator) -> List<Link> {
-  claim all_sound(result, @placement)
-  claim no_blank_source(result)
+  claim all_sound(result, @placement) and no_blank_source(result)
   claim every link in result {
     link.source.path is [spelling] and is_declared(@placement.names.declared, spelling)
   }

@@ -1,4 +1,4 @@
-// Decides where a marked term goes in each index.
+// Finds the headings that one term goes under in each index.
 
 import ./blanks { is_blank, none_blank }
 import ./names { Names, Variants, are_variants }
