@@ -4,9 +4,11 @@
 // alone makes the answer right. `Repeats` only saves time.
 
 import ./chains { End }
-import ./entries { Location, Reference }
+import ./entries { Location, Reference, ReferenceKind }
 import ./placement { Placement }
-import ./references { Link, all_sound, is_same_entry, kind_from, nearest_entry }
+import ./references { Link, all_sound, is_nearest, is_same_entry }
+import ./script { Script }
+import ./terms { cut_short }
 
 // Links `source` to each of `ends`, once both are cut short. That's the one time that a link's kind
 // and index are chosen. One that would lead to its own entry is left out.
@@ -28,16 +30,33 @@ pub fn cut_links(
   }
 
   under = placement.cut(source)
-  kind = kind_from(under, placement)
+  kind: ReferenceKind = if placement.with_pages.has(under) { :see_also } else { :see }
   var links = List<Link>()
   for end in repeats.unlinked(under, ends) {
-    target = nearest_entry(placement.cut(placement.with_pages.key_at(end)), under.script, placement)
+    target = cut_target(placement.with_pages.key_at(end), under.script, placement)
     if target != under {
       links.push(Link { source: under, reference: Reference { kind, target } })
     }
   }
 
   links
+}
+
+// Returns where to send a reader of the index for `script`, for the entry at `whole`. That's the
+// other index only if their own has no pages for it once it's cut short.
+fn cut_target(whole: Location, script: Script, placement: Placement) -> Location {
+  claim is_nearest(result, script, placement)
+  claim result == placement.cut(whole)
+    or (placement.with_pages.has(result)
+      and result.script == script
+      and is_same_entry(placement.names, script, result.path, placement.cut(whole).path))
+
+  if whole.script == script { return placement.cut(whole) }
+
+  path = cut_short(whole.path, placement.max_levels)
+    .map(heading => placement.names.nearest_heading(heading, script))
+  own = Location { script, path }
+  if placement.with_pages.has(own) { own } else { placement.cut(whole) }
 }
 
 // Whether `link` leads to `entry`, or to the same entry in its source's index.

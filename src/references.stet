@@ -1,7 +1,7 @@
-// What a printed cross-reference says, and which index it points into.
+// What must hold of a printed cross-reference, and the links between the two indexes.
 
 import ./blanks { none_blank }
-import ./entries { Location, Reference, ReferenceKind }
+import ./entries { Location, Reference }
 import ./names { Names }
 import ./placement { Placement }
 import ./script { Script }
@@ -35,33 +35,12 @@ pub spec fn is_same_entry(names: Names, script: Script, path: [Text], other: [Te
 }
 
 // Whether `target` is in the index for `script`, or else that index has no pages for it.
-spec fn is_nearest(target: Location, script: Script, placement: Placement) -> Bool {
+pub spec fn is_nearest(target: Location, script: Script, placement: Placement) -> Bool {
   target.script == script or every path: List<Text> {
     if is_same_entry(placement.names, script, path, target.path) {
       not placement.with_pages.has(Location { script, path })
     }
   }
-}
-
-// Returns where to send a reader of the index for `script`, for `entry`, which has pages. That's
-// the other index only if their own has no pages for it.
-pub fn nearest_entry(take entry: Location, script: Script, placement: Placement) -> Location {
-  claim is_nearest(result, script, placement)
-  claim result == old entry
-    or (placement.with_pages.has(result)
-      and result.script == script
-      and is_same_entry(placement.names, script, result.path, old entry.path))
-
-  if entry.script == script { return entry }
-
-  path = entry.path.map(heading => placement.names.nearest_heading(heading, script))
-  own = Location { script, path }
-  if placement.with_pages.has(own) { own } else { entry }
-}
-
-// Returns what the entry at `source` says before an entry that it refers to.
-pub fn kind_from(source: Location, placement: Placement) -> ReferenceKind {
-  if placement.with_pages.has(source) { :see_also } else { :see }
 }
 
 // Links each main entry to the same name in the other index. No limit cuts a main entry short.
